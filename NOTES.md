@@ -1,0 +1,55 @@
+# Notes
+
+## Open questions
+1. **Does a full-pay day come back as a full-pay day?** We say yes, and count the two kinds apart, so
+   that no rolling year has too many of either. Some schemes add all paid days together. There, someone
+   can stay on half pay though they've had no full-pay day for a year.
+2. **Who decides a clerk's own report?** We say another clerk. With only one, it waits, and their
+   sheet says why.
+3. **May a clerk report for someone who is too ill to?** We say no, as the brief has employees report.
+4. **Is the allowance the same for everyone?** We say yes. It doesn't depend on hours or length of service.
+
+## Rules that must always hold
+
+### Who may see and do what
+- An **employee** reports their own sick days, corrects or withdraws a report that isn't accepted, and
+  sees their own sheet. Clerks and admins are employees too.
+- A **payroll clerk** sees everyone's sheet, accepts or returns reports, records pay runs, and invites
+  and disables employees.
+- An **admin** acts for the employer. They set the allowance and the time zone, and give out roles.
+- Only I and the clerks can see my absences. An admin can't, and nor can a colleague or a visitor.
+- Nobody else can report a day for me, or change the days that I reported.
+- Only a clerk accepts or returns a report, and never their own.
+
+### Reports
+- A report holds dates and nothing else, so there's nowhere to put a medical detail.
+- No date is on two of my reports.
+- Nobody reports a day that hasn't come yet.
+- An accepted report stays as it is, unless a clerk returns it.
+- A clerk's decision does just what they were shown. If that has changed meanwhile, they look again.
+
+### Grading
+- A day gets full pay if the year before it has fewer full-pay days than the allowance. Failing that, it
+  gets half pay if that year has fewer half-pay days than the allowance. Otherwise it's unpaid.
+- No rolling year has more full-pay days, or more half-pay days, than the employer allows.
+- Days are graded in date order, whatever order they were reported in.
+- No date counts twice.
+- Unpaid days use up no allowance, and nor do days that aren't accepted.
+- A change of allowance starts tomorrow or later, so it never regrades a day that has passed.
+
+### Pay runs
+- Each accepted day goes to payroll once. If it's regraded or taken back later, that goes once too.
+- A recorded pay run never changes.
+
+## Other rules
+- A used day comes back on the same date a year later. February 29 comes back on March 1.
+- Each day is graded by the allowance that was in force on it.
+- The first allowance covers all earlier days too. It can be corrected for 30 days after it's set, in
+  case of a slip, and that does regrade. Nobody can report until it's set.
+- A report can go back three years, so that recent history can be entered. Only whole days are reported.
+- Any day of the week can be reported, since people work shifts. The clerk checks that it was a working day.
+- A clerk picks the reason for a return from a list, and can't type one.
+- A returned report keeps its dates until the employee corrects or withdraws it.
+- "Today" is the date in the employer's time zone, which is UTC until an admin sets it.
+- People join by invitation. Someone who is disabled keeps their sheet, and is still in pay runs.
+- No mail is sent about absences.
