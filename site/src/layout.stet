@@ -1,4 +1,8 @@
 // What the screens share.
+import icons { Icon }
+import widgets/dialog
+import widgets/toasts
+import widgets/tooltips
 import ./sign_in { SignInAgain }
 
 // Goes around every screen.
@@ -6,13 +10,31 @@ pub view Layout(children: view()) {
   <title>"Rolling Sick Pay"</title>
   if Server.session_ended { <SignInAgain/> }
 
-  // Put any header in here too. An invisible screen keeps its typing and its scroll position.
+  // An invisible screen keeps its typing and its scroll position.
   <div class.signed-out={Server.session_ended}>
-    <main class="flow narrow">children()</main>
+    children()
+    <dialog.ConfirmDialog/>
+    <toasts.ToastList/>
+    <tooltips.Tooltips/>
   </div>
 
   // The last title wins, and the screen's may be private.
   if Server.session_ended { <title>"Sign in again"</title> }
+}
+
+// Goes around the screens that need no account.
+pub view Entrance(children: view()) in Layout {
+  <main class="flow narrow entrance">
+    <div class="stack">
+      <Brand/>
+      <p class="muted">"Which sick days get full, half or no pay, and when they come back."</p>
+    </div>
+    children()
+  </main>
+}
+
+pub view Brand() {
+  <a class="brand" href="/"><Icon name={icons.calendar_sync}/>"Rolling Sick Pay"</a>
 }
 
 // An input and its label. If what's typed is refused, Stet puts the reason after the label, inside

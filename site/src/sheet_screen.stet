@@ -1,12 +1,7 @@
 // An employee's own sheet.
-import ../../src/account
-import ./layout { Layout }
+import ./shell { Shell }
 
-view MySheet() at "/" in Layout {
-  live name = await Server.account.my_name()
-
-  <header>
-    <h1><a href="/account">{@name}</a></h1>
-    <button on.click={Server.sign_out("/")}>"Sign out"</button>
-  </header>
+view MySheet() at "/" in Shell {
+  <title>"My sheet"</title>
+  <h1>"My sheet"</h1>
 }

@@ -1,0 +1,54 @@
+// The frame around the screens that need an account.
+import avatar { Avatar }
+import icons { Icon }
+import router
+import ../../src/account
+import ../../src/roles { Role }
+import ./layout { Brand, Layout }
+
+pub table role_title(role: Role) -> Str {
+  :employee => "Employee"
+  :clerk    => "Payroll clerk"
+  :admin    => "Admin"
+}
+
+pub view Shell(children: view()) in Layout {
+  live me = await Server.account.me()
+
+  task live { await Server.follow_changes() }
+
+  <div class="shell side">
+    <header>
+      <Brand/>
+      <nav>
+        <NavLink section=""><Icon name={icons.calendar_days}/>"My sheet"</NavLink>
+        if @me.duties.has(:invite) {
+          <NavLink section="people"><Icon name={icons.users}/>"People"</NavLink>
+        }
+      </nav>
+      <div class="row me">
+        <a href="/account" aria-label="Your account">
+          <Avatar name={@me.name}/>
+          <span class="wide-only">{@me.name}<small>{role_title(@me.role)}</small></span>
+        </a>
+        <button
+          class="ghost icon end"
+          aria-label="Sign out"
+          data-tip="Sign out"
+          on.click={Server.sign_out("/")}
+        >
+          <Icon name={icons.log_out}/>
+        </button>
+      </div>
+    </header>
+    <main class="flow">children()</main>
+  </div>
+}
+
+view NavLink(section: Str, children: view()) {
+  live is_current = (router.segments().first() else "") == section
+
+  <a href="/{section}" aria-current={if @is_current { "page" }}>
+    children()
+  </a>
+}
