@@ -15,6 +15,7 @@ test "each route keeps users apart" with scenarios {
   access_test.run(play, set_up_users, [
     :shared("/_calls/account/join"),
     :shared("/_calls/reset/*"),
+    :shared("/_calls/allowance/terms"),
   ])
 }
 
@@ -36,8 +37,8 @@ test "only staff can tell what a member's email address is" with scenarios {
 
 // List what a lower role may use after `except`, so that a route that's added later is refused too.
 const only_for_admins = """
-  /_calls/people/* except /_calls/people/list /_calls/people/invite /_calls/people/withdraw
-  /_calls/people/set_disabled
+  /_calls/people/* /_calls/allowance/* except /_calls/allowance/terms /_calls/people/list
+  /_calls/people/invite /_calls/people/withdraw /_calls/people/set_disabled
   """
 
 // This is called for each of two users, on one server. If the test can't make an export work, it
@@ -51,7 +52,10 @@ fn set_up_users(name: Str) -> Customer {
   Customer {
     people: [user],
     staff: [copy admin, copy clerk],  // They may see every user's data.
-    staff_only: ["/_calls/people/*"],
+    staff_only: [
+      "/_calls/people/*", "/_calls/allowance/set_first", "/_calls/allowance/correct_first",
+      "/_calls/allowance/schedule", "/_calls/allowance/cancel", "/_calls/allowance/set_time_zone",
+    ],
     refused: [(signed_out, "/_calls/account/me"), (clerk, only_for_admins)],
     leavers: [(leaver, admin.new_call(Server.people.set_disabled(leaver_id, true)))],
   }

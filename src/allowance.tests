@@ -1,0 +1,64 @@
+import server/scenarios { wait }
+import ../share/absence { on }
+import ./account { signed_in }
+import ./main { play }
+import ./people { invited }
+import ./roles { Role }
+
+const usual = Allowance { full: 3, half: 2 }
+const generous = Allowance { full: 30, half: 20 }
+
+test "neither an employee nor a clerk can set the terms" with scenarios {
+  play(() => {
+    (admin, (other, _)) = (signed_in("admin"), invited("ann", each(Role.employee, Role.clerk)))
+    expect other.send(Server.allowance.set_first(generous)) fails e and e.kind is :forbidden
+
+    change = Amendment { starts: on("2027-04-01"), allowance: usual }
+    admin.send(Server.allowance.set_first(usual))
+    admin.send(Server.allowance.schedule(change.starts, usual))
+    expect other.send(Server.allowance.correct_first(Edit.of(usual, generous))) fails e
+      and e.kind is :forbidden
+    for call in [
+      Server.allowance.schedule(on("2027-05-01"), generous),
+      Server.allowance.cancel(Seen.of(change)),
+      Server.allowance.set_time_zone("Asia/Tokyo"),
+    ] {
+      expect other.send(call) fails e and e.message == "Only an admin can do that."
+    }
+  })
+}
+
+test "the first allowance is set once, and can be corrected for 30 days" with scenarios {
+  play(() => {
+    admin = signed_in("admin")
+    admin.send(Server.allowance.set_first(generous))
+    expect admin.send(Server.allowance.set_first(usual)) fails e and e.message.contains("already")
+    wait(24h * 29)
+    _ = admin.send(Server.allowance.correct_first(Edit.of(generous, usual)))
+    wait(25h)
+    new_session = signed_in("admin")
+    expect new_session.send(Server.allowance.correct_first(Edit.of(usual, generous))) fails e
+      and e.message.contains("too late")
+    shown = new_session.send(Server.allowance.terms())
+    expect shown.policy?.first == usual and not shown.is_first_correctable
+  })
+}
+
+test "a change starts after the employer's today, and stays once it has" with scenarios {
+  play(() => {
+    admin = signed_in("admin")
+    admin.send(Server.allowance.set_first(usual))
+    change = Amendment { starts: on("2027-03-01"), allowance: generous }
+    scheduling = Server.allowance.schedule(change.starts, generous)
+    expect admin.send(scheduling) fails e and e.message == "Choose tomorrow or a later day."
+    expect admin.send(Server.allowance.set_time_zone("Atlantis")) fails e and e.kind is :invalid
+
+    // It's still 23:00 on February 28 there.
+    admin.send(Server.allowance.set_time_zone("Pacific/Honolulu"))
+    admin.send(scheduling)
+    expect admin.send(scheduling) fails e and e.message.contains("already starts")
+    wait(1h)
+    expect admin.send(Server.allowance.cancel(Seen.of(change))) fails e
+      and e.message == "That change has already started."
+  })
+}
