@@ -30,21 +30,32 @@ pub fn permit(user: User, duty: Duty) {
   if not may(user, duty) { fail calls.forbidden(refusal(duty)) }
 }
 
+fn may_see(user: User, employee_id: Str) -> Bool { user.id == employee_id or may(user, :payroll) }
+
 // Returns none if the user may not see this row.
 pub fn open<T>(user: User, stored: Private<T>) -> read T? {
   from stored
 
-  claim (result is not none) == (stored.owner == user.id)
+  claim (result is not none) == (stored.owner == user.id or user.role == Role.clerk.rank())
 
-  stored.read(private_rows.read_as(user.id))
+  if may_see(user, stored.owner) { stored.read(private_rows.read_as(stored.owner)) } else { none }
 }
 
-// The user's own reports by number, oldest first.
-pub fn own_reports(db: State, user: User) -> Map<Int, Report> {
+// An employee's reports by number, oldest first.
+pub fn reports(db: State, user: User, employee_id: Str) -> Map<Int, Report> {
+  if not may_see(user, employee_id) or not db.names.has(employee_id) { fail calls.not_found() }
+
   var found = Map<Int, Report>()
-  for row in db.reports.all().under(user.id) {
-    if open(user, row.value()) is some(report) { found[row.key().1] = report }
+  for row in db.reports.all().under(employee_id) {
+    found[row.key().1] = open(user, row.value()) else panic("a report is owned by its employee")
   }
 
   found
+}
+
+pub fn report(db: State, user: User, employee_id: Str, number: Int) -> Report {
+  if not may_see(user, employee_id) { fail calls.not_found() }
+  stored = db.reports.get((employee_id, number))
+    else fail calls.not_found("That report has been withdrawn.")
+  open(user, stored) else panic("a report is owned by its employee")
 }

@@ -1,18 +1,21 @@
+import calls { Seen }
 import server/access_test { Customer }
 import server/scenarios { anonymous }
 import server/two_worlds
 import ../share/absence { dates_of }
+import ../share/policy { Allowance }
 import ./account { joined, signed_in }
+import ./allowance
 import ./main { play }
+import ./office { send_report }
 import ./people { invited }
 import ./reports
 
 // This fails if a user can see or change what's another's, or use what's only for staff. It finds
-// each export by itself, so keep it when you replace the example. If the app is meant to share
-// something, list that here.
+// each export by itself. What's meant to be shared is listed here.
 test "each route keeps users apart" with scenarios {
   set_time_limit(5m)
-  access_test.run(play, set_up_users, [
+  access_test.run(play_with_allowance, set_up_users, [
     :shared("/_calls/account/join"),
     :shared("/_calls/reset/*"),
     :shared("/_calls/allowance/terms"),
@@ -20,11 +23,10 @@ test "each route keeps users apart" with scenarios {
 }
 
 // The test above lets a `:shared` route send anything. This one plays a scene twice, changing only
-// a secret, and fails if any route then sends an outsider something different. Copy it for each
-// thing that your app hides, such as a private title or a bid.
+// a secret, and fails if any route then sends an outsider something different.
 test "only staff can tell what a member's email address is" with scenarios {
   set_time_limit(5m)
-  two_worlds.run(play, worlds => {
+  two_worlds.run(play_with_allowance, worlds => {
     (admin, (bo, _)) = (signed_in("admin"), invited("bo"))
     _ = worlds.secretly_either(
       owner: admin,
@@ -32,6 +34,14 @@ test "only staff can tell what a member's email address is" with scenarios {
       () => admin.post_call(Server.people.invite("Ann", "ann@example.com", :employee)),
       () => admin.post_call(Server.people.invite("Ann", "amy@example.com", :employee)),
     )
+    bo.send(Server.reports.send(dates_of("2027-02-01")))
+  })
+}
+
+fn play_with_allowance(scene: fn()) {
+  play(() => {
+    signed_in("admin").send(Server.allowance.set_first(Allowance { full: 3, half: 2 }))
+    scene()
   })
 }
 
@@ -48,7 +58,9 @@ fn set_up_users(name: Str) -> Customer {
   expect signed_out.post("/_calls/sign_out", "").status() == 204
   ((clerk, _), (leaver, leaver_id)) =
     (invited("clerk-{name}", :clerk), invited("left-{name}", :clerk))
-  user.send(Server.reports.send(dates_of("2027-02-01")))
+  user.send(
+    Server.reports.correct(Seen.of(send_report(user, "2027-02-01")), dates_of("2027-02-02"))
+  )
   Customer {
     people: [user],
     staff: [copy admin, copy clerk],  // They may see every user's data.

@@ -1,15 +1,82 @@
-import server/scenarios { anonymous }
+import tasks
+import server/scenarios { TestClient, anonymous, kill, start }
 import ../share/absence { dates_of }
 import ./account { joined }
 import ./main { play }
+import ./office { Office, open_office, own_sheet, send_report }
+
+fn refusal(employee: TestClient, dates: Str) -> Text {
+  employee.send(Server.reports.send(dates_of(dates))) catch e { return e.message }
+  ""
+}
 
 test "a date can be reported once by each employee, and not by a visitor" with scenarios {
   play(() => {
-    (ann, bo) = (joined("ann"), joined("bo"))
-    reporting = Server.reports.send(dates_of("2027-02-01 2027-02-02"))
-    ann.send(reporting)
-    bo.send(reporting)
-    expect ann.send(reporting) fails e and e.message == "You've already reported 2027-02-01."
-    expect anonymous().send(reporting) fails e and e.kind is :signed_out
+    (ann, bo) = (open_office().ann, joined("bo"))
+    expect refusal(ann, "2027-02-01 2027-02-02") == "" and refusal(bo, "2027-02-02") == ""
+    expect refusal(ann, "2027-01-29 2027-02-02")
+      == "February 2, 2027 is already on one of your reports."
+    expect refusal(anonymous(), "2027-02-03") == "Please sign in."
+  })
+}
+
+test "a report's days are from three years ago up to the employer's today" with scenarios {
+  play(() => {
+    Office { admin, ann, .. } = open_office()
+    expect refusal(ann, "2024-02-29 2024-03-01") == "A report can only go back three years."
+    expect refusal(ann, "2027-03-01 2027-03-02") == "You can't report a day that hasn't come yet."
+    expect refusal(ann, "2024-03-01 2027-03-01") == ""
+    admin.send(Server.allowance.set_time_zone("Pacific/Honolulu"))
+    expect refusal(admin, "2027-03-01") == "You can't report a day that hasn't come yet."
+  })
+}
+
+test "nobody reports before the allowance is set" with scenarios {
+  play(() => {
+    expect refusal(joined("ann"), "2027-02-01") == "An admin hasn't set the allowance yet."
+  })
+}
+
+test "a report is corrected or withdrawn only as it was last seen, which frees its dates"
+    with scenarios {
+  play(() => {
+    Office { clerk, ann, .. } = open_office()
+    first = Seen.of(send_report(ann, "2027-02-01 2027-02-02"))
+    expect clerk.send(Server.reports.withdraw(first)) fails e and e.kind is :not_found
+    ann.send(Server.reports.correct(first, dates_of("2027-02-02 2027-02-03")))
+    expect ann.send(Server.reports.withdraw(first)) fails e and e.code == "changed_elsewhere"
+
+    second = Seen.of(send_report(ann, "2027-02-01"))
+    moving = Server.reports.correct(second, dates_of("2027-02-03"))
+    expect ann.send(moving) fails e and e.message.contains("already on one")
+    ann.send(Server.reports.withdraw(Seen.of(own_sheet(ann).reports[0])))
+    ann.send(moving)
+    expect own_sheet(ann).dates_with(:waiting) == dates_of("2027-02-03")
+  })
+}
+
+test "of three devices that report one date at once, only one succeeds" with scenarios {
+  play(() => {
+    ann = open_office().ann
+    reporting = Server.reports.send(dates_of("2027-02-01"))
+    simulate(only: [], () => {
+      replies = tasks.map_index(3, _ => ann.post_call(reporting))
+      expect replies.count(reply => reply.status() == 200) == 1
+    })
+
+    expect own_sheet(ann).reports.size == 1
+  })
+}
+
+test "a report is saved once, even if the server crashes or its disk fails" with scenarios {
+  play(() => {
+    ann = open_office().ann
+    same_call = ann.with_header("idempotency-key", "first-report")
+    reporting = Server.reports.send(dates_of("2027-02-01"))
+    _ = simulate(() => same_call.post_call(reporting))
+    same_call.send(reporting)
+    kill()
+    start([])
+    expect own_sheet(ann).dates_with(:waiting) == dates_of("2027-02-01")
   })
 }

@@ -1,12 +1,13 @@
-// What the server saves, and the rules that it follows. Rows are held in memory, and each change is
-// synced to a log on disk before the reply is sent.
+// What the server saves. rules.stet has the rules that every change has to follow.
+part rules
+
 import time { Date }
 import tzdata
 import server/members
 import server/private_rows { Private }
 import server/saved_state
 import server/store
-import ../share/absence { Dates }
+import ../share/absence { Dates, Status }
 import ../share/policy { Allowance, Amendment, Policy }
 import ./roles { Role }
 
@@ -14,7 +15,14 @@ import ./roles { Role }
 pub type UserName = Text
   where not it.is_blank() and it.char_count() <= 100, "Enter a name of up to 100 characters."
 
-pub data Report { dates: Dates, sent_at: Moment }
+pub data Signature { clerk_id: Text, at: Moment }
+
+pub data Report {
+  dates: Dates,
+  sent_at: Moment,
+  status: Status = :waiting,
+  decided: Signature? = none,
+} where (status is :waiting) == (decided is none)
 
 pub data SavedAllowance { allowance: Allowance, set_at: Moment }
 
@@ -62,49 +70,4 @@ pub const store_options: saved_state.Options = saved_state.Options {
     // the rest, so say that in your README.
     top_role: Role.admin.rank(),
   },
-}
-
-pub State is saved_state.Stored {
-  keeps_members = true
-  keeps_jobs = true
-  staff_role = Role.clerk.rank()  // The lowest rank for an export that takes `Staff`.
-
-  // This runs after every change, whichever mutation, job or sign-up made it. If a rule is broken,
-  // nothing is saved. To add a rule, copy one of these, and test it in state.tests.
-  fn rules(before: State, after: State, edit tx: saved_state.Tx) {
-    // A new table won't compile until it's listed here. Give it a rule, or write `name: _`.
-    State { names, reports, first_allowance, amendments, time_zone } = after
-
-    only_own_name = names.all_changes(before.names, (member_id, _, _) => member_id == tx.user_id)
-    tx.guard_rule(
-      "only staff can set someone else's name",
-      only_own_name or tx.role >= Role.clerk.rank(),
-    )
-
-    only_own = reports.all_changes(before.reports, (key, _, _) => key.0 == tx.user_id)
-    tx.guard_rule("only the employee says which days they missed", only_own)
-
-    are_terms_unchanged = first_allowance == before.first_allowance
-      and time_zone == before.time_zone
-      and amendments.all_changes(before.amendments, (_, _, _) => false)
-    kept_terms = tx.keeps_rule(
-      "only an admin sets the terms",
-      are_terms_unchanged or tx.role == Role.admin.rank(),
-    )
-    proved require kept_terms
-
-    are_ahead =
-      amendments.all_changes(before.amendments, (starts, _, _) => starts > before.today(tx.now))
-    kept_past = tx.keeps_rule("a change of allowance starts tomorrow or later", are_ahead)
-    proved require kept_past
-
-    is_first_kept = match before.first_allowance {
-      some(first) if first.is_correctable(tx.now) => first_allowance?.set_at == first.set_at
-      some(first) => first_allowance == first
-      none => true
-    }
-
-    kept_first = tx.keeps_rule("the first allowance is fixed after 30 days", is_first_kept)
-    proved require kept_first
-  }
 }

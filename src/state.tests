@@ -8,19 +8,29 @@ fn month_old() -> SavedAllowance {
 
 fn now() -> Moment { on("2027-03-01").start_of_day() }
 
-fn anns_report(dates: Str) -> Private<Report> {
-  Private("ann", Report { dates: dates_of(dates), sent_at: Moment.epoch() })
+fn report_of(owner: Str, dates: Str, status: Status = :waiting) -> Private<Report> {
+  decided = if status is :waiting { none } else { some(Signature { clerk_id: "pat", at: now() }) }
+  Private(owner, Report { dates: dates_of(dates), sent_at: now(), status, decided })
 }
 
 // Returns whether the rules let `user_id` make this edit, starting from a State in which Ann has
-// one report.
+// a report that's waiting and one that's accepted.
 fn is_allowed(user_id: Str, role: Int = 0, make_edit: fn(edit State)) -> Bool {
   var before = State { first_allowance: month_old() }
-  before.reports.insert(("ann", 1), anns_report("2027-02-01"))
+  before.reports.insert(("ann", 1), report_of("ann", "2027-02-01"))
+  before.reports.insert(("ann", 2), report_of("ann", "2027-02-02", :accepted))
   var after = copy before, tx = saved_state.fake_tx(user_id, now(), role)
   make_edit(edit after)
   saved_state.run_rules(before, after, edit tx)
   tx.broken_rule is none  // It's an Error, whose text() is the rule's message, or else its name.
+}
+
+fn may_save(user_id: Str, role: Role, number: Int, dates: Str, status: Status = :waiting) -> Bool {
+  is_allowed(
+    user_id,
+    role.rank(),
+    current => current.reports.put(("ann", number), report_of("ann", dates, status)),
+  )
 }
 
 test "only staff can set someone else's name" {
@@ -30,9 +40,45 @@ test "only staff can set someone else's name" {
 }
 
 test "only the employee says which days they missed" {
-  expect is_allowed("ann", current => current.reports.put(("ann", 2), anns_report("2027-02-02")))
-  expect not is_allowed("bo", current => current.reports.put(("ann", 2), anns_report("2027-02-02")))
-  expect not is_allowed("bo", current => current.reports.remove(("ann", 1)))
+  expect may_save("ann", :employee, each(1, 3), "2027-02-03")
+  expect not may_save(
+    "pat",
+    :clerk,
+    each(1, 3),
+    "2027-02-03",
+    each(Status.waiting, Status.accepted),
+  )
+  expect not is_allowed("pat", Role.clerk.rank(), current => current.reports.remove(("ann", 1)))
+}
+
+test "only a clerk decides a report, and never their own" {
+  decision = each(Status.accepted, Status.returned(:at_work))
+  expect may_save("pat", :clerk, 1, "2027-02-01", decision)
+  expect not may_save("ann", :clerk, 1, "2027-02-01", decision)
+  expect not may_save("bo", each(Role.employee, Role.admin), 1, "2027-02-01", decision)
+}
+
+test "an accepted report can only be returned" {
+  expect may_save("pat", :clerk, 2, "2027-02-02", :returned(:at_work))
+  expect not may_save("ann", :employee, 2, "2027-02-02")
+  expect not is_allowed("ann", current => current.reports.remove(("ann", 2)))
+}
+
+test "nobody reports a day that hasn't come yet" {
+  expect may_save("ann", :employee, 3, "2027-03-01")
+  expect not may_save("ann", :employee, 3, "2027-03-01 2027-03-02")
+}
+
+test "no date is on two of an employee's reports" {
+  expect not may_save("ann", :employee, each(1, 3), "2027-01-29 2027-02-02")
+  expect is_allowed("bo", current => current.reports.put(("bo", 1), report_of("bo", "2027-02-02")))
+}
+
+test "a report is private to its own employee" {
+  expect not is_allowed(
+    "ann",
+    current => current.reports.put(("ann", 3), report_of("bo", "2027-02-03")),
+  )
 }
 
 test "only an admin sets the terms" {

@@ -1,0 +1,28 @@
+// The workplace that most scenes start from. They begin on Monday, March 1, 2027.
+import server/scenarios { TestClient }
+import ../share/absence { dates_of }
+import ../share/policy { Allowance }
+import ../share/sheet { Report, Sheet }
+import ./account { joined, signed_in }
+import ./allowance
+import ./people { invited }
+import ./reports
+import ./sheets
+
+pub data Office { admin: TestClient, clerk: TestClient, ann: TestClient }
+
+// Pat is the clerk, and the allowance is three days at full pay and then two at half pay.
+pub fn open_office() -> Office {
+  admin = signed_in("admin")
+  admin.send(Server.allowance.set_first(Allowance { full: 3, half: 2 }))
+  Office { admin, clerk: invited("pat", :clerk).0, ann: joined("ann") }
+}
+
+pub fn own_sheet(employee: TestClient) -> Sheet {
+  employee.send(Server.sheets.mine()) else panic("the allowance is set")
+}
+
+pub fn send_report(employee: TestClient, dates: Str) -> Report {
+  employee.send(Server.reports.send(dates_of(dates)))
+  own_sheet(employee).reports.last() else panic("it has just been sent")
+}

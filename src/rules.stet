@@ -1,0 +1,129 @@
+// These run after every change, whichever mutation made it. If one is broken, nothing is saved.
+part of state
+
+pub State is saved_state.Stored {
+  keeps_members = true
+  keeps_jobs = true
+  staff_role = Role.clerk.rank()  // The lowest rank for an export that takes `Staff`.
+
+  fn rules(before: State, after: State, edit tx: saved_state.Tx) {
+    // A new table won't compile until it's listed here, as a reminder to give it a rule.
+    State { names, reports: _, first_allowance: _, amendments: _, time_zone: _ } = after
+
+    only_own_name = names.all_changes(before.names, (member_id, _, _) => member_id == tx.user_id)
+    tx.guard_rule(
+      "only staff can set someone else's name",
+      only_own_name or tx.role >= Role.clerk.rank(),
+    )
+
+    kept_dates = tx.keeps_rule(
+      "only the employee says which days they missed",
+      changes_only_own_dates(before, after, tx),
+    )
+    proved require kept_dates
+
+    kept_decisions = tx.keeps_rule(
+      "only a clerk decides a report, and never their own",
+      is_decided_by_clerk(before, after, tx),
+    )
+    proved require kept_decisions
+
+    kept_accepted =
+      tx.keeps_rule("an accepted report can only be returned", keeps_accepted(before, after))
+    proved require kept_accepted
+
+    kept_to_past = tx.keeps_rule(
+      "nobody reports a day that hasn't come yet",
+      reports_only_past(before, after, tx),
+    )
+    proved require kept_to_past
+
+    kept_terms = tx.keeps_rule(
+      "only an admin sets the terms",
+      has_same_terms(before, after) or tx.role == Role.admin.rank(),
+    )
+    proved require kept_terms
+
+    kept_past = tx.keeps_rule(
+      "a change of allowance starts tomorrow or later",
+      amends_only_future(before, after, tx),
+    )
+    proved require kept_past
+
+    kept_first = tx.keeps_rule(
+      "the first allowance is fixed after 30 days",
+      keeps_first_allowance(before, after, tx),
+    )
+    proved require kept_first
+  }
+
+  fn invariants(before: State, after: State, edit checks: saved_state.Checks) {
+    are_owned =
+      after.reports.all_changes(before.reports, (key, _, row) => row is none or row?.owner == key.0)
+    checks.guard_rule("a report is private to its own employee", are_owned)
+
+    are_apart =
+      after.reports.all_changes(before.reports, (key, _, _) => after.has_no_date_twice(key.0))
+    checks.guard_rule("no date is on two of an employee's reports", are_apart)
+  }
+}
+
+fn changes_only_own_dates(before: State, after: State, tx: saved_state.Tx) -> Bool {
+  after.reports.all_changes(before.reports, (key, old_row, new_row) => {
+    key.0 == tx.user_id or inside(old_row)?.dates == inside(new_row)?.dates
+  })
+}
+
+fn is_decided_by_clerk(before: State, after: State, tx: saved_state.Tx) -> Bool {
+  after.reports.all_changes(before.reports, (key, _, row) => {
+    report = inside(row) else return true
+    if report.status is :waiting { return key.0 == tx.user_id }
+    tx.role == Role.clerk.rank() and key.0 != tx.user_id
+  })
+}
+
+fn keeps_accepted(before: State, after: State) -> Bool {
+  after.reports.all_changes(before.reports, (_, old_row, new_row) => {
+    inside(old_row)?.status is not some(:accepted) or inside(new_row)?.status is some(:returned(_))
+  })
+}
+
+fn reports_only_past(before: State, after: State, tx: saved_state.Tx) -> Bool {
+  after.reports.all_changes(before.reports, (_, old_row, new_row) => {
+    report = inside(new_row) else return true
+    inside(old_row)?.dates == report.dates or report.dates.all(date => date <= before.today(tx.now))
+  })
+}
+
+fn has_same_terms(before: State, after: State) -> Bool {
+  after.first_allowance == before.first_allowance
+    and after.time_zone == before.time_zone
+    and after.amendments.all_changes(before.amendments, (_, _, _) => false)
+}
+
+fn amends_only_future(before: State, after: State, tx: saved_state.Tx) -> Bool {
+  after.amendments.all_changes(before.amendments, (starts, _, _) => starts > before.today(tx.now))
+}
+
+fn keeps_first_allowance(before: State, after: State, tx: saved_state.Tx) -> Bool {
+  match before.first_allowance {
+    some(first) if first.is_correctable(tx.now) => after.first_allowance?.set_at == first.set_at
+    some(first) => after.first_allowance == first
+    none => true
+  }
+}
+
+fn State.has_no_date_twice(self, employee_id: Str) -> Bool {
+  var dates = List<Date>()
+  for row in @reports.all().under(employee_id) {
+    if inside(row.value()) is some(report) { dates.extend(report.dates) }
+  }
+
+  Set.of(dates).size == dates.size
+}
+
+// This reads anyone's report, so a claim in main.stet lets only the rules use it.
+fn inside(row: Private<Report>?) -> Report? {
+  stored = try row
+  stored.read(private_rows.read_as(stored.owner))
+}

@@ -1,0 +1,36 @@
+// Puts an employee's sheet together.
+import server/backend { Now, User }
+import ../share/sheet { Report, Sheet, Signed }
+import ./access
+import ./account
+import ./allowance
+import ./state { Signature, State }
+
+// This is none until the allowance has been set.
+export query mine(user: User, db: State, now: Now) -> Sheet? {
+  if db.first_allowance is none { none } else { sheet_of(db, user, user.id, now) }
+}
+
+export query of_employee(user: User, db: State, now: Now, employee_id: Text) -> Sheet {
+  sheet_of(db, user, employee_id, now)
+}
+
+pub fn sheet_of(db: State, user: User, employee_id: Str, now: Moment) -> Sheet {
+  saved = access.reports(db, user, employee_id)
+  Sheet {
+    employee_id,
+    name: account.name_of(db, employee_id),
+    today: db.today(now),
+    policy: db.policy() else fail allowance.not_set(),
+    reports: saved.map((number, report) => shown(db, number, report)),
+  }
+}
+
+pub fn shown(db: State, number: Int, saved: state.Report) -> Report {
+  decided = saved.decided.map(signature => signed(db, signature))
+  Report { number, dates: saved.dates, sent_at: saved.sent_at, status: saved.status, decided }
+}
+
+pub fn signed(db: State, signature: Signature) -> Signed {
+  Signed { clerk: account.name_of(db, signature.clerk_id), at: signature.at }
+}
