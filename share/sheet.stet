@@ -1,6 +1,7 @@
 // One employee's sheet, as the server sends it. No grade is saved, so none can go out of date.
 import time { Date }
 import ./absence { Dates, Status }
+import ./changes { Change }
 import ./grading { Day, grade }
 import ./policy { Policy }
 
@@ -16,3 +17,14 @@ pub fn Sheet.dates_with(self, status: Status) -> List<Date> {
 
 // The accepted days, with their pay.
 pub fn Sheet.days(self) -> List<Day> { grade(@dates_with(:accepted), @policy) }
+
+// What would change if these dates were accepted.
+pub fn Sheet.if_added(self, dates: [Date]) -> List<Change> {
+  changes.between(@days(), grade(@dates_with(:accepted) + dates, @policy))
+}
+
+// What would change if these dates were no longer accepted.
+pub fn Sheet.if_removed(self, dates: [Date]) -> List<Change> {
+  rest = @dates_with(:accepted).filter(date => not dates.has(date))
+  changes.between(@days(), grade(rest, @policy))
+}

@@ -59,3 +59,16 @@ pub fn report(db: State, user: User, employee_id: Str, number: Int) -> Report {
     else fail calls.not_found("That report has been withdrawn.")
   open(user, stored) else panic("a report is owned by its employee")
 }
+
+pub fn may_decide(user: User, employee_id: Str) -> Bool {
+  may(user, :payroll) and user.id != employee_id
+}
+
+pub fn report_to_decide(db: State, user: User, employee_id: Str, number: Int) -> Report {
+  permit(user, :payroll)
+  if not may_decide(user, employee_id) {
+    fail calls.forbidden("Another clerk has to decide your own report.")
+  }
+
+  report(db, user, employee_id, number)
+}

@@ -7,7 +7,7 @@ import ../share/policy { Allowance }
 import ./account { joined, signed_in }
 import ./allowance
 import ./main { play }
-import ./office { send_report }
+import ./office { open_office, own_sheet, send_report }
 import ./people { invited }
 import ./reports
 
@@ -38,6 +38,26 @@ test "only staff can tell what a member's email address is" with scenarios {
   })
 }
 
+test "neither a colleague, an admin nor a former clerk can tell that Ann has been off sick"
+    with scenarios {
+  set_time_limit(5m)
+  two_worlds.run(play, worlds => {
+    (office, bo, (former, former_id)) = (open_office(), joined("bo"), invited("sam", :clerk))
+    office.admin.send(Server.people.set_role(former_id, :employee))
+    outsiders = [copy bo, copy office.admin, copy former, anonymous()]
+    _ = own_sheet(office.ann)  // This puts her id among those that the outsiders will try.
+    _ = worlds.secretly(owner: office.ann, outsiders: outsiders, () => {
+      office.record(office.ann, "2027-02-01")
+      office.ann.post_call(Server.reports.send(dates_of("2027-02-02")))
+    })
+
+    office.admin.send(Server.allowance.set_time_zone("Asia/Tokyo"))
+    for outsider in [bo, office.admin, former] {
+      _ = send_report(outsider, "2027-02-01 2027-02-02")
+    }
+  })
+}
+
 fn play_with_allowance(scene: fn()) {
   play(() => {
     signed_in("admin").send(Server.allowance.set_first(Allowance { full: 3, half: 2 }))
@@ -65,8 +85,9 @@ fn set_up_users(name: Str) -> Customer {
     people: [user],
     staff: [copy admin, copy clerk],  // They may see every user's data.
     staff_only: [
-      "/_calls/people/*", "/_calls/allowance/set_first", "/_calls/allowance/correct_first",
-      "/_calls/allowance/schedule", "/_calls/allowance/cancel", "/_calls/allowance/set_time_zone",
+      "/_calls/people/*", "/_calls/review/*", "/_calls/allowance/set_first",
+      "/_calls/allowance/correct_first", "/_calls/allowance/schedule", "/_calls/allowance/cancel",
+      "/_calls/allowance/set_time_zone",
     ],
     refused: [(signed_out, "/_calls/account/me"), (clerk, only_for_admins)],
     leavers: [(leaver, admin.new_call(Server.people.set_disabled(leaver_id, true)))],

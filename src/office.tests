@@ -1,4 +1,5 @@
 // The workplace that most scenes start from. They begin on Monday, March 1, 2027.
+import calls { Seen }
 import server/scenarios { TestClient }
 import ../share/absence { dates_of }
 import ../share/policy { Allowance }
@@ -7,6 +8,7 @@ import ./account { joined, signed_in }
 import ./allowance
 import ./people { invited }
 import ./reports
+import ./review { Review }
 import ./sheets
 
 pub data Office { admin: TestClient, clerk: TestClient, ann: TestClient }
@@ -25,4 +27,15 @@ pub fn own_sheet(employee: TestClient) -> Sheet {
 pub fn send_report(employee: TestClient, dates: Str) -> Report {
   employee.send(Server.reports.send(dates_of(dates)))
   own_sheet(employee).reports.last() else panic("it has just been sent")
+}
+
+// A report as the clerk sees it now.
+pub fn Office.review(self, employee: TestClient, number: Int) -> Review {
+  @clerk.send(Server.review.one(own_sheet(employee).employee_id, number))
+}
+
+// The employee reports these dates, and the clerk accepts them.
+pub fn Office.record(self, employee: TestClient, dates: Str) {
+  seen = @review(employee, send_report(employee, dates).number)
+  @clerk.send(Server.review.accept(Seen.of(seen)))
 }

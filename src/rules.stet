@@ -88,10 +88,11 @@ fn keeps_accepted(before: State, after: State) -> Bool {
   })
 }
 
+// By the first two rules, a report whose dates have changed is always waiting.
 fn reports_only_past(before: State, after: State, tx: saved_state.Tx) -> Bool {
-  after.reports.all_changes(before.reports, (_, old_row, new_row) => {
-    report = inside(new_row) else return true
-    inside(old_row)?.dates == report.dates or report.dates.all(date => date <= before.today(tx.now))
+  after.reports.all_changes(before.reports, (_, _, row) => {
+    report = inside(row) else return true
+    report.status is not :waiting or report.dates.all(date => date <= before.today(tx.now))
   })
 }
 

@@ -15,6 +15,12 @@ export query of_employee(user: User, db: State, now: Now, employee_id: Text) -> 
   sheet_of(db, user, employee_id, now)
 }
 
+pub fn all_sheets(db: State, user: User, now: Moment) -> List<Sheet> {
+  access.permit(user, :payroll)
+  if db.first_allowance is none { return [] }
+  db.names.all().keys().map(employee_id => sheet_of(db, user, employee_id, now))
+}
+
 pub fn sheet_of(db: State, user: User, employee_id: Str, now: Moment) -> Sheet {
   saved = access.reports(db, user, employee_id)
   Sheet {

@@ -1,0 +1,47 @@
+// The differences between two gradings of one employee's days.
+import time { Date }
+import ./grading { Day, Pay }
+
+// `from` is none for a day that's new, and `to` is none for one that's taken back.
+pub data Change { key date: Date, from: Pay?, to: Pay? }
+
+pub fn Change.is_regrade(self) -> Bool { @from is not none and @to is not none }
+
+pub fn pay_of(days: [Day], date: Date) -> Pay? { days.first_where(day => day.date == date)?.pay }
+
+// Lists every day whose pay differs and no other, once each and in date order.
+pub fn between(before: [Day], after: [Day]) -> List<Change> {
+  claim every change in result { is_real(change, before, after) }
+  claim every date: Date {
+    if pay_of(before, date) != pay_of(after, date) {
+      any change in result { change.date == date }
+    }
+  }
+
+  claim every i in 1..result.size { result[i - 1].date < result[i].date }
+
+  dates = (before.map(day => day.date) + after.map(day => day.date)).sorted()
+  var changes = List<Change>()
+  for done, date in dates {
+    invariant every change in changes { is_real(change, before, after) }
+    invariant every i in 0..done {
+      if pay_of(before, dates[i]) != pay_of(after, dates[i]) {
+        any change in changes { change.date == dates[i] }
+      }
+    }
+
+    invariant every i in 1..changes.size { changes[i - 1].date < changes[i].date }
+    invariant if changes.last() is some(latest) { done > 0 and latest.date <= dates[done - 1] }
+
+    (from, to) = (pay_of(before, date), pay_of(after, date))
+    if from != to and changes.last()?.date != date { changes.push(Change { date, from, to }) }
+  }
+
+  changes
+}
+
+spec fn is_real(change: Change, before: [Day], after: [Day]) -> Bool {
+  change.from == pay_of(before, change.date)
+    and change.to == pay_of(after, change.date)
+    and change.from != change.to
+}

@@ -1,0 +1,85 @@
+// A clerk's queue of reports, and their decisions.
+import calls { Seen }
+import server/backend { Now, User }
+import server/private_rows { Private }
+import ../share/absence { Reason, Status }
+import ../share/changes { Change }
+import ../share/sheet { Report, Sheet }
+import ./access
+import ./sheets
+import ./state { Signature, State }
+
+// A report, and what accepting it would change. For one that's accepted, it's what returning it
+// would change. A decision brings this back, and is refused if any of it is out of date.
+pub data Review {
+  employee_id: Text,
+  name: Text,
+  report: Report,
+  changes: List<Change>,
+  may_decide: Bool,
+}
+
+fn Review.new(user: User, sheet: Sheet, report: Report) -> Review {
+  Review {
+    employee_id: sheet.employee_id,
+    name: sheet.name,
+    report,
+    changes: if report.status is :accepted {
+      sheet.if_removed(report.dates)
+    } else {
+      sheet.if_added(report.dates)
+    },
+    may_decide: access.may_decide(user, sheet.employee_id),
+  }
+}
+
+// The waiting reports, earliest absence first, since accepting them in that order regrades least.
+export query queue(user: User, db: State, now: Now) -> List<Review> {
+  var waiting = List<Review>()
+  for sheet in sheets.all_sheets(db, user, now) {
+    for report in sheet.reports {
+      if report.status is :waiting { waiting.push(Review(user, sheet, report)) }
+    }
+  }
+
+  waiting.sorted_by(review => review.report.dates[0])
+}
+
+export query one(user: User, db: State, now: Now, employee_id: Text, number: Int) -> Review {
+  review_of(user, db, now, employee_id, number)
+}
+
+export mutation accept(user: User, edit db: State, now: Now, seen: Seen<Review>) {
+  decide(user, edit db, now, seen, :accepted)
+}
+
+// This also takes back a report that has been accepted.
+export mutation send_back(
+  user: User,
+  edit db: State,
+  now: Now,
+  seen: Seen<Review>,
+  reason: Reason,
+) {
+  decide(user, edit db, now, seen, :returned(reason))
+}
+
+fn decide(user: User, edit db: State, now: Moment, seen: Seen<Review>, status: Status) {
+  (employee_id, number) = (seen.value.employee_id, seen.value.report.number)
+  saved = access.report_to_decide(db, user, employee_id, number)
+  if saved.status is :returned(_) { fail calls.invalid("That report has already been returned.") }
+  if saved.status == status { fail calls.invalid("That report has already been accepted.") }
+  seen.check_unchanged(
+    review_of(user, db, now, employee_id, number),
+    message: "This report, or what it would regrade, has changed. Please look at it again.",
+  )
+
+  report = state.Report { ..saved, status, decided: Signature { clerk_id: user.id, at: now } }
+  db.reports.put((employee_id, number), Private(employee_id, report))
+}
+
+fn review_of(user: User, db: State, now: Moment, employee_id: Str, number: Int) -> Review {
+  access.permit(user, :payroll)
+  report = sheets.shown(db, number, access.report(db, user, employee_id, number))
+  Review(user, sheets.sheet_of(db, user, employee_id, now), report)
+}

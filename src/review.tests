@@ -1,0 +1,122 @@
+import tasks
+import server/scenarios
+import ../share/absence { dates_of }
+import ../share/changes { summary }
+import ./account { joined }
+import ./main { play }
+import ./office { Office, open_office, own_sheet, send_report }
+import ./people { invited }
+import ./reports
+
+test "a late report regrades just what the clerk was shown, and taking it back undoes that"
+    with scenarios {
+  play(() => {
+    office = open_office()
+    Office { clerk, ann, .. } = office
+    office.record(ann, "2027-02-01 2027-02-02 2027-02-03 2027-02-04 2027-02-05")
+    before = own_sheet(ann).days()
+    late = office.review(ann, send_report(ann, "2026-11-02").number)
+    expect summary(late.changes)
+      == ["2026-11-02 new full", "2027-02-03 full half", "2027-02-05 half unpaid"]
+    expect own_sheet(ann).days() == before
+
+    clerk.send(Server.review.accept(Seen.of(late)))
+    expect changes.between(before, own_sheet(ann).days()) == late.changes
+
+    accepted = office.review(ann, 2)
+    expect summary(accepted.changes)
+      == ["2026-11-02 full gone", "2027-02-03 half full", "2027-02-05 unpaid half"]
+    clerk.send(Server.review.send_back(Seen.of(accepted), :at_work))
+    expect own_sheet(ann).days() == before
+  })
+}
+
+test "a report isn't accepted if its dates or its effect have changed since it was seen"
+    with scenarios {
+  play(() => {
+    office = open_office()
+    Office { clerk, ann, .. } = office
+    seen = office.review(ann, send_report(ann, "2027-02-01").number)
+    if each(true, false) {
+      ann.send(Server.reports.correct(Seen.of(seen.report), dates_of("2027-02-02")))
+    } else {
+      office.record(ann, "2027-02-08 2027-02-09 2027-02-10")
+    }
+
+    expect clerk.send(Server.review.accept(Seen.of(seen))) fails e
+      and e.message.contains("look at it again")
+  })
+}
+
+test "a report that's decided or withdrawn can't be acted on as if it were waiting" with scenarios {
+  play(() => {
+    office = open_office()
+    Office { clerk, ann, .. } = office
+    office.record(ann, "2027-02-01")
+    accepted = office.review(ann, 1)
+    expect clerk.send(Server.review.accept(Seen.of(accepted))) fails e
+      and e.message.contains("already been accepted")
+    for call in [
+      Server.reports.withdraw(Seen.of(accepted.report)),
+      Server.reports.correct(Seen.of(accepted.report), dates_of("2027-02-02")),
+    ] {
+      expect ann.send(call) fails e and e.message.contains("ask payroll to return it")
+    }
+
+    clerk.send(Server.review.send_back(Seen.of(accepted), :on_request))
+    returned = office.review(ann, 1)
+    expect clerk.send(Server.review.accept(Seen.of(returned))) fails e
+      and e.message.contains("already been returned")
+    ann.send(Server.reports.withdraw(Seen.of(returned.report)))
+    expect clerk.send(Server.review.accept(Seen.of(returned))) fails e
+      and e.message == "That report has been withdrawn."
+  })
+}
+
+test "only a clerk decides, and a clerk's own report needs another" with scenarios {
+  play(() => {
+    office = open_office()
+    Office { admin, clerk, ann } = office
+    own = office.review(clerk, send_report(clerk, "2027-02-01").number)
+    expect not own.may_decide
+    for call in [
+      Server.review.accept(Seen.of(own)),
+      Server.review.send_back(Seen.of(own), :at_work),
+    ] {
+      expect clerk.send(call) fails e
+        and e.message == "Another clerk has to decide your own report."
+      expect admin.send(call) fails e and e.message == "Only a payroll clerk can do that."
+      expect ann.send(call) fails e and e.message == "Only a payroll clerk can do that."
+    }
+
+    (second, _) = invited("sam", :clerk)
+    second.send(Server.review.accept(Seen.of(second.send(Server.review.queue())[0])))
+    expect own_sheet(clerk).reports[0].decided?.clerk == "sam"
+  })
+}
+
+test "if a clerk accepts as the employee withdraws, exactly one of them succeeds" with scenarios {
+  play(() => {
+    office = open_office()
+    seen = office.review(office.ann, send_report(office.ann, "2027-02-01").number)
+    statuses = simulate(only: [], () => tasks.map_index(2, i => {
+      if i == 0 {
+        return office.clerk.post_call(Server.review.accept(Seen.of(seen))).status()
+      }
+
+      office.ann.post_call(Server.reports.withdraw(Seen.of(seen.report))).status()
+    }))
+
+    expect (statuses[0] == 200) != (statuses[1] == 200)
+    expect own_sheet(office.ann).days().is_empty() == (statuses[1] == 200)
+  })
+}
+
+test "one employee's days use none of another's allowance" with scenarios {
+  play(() => {
+    (office, bo) = (open_office(), joined("bo"))
+    office.record(office.ann, "2027-02-01 2027-02-02 2027-02-03")
+    expect summary(office.review(bo, send_report(bo, "2027-02-04").number).changes)
+      == ["2027-02-04 new full"]
+  })
+}
