@@ -1,6 +1,7 @@
+import test_tabs { css, open_blank_tab }
 import server/scenarios { wait }
 import ../share/absence { on }
-import ./account { signed_in }
+import ./account { sign_in_by_form, signed_in }
 import ./main { play }
 import ./people { invited }
 import ./roles { Role }
@@ -60,5 +61,52 @@ test "a change starts after the employer's today, and stays once it has" with sc
     wait(1h)
     expect admin.send(Server.allowance.cancel(Seen.of(change))) fails e
       and e.message == "That change has already started."
+  })
+}
+
+// ## Through the page
+
+test "an employee sees the allowance that an admin sets, corrects and changes"
+    with scenarios, test_tabs {
+  play(() => {
+    (office, ann) = (signed_in("admin").open_tab("/allowance"), invited("ann").0)
+    office.type("Days at full pay", "400")
+    office.type("Days at half pay", "10")
+    office.click("Set the allowance")
+    expect office.is_visible("Enter a number of days from 0 to 366.")
+    office.type("Days at full pay", "40")
+    office.click("Set the allowance")
+    office.click("Correct")
+    office.type("Days at full pay", "20")
+    office.click("Save")
+    for (starts, full) in [("2027-06-01", "30"), ("2027-03-02", "25"), ("2027-04-01", "1")] {
+      office.click("Schedule a change")
+      office.type("Starts on", starts)
+      office.type("Days at full pay", full)
+      office.type("Days at half pay", "5")
+      office.click("Schedule")
+    }
+
+    office.click("Cancel the change on Apr 1, 2027")
+    expect office.texts(css(".stats dd")) == ["20 days", "10 days", "No pay"]
+    office.close()
+    wait(24h)
+
+    tab = ann.open_tab("/allowance")
+    expect tab.texts(css(".stats dd")) == ["25 days", "5 days", "No pay"]
+    expect tab.texts(css(".list small"))
+      == ["From the beginning", "From Mar 2, 2027", "From Jun 1, 2027"]
+    expect tab.count(css("main button")) == 0
+  })
+}
+
+test "an admin is offered the time zone that they're in" with scenarios, test_tabs {
+  play(() => {
+    tab = open_blank_tab()
+    tab.set_time_zone("Asia/Tokyo")
+    tab.visit("/allowance")
+    sign_in_by_form(tab, "admin", "a-password")
+    tab.click("Use Asia/Tokyo")
+    expect tab.is_visible("A new day starts at midnight in Asia/Tokyo.")
   })
 }

@@ -22,6 +22,7 @@ pub view Shell(children: view()) in Layout {
       <Brand/>
       <nav>
         <NavLink section=""><Icon name={icons.calendar_days}/>"My sheet"</NavLink>
+        <NavLink section="allowance"><Icon name={icons.scale}/>"Allowance"</NavLink>
         if @me.duties.has(:invite) {
           <NavLink section="people"><Icon name={icons.users}/>"People"</NavLink>
         }
