@@ -1,0 +1,42 @@
+import ./absence { dates_of, on }
+import ./grading { allowing, grade }
+import ./policy { Amendment }
+
+fn sample_days() -> List<Day> {
+  grade(
+    dates_of("2026-03-01 2026-06-05 2026-06-08 2026-11-02 2026-11-03 2026-11-04"),
+    allowing(4, 1),
+  )
+}
+
+fn steps_for(policy: Policy) -> List<Text> {
+  outlook(sample_days(), policy, on("2027-03-01"))
+    .map(step => "{step.date} {step.full.left()} {step.half.left()}")
+}
+
+expect comes_back(on("2027-02-28")) == on("2028-02-28")
+expect comes_back(on("2028-02-29")) == on("2029-03-01")
+
+test "paid days come back in groups, leaving out the unpaid and those that are already back" {
+  expect comebacks(sample_days(), on("2027-03-01")) == [
+    Comeback { pay: :full, used: dates_of("2026-06-05 2026-06-08") },
+    Comeback { pay: :full, used: dates_of("2026-11-02") },
+    Comeback { pay: :half, used: dates_of("2026-11-03") },
+  ]
+}
+
+test "the outlook steps up as each day comes back" {
+  expect steps_for(allowing(4, 1))
+    == ["2027-03-01 1 0", "2027-06-05 2 0", "2027-06-08 3 0", "2027-11-02 4 0", "2027-11-03 4 1"]
+}
+
+test "after a cut, a day that comes back frees nothing until fewer are used than allowed" {
+  var policy = allowing(4, 1)
+  policy.amendments.push(Amendment {
+    starts: on("2027-04-01"),
+    allowance: Allowance { full: 2, half: 1 },
+  })
+
+  expect steps_for(policy)
+    == ["2027-03-01 1 0", "2027-04-01 0 0", "2027-06-08 1 0", "2027-11-02 2 0", "2027-11-03 2 1"]
+}
