@@ -1,6 +1,7 @@
 // One employee's sheet, as the server sends it. No grade is saved, so none can go out of date.
 import time { Date }
 import ./absence { Dates, Status }
+import ./balance { Balance, balance_on }
 import ./changes { Change }
 import ./grading { Day, grade }
 import ./policy { Policy }
@@ -18,9 +19,20 @@ pub fn Sheet.dates_with(self, status: Status) -> List<Date> {
 // The accepted days, with their pay.
 pub fn Sheet.days(self) -> List<Day> { grade(@dates_with(:accepted), @policy) }
 
+// What's left for the next sick day after these. That's today, unless today is among them.
+pub fn Sheet.balance_after(self, days: [Day]) -> Balance {
+  after_last = days.last()?.date.plus_days(1) else @today
+  balance_on(days, @policy, max(@today, after_last))
+}
+
+// The days as they would be if these dates were accepted too.
+pub fn Sheet.days_with(self, dates: [Date]) -> List<Day> {
+  grade(@dates_with(:accepted) + dates, @policy)
+}
+
 // What would change if these dates were accepted.
 pub fn Sheet.if_added(self, dates: [Date]) -> List<Change> {
-  changes.between(@days(), grade(@dates_with(:accepted) + dates, @policy))
+  changes.between(@days(), @days_with(dates))
 }
 
 // What would change if these dates were no longer accepted.

@@ -1,0 +1,80 @@
+// These read back what a sheet shows. The allowance is three full-pay days and two half-pay days.
+import test_tabs { css }
+import server/scenarios { wait }
+import ./main { play }
+import ./office { Office, open_office, send_report }
+
+// Ann's first day has come back. Of the rest, three get full pay and the last gets half pay.
+fn office_with_history() -> Office {
+  office = open_office()
+  office.record(office.ann, "2027-02-25 2027-02-26")
+  office.record(office.ann, "2026-02-25 2026-06-09 2026-06-10")
+  office
+}
+
+test "a new employee has the whole allowance" with scenarios, test_tabs {
+  play(() => {
+    tab = open_office().ann.open_tab("/")
+    expect tab.texts(css(".standing strong")) == ["Full pay", "3 days", "2 days"]
+    expect tab.has_text(css("main"), "the whole allowance is there")
+  })
+}
+
+test "a sheet shows what's left, and counts a waiting day apart" with scenarios, test_tabs {
+  play(() => {
+    office = office_with_history()
+    _ = send_report(office.ann, "2027-01-04")
+    tab = office.ann.open_tab("/")
+    expect tab.texts(css(".standing strong")) == ["Half pay", "0 days", "1 day"]
+    expect tab.texts(css(".standing small")) == ["3 of 3 used", "1 of 2 used"]
+    expect tab.attribute(css(".pay-half .gauge div"), "style") == "width: 50%;"
+    expect tab.is_visible(
+      "This leaves out 1 day waiting for payroll. If accepted, that would leave 0 days at full pay and 0 at half pay."
+    )
+  })
+}
+
+test "a sick day that's accepted for today is already used" with scenarios, test_tabs {
+  play(() => {
+    office = office_with_history()
+    office.record(office.ann, "2027-03-01")
+    tab = office.ann.open_tab("/")
+    expect tab.is_visible("Another sick day would get")
+    expect tab.texts(css(".standing strong")) == ["No pay", "0 days", "0 days"]
+  })
+}
+
+test "the list and the chart show when each used day comes back" with scenarios, test_tabs {
+  play(() => {
+    tab = office_with_history().ann.open_tab("/")
+    expect tab.texts(css(".comebacks li span")) == [
+      "Jun 9 – Jun 10, 2027",
+      "Full pay",
+      "Feb 25, 2028",
+      "Full pay",
+      "Feb 26, 2028",
+      "Half pay",
+    ]
+    expect tab.texts(css(".comebacks li b")) == ["+2 days", "+1 day", "+1 day"]
+
+    // Each step has its half-pay days above its full-pay days. Those for June 9, which is 100 days
+    // off, and for February 25 last one day, and have no room for figures.
+    expect tab.texts(css(".step span")) == ["1", "1", "2", "2", "3"]
+    expect tab.attribute(css(".step:first-child"), "style") == "width: 25%;"
+    expect tab.attribute(css(".step:nth-child(3) .pay-full"), "style") == "height: 40%;"
+    expect tab.attribute(css(".step:nth-child(3)"), "aria-label")
+      == "From Jun 10, 2027: 2 days at full pay and 1 at half pay"
+  })
+}
+
+test "a sheet that's left open overnight shows a day that has come back" with scenarios, test_tabs {
+  play(() => {
+    office = open_office()
+    office.record(office.ann, "2026-03-02")
+    wait(14h + 50m)
+    tab = office.ann.open_tab("/")
+    expect tab.texts(css(".pot strong")) == ["2 days", "2 days"]
+    wait(30m)
+    expect tab.texts(css(".pot strong")) == ["3 days", "2 days"]
+  })
+}
