@@ -1,5 +1,6 @@
 // The workplace that most scenes start from. They begin on Monday, March 1, 2027.
 import calls { Seen }
+import test_tabs { BrowserTab, css }
 import server/scenarios { TestClient }
 import ../share/absence { dates_of }
 import ../share/policy { Allowance }
@@ -38,4 +39,12 @@ pub fn Office.review(self, employee: TestClient, number: Int) -> Review {
 pub fn Office.record(self, employee: TestClient, dates: Str) {
   seen = @review(employee, send_report(employee, dates).number)
   @clerk.send(Server.review.accept(Seen.of(seen)))
+}
+
+// Each row of the table that's on the screen, with a bar between its cells.
+pub fn table_rows(tab: BrowserTab) -> List<Text> {
+  List.filled_by(
+    tab.count(css("tbody tr")),
+    i => tab.texts(css("tbody tr:nth-child({i + 1}) > *")).join(" | "),
+  )
 }

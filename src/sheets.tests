@@ -2,7 +2,7 @@
 import test_tabs { css }
 import server/scenarios { wait }
 import ./main { play }
-import ./office { Office, open_office, send_report }
+import ./office { Office, open_office, send_report, table_rows }
 
 // Ann's first day has come back. Of the rest, three get full pay and the last gets half pay.
 fn office_with_history() -> Office {
@@ -76,5 +76,46 @@ test "a sheet that's left open overnight shows a day that has come back" with sc
     expect tab.texts(css(".pot strong")) == ["2 days", "2 days"]
     wait(30m)
     expect tab.texts(css(".pot strong")) == ["3 days", "2 days"]
+  })
+}
+
+test "the calendar shades the year before the chosen day, and explains its pay"
+    with scenarios, test_tabs {
+  play(() => {
+    office = office_with_history()
+    _ = send_report(office.ann, "2027-01-04")
+    tab = office.ann.open_tab("/")
+    expect tab.texts(css(".year button")) == ["F", "½", "F", "F"]
+    expect tab.count(css(".year .counted")) == 363  // March 2 to February 28, less the waiting day
+
+    // The first row has the days' numbers, and each row begins with its month's name.
+    expect tab.attribute(css(".month:nth-child(4) > :nth-child(5)"), "aria-label")
+      == "Jan 4, 2027: waiting"
+
+    tab.click("Feb 26, 2027: half pay")
+    expect tab.texts(css(".explanation")) == [
+      "Feb 26, 2027 gets half pay. The year before it used 3 of 3 full-pay days and 0 of 2 half-pay days. It stops counting on Feb 26, 2028.",
+    ]
+    expect tab.count(css(".year button")) == 5 and tab.count(css(".year button.counted")) == 3
+    expect tab.count(css(".month:last-child .counted")) == 2  // February 27 and 28, 2026
+  })
+}
+
+test "the table gives each day's pay and the reason for it, newest first"
+    with scenarios, test_tabs {
+  play(() => {
+    office = office_with_history()
+    office.record(office.ann, "2027-02-27 2027-02-28")
+    tab = office.ann.open_tab("/")
+    tab.click("Day by day")
+    expect table_rows(tab) == [
+      "Sun, Feb 28, 2027 | No pay | 3 of 3 | 2 of 2 | Nothing used",
+      "Sat, Feb 27, 2027 | Half pay | 3 of 3 | 1 of 2 | Feb 27, 2028",
+      "Fri, Feb 26, 2027 | Half pay | 3 of 3 | 0 of 2 | Feb 26, 2028",
+      "Thu, Feb 25, 2027 | Full pay | 2 of 3 | 0 of 2 | Feb 25, 2028",
+      "Wed, Jun 10, 2026 | Full pay | 2 of 3 | 0 of 2 | Jun 10, 2027",
+      "Tue, Jun 9, 2026 | Full pay | 1 of 3 | 0 of 2 | Jun 9, 2027",
+      "Wed, Feb 25, 2026 | Full pay | 0 of 3 | 0 of 2 | Feb 25, 2027",
+    ]
   })
 }

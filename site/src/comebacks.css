@@ -5,7 +5,7 @@ figure { flex: 3 1 22rem; min-width: 0; margin: 0; container-type: inline-size }
 
 .plot { display: flex; height: 11rem; border-bottom: 1px solid var(--input); print-color-adjust: exact }
 .step { display: flex; flex-direction: column; justify-content: end; overflow: hidden }
-.step > div { display: grid; place-items: center; background: var(--pay-tint); box-shadow: inset 0 2px var(--pay); color: var(--pay-ink); font-size: .8rem; font-weight: 600; line-height: 1 }
+.step > div { display: grid; place-items: center; background: color-mix(in srgb, var(--pay) 30%, var(--pay-tint)); color: var(--foreground); font-size: .8rem; font-weight: 600; line-height: 1 }
 .step:hover > div { background: var(--pay); color: var(--on-pay) }
 .slim span { display: none }
 

@@ -5,6 +5,7 @@ import ../../src/sheets
 import ./allowance_screen { NoAllowanceYet }
 import ./comebacks { Comebacks }
 import ./shell { Shell }
+import ./sick_days { SickDays }
 import ./standing { Standing }
 
 view MySheet() at "/" in Shell {
@@ -18,6 +19,7 @@ view MySheet() at "/" in Shell {
     </header>
     <Standing sheet={sheet}/>
     <Comebacks sheet={sheet}/>
+    <SickDays sheet={sheet}/>
   } else {
     <h1>"Welcome"</h1>
     <NoAllowanceYet may_set={@me.duties.has(:set_policy)}/>

@@ -6,7 +6,7 @@ strong { font-size: 1.9rem; font-weight: 650; line-height: 1.2; letter-spacing: 
 .pot span, .pot small { color: var(--muted-foreground) }
 .gauge { height: .5rem; margin-block: .25rem; border-radius: 1rem; background: var(--accent); overflow: hidden }
 .gauge div { height: 100%; background: var(--pay) }
-.if-accepted { grid-column: 1 / -1 }
+.if-accepted { grid-column: 1 / -1; max-width: none }
 
 @media (width < 44rem) {
   .standing { grid-template-columns: 1fr 1fr }

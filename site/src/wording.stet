@@ -23,6 +23,10 @@ pub fn left_text(balance: Balance) -> Text {
   "{day_count(balance.full.left())} at full pay and {balance.half.left()} at half pay"
 }
 
+pub fn with_weekday(date: Date) -> Text {
+  "{locale.date(date, :short_weekday)}, {locale.date(date)}"
+}
+
 // The first and last of some dates that are in order, as in "Feb 1 – Feb 5, 2027".
 pub fn span(dates: [Date]) -> Text {
   (first, last) = (dates[0], dates[dates.size - 1])
