@@ -1,5 +1,6 @@
 import tasks
-import server/scenarios { TestClient, anonymous, kill, start }
+import test_tabs { css }
+import server/scenarios { TestClient, anonymous, kill, start, wait }
 import ../share/absence { dates_of }
 import ./account { joined }
 import ./main { play }
@@ -78,5 +79,77 @@ test "a report is saved once, even if the server crashes or its disk fails" with
     kill()
     start([])
     expect own_sheet(ann).dates_with(:waiting) == dates_of("2027-02-01")
+  })
+}
+
+// ## Through the page
+
+test "an employee picks days, sees their pay and what they'd regrade, and sends them"
+    with scenarios, test_tabs {
+  play(() => {
+    office = open_office()
+    office.record(office.ann, "2027-02-15 2027-02-16")
+    tab = office.ann.open_tab("/")
+    tab.click("Report sick days")
+    for label in ["Send to payroll", "Feb 15, 2027", "Mar 2, 2027", "Later month"] {
+      expect tab.is_disabled(label)
+    }
+
+    for label in [
+      "Mar 1, 2027", "Feb 1, 2027", "Feb 2, 2027", "Feb 2, 2027", "Earlier month", "Jan 29, 2027",
+    ] {
+      tab.click(label)
+    }
+
+    expect tab.texts(css(".own-days strong")) == ["2 days at full pay", "1 day at half pay"]
+    expect tab.texts(css(".own-days li")) == ["Fri, Jan 29", "Mon, Feb 1", "Mon, Mar 1"]
+    expect tab.texts(css(".changes span")) == ["Tue, Feb 16, 2027", "Full pay", "Half pay"]
+    expect tab.is_visible("You'd have 0 days at full pay and 0 at half pay left.")
+
+    tab.set_network(each(:ok, :lost_request(1), :lost_reply(1), :repeat(5s)))
+    tab.click("Send to payroll")
+    wait(45s)
+    expect tab.address() == "/"
+    expect own_sheet(office.ann).dates_with(:waiting)
+      == dates_of("2027-01-29 2027-02-01 2027-03-01")
+  })
+}
+
+test "a stretch adds just the working days that aren't reported yet" with scenarios, test_tabs {
+  play(() => {
+    ann = open_office().ann
+    _ = send_report(ann, "2026-11-03")
+    tab = ann.open_tab("/report")
+    tab.click("Off for longer, or a while ago?")
+    tab.type("First day off", "2026-10-30")
+    for (last, message) in [
+      ("2026-10-29", "That's before the first day."),
+      ("2027-03-02", "That day hasn't come yet."),
+    ] {
+      tab.type("Last day off", last)
+      tab.click("Add these days")
+      expect tab.is_visible(message)
+    }
+
+    tab.type("Last day off", "2026-11-04")
+    for label in ["Mon", "Sat", "Add these days", "Send to payroll"] { tab.click(label) }
+    expect own_sheet(ann).reports[1].dates == dates_of("2026-10-30 2026-10-31 2026-11-04")
+  })
+}
+
+test "a correction starts from the report's days, and doesn't replace a newer one unseen"
+    with scenarios, test_tabs {
+  play(() => {
+    ann = open_office().ann
+    sent = send_report(ann, "2026-11-03 2026-11-04")
+    tab = ann.open_tab("/report/1")
+    tab.click("Nov 3, 2026")
+    ann.send(Server.reports.correct(Seen.of(sent), dates_of("2026-11-10")))
+    wait(5s)
+    tab.click("Send to payroll")
+    expect tab.has_text(css("body"), "has changed since")
+    expect own_sheet(ann).dates_with(:waiting) == dates_of("2026-11-10")
+    tab.click("Send to payroll")
+    expect own_sheet(ann).dates_with(:waiting) == dates_of("2026-11-04")
   })
 }

@@ -6,6 +6,7 @@ import ./layout { Entrance }
 import ./account_screen
 import ./allowance_screen
 import ./people_screen
+import ./report_screens
 import ./reset_screens
 import ./sheet_screen
 import ./sign_in { SignInForm }

@@ -1,4 +1,5 @@
 // An employee's own sheet.
+import icons { Icon }
 import locale
 import ../../src/account
 import ../../src/sheets
@@ -16,6 +17,7 @@ view MySheet() at "/" in Shell {
   if @mine is some(sheet) {
     <header>
       <hgroup><h1>"My sheet"</h1><p>{locale.date(sheet.today, :full)}</p></hgroup>
+      <a class="button primary" href="/report"><Icon name={icons.plus}/>"Report sick days"</a>
     </header>
     <Standing sheet={sheet}/>
     <Comebacks sheet={sheet}/>

@@ -1,0 +1,129 @@
+// Two months of a calendar in which to tick days, and a form that ticks a whole stretch.
+import calls
+import icons { Icon }
+import locale
+import time { Date, YearMonth }
+import ../../share/absence { earliest_reportable }
+import ./layout { Field }
+
+// `taken` has the dates that are on the employee's other reports.
+pub view DayPicker(edit chosen: List<Date>, taken: [Date], today: Date) {
+  var last_month = (@chosen.max() else today).year_month()
+  live first_month = months_on(@last_month, -1)
+
+  fn toggle(date: Date) {
+    if @chosen.has(date) { @chosen.retain(other => other != date) } else { @chosen.push(date) }
+  }
+
+  fn add(dates: [Date]) {
+    for date in dates {
+      if not @chosen.has(date) { @chosen.push(date) }
+    }
+
+    @last_month = dates.last()?.year_month() else @last_month
+  }
+
+  <div class="card stack">
+    <div class="months">
+      <button
+        class="ghost icon earlier"
+        aria-label="Earlier month"
+        disabled={@first_month <= earliest_reportable(today).year_month()}
+        on.click={@last_month = @first_month}
+      >
+        <Icon name={icons.chevron_left}/>
+      </button>
+      <button
+        class="ghost icon later"
+        aria-label="Later month"
+        disabled={@last_month >= today.year_month()}
+        on.click={@last_month = months_on(@last_month, 1)}
+      >
+        <Icon name={icons.chevron_right}/>
+      </button>
+      for i, month in [@first_month, @last_month] key i {
+        <Month
+          month={month}
+          chosen={@chosen}
+          taken={taken}
+          today={today}
+          on.toggle={toggle(value)}
+        />
+      }
+    </div>
+    <StretchForm taken={taken} today={today} on.add={add(value)}/>
+  </div>
+}
+
+fn months_on(month: YearMonth, count: Int) -> YearMonth {
+  month.plus_months(count) else panic("the picker stays near today")
+}
+
+view Month(month: YearMonth, chosen: [Date], taken: [Date], today: Date, on.toggle: Date) {
+  <div class="month">
+    <h2>{locale.date(month.first_day(), :month_and_year)}</h2>
+    for weekday in 1..=7 { <small>{locale.weekday_name(weekday, short: true)}</small> }
+    for date in month.first_day().through(month.last_day()) key date.day {
+      <button
+        class="plain day"
+        class.taken={taken.has(date)}
+        class.weekend={date.weekday() > 5}
+        style.grid-column="{date.weekday()}"
+        aria-label={locale.date(date)}
+        aria-pressed={chosen.has(date) and not taken.has(date)}
+        aria-current={if date == today { "date" }}
+        disabled={taken.has(date) or not (earliest_reportable(today) <= date <= today)}
+        on.click={on.toggle(date)}
+      >
+        "{date.day}"
+      </button>
+    }
+  </div>
+}
+
+view StretchForm(taken: [Date], today: Date, on.add: List<Date>) {
+  var works = List.filled_by(7, index => index < 5)
+
+  fn add(first: Date, last: Date) {
+    if first < earliest_reportable(today) {
+      fail calls.invalid("A report can only go back three years.", field: "first")
+    }
+
+    if last > today {
+      fail calls.invalid("That day hasn't come yet.", field: "last")
+    }
+
+    if last < first {
+      fail calls.invalid("That's before the first day.", field: "last")
+    }
+
+    dates = first.through(last).filter(date => @works[date.weekday() - 1] and not taken.has(date))
+    if dates.is_empty() {
+      fail calls.invalid("That stretch has no working days left to report.")
+    }
+
+    on.add(dates)
+  }
+
+  <details>
+    <summary>"Off for longer, or a while ago?"</summary>
+    <form on.submit={add(form)} data-never-store="">
+      <div class="ends">
+        <Field label="First day off" name="first" type="date" required/>
+        <Field label="Last day off" name="last" type="date" required/>
+      </div>
+      <fieldset>
+        <legend>"Days that you work"</legend>
+        <div class="row">
+          for weekday in 1..=7 {
+            <label>
+              <input type="checkbox" checked={edit @works[weekday - 1]}/>
+              {locale.weekday_name(weekday, short: true)}
+            </label>
+          }
+        </div>
+      </fieldset>
+      <div><button>"Add these days"</button></div>
+    </form>
+  </details>
+}
