@@ -17,6 +17,7 @@ test "each route keeps users apart" with scenarios {
   set_time_limit(5m)
   access_test.run(play_with_allowance, set_up_users, [
     :shared("/_calls/account/join"),
+    :shared("/_calls/account/my_clerks"),
     :shared("/_calls/reset/*"),
     :shared("/_calls/allowance/terms"),
   ])

@@ -18,6 +18,14 @@ export query me(user: User, db: State) -> Me {
   Me { name: name_of(db, user.id), role, duties: Duty.all.filter(duty => access.may(user, duty)) }
 }
 
+// The names of the other people who can see the user's sheet.
+export query my_clerks(user: User) -> List<Text> {
+  everyone = database.members().list().items
+  clerks =
+    everyone.filter(it => it.role == Role.clerk.rank() and not it.disabled and it.id != user.id)
+  clerks.map(clerk => name_of(database.state(), clerk.id))
+}
+
 // The page calls this twice: the first call mails a code, and the second brings it. Without that, a
 // stranger could take someone's address, and be given their records by staff who go by it. The
 // function that's passed last runs in the transaction that adds the user. It can refuse them or

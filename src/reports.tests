@@ -5,6 +5,7 @@ import ../share/absence { dates_of }
 import ./account { joined }
 import ./main { play }
 import ./office { Office, open_office, own_sheet, send_report }
+import ./review
 
 fn refusal(employee: TestClient, dates: Str) -> Text {
   employee.send(Server.reports.send(dates_of(dates))) catch e { return e.message }
@@ -151,5 +152,34 @@ test "a correction starts from the report's days, and doesn't replace a newer on
     expect own_sheet(ann).dates_with(:waiting) == dates_of("2026-11-10")
     tab.click("Send to payroll")
     expect own_sheet(ann).dates_with(:waiting) == dates_of("2026-11-04")
+  })
+}
+
+test "an employee sees why a report was returned, sends it again, and withdraws it"
+    with scenarios, test_tabs {
+  play(() => {
+    office = open_office()
+    office.record(office.ann, "2027-01-04")
+    seen = office.review(office.ann, send_report(office.ann, "2027-02-05 2027-02-06").number)
+    tab = office.ann.open_tab("/")
+    office.clerk.send(Server.review.send_back(Seen.of(seen), :not_working_day))
+    wait(5s)
+    expect tab.texts(css(".open-reports li > div > *")) == [
+      "Feb 5 – Feb 6, 2027",
+      "Returned",
+      "2 days · Returned by pat on Mar 1, 2027",
+      "“A date isn't one of your working days.”",
+    ]
+
+    for label in ["Correct Feb 5 – Feb 6, 2027", "Feb 6, 2027", "Send to payroll"] {
+      tab.click(label)
+    }
+
+    expect tab.texts(css(".open-reports li > div > *"))
+      == ["Feb 5, 2027", "Waiting", "1 day · Sent on Mar 1, 2027"]
+
+    tab.click("Withdraw Feb 5, 2027")
+    tab.click("Withdraw it")
+    expect not tab.is_visible("Open reports") and own_sheet(office.ann).reports.size == 1
   })
 }

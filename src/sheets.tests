@@ -3,6 +3,7 @@ import test_tabs { css }
 import server/scenarios { wait }
 import ./main { play }
 import ./office { Office, open_office, send_report, table_rows }
+import ./people { invited }
 
 // Ann's first day has come back. Of the rest, three get full pay and the last gets half pay.
 fn office_with_history() -> Office {
@@ -117,5 +118,16 @@ test "the table gives each day's pay and the reason for it, newest first"
       "Tue, Jun 9, 2026 | Full pay | 1 of 3 | 0 of 2 | Jun 9, 2027",
       "Wed, Feb 25, 2026 | Full pay | 0 of 3 | 0 of 2 | Feb 25, 2027",
     ]
+  })
+}
+
+test "a sheet names the clerks who can see it, and tells a lone clerk why theirs will wait"
+    with scenarios, test_tabs {
+  play(() => {
+    (office, (_, sam_id)) = (open_office(), invited("sam", :clerk))
+    expect office.ann.open_tab("/").has_text(css("hgroup"), "Only you, pat, and sam can see this")
+    office.admin.send(Server.people.set_disabled(sam_id, true))
+    expect office.ann.open_tab("/").has_text(css("hgroup"), "Only you and pat can see this")
+    expect office.clerk.open_tab("/").has_text(css(".alert"), "until there's a second clerk")
   })
 }

@@ -4,6 +4,7 @@ import time { Date }
 import ../../share/balance { Balance }
 import ../../share/grading { Pay }
 import ../../share/policy { Allowance }
+import ../../share/sheet { Report }
 
 pub fn day_count(count: Int) -> Text { count.with_noun("day", "days") }
 
@@ -32,4 +33,10 @@ pub fn span(dates: [Date]) -> Text {
   (first, last) = (dates[0], dates[dates.size - 1])
   if first == last { return locale.date(first) }
   "{locale.date(first, if first.year == last.year { :month_and_day } else { :medium })} – {locale.date(last)}"
+}
+
+pub fn last_step(report: Report) -> Text {
+  signed = report.decided else return "Sent on {locale.moment_date(report.sent_at)}"
+  verb = if report.status is :accepted { "Accepted" } else { "Returned" }
+  "{verb} by {signed.clerk} on {locale.moment_date(signed.at)}"
 }
