@@ -45,6 +45,14 @@ export query queue(user: User, db: State, now: Now) -> List<Review> {
   waiting.sorted_by(review => review.report.dates[0])
 }
 
+// How many reports the user could decide now, which is 0 for anyone but a clerk.
+export query to_decide(user: User, db: State) -> Int {
+  if not access.may(user, :payroll) { return 0 }
+  db.reports.all().values().count(stored => {
+    access.may_decide(user, stored.owner) and access.open(user, stored)?.status is some(:waiting)
+  })
+}
+
 export query one(user: User, db: State, now: Now, employee_id: Text, number: Int) -> Review {
   review_of(user, db, now, employee_id, number)
 }

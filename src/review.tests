@@ -1,10 +1,11 @@
 import tasks
-import server/scenarios
+import test_tabs { css }
+import server/scenarios { wait }
 import ../share/absence { dates_of }
 import ../share/changes { summary }
 import ./account { joined }
 import ./main { play }
-import ./office { Office, open_office, own_sheet, send_report }
+import ./office { Office, open_office, own_sheet, send_report, table_rows }
 import ./people { invited }
 import ./reports
 
@@ -118,5 +119,70 @@ test "one employee's days use none of another's allowance" with scenarios {
     office.record(office.ann, "2027-02-01 2027-02-02 2027-02-03")
     expect summary(office.review(bo, send_report(bo, "2027-02-04").number).changes)
       == ["2027-02-04 new full"]
+  })
+}
+
+// ## Through the page
+
+test "a clerk sees what a late report would regrade, and accepts it once"
+    with scenarios, test_tabs {
+  play(() => {
+    (office, bo) = (open_office(), joined("bo"))
+    office.record(bo, "2027-02-01 2027-02-02 2027-02-03 2027-02-04")
+    _ = send_report(office.ann, "2027-01-11")
+    _ = send_report(bo, "2026-12-31 2027-01-04")
+    (desk, bos_tab) = (office.clerk.open_tab("/review"), bo.open_tab("/"))
+    expect desk.texts(css("nav .badge")) == ["2"]
+    expect table_rows(desk) == [
+      "bo | Dec 31, 2026 – Jan 4, 2027 | Mar 1, 2027 | 2 | 3 days",
+      "ann | Jan 11, 2027 | Mar 1, 2027 | 1 | Nothing",
+    ]
+
+    desk.click("bo")
+    expect desk.texts(css(".own-days strong")) == ["2 days at full pay"]
+    expect desk.is_visible("This would regrade 3 days already accepted")
+    expect desk.texts(css(".changes .date"))
+      == ["Tue, Feb 2, 2027", "Wed, Feb 3, 2027", "Thu, Feb 4, 2027"]
+    expect desk.texts(css(".changes .badge:nth-child(2)")) == ["Full pay", "Full pay", "Half pay"]
+    expect desk.texts(css(".changes .badge:last-child")) == ["Half pay", "Half pay", "No pay"]
+
+    desk.set_network(each(:ok, :lost_reply(1)))
+    desk.click("Accept")
+    wait(45s)
+    expect table_rows(desk).size == 1 and desk.texts(css("nav .badge")) == ["1"]
+    expect bos_tab.texts(css(".standing strong")) == ["No pay", "0 days", "0 days"]
+  })
+}
+
+test "Accept is stopped once if the report's effect changes under the clerk's eyes"
+    with scenarios, test_tabs {
+  play(() => {
+    office = open_office()
+    _ = send_report(office.ann, "2027-01-11")
+    desk = office.clerk.open_tab("/review")
+    desk.click("ann")
+    office.record(office.ann, "2027-02-01 2027-02-02 2027-02-03")
+    wait(5s)
+    desk.click("Accept")
+    expect desk.has_text(css("body"), "has changed since")
+    expect own_sheet(office.ann).reports[0].status is :waiting
+    desk.click("Accept")
+    expect desk.is_visible("No reports are waiting.")
+  })
+}
+
+test "a clerk returns a report with a reason, and has no buttons for their own"
+    with scenarios, test_tabs {
+  play(() => {
+    Office { clerk, ann, .. } = open_office()
+    _ = (send_report(ann, "2027-01-11"), send_report(clerk, "2027-01-12"))
+    desk = clerk.open_tab("/review")
+    for label in ["ann", "Return", Reason.other_leave.text, "Return it"] { desk.click(label) }
+    expect own_sheet(ann).reports[0].status == :returned(:other_leave)
+
+    desk.click(css("td a"))
+    expect desk.is_visible("Another clerk has to decide your own report.")
+    expect desk.count(css("main button, nav .badge")) == 0
+    expect ann.open_tab("/review").is_visible("Only a payroll clerk can do that.")
   })
 }

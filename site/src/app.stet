@@ -8,6 +8,7 @@ import ./allowance_screen
 import ./people_screen
 import ./report_screens
 import ./reset_screens
+import ./review_screens
 import ./sheet_screen
 import ./sign_in { SignInForm }
 

@@ -3,6 +3,7 @@ import avatar { Avatar }
 import icons { Icon }
 import router
 import ../../src/account
+import ../../src/review
 import ../../src/roles { Role }
 import ./layout { Brand, Layout }
 
@@ -14,6 +15,7 @@ pub table role_title(role: Role) -> Str {
 
 pub view Shell(children: view()) in Layout {
   live me = await Server.account.me()
+  live to_decide = await Server.review.to_decide()
 
   task live { await Server.follow_changes() }
 
@@ -22,6 +24,12 @@ pub view Shell(children: view()) in Layout {
       <Brand/>
       <nav>
         <NavLink section=""><Icon name={icons.calendar_days}/>"My sheet"</NavLink>
+        if @me.duties.has(:payroll) {
+          <NavLink section="review">
+            <Icon name={icons.inbox}/>"To review"
+            if @to_decide > 0 { <span class="badge primary">"{@to_decide}"</span> }
+          </NavLink>
+        }
         <NavLink section="allowance"><Icon name={icons.scale}/>"Allowance"</NavLink>
         if @me.duties.has(:invite) {
           <NavLink section="people"><Icon name={icons.users}/>"People"</NavLink>

@@ -84,5 +84,5 @@ view DayTable(days: [Day], policy: Policy) {
       }
     }
   </data_table.Table>
-  <data_table.Footer table={@table}/>
+  if @table.page_count > 1 { <data_table.Footer table={@table}/> }
 }
