@@ -11,6 +11,7 @@ import ./reset_screens
 import ./review_screens
 import ./sheet_screen
 import ./sign_in { SignInForm }
+import ./team_screens
 
 // The page's settings, which an ordinary app leaves as they are.
 const config = site.Config {}

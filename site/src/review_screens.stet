@@ -10,10 +10,12 @@ import widgets/dialog { Dialog }
 import widgets/toasts
 import ../../share/absence { Reason }
 import ../../src/review { Review }
+import ../../src/sheets
 import ./badges { StatusBadge }
 import ./effects { OwnDays, Regrades }
 import ./shell { Shell }
 import ./wording { day_count, last_step, span }
+import ./year_grid { YearGrid }
 
 data QueueRow {
   employee_id: Text,
@@ -84,6 +86,7 @@ view Queue() at "/review" in Shell {
 
 view ReviewScreen(employee_id: Text, number: Int) at "/review/{employee_id}/{number}" in Shell {
   live shown = await Server.review.one(employee_id, number)
+  live sheet = await Server.sheets.of_employee(employee_id)
   live report = @shown.report
 
   <title>"Review a report"</title>
@@ -92,6 +95,9 @@ view ReviewScreen(employee_id: Text, number: Int) at "/review/{employee_id}/{num
       <h1>"{@shown.name}'s report"</h1>
       <p><StatusBadge status={@report.status}/>" {span(@report.dates)} · {last_step(@report)}"</p>
     </hgroup>
+    <a class="button" href="/team/{employee_id}">
+      <Icon name={icons.calendar_days}/>"Open their sheet"
+    </a>
   </header>
   if @report.status is :returned(reason) {
     <p class="alert">"This is with {@shown.name}, who was told: “{reason.text}”"</p>
@@ -115,6 +121,7 @@ view ReviewScreen(employee_id: Text, number: Int) at "/review/{employee_id}/{num
       <p class="alert">"Another clerk has to decide your own report."</p>
     }
   }
+  <section><h2>"Their sheet as it stands"</h2><YearGrid sheet={@sheet}/></section>
 }
 
 view Decision(shown: Review) {

@@ -29,6 +29,7 @@ pub view Shell(children: view()) in Layout {
             <Icon name={icons.inbox}/>"To review"
             if @to_decide > 0 { <span class="badge primary">"{@to_decide}"</span> }
           </NavLink>
+          <NavLink section="team"><Icon name={icons.sheet}/>"Sheets"</NavLink>
         }
         <NavLink section="allowance"><Icon name={icons.scale}/>"Allowance"</NavLink>
         if @me.duties.has(:invite) {
