@@ -3,8 +3,9 @@
 import calls
 import server/backend { User }
 import server/private_rows { Private }
+import server/store
 import ./roles { Role }
-import ./state { Report, State }
+import ./state { PayLine, Report, State }
 
 pub type Duty = payroll | set_policy | invite | give_roles
 
@@ -43,11 +44,25 @@ pub fn open<T>(user: User, stored: Private<T>) -> read T? {
 
 // An employee's reports by number, oldest first.
 pub fn reports(db: State, user: User, employee_id: Str) -> Map<Int, Report> {
-  if not may_see(user, employee_id) or not db.names.has(employee_id) { fail calls.not_found() }
+  if not db.names.has(employee_id) { fail calls.not_found() }
+  rows_of(db.reports, user, employee_id)
+}
 
-  var found = Map<Int, Report>()
-  for row in db.reports.all().under(employee_id) {
-    found[row.key().1] = open(user, row.value()) else panic("a report is owned by its employee")
+// An employee's part of each pay run, oldest first.
+pub fn pay_lines(db: State, user: User, employee_id: Str) -> Map<Int, PayLine> {
+  rows_of(db.pay_lines, user, employee_id)
+}
+
+fn rows_of<T: store.Row + Copy + Owned>(
+  rows: store.Table<(Text, Int), Private<T>>,
+  user: User,
+  employee_id: Str,
+) -> Map<Int, T> {
+  if not may_see(user, employee_id) { fail calls.not_found() }
+
+  var found = Map<Int, T>()
+  for row in rows.all().under(employee_id) {
+    found[row.key().1] = open(user, row.value()) else panic("a row is owned by its employee")
   }
 
   found

@@ -8,6 +8,7 @@ import ./account { joined, signed_in }
 import ./allowance
 import ./main { play }
 import ./office { open_office, own_sheet, send_report }
+import ./pay_runs { record_run }
 import ./people { invited }
 import ./reports
 
@@ -49,6 +50,7 @@ test "neither a colleague, an admin nor a former clerk can tell that Ann has bee
     _ = own_sheet(office.ann)  // This puts her id among those that the outsiders will try.
     _ = worlds.secretly(owner: office.ann, outsiders: outsiders, () => {
       office.record(office.ann, "2027-02-01")
+      record_run(office.clerk)
       office.ann.post_call(Server.reports.send(dates_of("2027-02-02")))
     })
 
@@ -86,10 +88,10 @@ fn set_up_users(name: Str) -> Customer {
     people: [user],
     staff: [copy admin, copy clerk],  // They may see every user's data.
     staff_only: [
-      "/_calls/people/*", "/_calls/team/*", "/_calls/review/queue", "/_calls/review/one",
-      "/_calls/review/accept", "/_calls/review/send_back", "/_calls/allowance/set_first",
-      "/_calls/allowance/correct_first", "/_calls/allowance/schedule", "/_calls/allowance/cancel",
-      "/_calls/allowance/set_time_zone",
+      "/_calls/people/*", "/_calls/pay_runs/*", "/_calls/team/*", "/_calls/review/queue",
+      "/_calls/review/one", "/_calls/review/accept", "/_calls/review/send_back",
+      "/_calls/allowance/set_first", "/_calls/allowance/correct_first",
+      "/_calls/allowance/schedule", "/_calls/allowance/cancel", "/_calls/allowance/set_time_zone",
     ],
     refused: [(signed_out, "/_calls/account/me"), (clerk, only_for_admins)],
     leavers: [(leaver, admin.new_call(Server.people.set_disabled(leaver_id, true)))],

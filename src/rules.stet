@@ -8,7 +8,15 @@ pub State is saved_state.Stored {
 
   fn rules(before: State, after: State, edit tx: saved_state.Tx) {
     // A new table won't compile until it's listed here, as a reminder to give it a rule.
-    State { names, reports: _, first_allowance: _, amendments: _, time_zone: _ } = after
+    State {
+      names,
+      reports: _,
+      pay_runs: _,
+      pay_lines: _,
+      first_allowance: _,
+      amendments: _,
+      time_zone: _,
+    } = after
 
     only_own_name = names.all_changes(before.names, (member_id, _, _) => member_id == tx.user_id)
     tx.guard_rule(
@@ -38,6 +46,12 @@ pub State is saved_state.Stored {
     )
     proved require kept_to_past
 
+    kept_runs = tx.keeps_rule(
+      "only a clerk records a pay run, and then it never changes",
+      only_adds_runs(before, after, tx),
+    )
+    proved require kept_runs
+
     kept_terms = tx.keeps_rule(
       "only an admin sets the terms",
       has_same_terms(before, after) or tx.role == Role.admin.rank(),
@@ -58,13 +72,19 @@ pub State is saved_state.Stored {
   }
 
   fn invariants(before: State, after: State, edit checks: saved_state.Checks) {
-    are_owned =
-      after.reports.all_changes(before.reports, (key, _, row) => row is none or row?.owner == key.0)
-    checks.guard_rule("a report is private to its own employee", are_owned)
+    are_owned = after.reports.all_changes(
+      before.reports,
+      (key, _, row) => row is none or row?.owner == key.0,
+    ) and after.pay_lines.all_changes(before.pay_lines, (key, _, row) => row?.owner == key.0)
+    checks.guard_rule("a row is private to its own employee", are_owned)
 
     are_apart =
       after.reports.all_changes(before.reports, (key, _, _) => after.has_no_date_twice(key.0))
     checks.guard_rule("no date is on two of an employee's reports", are_apart)
+
+    are_paid_once =
+      after.pay_lines.all_changes(before.pay_lines, (key, _, _) => after.pays_once(key.0))
+    checks.guard_rule("no day or correction goes to payroll twice", are_paid_once)
   }
 }
 
@@ -96,6 +116,15 @@ fn reports_only_past(before: State, after: State, tx: saved_state.Tx) -> Bool {
   })
 }
 
+fn only_adds_runs(before: State, after: State, tx: saved_state.Tx) -> Bool {
+  is_clerk = tx.role == Role.clerk.rank()
+  after.pay_runs.all_changes(before.pay_runs, (_, old_row, _) => is_clerk and old_row is none)
+    and after.pay_lines.all_changes(
+      before.pay_lines,
+      (_, old_row, _) => is_clerk and old_row is none,
+    )
+}
+
 fn has_same_terms(before: State, after: State) -> Bool {
   after.first_allowance == before.first_allowance
     and after.time_zone == before.time_zone
@@ -117,14 +146,28 @@ fn keeps_first_allowance(before: State, after: State, tx: saved_state.Tx) -> Boo
 fn State.has_no_date_twice(self, employee_id: Str) -> Bool {
   var dates = List<Date>()
   for row in @reports.all().under(employee_id) {
-    if inside(row.value()) is some(report) { dates.extend(report.dates) }
+    if inside(some(row.value())) is some(report) { dates.extend(report.dates) }
   }
 
   Set.of(dates).size == dates.size
 }
 
-// This reads anyone's report, so a claim in main.stet lets only the rules use it.
-fn inside(row: Private<Report>?) -> Report? {
+// Each change has to start from the pay that payroll last had for its day.
+fn State.pays_once(self, employee_id: Str) -> Bool {
+  var paid = Map<Date, Pay>()
+  for row in @pay_lines.all().under(employee_id) {
+    line = inside(some(row.value())) else continue
+    for change in line.changes {
+      if change.from == change.to or change.from != paid.swap_remove(change.date) { return false }
+      if change.to is some(pay) { paid[change.date] = pay }
+    }
+  }
+
+  true
+}
+
+// This reads anyone's row, so a claim in main.stet lets only the rules use it.
+fn inside<T: Copy + Owned>(row: Private<T>?) -> T? {
   stored = try row
   stored.read(private_rows.read_as(stored.owner))
 }

@@ -8,6 +8,8 @@ import server/private_rows { Private }
 import server/saved_state
 import server/store
 import ../share/absence { Dates, Status }
+import ../share/changes { Change }
+import ../share/grading { Pay }
 import ../share/policy { Allowance, Amendment, Policy }
 import ./roles { Role }
 
@@ -24,6 +26,9 @@ pub data Report {
   decided: Signature? = none,
 } where (status is :waiting) == (decided is none)
 
+pub data PayRun { through: Date, recorded: Signature }
+pub data PayLine { changes: List<Change> }
+
 pub data SavedAllowance { allowance: Allowance, set_at: Moment }
 
 // The first allowance covers the past too, so a slip in it could otherwise never be put right.
@@ -36,6 +41,9 @@ pub type State {
   // By employee and number. Each employee's reports are numbered apart, so that a number says
   // nothing about anyone else's.
   pub reports: store.Table<(Text, Int), Private<Report>> = store.Table(),
+
+  pub pay_runs: store.Table<Int, PayRun> = store.Table(),                     // by number
+  pub pay_lines: store.Table<(Text, Int), Private<PayLine>> = store.Table(),  // by employee and run
 
   pub first_allowance: SavedAllowance? = none,
   pub amendments: store.Table<Date, SavedAllowance> = store.Table(),  // by the day that each starts

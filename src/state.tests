@@ -13,12 +13,18 @@ fn report_of(owner: Str, dates: Str, status: Status = :waiting) -> Private<Repor
   Private(owner, Report { dates: dates_of(dates), sent_at: now(), status, decided })
 }
 
+fn add_line(edit current: State, number: Int, from: Pay?, to: Pay?) {
+  line = PayLine { changes: [Change { date: on("2027-02-02"), from, to }] }
+  current.pay_lines.put(("ann", number), Private("ann", line))
+}
+
 // Returns whether the rules let `user_id` make this edit, starting from a State in which Ann has
-// a report that's waiting and one that's accepted.
+// a report that's waiting and one that has been accepted and paid.
 fn is_allowed(user_id: Str, role: Int = 0, make_edit: fn(edit State)) -> Bool {
   var before = State { first_allowance: month_old() }
   before.reports.insert(("ann", 1), report_of("ann", "2027-02-01"))
   before.reports.insert(("ann", 2), report_of("ann", "2027-02-02", :accepted))
+  add_line(edit before, 1, none, :full)
   var after = copy before, tx = saved_state.fake_tx(user_id, now(), role)
   make_edit(edit after)
   saved_state.run_rules(before, after, edit tx)
@@ -79,6 +85,21 @@ test "a report is private to its own employee" {
     "ann",
     current => current.reports.put(("ann", 3), report_of("bo", "2027-02-03")),
   )
+}
+
+test "only a clerk records a pay run, and then it never changes" {
+  role = each(Role.employee, Role.clerk, Role.admin)
+  expect is_allowed("pat", role.rank(), current => add_line(edit current, 2, :full, :half))
+    == (role is :clerk)
+  expect not is_allowed("pat", role.rank(), current => add_line(edit current, 1, none, :half))
+}
+
+test "no day or correction goes to payroll twice" {
+  clerk = Role.clerk.rank()
+  expect not is_allowed("pat", clerk, current => add_line(edit current, 2, none, :full))
+  expect not is_allowed("pat", clerk, current => {
+    for number in [2, 3] { add_line(edit current, number, :full, :half) }
+  })
 }
 
 test "only an admin sets the terms" {

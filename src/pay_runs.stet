@@ -1,0 +1,83 @@
+// A pay run has whatever payroll hasn't been told yet, which is the new days and the corrections.
+import calls { Seen }
+import time { Date }
+import server/backend { Now, User }
+import server/private_rows { Private }
+import ../share/changes { Change }
+import ../share/payroll
+import ../share/sheet { Signed }
+import ./access
+import ./account
+import ./sheets
+import ./state { PayLine, PayRun, Signature, State }
+
+// One employee's part of a run.
+pub data Line { key employee_id: Text, name: Text, changes: List<Change> }
+
+pub data NextRun { through: Date, lines: List<Line> }
+pub data Heading { key number: Int, through: Date, recorded: Signed }
+pub data RecordedRun { heading: Heading, lines: List<Line> }
+
+// `through` is the last day to include, which is today if it's left out.
+export query next(user: User, db: State, now: Now, through: Date?) -> NextRun {
+  next_run(user, db, now, through)
+}
+
+export mutation record(user: User, edit db: State, now: Now, seen: Seen<NextRun>) -> Int {
+  run = next_run(user, db, now, seen.value.through)
+  if run.lines.is_empty() {
+    fail calls.invalid("Everything up to that day is already in a pay run.")
+  }
+
+  seen.check_unchanged(run, message: "This pay run has changed. Please look at it again.")
+
+  number = db.pay_runs.size() + 1
+  recorded = Signature { clerk_id: user.id, at: now }
+  db.pay_runs.insert(number, PayRun { through: run.through, recorded })
+  for line in run.lines {
+    db.pay_lines.insert((line.employee_id, number), Private(line.employee_id, PayLine {
+      changes: line.changes,
+    }))
+  }
+
+  number
+}
+
+export query history(user: User, db: State) -> List<Heading> {
+  access.permit(user, :payroll)
+  db.pay_runs.all().reversed().map(row => heading_of(db, row.key(), row.value()))
+}
+
+export query one(user: User, db: State, number: Int) -> RecordedRun {
+  recorded_run(user, db, number)
+}
+
+fn next_run(user: User, db: State, now: Moment, wanted: Date?) -> NextRun {
+  today = db.today(now)
+  var run = NextRun { through: min(wanted else today, today), lines: [] }
+  for sheet in sheets.all_sheets(db, user, now) {
+    sent =
+      access.pay_lines(db, user, sheet.employee_id).values().flat_map(line => copy line.changes)
+    changes = payroll.outstanding(sent, sheet.days(), run.through)
+    if not changes.is_empty() {
+      run.lines.push(Line { employee_id: sheet.employee_id, name: sheet.name, changes })
+    }
+  }
+
+  run
+}
+
+pub fn recorded_run(user: User, db: State, number: Int) -> RecordedRun {
+  access.permit(user, :payroll)
+  saved = db.pay_runs.get(number) else fail calls.not_found("There's no such pay run.")
+  lines = db.names.all().keys().filter_map(employee_id => {
+    line = try access.open(user, try db.pay_lines.get((employee_id, number)))
+    some(Line { employee_id, name: account.name_of(db, employee_id), changes: line.changes })
+  })
+
+  RecordedRun { heading: heading_of(db, number, saved), lines }
+}
+
+fn heading_of(db: State, number: Int, saved: PayRun) -> Heading {
+  Heading { number, through: saved.through, recorded: sheets.signed(db, saved.recorded) }
+}
