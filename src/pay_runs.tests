@@ -1,9 +1,11 @@
 import tasks
-import server/scenarios { TestClient }
+import test_tabs { css }
+import server/scenarios { TestClient, wait }
 import ../share/absence { on }
 import ../share/changes { summary }
+import ./account { joined }
 import ./main { play }
-import ./office { open_office, own_sheet, send_report }
+import ./office { open_office, own_sheet, send_report, table_rows }
 import ./people { invited }
 import ./review
 
@@ -69,5 +71,51 @@ test "a run is recorded once and whole, even if the server crashes or its disk f
     _ = simulate(() => same_call.post_call(recording))
     expect same_call.send(recording) == 1 and due(office.clerk).lines.is_empty()
     expect office.clerk.send(Server.pay_runs.one(1)).lines.size == 2
+  })
+}
+
+// ## Through the page
+
+test "a clerk records a run up to a cut-off, and the next one corrects it"
+    with scenarios, test_tabs {
+  play(() => {
+    (office, bo) = (open_office(), joined("bo"))
+    office.record(office.ann, "2027-01-04 2027-01-05 2027-01-06 2027-01-07 2027-01-08 2027-01-11")
+    office.record(bo, "2027-01-31 2027-02-01")
+    _ = send_report(bo, "2027-02-10")
+    desk = office.clerk.open_tab("/pay-runs")
+    expect desk.is_visible("1 waiting report")
+    desk.type("Cut off earlier", "2027-01-31")
+    wait(1s)
+    expect not desk.is_visible("1 waiting report")
+    desk.click("Record this pay run")
+    desk.set_network(each(:ok, :lost_reply(1)))
+    desk.click("Record it")
+    wait(45s)
+    expect desk.address() == "/pay-runs/1"
+
+    // These push two of Ann's days from full to half pay, and two from half to none.
+    office.record(office.ann, "2026-12-01 2026-12-02")
+    desk.click("Pay runs")
+    expect table_rows(desk) == ["ann | 2 | 0 | 0 | 4 | 0.0", "bo | 1 | 0 | 0 | 0 | 1.0"]
+    expect desk.texts(css(".stats dd")) == ["3", "4", "1.0"]
+    desk.click("bo")
+    expect desk.texts(css(".changes span")) == ["Mon, Feb 1, 2027", "New", "Full pay"]
+    desk.click("Close")
+
+    desk.click("Pay run 1")
+    expect desk.is_visible("Up to Jan 31, 2027 · Recorded by pat on Mar 1, 2027")
+    expect table_rows(desk) == ["ann | 3 | 2 | 1 | 0 | 4.0", "bo | 1 | 0 | 0 | 0 | 1.0"]
+    expect desk.texts(css(".stats dd")) == ["7", "0", "5.0"]
+  })
+}
+
+test "with nothing accepted, there's no run to record" with scenarios, test_tabs {
+  play(() => {
+    clerk = open_office().clerk
+    desk = clerk.open_tab("/pay-runs")
+    expect desk.is_visible("There's nothing new to pay or correct.")
+    expect not desk.is_visible("Record this pay run")
+    expect record_run(clerk) fails e and e.message.contains("already in a pay run")
   })
 }

@@ -5,6 +5,7 @@ import site
 import ./layout { Entrance }
 import ./account_screen
 import ./allowance_screen
+import ./pay_run_screens
 import ./people_screen
 import ./report_screens
 import ./reset_screens

@@ -30,6 +30,7 @@ pub view Shell(children: view()) in Layout {
             if @to_decide > 0 { <span class="badge primary">"{@to_decide}"</span> }
           </NavLink>
           <NavLink section="team"><Icon name={icons.sheet}/>"Sheets"</NavLink>
+          <NavLink section="pay-runs"><Icon name={icons.banknote}/>"Pay runs"</NavLink>
         }
         <NavLink section="allowance"><Icon name={icons.scale}/>"Allowance"</NavLink>
         if @me.duties.has(:invite) {

@@ -1,0 +1,91 @@
+// The next pay run, and those that have been recorded.
+import calls
+import icons { Icon }
+import locale
+import router
+import time { Date }
+import widgets/dialog
+import ../../src/pay_runs { Heading, NextRun }
+import ../../src/review
+import ./pay_lines { PayLines }
+import ./shell { Shell }
+
+view PayRuns(edit through: Date? = none) at "/pay-runs" in Shell {
+  live next = await Server.pay_runs.next(@through)
+  live history = await Server.pay_runs.history()
+  live waiting = await Server.review.queue()
+  live left_out = @waiting.count(it => it.report.dates[0] <= @next.through)
+
+  <title>"Pay runs"</title>
+  <header>
+    <hgroup>
+      <h1>"Next pay run"</h1>
+      <p>
+        "Accepted days up to {locale.date(@next.through)} that aren't in a run yet, and every correction"
+      </p>
+    </hgroup>
+    <label>"Cut off earlier" <input type="date" value={edit @through}/></label>
+  </header>
+  if @left_out > 0 {
+    <p class="alert">
+      <span>
+        "This leaves out "
+        <a href="/review">{@left_out.with_noun("waiting report", "waiting reports")}</a> "."
+      </span>
+    </p>
+  }
+  if @next.lines.is_empty() {
+    <p class="empty">"There's nothing new to pay or correct."</p>
+  } else {
+    <PayLines lines={@next.lines}/>
+    <RecordButton key={@next.through} run={@next}/>
+  }
+  if not @history.is_empty() {
+    <section>
+      <h2>"Recorded runs"</h2>
+      <ul class="list">
+        for heading in @history {
+          <li>
+            <div>
+              <a href="/pay-runs/{heading.number}">"Pay run {heading.number}"</a>
+              <small>{describe(heading)}</small>
+            </div>
+          </li>
+        }
+      </ul>
+    </section>
+  }
+}
+
+view RecordButton(run: NextRun) {
+  live decision = calls.deciding_on(run)
+
+  fn record() {
+    detail = "This can't be undone. If any of its days changes later, the next run will correct it."
+    if await dialog.confirm("Record this pay run?", detail: detail, accept: "Record it") {
+      number = await Server.pay_runs.record(@decision.seen)
+      router.push("/pay-runs/{number}")
+    }
+  }
+
+  <div>
+    <button class="primary" on.click={await record()}>
+      <Icon name={icons.check}/>"Record this pay run"
+    </button>
+  </div>
+}
+
+view RecordedRunScreen(number: Int) at "/pay-runs/{number}" in Shell {
+  live run = await Server.pay_runs.one(number)
+
+  <title>"Pay run {number}"</title>
+  <header>
+    <hgroup><h1>"Pay run {number}"</h1><p>{describe(@run.heading)}</p></hgroup>
+  </header>
+  <PayLines lines={@run.lines}/>
+}
+
+fn describe(heading: Heading) -> Text {
+  Heading { through, recorded, .. } = heading
+  "Up to {locale.date(through)} · Recorded by {recorded.clerk} on {locale.moment_date(recorded.at)}"
+}
