@@ -88,9 +88,9 @@ fn set_up_users(name: Str) -> Customer {
     people: [user],
     staff: [copy admin, copy clerk],  // They may see every user's data.
     staff_only: [
-      "/_calls/people/*", "/_calls/pay_runs/*", "/_calls/team/*", "/_calls/review/queue",
-      "/_calls/review/one", "/_calls/review/accept", "/_calls/review/send_back",
-      "/_calls/allowance/set_first", "/_calls/allowance/correct_first",
+      "/_calls/people/*", "/pay-runs/:number/csv", "/_calls/pay_runs/*", "/_calls/team/*",
+      "/_calls/review/queue", "/_calls/review/one", "/_calls/review/accept",
+      "/_calls/review/send_back", "/_calls/allowance/set_first", "/_calls/allowance/correct_first",
       "/_calls/allowance/schedule", "/_calls/allowance/cancel", "/_calls/allowance/set_time_zone",
     ],
     refused: [(signed_out, "/_calls/account/me"), (clerk, only_for_admins)],

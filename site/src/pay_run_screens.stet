@@ -81,6 +81,9 @@ view RecordedRunScreen(number: Int) at "/pay-runs/{number}" in Shell {
   <title>"Pay run {number}"</title>
   <header>
     <hgroup><h1>"Pay run {number}"</h1><p>{describe(@run.heading)}</p></hgroup>
+    <a class="button primary" href="/pay-runs/{number}/csv" rel="external">
+      <Icon name={icons.download}/>"Download CSV"
+    </a>
   </header>
   <PayLines lines={@run.lines}/>
 }
