@@ -10,7 +10,17 @@ pub data Signed { clerk: Text, at: Moment }
 
 pub data Report { key number: Int, dates: Dates, sent_at: Moment, status: Status, decided: Signed? }
 
-pub data Sheet { employee_id: Text, name: Text, today: Date, policy: Policy, reports: List<Report> }
+// What one pay run had for this employee.
+pub data Payment { at: Moment, changes: List<Change> }
+
+pub data Sheet {
+  employee_id: Text,
+  name: Text,
+  today: Date,
+  policy: Policy,
+  reports: List<Report>,
+  payments: List<Payment>,
+}
 
 pub fn Sheet.dates_with(self, status: Status) -> List<Date> {
   @reports.filter(report => report.status == status).flat_map(report => copy report.dates)

@@ -10,6 +10,7 @@
 
 .entrance { max-width: 27rem; padding-top: 12vh }
 .entrance .brand { display: flex; align-items: center; gap: .5rem; font-size: 1.5rem; font-weight: 650; text-decoration: none }
+.payment { max-width: 36rem }
 .short-form { max-width: 28rem }
 
 .sign-in { width: 100%; max-width: 24rem; margin-inline: auto }

@@ -56,8 +56,7 @@ fn next_run(user: User, db: State, now: Moment, wanted: Date?) -> NextRun {
   today = db.today(now)
   var run = NextRun { through: min(wanted else today, today), lines: [] }
   for sheet in sheets.all_sheets(db, user, now) {
-    sent =
-      access.pay_lines(db, user, sheet.employee_id).values().flat_map(line => copy line.changes)
+    sent = sheet.payments.flat_map(payment => copy payment.changes)
     changes = payroll.outstanding(sent, sheet.days(), run.through)
     if not changes.is_empty() {
       run.lines.push(Line { employee_id: sheet.employee_id, name: sheet.name, changes })

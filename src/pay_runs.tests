@@ -119,3 +119,21 @@ test "with nothing accepted, there's no run to record" with scenarios, test_tabs
     expect record_run(clerk) fails e and e.message.contains("already in a pay run")
   })
 }
+
+test "an employee sees their own part of each run, with its corrections" with scenarios, test_tabs {
+  play(() => {
+    office = open_office()
+    office.record(office.ann, "2027-02-01 2027-02-02 2027-02-03")
+    office.record(office.admin, "2027-02-04")
+    record_run(office.clerk)
+    wait(24h)
+    office.record(office.ann, "2027-01-04")
+    record_run(office.clerk)
+    tab = office.ann.open_tab("/")
+    tab.click("In pay runs")
+    expect tab.texts(css("summary"))
+      == ["Pay run of Mar 2, 2027: 0.5 days' pay", "Pay run of Mar 1, 2027: 3.0 days' pay"]
+    expect tab.texts(css("[open] .changes span"))
+      == ["Mon, Jan 4, 2027", "New", "Full pay", "Wed, Feb 3, 2027", "Full pay", "Half pay"]
+  })
+}

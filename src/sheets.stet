@@ -1,10 +1,10 @@
 // Puts an employee's sheet together.
 import server/backend { Now, User }
-import ../share/sheet { Report, Sheet, Signed }
+import ../share/sheet { Payment, Report, Sheet, Signed }
 import ./access
 import ./account
 import ./allowance
-import ./state { Signature, State }
+import ./state { PayLine, Signature, State }
 
 // This is none until the allowance has been set.
 export query mine(user: User, db: State, now: Now) -> Sheet? {
@@ -29,12 +29,18 @@ pub fn sheet_of(db: State, user: User, employee_id: Str, now: Moment) -> Sheet {
     today: db.today(now),
     policy: db.policy() else fail allowance.not_set(),
     reports: saved.map((number, report) => shown(db, number, report)),
+    payments: access.pay_lines(db, user, employee_id).map((run, line) => payment(db, run, line)),
   }
 }
 
 pub fn shown(db: State, number: Int, saved: state.Report) -> Report {
   decided = saved.decided.map(signature => signed(db, signature))
   Report { number, dates: saved.dates, sent_at: saved.sent_at, status: saved.status, decided }
+}
+
+fn payment(db: State, run_number: Int, line: PayLine) -> Payment {
+  run = db.pay_runs.get(run_number) else panic("a line is saved with its run")
+  Payment { at: run.recorded.at, changes: line.changes }
 }
 
 pub fn signed(db: State, signature: Signature) -> Signed {

@@ -6,15 +6,18 @@ import extra/data_table { column }
 import widgets/tabs
 import ../../share/balance { balance_on, comes_back }
 import ../../share/grading { Day, Pay }
+import ../../share/payroll { amount }
 import ../../share/policy { Policy }
-import ../../share/sheet { Sheet }
+import ../../share/sheet { Payment, Sheet }
 import ./badges { PayBadge }
+import ./effects { ChangeList }
 import ./wording { with_weekday }
 import ./year_grid { YearGrid }
 
 table Display | title: Str {
   calendar    | "Calendar"
   list        | "Day by day"
+  payments    | "In pay runs"
 }
 
 pub view SickDays(sheet: Sheet) {
@@ -35,6 +38,7 @@ pub view SickDays(sheet: Sheet) {
       match @display {
         :calendar => <YearGrid sheet={sheet}/>
         :list => <DayTable days={sheet.days()} policy={sheet.policy}/>
+        :payments => <Payments payments={sheet.payments}/>
       }
     </tabs.Panel>
   </section>
@@ -85,4 +89,18 @@ view DayTable(days: [Day], policy: Policy) {
     }
   </data_table.Table>
   if @table.page_count > 1 { <data_table.Footer table={@table}/> }
+}
+
+view Payments(payments: [Payment]) {
+  if payments.is_empty() {
+    <p class="empty">"No sick days have been in a pay run yet."</p>
+  }
+  for i, payment in payments.reversed() key i {
+    <details class="payment" open={i == 0}>
+      <summary>
+        "Pay run of {locale.moment_date(payment.at)}: {payment.changes.sum(amount)} days' pay"
+      </summary>
+      <ChangeList changes={payment.changes}/>
+    </details>
+  }
 }
