@@ -52,4 +52,5 @@
 - A returned report keeps its dates until the employee corrects or withdraws it.
 - "Today" is the date in the employer's time zone, which is UTC until an admin sets it.
 - People join by invitation. Someone who is disabled keeps their sheet, and is still in pay runs.
+- A clerk or an admin can correct anyone's name. An employee can't change their own.
 - No mail is sent about absences.

@@ -8,8 +8,10 @@
 .pay-unpaid { --pay: light-dark(#b8405e, #ee8aa2); --on-pay: light-dark(#fff, #33060f); --pay-tint: light-dark(#fbe4ea, #401c26); --pay-ink: light-dark(#952a46, #f7b6c6) }
 .badge.pay { background: var(--pay-tint); color: var(--pay-ink); border-color: transparent; box-shadow: none }
 
-.entrance { max-width: 27rem; padding-top: 12vh }
+.entrance { max-width: 26rem; padding: 12vh 1rem 2rem }
 .entrance .brand { display: flex; align-items: center; gap: .5rem; font-size: 1.5rem; font-weight: 650; text-decoration: none }
+.flow > p { max-width: none }
+.stats > [class*=pay-] { border-top: 3px solid var(--pay) }
 .payment { max-width: 36rem }
 .short-form { max-width: 28rem }
 

@@ -4,6 +4,7 @@
 //
 // Nothing here sets a password or an address, since whoever can do that can sign in as anyone, and
 // read what's private to them. People choose their own passwords, by a link that's mailed to them.
+import calls { Edit }
 import fields
 import server/backend { After, Staff, Tx }
 import server/members
@@ -75,6 +76,15 @@ Invitation is backend.Change {
 export mutation withdraw(staff: Staff, edit db: State, edit tx: Tx, id: Text) {
   members.withdraw_invitation(edit tx, id, members.as_staff(staff), database)
   db.names.remove(id)
+}
+
+// Employees can't rename themselves, since a clerk goes by the name on a report.
+export mutation rename(_: Staff, edit db: State, id: Text, change: Edit<Text>) -> Text {
+  saved = db.names.get(id) else fail calls.not_found()
+  name =
+    UserName.of(change.over(saved)) else fail calls.invalid("Enter a name of up to 100 characters.")
+  db.names.put(id, name)
+  name
 }
 
 export mutation set_role(staff: Staff, edit _db: State, edit tx: Tx, id: Text, role: Role) {

@@ -62,3 +62,17 @@ test "an admin can disable another, even the first, but not themselves" with sce
     expect ann.send(Server.people.set_disabled(ann_id, true)) fails e and e.kind is :forbidden
   })
 }
+
+test "a clerk corrects a name, which its owner can't" with scenarios, test_tabs {
+  play(() => {
+    ((clerk, _), (ann, ann_id)) = (invited("pat", :clerk), invited("ann"))
+    expect ann.send(Server.people.rename(ann_id, Edit.of("ann", "Bo"))) fails e
+      and e.kind is :forbidden
+    desk = clerk.open_tab("/people")
+    desk.click("Change ann@example.com")
+    desk.click("Rename")
+    desk.type("Their name", "Ann Okafor")
+    desk.click("Save")
+    expect ann.open_tab("/account").is_visible("Ann Okafor, employee")
+  })
+}

@@ -103,7 +103,8 @@ test "an employee picks days, sees their pay and what they'd regrade, and sends 
     }
 
     expect tab.texts(css(".own-days strong")) == ["2 days at full pay", "1 day at half pay"]
-    expect tab.texts(css(".own-days li")) == ["Fri, Jan 29", "Mon, Feb 1", "Mon, Mar 1"]
+    expect tab.texts(css(".own-days li"))
+      == ["Fri, Jan 29, 2027", "Mon, Feb 1, 2027", "Mon, Mar 1, 2027"]
     expect tab.texts(css(".changes span")) == ["Tue, Feb 16, 2027", "Full pay", "Half pay"]
     expect tab.is_visible("You'd have 0 days at full pay and 0 at half pay left.")
 

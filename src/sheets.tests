@@ -27,6 +27,7 @@ test "a sheet shows what's left, and counts a waiting day apart" with scenarios,
     _ = send_report(office.ann, "2027-01-04")
     tab = office.ann.open_tab("/")
     expect tab.texts(css(".standing strong")) == ["Half pay", "0 days", "1 day"]
+    expect tab.is_visible("No pay next, if the waiting days are accepted")
     expect tab.texts(css(".standing small")) == ["3 of 3 used", "1 of 2 used"]
     expect tab.attribute(css(".pay-half .gauge div"), "style") == "width: 50%;"
     expect tab.is_visible(

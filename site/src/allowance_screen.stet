@@ -27,9 +27,9 @@ view AllowanceScreen() at "/allowance" in Shell {
   if @terms.policy is some(policy) {
     current = policy.allowance_on(@terms.today)
     <dl class="stats">
-      <div><dt>"Full pay"</dt><dd>{day_count(current.full)}</dd></div>
-      <div><dt>"Then half pay"</dt><dd>{day_count(current.half)}</dd></div>
-      <div><dt>"After that"</dt><dd>"No pay"</dd></div>
+      <div class="pay-full"><dt>"Full pay"</dt><dd>{day_count(current.full)}</dd></div>
+      <div class="pay-half"><dt>"Then half pay"</dt><dd>{day_count(current.half)}</dd></div>
+      <div class="pay-unpaid"><dt>"After that"</dt><dd>"No pay"</dd></div>
     </dl>
     <History policy={policy} terms={@terms} may_set={@may_set}/>
   } else {

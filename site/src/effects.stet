@@ -1,6 +1,5 @@
 // Shows what a report would do to someone's pay.
 import icons { Icon }
-import locale
 import ../../share/changes { Change }
 import ../../share/grading { Pay }
 import ./badges { PayBadge }
@@ -23,9 +22,7 @@ view PayGroup(pay: Pay, changes: [Change]) {
       <strong>"{day_count(changes.size)} at {pay_words(pay)}"</strong>
       <ul>
         for change in changes {
-          <li>
-            "{locale.date(change.date, :short_weekday)}, {locale.date(change.date, :month_and_day)}"
-          </li>
+          <li>{with_weekday(change.date)}</li>
         }
       </ul>
     </div>

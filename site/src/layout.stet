@@ -23,7 +23,10 @@ pub view Layout(children: view()) {
 }
 
 // Goes around the screens that need no account.
-pub view Entrance(children: view()) in Layout {
+pub view Entrance(children: view()) in Layout { <Doorway>children()</Doorway> }
+
+// The error page draws this itself, since it only gets the layouts of the screen that it replaces.
+pub view Doorway(children: view()) {
   <main class="flow narrow entrance">
     <div class="stack">
       <Brand/>

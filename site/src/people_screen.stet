@@ -1,4 +1,5 @@
 // The list of accounts, for clerks and admins.
+import editing { Draft }
 import icons { Icon }
 import extra/data_table { DataTable, FilterOption, column }
 import widgets/dialog
@@ -52,9 +53,7 @@ view PeopleScreen() at "/people" in Shell {
           if person.is_invited { <span class="badge">"Invited"</span> }
           if person.is_disabled { <span class="badge danger">"Disabled"</span> }
         }
-        "actions" => if person.may_change {
-          <PersonMenu person={person} roles_to_give={@roles_to_give}/>
-        }
+        "actions" => <PersonMenu person={person} roles_to_give={@roles_to_give}/>
         else => "{@table.cell_text(person, field)}"
       }
     }
@@ -65,6 +64,8 @@ view PeopleScreen() at "/people" in Shell {
 }
 
 view PersonMenu(person: Person, roles_to_give: [Role]) {
+  var is_renaming = false
+
   action give(role: Role) {
     skip if running
 
@@ -79,18 +80,46 @@ view PersonMenu(person: Person, roles_to_give: [Role]) {
 
   <Menu class="ghost icon small" aria-label="Change {person.email}">
     view label() { <Icon name={icons.ellipsis}/> }
-    for role in roles_to_give if role != person.role {
+    <MenuItem on.click={@is_renaming = true}>"Rename"</MenuItem>
+    for role in roles_to_give if person.may_change and role != person.role {
       <MenuItem on.click={give(role)}>{giving(role)}</MenuItem>
     }
-    <MenuItem on.click={await Server.people.set_disabled(person.id, not person.is_disabled)}>
-      if person.is_disabled { "Enable" } else { "Disable" }
-    </MenuItem>
-    if person.is_invited {
+    if person.may_change {
+      <MenuItem on.click={await Server.people.set_disabled(person.id, not person.is_disabled)}>
+        if person.is_disabled { "Enable" } else { "Disable" }
+      </MenuItem>
+    }
+    if person.may_change and person.is_invited {
       <MenuItem on.click={await Server.people.withdraw(person.id)}>
         "Withdraw the invitation"
       </MenuItem>
     }
   </Menu>
+  if @is_renaming {
+    <RenameDialog person={person} on.close={@is_renaming = false}/>
+  }
+}
+
+view RenameDialog(person: Person, on.close) {
+  var draft = Draft.of(person.name)
+
+  <dialog.Dialog aria-label="A new name" on.close={on.close()}>
+    <h2>"Rename {person.email}"</h2>
+    <form
+      edits={edit @draft}
+      key={person.id}
+      on.submit={
+        await Server.people.rename(person.id, form)
+        await on.close()
+      }
+    >
+      <Field label="Their name" value={edit @draft} required autocomplete="off"/>
+      <footer>
+        <button type="button" on.click={on.close()}>"Cancel"</button>
+        <button class="primary">"Save"</button>
+      </footer>
+    </form>
+  </dialog.Dialog>
 }
 
 view InviteDialog(roles_to_give: [Role], on.close) {

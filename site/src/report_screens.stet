@@ -20,16 +20,13 @@ view NewReport() at "/report" in Shell {
   <header>
     <hgroup>
       <h1>"Report sick days"</h1>
-      <p>"Choose the working days that you missed. Nobody will ask you why here."</p>
+      <p>
+        "Choose the working days that you missed. Payroll needs only the dates, and no medical details."
+      </p>
     </hgroup>
   </header>
   if @mine is some(sheet) {
-    <ReportEditor
-      key={"new"}
-      sheet={sheet}
-      report={none}
-      on.send={await Server.reports.send(value)}
-    />
+    <ReportEditor key={"new"} others={sheet} on.send={await Server.reports.send(value)}/>
   } else {
     <NoAllowanceYet may_set={false}/>
   }
@@ -57,21 +54,17 @@ view Correction(sheet: Sheet, report: Report) {
     <p class="empty">"That report has been accepted. To change it, ask payroll to return it."</p>
   } else {
     <ReportEditor
-      sheet={sheet}
-      report={report}
+      others={Sheet { ..sheet, reports: sheet.reports.filter(it => it.number != report.number) }}
+      first_choice={report.dates}
       on.send={await Server.reports.correct(@decision.seen, value)}
     />
   }
 }
 
-view ReportEditor(sheet: Sheet, report: Report?, on.send: Dates) {
-  var chosen: List<Date> = report?.dates else []
-  live others = Sheet {
-    ..sheet,
-    reports: sheet.reports.filter(other => report?.number != other.number),
-  }
-
-  live taken = @others.reports.flat_map(other => copy other.dates)
+// `others` is the employee's sheet without the report that's being edited.
+view ReportEditor(others: Sheet, first_choice: [Date] = [], on.send: Dates) {
+  var chosen: List<Date> = first_choice
+  live taken = others.reports.flat_map(other => copy other.dates)
   live dates = @chosen.filter(date => not @taken.has(date)).sorted()
 
   fn send() {
@@ -81,14 +74,14 @@ view ReportEditor(sheet: Sheet, report: Report?, on.send: Dates) {
   }
 
   <div class="editor">
-    <DayPicker chosen={edit @chosen} taken={@taken} today={sheet.today}/>
+    <DayPicker chosen={edit @chosen} taken={@taken} today={others.today}/>
     <div class="stack">
       if @dates.is_empty() {
         <p class="empty">
           "Choose a day to see what it would be paid. Those that are crossed out are already on a report."
         </p>
       } else {
-        <Preview others={@others} dates={@dates}/>
+        <Preview others={others} dates={@dates}/>
       }
       <div class="row">
         <button class="primary" disabled={@dates.is_empty()} on.click={await send()}>
@@ -113,7 +106,7 @@ view Preview(others: Sheet, dates: [Date]) {
   <p>"You'd have {left_text(others.balance_after(others.days_with(dates)))} left."</p>
   if @waiting > 0 {
     <p class="alert">
-      "You have {day_count(@waiting)} more waiting for payroll, which could change these figures."
+      "You also have {day_count(@waiting)} waiting for payroll, which could change these figures."
     </p>
   }
 }

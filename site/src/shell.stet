@@ -57,7 +57,8 @@ pub view Shell(children: view()) in Layout {
 }
 
 view NavLink(section: Str, children: view()) {
-  live is_current = (router.segments().first() else "") == section
+  live here = router.segments().first() else ""
+  live is_current = @here == section or (@here == "report" and section.is_empty())
 
   <a href="/{section}" aria-current={if @is_current { "page" }}>
     children()

@@ -7,6 +7,7 @@ import ./wording { day_count, left_text, pay_title }
 pub view Standing(sheet: Sheet) {
   live balance = sheet.balance_after(sheet.days())
   live waiting = sheet.dates_with(:waiting)
+  live if_accepted = sheet.balance_after(sheet.days_with(@waiting))
 
   <div class="standing">
     <div class="card next pay-{@balance.pay().name}">
@@ -18,13 +19,15 @@ pub view Standing(sheet: Sheet) {
         }
       </span>
       <strong>{pay_title(@balance.pay())}</strong>
+      if @if_accepted.pay() != @balance.pay() {
+        <em>"{pay_title(@if_accepted.pay())} next, if the waiting days are accepted"</em>
+      }
     </div>
     <PotCard pay={:full} pot={@balance.full}/>
     <PotCard pay={:half} pot={@balance.half}/>
     if not @waiting.is_empty() {
-      after = sheet.balance_after(sheet.days_with(@waiting))
       <p class="muted if-accepted">
-        "This leaves out {day_count(@waiting.size)} waiting for payroll. If accepted, that would leave {left_text(after)}."
+        "This leaves out {day_count(@waiting.size)} waiting for payroll. If accepted, that would leave {left_text(@if_accepted)}."
       </p>
     }
   </div>

@@ -1,4 +1,4 @@
-.explanation { min-height: 1lh; margin-bottom: .75rem; color: var(--muted-foreground) }
+.explanation { max-width: none; margin-bottom: .75rem; color: var(--muted-foreground) }
 .explanation strong { color: var(--foreground) }
 
 .year { display: grid; gap: 3px; print-color-adjust: exact }
