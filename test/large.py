@@ -1,0 +1,108 @@
+#!/usr/bin/env python3
+"""Runs the built server with a large workforce, one of whom sends the largest possible report."""
+import datetime
+import json
+import os
+import re
+import subprocess
+import time
+import urllib.request
+import uuid
+
+URL = os.environ["URL"].rstrip("/")
+EMPLOYEES = 200
+PASSWORD = "a-long-test-password"
+
+
+class Browser:
+    def __init__(self):
+        self.cookie = ""
+
+    def call(self, route, **arguments):
+        headers = {
+            "content-type": "application/json",
+            "cookie": self.cookie,
+            "idempotency-key": str(uuid.uuid4()),
+            "origin": URL,
+        }
+        body = json.dumps(arguments).encode()
+        request = urllib.request.Request(f"{URL}/_calls/{route}", body, headers)
+        with urllib.request.urlopen(request, timeout=30) as reply:
+            self.cookie = reply.headers.get("set-cookie", self.cookie).split(";")[0]
+            return json.load(reply)
+
+
+def signed_in(email):
+    browser = Browser()
+    browser.call("account/sign_in", email=email, password=PASSWORD)
+    return browser
+
+
+def wait_until(is_ready):
+    deadline = time.monotonic() + 60
+    while not is_ready():
+        assert time.monotonic() < deadline, "the server took too long"
+        time.sleep(0.05)
+
+
+def is_serving():
+    try:
+        return urllib.request.urlopen(f"{URL}/healthz").status == 200
+    except OSError:
+        return False
+
+
+def mailed_codes():
+    with open("server.log") as log:
+        return re.findall(r"/reset#([\w.-]+)", log.read())
+
+
+def hire(admin, roles):
+    emails = [f"person{number}@example.com" for number in range(len(roles))]
+    for email, role in zip(emails, roles):
+        admin.call("people/invite", name=email.split("@")[0], email=email, role=role)
+    wait_until(lambda: len(mailed_codes()) == len(emails))
+    for code in mailed_codes():
+        Browser().call("reset/set_password", code=code, password=PASSWORD)
+    return [signed_in(email) for email in emails]
+
+
+def timed(browser, route, **arguments):
+    start = time.monotonic()
+    result = browser.call(route, **arguments)
+    print(f"{route}: {(time.monotonic() - start) * 1000:.0f} ms")
+    return result
+
+
+def play():
+    admin = signed_in("admin@example.com")
+    admin.call("allowance/set_first", allowance={"full": 20, "half": 20})
+    today = datetime.date.fromisoformat(admin.call("allowance/terms")["today"])
+    clerk, *employees = hire(admin, ["clerk"] + ["employee"] * EMPLOYEES)
+
+    for employee in employees:
+        length = 3 * 365 if employee is employees[0] else 50
+        dates = [str(today - datetime.timedelta(back)) for back in reversed(range(length))]
+        employee.call("reports/send", dates=dates)
+
+    for review in timed(clerk, "review/queue"):
+        clerk.call("review/accept", seen=review)
+    assert len(timed(clerk, "team/summaries")) == EMPLOYEES + 2
+
+    run = timed(clerk, "pay_runs/next")
+    pays = [change["to"] for line in run["lines"] for change in line["changes"]]
+    allowances_used = EMPLOYEES - 1 + 3
+    assert pays.count("full") == pays.count("half") == 20 * allowances_used
+    timed(clerk, "pay_runs/record", seen=run)
+    assert timed(clerk, "pay_runs/next")["lines"] == []
+
+
+settings = {**os.environ, "ADMIN_EMAIL": "admin@example.com", "ADMIN_PASSWORD": PASSWORD, "SMTP": "log"}
+with open("server.log", "w") as output:
+    server = subprocess.Popen([os.environ["PROGRAM"]], env=settings, stdout=output, stderr=output)
+    try:
+        wait_until(is_serving)
+        play()
+    finally:
+        server.terminate()
+        server.wait()
