@@ -12,5 +12,12 @@ pub data Amendment { key starts: Date, allowance: Allowance }
 pub data Policy { first: Allowance, amendments: List<Amendment> = [] }
 
 pub fn Policy.allowance_on(self, date: Date) -> Allowance {
+  // The grading and its claims both call this, so only these would notice a mistake in it.
+  claim if @amendments.all(amendment => amendment.starts > date) { result == @first }
+  claim every i in 0..@amendments.size {
+    is_replaced = any later in i + 1..@amendments.size { @amendments[later].starts <= date }
+    if @amendments[i].starts <= date and not is_replaced { result == @amendments[i].allowance }
+  }
+
   @amendments.last_where(amendment => amendment.starts <= date)?.allowance else @first
 }

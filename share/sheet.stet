@@ -23,7 +23,23 @@ pub data Sheet {
 }
 
 pub fn Sheet.dates_with(self, status: Status) -> List<Date> {
-  @reports.filter(report => report.status == status).flat_map(report => copy report.dates)
+  claim every date: Date {
+    result.has(date)
+      == (any report in @reports { report.status == status and report.dates.has(date) })
+  }
+
+  var dates = List<Date>()
+  for done, report in @reports {
+    invariant every date: Date {
+      dates.has(date) == (any earlier in @reports[..done] {
+        earlier.status == status and earlier.dates.has(date)
+      })
+    }
+
+    if report.status == status { dates.extend(report.dates) }
+  }
+
+  dates
 }
 
 // The accepted days, with their pay.
