@@ -1,5 +1,6 @@
 import calls { Seen }
 import server/access_test { Customer }
+import server/request_search
 import server/scenarios { anonymous }
 import server/two_worlds
 import ../share/absence { dates_of }
@@ -59,6 +60,21 @@ test "neither a colleague, an admin nor a former clerk can tell that Ann has bee
       _ = send_report(outsider, "2027-02-01 2027-02-02")
     }
   })
+}
+
+test "no request breaks a rule or crashes its handler" (seed: request_search.Seed) with scenarios {
+  set_time_limit(5m)
+  request_search.run(
+    play_with_allowance,
+    seed,
+    set_up_users,
+    except: [
+      "POST /_calls/account/join",
+      "POST /_calls/allowance/set_first",
+      "POST /_calls/allowance/set_time_zone",
+    ],
+    requests: 300,
+  )
 }
 
 fn play_with_allowance(scene: fn()) {
