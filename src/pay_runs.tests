@@ -110,6 +110,19 @@ test "a clerk records a run up to a cut-off, and the next one corrects it"
   })
 }
 
+test "a paid day that's taken back shows as a deduction" with scenarios, test_tabs {
+  play(() => {
+    office = open_office()
+    office.record(office.ann, "2027-02-01")
+    record_run(office.clerk)
+    office.clerk.send(Server.review.send_back(Seen.of(office.review(office.ann, 1)), :at_work))
+    desk = office.clerk.open_tab("/pay-runs")
+    expect table_rows(desk) == ["ann | 0 | 0 | 0 | 1 | -1.0"]
+    desk.click("ann")
+    expect desk.texts(css(".changes span")) == ["Mon, Feb 1, 2027", "Full pay", "Taken back"]
+  })
+}
+
 test "with nothing accepted, there's no run to record" with scenarios, test_tabs {
   play(() => {
     clerk = open_office().clerk

@@ -102,6 +102,7 @@ test "an employee picks days, sees their pay and what they'd regrade, and sends 
       tab.click(label)
     }
 
+    expect tab.attribute("Jan 29, 2027", "style") == "grid-column: 5;"  // It's a Friday.
     expect tab.texts(css(".own-days strong")) == ["2 days at full pay", "1 day at half pay"]
     expect tab.texts(css(".own-days li"))
       == ["Fri, Jan 29, 2027", "Mon, Feb 1, 2027", "Mon, Mar 1, 2027"]

@@ -30,6 +30,7 @@ test "a sheet shows what's left, and counts a waiting day apart" with scenarios,
     expect tab.is_visible("No pay next, if the waiting days are accepted")
     expect tab.texts(css(".standing small")) == ["3 of 3 used", "1 of 2 used"]
     expect tab.attribute(css(".pay-half .gauge div"), "style") == "width: 50%;"
+    expect tab.attribute(css(".pay-full .gauge div"), "style") == "width: 0%;"
     expect tab.is_visible(
       "This leaves out 1 day waiting for payroll. If accepted, that would leave 0 days at full pay and 0 at half pay."
     )
@@ -63,6 +64,7 @@ test "the list and the chart show when each used day comes back" with scenarios,
     // off, and for February 25 last one day, and have no room for figures.
     expect tab.texts(css(".step span")) == ["1", "1", "2", "2", "3"]
     expect tab.attribute(css(".step:first-child"), "style") == "width: 25%;"
+    expect tab.attribute(css(".axis span", text: "Jun"), "style") == "left: 23%;"
     expect tab.attribute(css(".step:nth-child(3) .pay-full"), "style") == "height: 40%;"
     expect tab.attribute(css(".step:nth-child(3)"), "aria-label")
       == "From Jun 10, 2027: 2 days at full pay and 1 at half pay"
@@ -130,5 +132,17 @@ test "a sheet names the clerks who can see it, and tells a lone clerk why theirs
     office.admin.send(Server.people.set_disabled(sam_id, true))
     expect office.ann.open_tab("/").has_text(css("hgroup"), "Only you and pat can see this")
     expect office.clerk.open_tab("/").has_text(css(".alert"), "until there's a second clerk")
+  })
+}
+
+test "the calendar goes back as far as the earliest report, even one that's waiting"
+    with scenarios, test_tabs {
+  play(() => {
+    ann = open_office().ann
+    _ = send_report(ann, "2025-06-02")
+    tab = ann.open_tab("/")
+    expect tab.count(css(".year .waiting")) == 0
+    tab.click("Show an earlier year")
+    expect tab.count(css(".year .waiting")) == 1 and not tab.is_visible("Show an earlier year")
   })
 }

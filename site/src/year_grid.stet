@@ -63,7 +63,7 @@ pub view YearGrid(sheet: Sheet) {
       <span><i class="square sick pay-{pay.name} counted">{mark(pay)}</i>{pay_title(pay)}</span>
     }
     <span><i class="square waiting">"?"</i>"Waiting"</span>
-    if @days.any(day => day.date.year_month() < @first_month) {
+    if sheet.reports.any(report => report.dates[0].year_month() < @first_month) {
       <button class="ghost small end" on.click={@months_back += 12}>"Show an earlier year"</button>
     }
   </div>
