@@ -92,6 +92,7 @@ test "an employee picks days, sees their pay and what they'd regrade, and sends 
     office.record(office.ann, "2027-02-15 2027-02-16")
     tab = office.ann.open_tab("/")
     tab.click("Report sick days")
+    expect tab.attribute("Feb 26, 2027", "style") == "grid-column: 5;"  // It's a Friday.
     for label in ["Send to payroll", "Feb 15, 2027", "Mar 2, 2027", "Later month"] {
       expect tab.is_disabled(label)
     }
@@ -102,7 +103,6 @@ test "an employee picks days, sees their pay and what they'd regrade, and sends 
       tab.click(label)
     }
 
-    expect tab.attribute("Jan 29, 2027", "style") == "grid-column: 5;"  // It's a Friday.
     expect tab.texts(css(".own-days strong")) == ["2 days at full pay", "1 day at half pay"]
     expect tab.texts(css(".own-days li"))
       == ["Fri, Jan 29, 2027", "Mon, Feb 1, 2027", "Mon, Mar 1, 2027"]

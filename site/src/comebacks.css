@@ -1,5 +1,5 @@
 .comebacks { display: flex; flex-wrap: wrap; gap: 1rem 2.5rem; align-items: start }
-figure { flex: 3 1 22rem; min-width: 0; margin: 0; container-type: inline-size }
+figure { flex: 3 1 22rem; min-width: 0; margin: 0 }
 .list { flex: 2 1 21rem; min-width: 0 }
 .list b { font-weight: 600; white-space: nowrap }
 
@@ -13,6 +13,6 @@ figure { flex: 3 1 22rem; min-width: 0; margin: 0; container-type: inline-size }
 .axis span { position: absolute; padding: .2rem 0 0 .2rem; border-left: 1px solid var(--border) }
 figcaption { font-size: .85rem }
 
-@container (width < 26rem) {
+@media (width < 30rem) {
   .axis span:nth-child(even) { display: none }
 }

@@ -63,13 +63,14 @@ view DayTable(days: [Day], policy: Policy) {
   live columns = [
     column("date", "Date"),
     column("pay", "Pay"),
-    column("full_used", "Full-pay days in the year before", sortable: false),
-    column("half_used", "Half-pay days in the year before", sortable: false),
+    column("full_used", "Full pay used", sortable: false),
+    column("half_used", "Half pay used", sortable: false),
     column("back_on", "Back on"),
   ]
   live rows = days.map(day => DayRow(day, days, policy))
   live table = data_table.table(@rows, row => "{row.date}", @columns, default_sort: "-date")
 
+  <p class="muted">"Each row has what was already used in the year before that day."</p>
   <data_table.Table
     table={@table}
     label="Accepted sick days"

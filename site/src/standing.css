@@ -8,7 +8,7 @@ strong { font-size: 1.9rem; font-weight: 650; line-height: 1.2; letter-spacing: 
 .gauge div { height: 100%; background: var(--pay) }
 .if-accepted { grid-column: 1 / -1; max-width: none }
 
-@media (width < 44rem) {
+@media (width < 62rem) {
   .standing { grid-template-columns: 1fr 1fr }
   .next { grid-column: 1 / -1 }
 }
