@@ -35,7 +35,8 @@
 - Days are graded in date order, whatever order they were reported in.
 - No date counts twice.
 - Unpaid days use up no allowance, and nor do days that aren't accepted.
-- A change of allowance starts tomorrow or later, so it never regrades a day that has passed.
+- A change of allowance starts tomorrow or later, so it never regrades a day that has passed. The one
+  exception is an early correction of the first allowance (below).
 
 ### Pay runs
 - Each accepted day goes to payroll once. If it's regraded or taken back later, that goes once too.
@@ -52,5 +53,6 @@
 - A returned report keeps its dates until the employee corrects or withdraws it.
 - "Today" is the date in the employer's time zone, which is UTC until an admin sets it.
 - People join by invitation. Someone who is disabled keeps their sheet, and is still in pay runs.
+- A pay run can be cut off at an earlier day. That holds back later new days, but never a correction.
 - A clerk or an admin can correct anyone's name. An employee can't change their own.
 - No mail is sent about absences.
