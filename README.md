@@ -17,7 +17,7 @@ Sign in at http://127.0.0.1:8081, set the allowance and the time zone, and invit
 
 To bring in absences that you've already paid, have people report them and accept them. Then record a first pay run that's cut off at your last payday, and don't pay it again.
 
-To check a change, run `stet prove --thorough` and `stet test --thorough --scripts`. The scripts need Python 3 and Chromium.
+To check a change, run `stet prove --thorough` and `stet test --thorough --scripts`. The tests need Python 3 and Chromium.
 
 ## What's proved, and what's tested
 **Proved of the grading,** in share/, for any dates and any allowance:

@@ -1,5 +1,6 @@
 // What an employee does with their own reports.
 import calls { Seen }
+import time { Date }
 import zone
 import server/backend { Now, User }
 import server/private_rows { Private }
@@ -13,7 +14,8 @@ import ./state { State }
 export mutation send(user: User, edit db: State, now: Now, dates: Dates) {
   if db.first_allowance is none { fail allowance.not_set() }
   number = (access.reports(db, user, user.id).keys().max() else 0) + 1
-  check_dates(user, db, now, number, dates)
+  check_in_range(dates, db.today(now))
+  check_unreported(user, db, number, dates)
   db.reports.insert((user.id, number), Private(user.id, state.Report { dates, sent_at: now }))
 }
 
@@ -21,7 +23,8 @@ export mutation send(user: User, edit db: State, now: Now, dates: Dates) {
 export mutation correct(user: User, edit db: State, now: Now, seen: Seen<Report>, dates: Dates) {
   check_changeable(user, db, seen)
   number = seen.value.number
-  check_dates(user, db, now, number, dates)
+  check_in_range(dates, db.today(now))
+  check_unreported(user, db, number, dates)
   db.reports.put((user.id, number), Private(user.id, state.Report { dates, sent_at: now }))
 }
 
@@ -40,17 +43,18 @@ fn check_changeable(user: User, db: State, seen: Seen<Report>) {
   seen.check_unchanged(sheets.shown(db, number, saved))
 }
 
-// Fails unless the user's report with this number may have these dates.
-fn check_dates(user: User, db: State, now: Moment, number: Int, dates: Dates) {
-  today = db.today(now)
-  if dates.any(date => date > today) {
+fn check_in_range(dates: Dates, today: Date) {
+  if dates[dates.size - 1] > today {
     fail calls.invalid("You can't report a day that hasn't come yet.")
   }
 
   if dates[0] < earliest_reportable(today) {
     fail calls.invalid("A report can only go back three years.")
   }
+}
 
+// The report with this number is the one being saved, so its own dates are free.
+fn check_unreported(user: User, db: State, number: Int, dates: Dates) {
   for other_number, other in access.reports(db, user, user.id) {
     if other_number != number and dates.first_where(date => other.dates.has(date)) is some(date) {
       fail calls.invalid(

@@ -108,11 +108,12 @@ fn keeps_accepted(before: State, after: State) -> Bool {
   })
 }
 
-// By the first two rules, a report whose dates have changed is always waiting.
+// By the first two rules, a report whose dates have changed is always waiting. Its type keeps
+// those dates in order, so only the last needs testing.
 fn reports_only_past(before: State, after: State, tx: saved_state.Tx) -> Bool {
   after.reports.all_changes(before.reports, (_, _, row) => {
     report = inside(row) else return true
-    report.status is not :waiting or report.dates.all(date => date <= before.today(tx.now))
+    report.status is not :waiting or report.dates[report.dates.size - 1] <= before.today(tx.now)
   })
 }
 
