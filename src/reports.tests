@@ -92,7 +92,6 @@ test "an employee picks days, sees their pay and what they'd regrade, and sends 
     office.record(office.ann, "2027-02-15 2027-02-16")
     tab = office.ann.open_tab("/")
     tab.click("Report sick days")
-    expect tab.attribute("Feb 26, 2027", "style") == "grid-column: 5;"  // It's a Friday.
     for label in ["Send to payroll", "Feb 15, 2027", "Mar 2, 2027", "Later month"] {
       expect tab.is_disabled(label)
     }
@@ -183,5 +182,13 @@ test "an employee sees why a report was returned, sends it again, and withdraws 
     tab.click("Withdraw Feb 5, 2027")
     tab.click("Withdraw it")
     expect not tab.is_visible("Open reports") and own_sheet(office.ann).reports.size == 1
+  })
+}
+
+// This one runs in Chromium, since the simulated browser can't read that style.
+test "a Friday is in the calendar's fifth column" with scenarios, test_tabs {
+  play(() => {
+    tab = open_office().ann.open_tab("/report")
+    expect tab.attribute("Feb 26, 2027", "style") == "grid-column: 5;"
   })
 }
