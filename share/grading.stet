@@ -8,6 +8,8 @@ pub data Day { key date: Date, pay: Pay }
 
 // Whether `earlier` is in the year before `date`. A day drops out of that on its anniversary.
 pub fn is_in_year_before(earlier: Date, date: Date) -> Bool {
+  claim result == (date != earlier and is_in_year_from(earlier, date))
+
   earlier < date
     and (date.year, date.month, date.day) < (earlier.year + 1, earlier.month, earlier.day)
 }
@@ -54,36 +56,52 @@ pub fn grade(dates: [Date], policy: Policy) -> List<Day> {
   days
 }
 
-// No rolling year, wherever it ends, has more paid days of a kind than were ever allowed during it.
-pub proof fn no_year_is_overpaid(dates: [Date], policy: Policy, end: Date, most: Allowance) {
-  require allows_at_most(policy, end, most)
-  claim used_before(grade(dates, policy), end, :full) <= most.full
-  claim used_before(grade(dates, policy), end, :half) <= most.half
+// No rolling year, wherever it starts, has more paid days of a kind than were ever allowed during
+// it.
+pub proof fn no_year_is_overpaid(dates: [Date], policy: Policy, start: Date, most: Allowance) {
+  require allows_at_most(policy, start, most)
+  claim paid_in_year(grade(dates, policy), start, :full) <= most.full
+  claim paid_in_year(grade(dates, policy), start, :half) <= most.half
 
-  year_is_within(grade(dates, policy), policy, end, most)
+  year_is_within(grade(dates, policy), policy, start, most)
 }
 
 // The year's last paid day looked back over all of its others.
-proof fn year_is_within(days: [Day], policy: Policy, end: Date, most: Allowance) {
+proof fn year_is_within(days: [Day], policy: Policy, start: Date, most: Allowance) {
   require is_in_date_order(days) and follows_policy(days, policy)
-  require allows_at_most(policy, end, most)
-  claim used_before(days, end, :full) <= most.full and used_before(days, end, :half) <= most.half
+  require allows_at_most(policy, start, most)
+  claim paid_in_year(days, start, :full) <= most.full
+  claim paid_in_year(days, start, :half) <= most.half
 
   last = days.last() else return
   earlier = days[..days.size - 1]
-  year_is_within(earlier, policy, end, most)
-  if is_in_year_before(last.date, end) {
+  year_is_within(earlier, policy, start, most)
+  if is_in_year_from(start, last.date) {
     prove every day in earlier {
-      if is_in_year_before(day.date, end) { is_in_year_before(day.date, last.date) }
+      if is_in_year_from(start, day.date) { is_in_year_before(day.date, last.date) }
     }
 
-    prove used_before(earlier, end, last.pay) <= used_before(earlier, last.date, last.pay)
+    prove paid_in_year(earlier, start, last.pay) <= used_before(earlier, last.date, last.pay)
   }
 }
 
-spec fn allows_at_most(policy: Policy, end: Date, most: Allowance) -> Bool {
+// A whole year, from `start` to the eve of its anniversary. It's worded apart from
+// `is_in_year_before`, so that a slip in that can't shorten the year that's judged too.
+pub spec fn is_in_year_from(start: Date, date: Date) -> Bool {
+  claim if start.month == 1 and start.day == 1 { result == (date.year == start.year) }
+
+  is_earlier_in_year =
+    date.month < start.month or (date.month == start.month and date.day < start.day)
+  date.year == if is_earlier_in_year { start.year + 1 } else { start.year }
+}
+
+spec fn paid_in_year(days: [Day], start: Date, pay: Pay) -> Int {
+  days.count(day => day.pay == pay and is_in_year_from(start, day.date))
+}
+
+spec fn allows_at_most(policy: Policy, start: Date, most: Allowance) -> Bool {
   every date: Date {
-    if is_in_year_before(date, end) {
+    if is_in_year_from(start, date) {
       policy.allowance_on(date).full <= most.full and policy.allowance_on(date).half <= most.half
     }
   }

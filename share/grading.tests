@@ -25,6 +25,11 @@ test "a used day is back on its anniversary, with or without a leap day between"
   expect pays("2028-02-29 2029-02-28 2029-03-01", allowing(1, 0)) == "full unpaid full"
 }
 
+test "January 1 still counts on December 31" {
+  year = each(2027, 2028)
+  expect pays("{year}-01-01 {year}-12-31 {year + 1}-01-01", allowing(1, 0)) == "full unpaid full"
+}
+
 test "unpaid days use up no allowance" {
   dates = "2026-01-05 2026-01-06 2026-12-01 2026-12-02 2027-01-05 2027-01-06"
   expect pays(dates, allowing(1, 1)) == "full half unpaid unpaid full half"
