@@ -1,13 +1,11 @@
 // The differences between two gradings of one employee's days.
 import time { Date }
-import ./grading { Day, Pay }
+import ./grading { Day, Pay, pay_of }
 
 // `from` is none for a day that's new, and `to` is none for one that's taken back.
 pub data Change { key date: Date, from: Pay?, to: Pay? }
 
 pub fn Change.is_regrade(self) -> Bool { @from is not none and @to is not none }
-
-pub fn pay_of(days: [Day], date: Date) -> Pay? { days.first_where(day => day.date == date)?.pay }
 
 // Lists every day whose pay differs and no other, once each and in date order.
 pub fn between(before: [Day], after: [Day]) -> List<Change> {

@@ -1,10 +1,20 @@
 // Works out which sick days get full, half or no pay. The server and the page both use this.
+part proofs/grading
+
 import time { Date }
 import ./policy { Allowance, Policy }
 
 pub type Pay = full | half | unpaid
 
 pub data Day { key date: Date, pay: Pay }
+
+pub fn pay_of(days: [Day], date: Date) -> Pay? {
+  // Most of the other claims are worded with this, so only these would notice a mistake in it.
+  claim (result is none) == (every day in days { day.date != date })
+  claim if result is some(pay) { days.has(Day { date, pay }) }
+
+  days.first_where(day => day.date == date)?.pay
+}
 
 // Whether `earlier` is in the year before `date`. A day drops out of that on its anniversary.
 pub fn is_in_year_before(earlier: Date, date: Date) -> Bool {
@@ -66,23 +76,25 @@ pub proof fn no_year_is_overpaid(dates: [Date], policy: Policy, start: Date, mos
   year_is_within(grade(dates, policy), policy, start, most)
 }
 
-// The year's last paid day looked back over all of its others.
-proof fn year_is_within(days: [Day], policy: Policy, start: Date, most: Allowance) {
-  require is_in_date_order(days) and follows_policy(days, policy)
-  require allows_at_most(policy, start, most)
-  claim paid_in_year(days, start, :full) <= most.full
-  claim paid_in_year(days, start, :half) <= most.half
-
-  last = days.last() else return
-  earlier = days[..days.size - 1]
-  year_is_within(earlier, policy, start, most)
-  if is_in_year_from(start, last.date) {
-    prove every day in earlier {
-      if is_in_year_from(start, day.date) { is_in_year_before(day.date, last.date) }
+// A day's pay depends on nothing after it, and not on the order or the repeats in `dates`. So
+// neither a later absence nor a change of allowance that starts later can regrade it.
+pub proof fn later_changes_regrade_nothing(
+  dates: [Date],
+  policy: Policy,
+  other_dates: [Date],
+  other_policy: Policy,
+  date: Date,
+) {
+  require every earlier: Date {
+    if earlier <= date {
+      dates.has(earlier) == other_dates.has(earlier)
+        and policy.allowance_on(earlier) == other_policy.allowance_on(earlier)
     }
-
-    prove paid_in_year(earlier, start, last.pay) <= used_before(earlier, last.date, last.pay)
   }
+
+  claim pay_of(grade(dates, policy), date) == pay_of(grade(other_dates, other_policy), date)
+
+  gradings_agree(grade(dates, policy), policy, grade(other_dates, other_policy), other_policy, date)
 }
 
 // A whole year, from `start` to the eve of its anniversary. It's worded apart from

@@ -1,6 +1,6 @@
 import ./absence { dates_of, on }
-import ./changes { pay_of, summary }
-import ./grading { Few, NearMarch, allowing, grade }
+import ./changes { summary }
+import ./grading { Few, NearMarch, allowing, grade, pay_of }
 
 test "a cut-off holds back later days that are new, but not a correction" {
   policy = allowing(1, 5)

@@ -3,8 +3,7 @@
 import locale
 import time { Date, YearMonth }
 import ../../share/balance { balance_on, comes_back }
-import ../../share/changes { pay_of }
-import ../../share/grading { Day, Pay, is_in_year_before }
+import ../../share/grading { Day, Pay, is_in_year_before, pay_of }
 import ../../share/policy { Policy }
 import ../../share/sheet { Sheet }
 import ./wording { pay_title, pay_words }

@@ -1,0 +1,75 @@
+// The inductions behind grading.stet's claims.
+part of grading
+
+// The year's last paid day looked back over all of its others.
+proof fn year_is_within(days: [Day], policy: Policy, start: Date, most: Allowance) {
+  require is_in_date_order(days) and follows_policy(days, policy)
+  require allows_at_most(policy, start, most)
+  claim paid_in_year(days, start, :full) <= most.full
+  claim paid_in_year(days, start, :half) <= most.half
+
+  last = days.last() else return
+  earlier = days[..days.size - 1]
+  year_is_within(earlier, policy, start, most)
+  if is_in_year_from(start, last.date) {
+    prove every day in earlier {
+      if is_in_year_from(start, day.date) { is_in_year_before(day.date, last.date) }
+    }
+
+    prove paid_in_year(earlier, start, last.pay) <= used_before(earlier, last.date, last.pay)
+  }
+}
+
+proof fn gradings_agree(a: [Day], policy_a: Policy, b: [Day], policy_b: Policy, last: Date) {
+  require are_alike_through(a, policy_a, b, policy_b, last)
+  claim pay_of(a, last) == pay_of(b, last)
+
+  if a.find_where(day => day.date == last) is some(at) {
+    begin_alike(a, policy_a, b, policy_b, last, at + 1)
+    prove b[at] == a[at]
+  }
+}
+
+// Each next day has the same date in both, and the same days to look back on.
+proof fn begin_alike(
+  a: [Day],
+  policy_a: Policy,
+  b: [Day],
+  policy_b: Policy,
+  last: Date,
+  count: Size,
+) {
+  require are_alike_through(a, policy_a, b, policy_b, last)
+  require count <= a.size and (count == 0 or a[count - 1].date <= last)
+  claim count <= b.size and identical(a[..count], b[..count])
+
+  if count == 0 { return }
+  at = count - 1
+  begin_alike(a, policy_a, b, policy_b, last, at)
+  prove pay_of(a, a[at].date) is not none
+  prove pay_of(b, a[at].date) is not none
+  prove at < b.size and b[at].date <= a[at].date
+  prove pay_of(b, b[at].date) is not none
+  prove pay_of(a, b[at].date) is not none
+  prove a[at].date == b[at].date
+  prove a[at].pay == b[at].pay
+}
+
+spec fn are_alike_through(
+  a: [Day],
+  policy_a: Policy,
+  b: [Day],
+  policy_b: Policy,
+  last: Date,
+) -> Bool {
+  is_in_date_order(a)
+    and follows_policy(a, policy_a)
+    and is_in_date_order(b)
+    and follows_policy(b, policy_b)
+    and every date: Date {
+      if date <= last {
+        (pay_of(a, date) is none) == (pay_of(b, date) is none)
+          and policy_a.allowance_on(date) == policy_b.allowance_on(date)
+      }
+    }
+}
