@@ -35,8 +35,9 @@
 - Days are graded in date order, whatever order they were reported in.
 - No date counts twice.
 - Unpaid days use up no allowance, and nor do days that aren't accepted.
-- A change of allowance starts tomorrow or later, so it never regrades a day that has passed. The one
-  exception is an early correction of the first allowance (below).
+- A change of allowance is only scheduled or canceled before its day has begun, so it never regrades
+  today or a day that has passed. A day that has begun stays begun, even if a new time zone moves the
+  date back. The one exception is an early correction of the first allowance (below).
 
 ### Pay runs
 - Each accepted day goes to payroll once. If it's regraded or taken back later, that goes once too.

@@ -7,12 +7,19 @@ import ../share/policy { Allowance, Amendment, Policy }
 import ./access
 import ./state { SavedAllowance, State }
 
-pub data Terms { policy: Policy?, today: Date, time_zone: Text, is_first_correctable: Bool }
+pub data Terms {
+  policy: Policy?,
+  today: Date,
+  latest_begun: Date,
+  time_zone: Text,
+  is_first_correctable: Bool,
+}
 
 export query terms(_user: User, db: State, now: Now) -> Terms {
   Terms {
     policy: db.policy(),
     today: db.today(now),
+    latest_begun: db.latest_begun(now),
     time_zone: db.time_zone,
     is_first_correctable: db.first_allowance?.is_correctable(now) else false,
   }
@@ -48,6 +55,13 @@ export mutation schedule(user: User, edit db: State, now: Now, starts: Date, all
     fail calls.invalid("Choose tomorrow or a later day.", field: "starts")
   }
 
+  if starts <= db.latest_begun(now) {
+    fail calls.invalid(
+      "That day had already begun before the time zone changed. Choose a later one.",
+      field: "starts",
+    )
+  }
+
   if db.amendments.has(starts) {
     fail calls.invalid("A change already starts on that day. Cancel it first.", field: "starts")
   }
@@ -59,17 +73,18 @@ export mutation cancel(user: User, edit db: State, now: Now, seen: Seen<Amendmen
   access.permit(user, :set_policy)
   starts = seen.value.starts
   allowance = db.amendments.get(starts)?.allowance else return
-  if starts <= db.today(now) { fail calls.invalid("That change has already started.") }
+  if starts <= db.latest_begun(now) { fail calls.invalid("That change has already started.") }
   seen.check_unchanged(Amendment { starts, allowance })
   db.amendments.remove(starts)
 }
 
-export mutation set_time_zone(user: User, edit db: State, name: Text) {
+export mutation set_time_zone(user: User, edit db: State, now: Now, name: Text) {
   access.permit(user, :set_policy)
   if tzdata.load(name) is none {
     fail calls.invalid("The server doesn't know that time zone.")
   }
 
+  db.begun_before_move = db.latest_begun(now)
   db.time_zone = name
 }
 

@@ -3,11 +3,14 @@ import server/scenarios { wait }
 import ../share/absence { on }
 import ./account { sign_in_by_form, signed_in }
 import ./main { play }
+import ./office { open_office, own_sheet }
+import ./pay_runs { record_run }
 import ./people { invited }
 import ./roles { Role }
 
 const usual = Allowance { full: 3, half: 2 }
 const generous = Allowance { full: 30, half: 20 }
+const no_paid_days = Allowance { full: 0, half: 0 }
 
 test "neither an employee nor a clerk can set the terms" with scenarios {
   play(() => {
@@ -49,18 +52,59 @@ test "a change starts after the employer's today, and stays once it has" with sc
   play(() => {
     admin = signed_in("admin")
     admin.send(Server.allowance.set_first(usual))
-    change = Amendment { starts: on("2027-03-01"), allowance: generous }
-    scheduling = Server.allowance.schedule(change.starts, generous)
-    expect admin.send(scheduling) fails e and e.message == "Choose tomorrow or a later day."
+    expect admin.send(Server.allowance.schedule(on("2027-03-01"), generous)) fails e
+      and e.message == "Choose tomorrow or a later day."
     expect admin.send(Server.allowance.set_time_zone("Atlantis")) fails e and e.kind is :invalid
 
-    // It's still 23:00 on February 28 there.
+    // A day later it's March 2 in UTC, but still 23:00 on March 1 there.
     admin.send(Server.allowance.set_time_zone("Pacific/Honolulu"))
+    wait(24h)
+    change = Amendment { starts: on("2027-03-02"), allowance: generous }
+    scheduling = Server.allowance.schedule(change.starts, generous)
     admin.send(scheduling)
     expect admin.send(scheduling) fails e and e.message.contains("already starts")
     wait(1h)
     expect admin.send(Server.allowance.cancel(Seen.of(change))) fails e
       and e.message == "That change has already started."
+  })
+}
+
+test "moving the date back by a time zone doesn't let a change regrade a paid day" with scenarios {
+  play(() => {
+    office = open_office()
+    office.admin.send(Server.allowance.set_time_zone("Pacific/Kiritimati"))
+    office.record(office.ann, "2027-03-01")
+    record_run(office.clerk)
+
+    // It's February 28 in both, and a second move mustn't forget the first.
+    for name in ["Pacific/Pago_Pago", "Pacific/Honolulu"] {
+      office.admin.send(Server.allowance.set_time_zone(name))
+      expect own_sheet(office.ann).today == on("2027-02-28")
+      expect office.admin.send(Server.allowance.schedule(on("2027-03-01"), no_paid_days)) fails e
+        and e.message.contains("had already begun")
+    }
+
+    office.admin.send(Server.allowance.schedule(on("2027-03-02"), no_paid_days))
+    wait(48h)
+    expect record_run(office.clerk) fails e and e.message.contains("already in a pay run")
+  })
+}
+
+test "a change that has started can't be canceled by moving the date back"
+    with scenarios, test_tabs {
+  play(() => {
+    admin = open_office().admin
+    change = Amendment { starts: on("2027-03-02"), allowance: generous }
+    admin.send(Server.allowance.schedule(change.starts, generous))
+    wait(24h)
+    admin.send(Server.allowance.set_time_zone("Pacific/Pago_Pago"))
+    expect admin.send(Server.allowance.terms()).today == on("2027-03-01")
+    expect admin.send(Server.allowance.cancel(Seen.of(change))) fails e
+      and e.message == "That change has already started."
+
+    tab = admin.open_tab("/allowance")
+    expect tab.is_visible("From Mar 2, 2027")
+    expect not tab.is_visible("Cancel the change on Mar 2, 2027")
   })
 }
 

@@ -16,6 +16,7 @@ pub State is saved_state.Stored {
       first_allowance: _,
       amendments: _,
       time_zone: _,
+      begun_before_move: _,
     } = after
 
     only_own_name = names.all_changes(before.names, (member_id, _, _) => member_id == tx.user_id)
@@ -59,10 +60,16 @@ pub State is saved_state.Stored {
     proved require kept_terms
 
     kept_past = tx.keeps_rule(
-      "a change of allowance starts tomorrow or later",
+      "a change of allowance starts after every day that has begun",
       amends_only_future(before, after, tx),
     )
     proved require kept_past
+
+    kept_begun = tx.keeps_rule(
+      "a day that has begun stays begun, whatever the time zone",
+      has_same_terms(before, after) or after.latest_begun(tx.now) >= before.latest_begun(tx.now),
+    )
+    proved require kept_begun
 
     kept_first = tx.keeps_rule(
       "the first allowance is fixed after 30 days",
@@ -129,18 +136,22 @@ fn only_adds_runs(before: State, after: State, tx: saved_state.Tx) -> Bool {
 fn has_same_terms(before: State, after: State) -> Bool {
   after.first_allowance == before.first_allowance
     and after.time_zone == before.time_zone
+    and after.begun_before_move == before.begun_before_move
     and after.amendments.all_changes(before.amendments, (_, _, _) => false)
 }
 
 fn amends_only_future(before: State, after: State, tx: saved_state.Tx) -> Bool {
-  after.amendments.all_changes(before.amendments, (starts, _, _) => starts > before.today(tx.now))
+  after.amendments.all_changes(
+    before.amendments,
+    (starts, _, _) => starts > before.latest_begun(tx.now),
+  )
 }
 
 fn keeps_first_allowance(before: State, after: State, tx: saved_state.Tx) -> Bool {
   match before.first_allowance {
     some(first) if first.is_correctable(tx.now) => after.first_allowance?.set_at == first.set_at
     some(first) => after.first_allowance == first
-    none => true
+    none => after.first_allowance is none or after.first_allowance?.set_at == tx.now
   }
 }
 

@@ -48,6 +48,7 @@ pub type State {
   pub first_allowance: SavedAllowance? = none,
   pub amendments: store.Table<Date, SavedAllowance> = store.Table(),  // by the day that each starts
   pub time_zone: Text = "UTC",
+  pub begun_before_move: Date? = none,  // `latest_begun`, as it was when the time zone last changed
 }
 
 pub State is store.Tables
@@ -62,6 +63,15 @@ pub fn State.policy(self) -> Policy? {
 }
 
 pub fn State.today(self, now: Moment) -> Date { date_in(@time_zone, now) }
+
+// This is today, unless a change of time zone has moved today back.
+pub fn State.latest_begun(self, now: Moment) -> Date {
+  // The rules and the mutations both call this, so only this claim would notice a mistake in it.
+  claim result >= @today(now)
+
+  today = @today(now)
+  max(today, @begun_before_move else today)
+}
 
 fn date_in(time_zone: Str, now: Moment) -> Date {
   tzdata.load(time_zone)?.to_local(now).date else panic("only a known time zone is saved")

@@ -25,6 +25,10 @@ fn is_allowed(user_id: Str, role: Int = 0, make_edit: fn(edit State)) -> Bool {
   before.reports.insert(("ann", 1), report_of("ann", "2027-02-01"))
   before.reports.insert(("ann", 2), report_of("ann", "2027-02-02", :accepted))
   add_line(edit before, 1, none, :full)
+  is_allowed_from(before, user_id, role, make_edit)
+}
+
+fn is_allowed_from(before: State, user_id: Str, role: Int, make_edit: fn(edit State)) -> Bool {
   var after = copy before, tx = saved_state.fake_tx(user_id, now(), role)
   make_edit(edit after)
   saved_state.run_rules(before, after, edit tx)
@@ -124,4 +128,30 @@ test "not even an admin changes the allowance for days that have passed" {
   expect not is_allowed("bo", admin, current => {
     if edit current.first_allowance is some(first) { first.allowance.full = 0 }
   })
+}
+
+test "a day that has begun stays begun, whatever the time zone" {
+  remembered = each(none, some(on("2027-02-28")), some(on("2027-03-01")))
+  expect is_allowed("bo", Role.admin.rank(), current => {
+    current.time_zone = "Pacific/Pago_Pago"
+    current.begun_before_move = remembered
+  }) == (remembered == on("2027-03-01"))
+}
+
+test "a change can't start on a day that had begun before the time zone moved" {
+  moved = State { time_zone: "Pacific/Pago_Pago", begun_before_move: on("2027-03-01") }
+  starts = each("2027-03-01", "2027-03-02")
+  expect is_allowed_from(
+    moved,
+    "bo",
+    Role.admin.rank(),
+    current => current.amendments.put(on(starts), month_old()),
+  ) == (starts == "2027-03-02")
+}
+
+test "the first allowance's 30 days begin when it's set" {
+  set_at = each(now(), now() + 24h)
+  expect is_allowed_from(State {}, "bo", Role.admin.rank(), current => {
+    current.first_allowance = SavedAllowance { ..month_old(), set_at }
+  }) == (set_at == now())
 }

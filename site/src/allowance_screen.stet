@@ -65,7 +65,7 @@ view History(policy: Policy, terms: Terms, may_set: Bool) {
       for amendment in policy.amendments {
         <AmendmentRow
           amendment={amendment}
-          is_ahead={amendment.starts > terms.today}
+          is_ahead={amendment.starts > terms.latest_begun}
           may_set={may_set}
         />
       }
