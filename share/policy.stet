@@ -21,3 +21,17 @@ pub fn Policy.allowance_on(self, date: Date) -> Allowance {
 
   @amendments.last_where(amendment => amendment.starts <= date)?.allowance else @first
 }
+
+// Adding or removing changes that start after a day leaves its allowance alone.
+pub proof fn later_amendments_are_ignored(a: Policy, b: Policy, date: Date) {
+  require a.first == b.first and are_in_date_order(a.amendments) and are_in_date_order(b.amendments)
+  require every amendment in a.amendments { amendment.starts > date or b.amendments.has(amendment) }
+  require every amendment in b.amendments { amendment.starts > date or a.amendments.has(amendment) }
+  claim a.allowance_on(date) == b.allowance_on(date)
+}
+
+pub spec fn are_in_date_order(amendments: [Amendment]) -> Bool {
+  every i in 0..amendments.size {
+    every j in 0..i { amendments[j].starts < amendments[i].starts }
+  }
+}

@@ -59,15 +59,17 @@ pub State is saved_state.Stored {
     )
     proved require kept_terms
 
+    latest_begun = before.latest_begun(tx.now)
     kept_past = tx.keeps_rule(
       "a change of allowance starts after every day that has begun",
-      amends_only_future(before, after, tx),
+      amends_only_after(before, after, latest_begun),
     )
     proved require kept_past
+    proved require tx.skips_proof or has_same_amendments_through(before, after, latest_begun)
 
     kept_begun = tx.keeps_rule(
       "a day that has begun stays begun, whatever the time zone",
-      has_same_terms(before, after) or after.latest_begun(tx.now) >= before.latest_begun(tx.now),
+      has_same_terms(before, after) or after.latest_begun(tx.now) >= latest_begun,
     )
     proved require kept_begun
 
@@ -140,11 +142,42 @@ fn has_same_terms(before: State, after: State) -> Bool {
     and after.amendments.all_changes(before.amendments, (_, _, _) => false)
 }
 
-fn amends_only_future(before: State, after: State, tx: saved_state.Tx) -> Bool {
-  after.amendments.all_changes(
-    before.amendments,
-    (starts, _, _) => starts > before.latest_begun(tx.now),
-  )
+fn amends_only_after(before: State, after: State, last: Date) -> Bool {
+  after.amendments.all_changes(before.amendments, (starts, _, _) => starts > last)
+}
+
+spec fn has_same_amendments_through(before: State, after: State, last: Date) -> Bool {
+  every starts: Date {
+    if starts <= last {
+      after.amendments.row(starts) == before.amendments.row(starts)
+    }
+  }
+}
+
+// What that rule is for. Unless it corrects the first allowance, no change regrades a day that has
+// begun, whatever days the employee has missed.
+pub proof fn begun_days_keep_their_pay(
+  before: State,
+  after: State,
+  latest_begun: Date,
+  dates: [Date],
+  date: Date,
+) {
+  require has_same_amendments_through(before, after, latest_begun) and date <= latest_begun
+  require after.first_allowance == before.first_allowance
+  claim if before.policy() is some(was) and after.policy() is some(now) {
+    pay_of(grade(dates, now), date) == pay_of(grade(dates, was), date)
+  }
+
+  if before.policy() is some(was) and after.policy() is some(now) {
+    prove every earlier: Date {
+      if earlier <= date { was.allowance_on(earlier) == now.allowance_on(earlier) }
+    } by {
+      policy.later_amendments_are_ignored(was, now, earlier)
+    }
+
+    grading.later_changes_regrade_nothing(dates, was, dates, now, date)
+  }
 }
 
 fn keeps_first_allowance(before: State, after: State, tx: saved_state.Tx) -> Bool {

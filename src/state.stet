@@ -9,7 +9,7 @@ import server/saved_state
 import server/store
 import ../share/absence { Dates, Status }
 import ../share/changes { Change }
-import ../share/grading { Pay }
+import ../share/grading { Pay, grade, pay_of }
 import ../share/policy { Allowance, Amendment, Policy }
 import ./roles { Role }
 
@@ -55,11 +55,25 @@ pub State is store.Tables
 
 // This is none until an admin has set the first allowance.
 pub fn State.policy(self) -> Policy? {
+  claim result?.first == @first_allowance?.allowance
+  claim if result is some(found) { @has_just(found.amendments) }
+
   Policy {
     first: (try @first_allowance).allowance,
     amendments: @amendments.all()
       .map(row => Amendment { starts: row.key(), allowance: row.value().allowance }),
   }
+}
+
+// These are all of the saved changes and no others, in date order.
+spec fn State.has_just(self, amendments: [Amendment]) -> Bool {
+  policy.are_in_date_order(amendments)
+    and (every amendment in amendments {
+      @amendments.row(amendment.starts)?.allowance == amendment.allowance
+    })
+    and every starts: Date {
+      @amendments.row(starts) is none or any amendment in amendments { amendment.starts == starts }
+    }
 }
 
 pub fn State.today(self, now: Moment) -> Date { date_in(@time_zone, now) }
