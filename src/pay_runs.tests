@@ -60,6 +60,21 @@ test "of two clerks who record the same run at once, only one succeeds" with sce
   })
 }
 
+test "each run and each decision names the clerk who made it" with scenarios {
+  play(() => {
+    (office, (sam, _)) = (open_office(), invited("sam", :clerk))
+    office.record(office.ann, "2027-02-01")
+    record_run(sam)
+    expect own_sheet(office.ann).reports[0].decided?.clerk == "pat"
+
+    sam.send(Server.review.send_back(Seen.of(office.review(office.ann, 1)), :at_work))
+    record_run(office.clerk)
+    expect own_sheet(office.ann).reports[0].decided?.clerk == "sam"
+    expect sam.send(Server.pay_runs.history()).map(run => "{run.number} {run.recorded.clerk}")
+      == ["2 pat", "1 sam"]
+  })
+}
+
 test "a run is recorded once and whole, even if the server crashes or its disk fails"
     with scenarios {
   play(() => {

@@ -53,6 +53,12 @@ pub State is saved_state.Stored {
     )
     proved require kept_runs
 
+    kept_signatures = tx.keeps_rule(
+      "a decision or a pay run is signed with its own clerk and time",
+      is_truly_signed(before, after, tx),
+    )
+    proved require kept_signatures
+
     kept_terms = tx.keeps_rule(
       "only an admin sets the terms",
       has_same_terms(before, after) or tx.role == Role.admin.rank(),
@@ -126,13 +132,22 @@ fn reports_only_past(before: State, after: State, tx: saved_state.Tx) -> Bool {
   })
 }
 
+// A line that's added to an earlier run would change that run too.
 fn only_adds_runs(before: State, after: State, tx: saved_state.Tx) -> Bool {
   is_clerk = tx.role == Role.clerk.rank()
   after.pay_runs.all_changes(before.pay_runs, (_, old_row, _) => is_clerk and old_row is none)
-    and after.pay_lines.all_changes(
-      before.pay_lines,
-      (_, old_row, _) => is_clerk and old_row is none,
-    )
+    and after.pay_lines.all_changes(before.pay_lines, (key, old_row, _) => {
+      is_clerk and old_row is none and after.pay_runs.has(key.1) and not before.pay_runs.has(key.1)
+    })
+}
+
+fn is_truly_signed(before: State, after: State, tx: saved_state.Tx) -> Bool {
+  signature = Signature { clerk_id: tx.user_id, at: tx.now }
+  after.pay_runs.all_changes(before.pay_runs, (_, _, run) => run?.recorded == signature)
+    and after.reports.all_changes(before.reports, (_, _, row) => {
+      report = inside(row) else return true
+      report.status is :waiting or report.decided == signature
+    })
 }
 
 fn has_same_terms(before: State, after: State) -> Bool {

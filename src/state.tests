@@ -8,12 +8,27 @@ fn month_old() -> SavedAllowance {
 
 fn now() -> Moment { on("2027-03-01").start_of_day() }
 
-fn report_of(owner: Str, dates: Str, status: Status = :waiting) -> Private<Report> {
-  decided = if status is :waiting { none } else { some(Signature { clerk_id: "pat", at: now() }) }
+fn signed_by(clerk_id: Str) -> Signature { Signature { clerk_id, at: now() } }
+
+fn report_of(
+  owner: Str,
+  dates: Str,
+  status: Status = :waiting,
+  signature: Signature = signed_by("pat"),
+) -> Private<Report> {
+  decided = if status is :waiting { none } else { some(signature) }
   Private(owner, Report { dates: dates_of(dates), sent_at: now(), status, decided })
 }
 
-fn add_line(edit current: State, number: Int, from: Pay?, to: Pay?) {
+// Adds a run that has one change, to the pay of Ann's accepted day.
+fn add_run(
+  edit current: State,
+  number: Int,
+  from: Pay?,
+  to: Pay?,
+  recorded: Signature = signed_by("pat"),
+) {
+  current.pay_runs.put(number, PayRun { through: on("2027-03-01"), recorded })
   line = PayLine { changes: [Change { date: on("2027-02-02"), from, to }] }
   current.pay_lines.put(("ann", number), Private("ann", line))
 }
@@ -24,7 +39,7 @@ fn is_allowed(user_id: Str, role: Int = 0, make_edit: fn(edit State)) -> Bool {
   var before = State { first_allowance: month_old() }
   before.reports.insert(("ann", 1), report_of("ann", "2027-02-01"))
   before.reports.insert(("ann", 2), report_of("ann", "2027-02-02", :accepted))
-  add_line(edit before, 1, none, :full)
+  add_run(edit before, 1, none, :full)
   is_allowed_from(before, user_id, role, make_edit)
 }
 
@@ -39,7 +54,10 @@ fn may_save(user_id: Str, role: Role, number: Int, dates: Str, status: Status = 
   is_allowed(
     user_id,
     role.rank(),
-    current => current.reports.put(("ann", number), report_of("ann", dates, status)),
+    current => current.reports.put(
+      ("ann", number),
+      report_of("ann", dates, status, signed_by(user_id)),
+    ),
   )
 }
 
@@ -93,16 +111,35 @@ test "a report is private to its own employee" {
 
 test "only a clerk records a pay run, and then it never changes" {
   role = each(Role.employee, Role.clerk, Role.admin)
-  expect is_allowed("pat", role.rank(), current => add_line(edit current, 2, :full, :half))
+  expect is_allowed("pat", role.rank(), current => add_run(edit current, 2, :full, :half))
     == (role is :clerk)
-  expect not is_allowed("pat", role.rank(), current => add_line(edit current, 1, none, :half))
+  expect not is_allowed("pat", role.rank(), current => add_run(edit current, 1, none, :half))
+}
+
+test "a pay line is only saved along with its run" {
+  number = each(1, 2)
+  expect not is_allowed("pat", Role.clerk.rank(), current => {
+    current.pay_lines.put(("bo", number), Private("bo", PayLine { changes: [] }))
+  })
+}
+
+test "a decision or a pay run is signed with its own clerk and time" {
+  signature =
+    each(signed_by("pat"), signed_by("sam"), Signature { clerk_id: "pat", at: now() - 1s })
+  (clerk, is_true) = (Role.clerk.rank(), signature == signed_by("pat"))
+  expect is_allowed("pat", clerk, current => add_run(edit current, 2, :full, :half, signature))
+    == is_true
+
+  decided =
+    report_of("ann", "2027-02-01", each(Status.accepted, Status.returned(:at_work)), signature)
+  expect is_allowed("pat", clerk, current => current.reports.put(("ann", 1), decided)) == is_true
 }
 
 test "no day or correction goes to payroll twice" {
   clerk = Role.clerk.rank()
-  expect not is_allowed("pat", clerk, current => add_line(edit current, 2, none, :full))
+  expect not is_allowed("pat", clerk, current => add_run(edit current, 2, none, :full))
   expect not is_allowed("pat", clerk, current => {
-    for number in [2, 3] { add_line(edit current, number, :full, :half) }
+    for number in [2, 3] { add_run(edit current, number, :full, :half) }
   })
 }
 
