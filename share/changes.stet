@@ -16,7 +16,7 @@ pub fn between(before: [Day], after: [Day]) -> List<Change> {
     }
   }
 
-  claim every i in 1..result.size { result[i - 1].date < result[i].date }
+  claim are_in_date_order(result)
 
   dates = (before.map(day => day.date) + after.map(day => day.date)).sorted()
   var changes = List<Change>()
@@ -28,7 +28,7 @@ pub fn between(before: [Day], after: [Day]) -> List<Change> {
       }
     }
 
-    invariant every i in 1..changes.size { changes[i - 1].date < changes[i].date }
+    invariant are_in_date_order(changes)
     invariant if changes.last() is some(latest) { done > 0 and latest.date <= dates[done - 1] }
 
     (from, to) = (pay_of(before, date), pay_of(after, date))
@@ -42,4 +42,10 @@ spec fn is_real(change: Change, before: [Day], after: [Day]) -> Bool {
   change.from == pay_of(before, change.date)
     and change.to == pay_of(after, change.date)
     and change.from != change.to
+}
+
+pub spec fn are_in_date_order(changes: [Change]) -> Bool {
+  every i in 0..changes.size {
+    every j in 0..i { changes[j].date < changes[i].date }
+  }
 }
