@@ -53,6 +53,11 @@ pub State is saved_state.Stored {
     )
     proved require kept_runs
 
+    tx.guard_rule(
+      "a pay run leaves payroll with just the accepted days, at their right pay",
+      settles_everyone(before, after),
+    )
+
     kept_signatures = tx.keeps_rule(
       "a decision or a pay run is signed with its own clerk and time",
       is_truly_signed(before, after, tx),
@@ -97,8 +102,10 @@ pub State is saved_state.Stored {
       after.reports.all_changes(before.reports, (key, _, _) => after.has_no_date_twice(key.0))
     checks.guard_rule("no date is on two of an employee's reports", are_apart)
 
-    are_paid_once =
-      after.pay_lines.all_changes(before.pay_lines, (key, _, _) => after.pays_once(key.0))
+    are_paid_once = after.pay_lines.all_changes(
+      before.pay_lines,
+      (key, _, _) => after.paid_days(key.0) is not none,
+    )
     checks.guard_rule("no day or correction goes to payroll twice", are_paid_once)
   }
 }
@@ -212,18 +219,48 @@ fn State.has_no_date_twice(self, employee_id: Str) -> Bool {
   Set.of(dates).size == dates.size
 }
 
-// Each change has to start from the pay that payroll last had for its day.
-fn State.pays_once(self, employee_id: Str) -> Bool {
+// This finds employees by their rows, where a pay run goes by their names, and it shares only the
+// grading with the code that makes a run.
+fn settles_everyone(before: State, after: State) -> Bool {
+  after.pay_runs.all_changes(before.pay_runs, (_, _, row) => {
+    run = row else return true
+    keys = after.reports.all().keys() + after.pay_lines.all().keys()
+    Set.of(keys.map(key => copy key.0)).all(id => settles(before, after, id, run.through))
+  })
+}
+
+// Only a day after `through` that payroll doesn't have yet is held back.
+fn settles(before: State, after: State, employee_id: Str, through: Date) -> Bool {
+  had = before.paid_days(employee_id) else return false
+  graded = grade(after.accepted_dates(employee_id), after.policy() else return false)
+  owed = graded.filter(day => day.date <= through or had.has(day.date))
+  after.paid_days(employee_id) == Map.of(owed, day => (day.date, day.pay))
+}
+
+fn State.accepted_dates(self, employee_id: Str) -> List<Date> {
+  var dates = List<Date>()
+  for row in @reports.all().under(employee_id) {
+    if inside(some(row.value())) is some(report) and report.status is :accepted {
+      dates.extend(report.dates)
+    }
+  }
+
+  dates
+}
+
+// The pay that payroll has for each day. This is none if a change repeats that pay, or doesn't
+// start from it.
+fn State.paid_days(self, employee_id: Str) -> Map<Date, Pay>? {
   var paid = Map<Date, Pay>()
   for row in @pay_lines.all().under(employee_id) {
     line = inside(some(row.value())) else continue
     for change in line.changes {
-      if change.from == change.to or change.from != paid.swap_remove(change.date) { return false }
+      if change.from == change.to or change.from != paid.swap_remove(change.date) { return none }
       if change.to is some(pay) { paid[change.date] = pay }
     }
   }
 
-  true
+  paid
 }
 
 // This reads anyone's row, so a claim in main.stet lets only the rules use it.

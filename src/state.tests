@@ -29,18 +29,28 @@ fn add_run(
   recorded: Signature = signed_by("pat"),
 ) {
   current.pay_runs.put(number, PayRun { through: on("2027-03-01"), recorded })
-  line = PayLine { changes: [Change { date: on("2027-02-02"), from, to }] }
-  current.pay_lines.put(("ann", number), Private("ann", line))
+  add_line(edit current, "ann", number, [change_on("2027-02-02", from, to)])
 }
 
-// Returns whether the rules let `user_id` make this edit, starting from a State in which Ann has
-// a report that's waiting and one that has been accepted and paid.
+fn add_line(edit current: State, owner: Str, number: Int, changes: [Change]) {
+  current.pay_lines.put((owner, number), Private(owner, PayLine { changes }))
+}
+
+fn change_on(date: Str, from: Pay?, to: Pay?) -> Change { Change { date: on(date), from, to } }
+
+// Ann has a report that's waiting, and one that's accepted. That has gone to payroll at half pay,
+// and is now owed full pay.
+fn sample() -> State {
+  var current = State { first_allowance: month_old() }
+  current.reports.insert(("ann", 1), report_of("ann", "2027-02-01"))
+  current.reports.insert(("ann", 2), report_of("ann", "2027-02-02", :accepted))
+  add_run(edit current, 1, none, :half)
+  current
+}
+
+// Returns whether the rules let `user_id` make this edit to the sample.
 fn is_allowed(user_id: Str, role: Int = 0, make_edit: fn(edit State)) -> Bool {
-  var before = State { first_allowance: month_old() }
-  before.reports.insert(("ann", 1), report_of("ann", "2027-02-01"))
-  before.reports.insert(("ann", 2), report_of("ann", "2027-02-02", :accepted))
-  add_run(edit before, 1, none, :full)
-  is_allowed_from(before, user_id, role, make_edit)
+  is_allowed_from(sample(), user_id, role, make_edit)
 }
 
 fn is_allowed_from(before: State, user_id: Str, role: Int, make_edit: fn(edit State)) -> Bool {
@@ -111,23 +121,25 @@ test "a report is private to its own employee" {
 
 test "only a clerk records a pay run, and then it never changes" {
   role = each(Role.employee, Role.clerk, Role.admin)
-  expect is_allowed("pat", role.rank(), current => add_run(edit current, 2, :full, :half))
+  expect is_allowed("pat", role.rank(), current => add_run(edit current, 2, :half, :full))
     == (role is :clerk)
-  expect not is_allowed("pat", role.rank(), current => add_run(edit current, 1, none, :half))
+  expect not is_allowed("pat", role.rank(), current => add_run(edit current, 1, none, :full))
 }
 
 test "a pay line is only saved along with its run" {
   number = each(1, 2)
-  expect not is_allowed("pat", Role.clerk.rank(), current => {
-    current.pay_lines.put(("bo", number), Private("bo", PayLine { changes: [] }))
-  })
+  expect not is_allowed(
+    "pat",
+    Role.clerk.rank(),
+    current => add_line(edit current, "bo", number, []),
+  )
 }
 
 test "a decision or a pay run is signed with its own clerk and time" {
   signature =
     each(signed_by("pat"), signed_by("sam"), Signature { clerk_id: "pat", at: now() - 1s })
   (clerk, is_true) = (Role.clerk.rank(), signature == signed_by("pat"))
-  expect is_allowed("pat", clerk, current => add_run(edit current, 2, :full, :half, signature))
+  expect is_allowed("pat", clerk, current => add_run(edit current, 2, :half, :full, signature))
     == is_true
 
   decided =
@@ -139,8 +151,52 @@ test "no day or correction goes to payroll twice" {
   clerk = Role.clerk.rank()
   expect not is_allowed("pat", clerk, current => add_run(edit current, 2, none, :full))
   expect not is_allowed("pat", clerk, current => {
-    for number in [2, 3] { add_run(edit current, number, :full, :half) }
+    for number in [2, 3] { add_run(edit current, number, :half, :full) }
   })
+}
+
+fn may_record(before: State, through: Str, changes: [Change]) -> Bool {
+  is_allowed_from(before, "pat", Role.clerk.rank(), current => {
+    current.pay_runs.put(2, PayRun { through: on(through), recorded: signed_by("pat") })
+    add_line(edit current, "ann", 2, changes)
+  })
+}
+
+test "a pay run has just the accepted days up to its cut-off, at their right pay" {
+  var before = sample()
+  before.reports.insert(("ann", 3), report_of("ann", "2027-02-10", :accepted))
+  before.reports.insert(("ann", 4), report_of("ann", "2027-02-03", :returned(:at_work)))
+  (correction, new_day) =
+    (change_on("2027-02-02", :half, :full), change_on("2027-02-10", none, :full))
+  expect may_record(before, "2027-02-10", [correction, new_day])
+  expect not may_record(before, "2027-02-10", [correction])
+  expect not may_record(before, "2027-02-09", [correction, new_day])
+
+  // A correction isn't held back.
+  expect may_record(before, "2027-01-31", [correction])
+  expect not may_record(before, "2027-01-31", [])
+
+  for to in [none, some(Pay.unpaid)] {
+    expect not may_record(before, "2027-02-09", [Change { ..correction, to }])
+  }
+
+  expect not may_record(before, "2027-02-10", [correction, Change { ..new_day, to: :half }])
+
+  // These are waiting, returned and never reported.
+  for date in ["2027-02-01", "2027-02-03", "2027-02-04"] {
+    expect not may_record(before, "2027-02-09", [correction, change_on(date, none, :full)])
+  }
+}
+
+test "a pay run leaves nobody out, even someone who has no reports left" {
+  var before = sample()
+  if each(true, false) {
+    before.reports.insert(("bo", 1), report_of("bo", "2027-02-02", :accepted))
+  } else {
+    add_line(edit before, "bo", 1, [change_on("2027-02-02", none, :full)])
+  }
+
+  expect not may_record(before, "2027-03-01", [change_on("2027-02-02", :half, :full)])
 }
 
 test "only an admin sets the terms" {
