@@ -1,4 +1,6 @@
 // How much of the allowance is left, and when used days come back.
+part proofs/balance
+
 import time { Date }
 import ./grading { Day, Pay, is_in_year_before, used_before }
 import ./policy { Allowance, Policy }
@@ -23,6 +25,7 @@ pub data Balance { date: Date, full: Pot, half: Pot }
 pub fn balance_on(days: [Day], policy: Policy, date: Date) -> Balance {
   // What an employee is told to expect is what the day would get.
   claim result.pay() == grading.pay_on(days, date, policy.allowance_on(date))
+  claim result.date == date and result.is_right(days, policy)
 
   Allowance { full, half } = policy.allowance_on(date)
   Balance {
@@ -32,31 +35,90 @@ pub fn balance_on(days: [Day], policy: Policy, date: Date) -> Balance {
   }
 }
 
+// Every figure is right for its date: the days that are allowed, used and left, of both kinds.
+pub spec fn Balance.is_right(self, days: [Day], policy: Policy) -> Bool {
+  allowance = policy.allowance_on(@date)
+  @full.holds(allowance.full, used_before(days, @date, :full))
+    and @half.holds(allowance.half, used_before(days, @date, :half))
+}
+
+spec fn Pot.holds(self, allowed: Int, used: Int) -> Bool {
+  @allowed == allowed
+    and @used == used
+    and @left() == if used < allowed { allowed - used } else { 0 }
+}
+
+fn Balance.leaves_same_as(self, other: Balance) -> Bool {
+  @full.left() == other.full.left() and @half.left() == other.half.left()
+}
+
 pub fn Balance.pay(self) -> Pay {
   if @full.left() > 0 { :full } else if @half.left() > 0 { :half } else { :unpaid }
 }
 
-// The balance on `start`, and on each date in the year after it when what's left changes.
+// The balance on `start`, and on each date in the year after it when what's left changes. Only the
+// days before `start` count.
 pub fn outlook(days: [Day], policy: Policy, start: Date) -> List<Balance> {
+  spec past = days.filter(day => day.date < start)
+  claim result.first()?.date == start and are_steps(result)
+  claim every step in result { step.is_right(past, policy) }
+
+  // No change is missed.
+  claim every date: Date {
+    if start <= date <= comes_back(start) { shows(result, balance_on(past, policy, date)) }
+  }
+
   counting = still_counting(days, start)
+  dates = start.through(comes_back(start))
+  proof runs_in_order(start, comes_back(start))
   var steps = List<Balance>()
-  for date in start.through(comes_back(start)) {
+  for done, date in dates {
+    invariant are_steps(steps) and steps.is_empty() == (done == 0)
+    invariant if done > 0 { steps[0].date == start }
+    invariant every step in steps { step.is_right(past, policy) and step.date <= dates[done - 1] }
+    invariant every i in 0..done { shows(steps, balance_on(past, policy, dates[i])) }
+
+    proof counts_alike(days, start, date)
     next = balance_on(counting, policy, date)
-    is_same = steps.last() is some(last)
-      and last.full.left() == next.full.left()
-      and last.half.left() == next.half.left()
+    is_same = steps.last() is some(last) and last.leaves_same_as(next)
     if not is_same { steps.push(next) }
   }
 
   steps
 }
 
+// Each is later than the one before it, and has something different left.
+spec fn are_steps(steps: [Balance]) -> Bool {
+  every i in 1..steps.size {
+    steps[i - 1].date < steps[i].date and left_in(steps[i - 1]) != left_in(steps[i])
+  }
+}
+
+// The step that this balance's date falls in has the same days left.
+spec fn shows(steps: [Balance], balance: Balance) -> Bool {
+  last = steps.last() else return false
+  if last.date > balance.date { return shows(steps[..steps.size - 1], balance) }
+  left_in(last) == left_in(balance)
+}
+
+spec fn left_in(balance: Balance) -> (Int, Int) { (balance.full.left(), balance.half.left()) }
+
 // Days of one kind that were used close together, and so come back one after another.
 pub data Comeback { pay: Pay, used: List<Date> }
 
 pub fn comebacks(days: [Day], start: Date) -> List<Comeback> {
+  // The groups have just the paid days that have yet to come back, in order and each as its own
+  // kind.
+  claim ungrouped(result)
+    == days.filter(day => day.pay != :unpaid and is_in_year_before(day.date, start))
+  claim every group in result { not group.used.is_empty() }
+
+  counting = still_counting(days, start)
   var groups = List<Comeback>()
-  for day in still_counting(days, start) {
+  for done, day in counting {
+    invariant ungrouped(groups) == counting[..done]
+    invariant every group in groups { not group.used.is_empty() }
+
     if edit groups.last() is some(group) and group.goes_on_with(day) {
       group.used.push(day.date)
     } else {
@@ -65,6 +127,10 @@ pub fn comebacks(days: [Day], start: Date) -> List<Comeback> {
   }
 
   groups
+}
+
+spec fn ungrouped(groups: [Comeback]) -> [Day] {
+  groups.flat_map(group => group.used.map(date => Day { date, pay: group.pay }))
 }
 
 // A weekend doesn't break a group.
