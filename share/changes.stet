@@ -9,14 +9,7 @@ pub fn Change.is_regrade(self) -> Bool { @from is not none and @to is not none }
 
 // Lists every day whose pay differs and no other, once each and in date order.
 pub fn between(before: [Day], after: [Day]) -> List<Change> {
-  claim every change in result { is_real(change, before, after) }
-  claim every date: Date {
-    if pay_of(before, date) != pay_of(after, date) {
-      any change in result { change.date == date }
-    }
-  }
-
-  claim are_in_date_order(result)
+  claim are_between(result, before, after)
 
   dates = (before.map(day => day.date) + after.map(day => day.date)).sorted()
   var changes = List<Change>()
@@ -36,6 +29,16 @@ pub fn between(before: [Day], after: [Day]) -> List<Change> {
   }
 
   changes
+}
+
+pub spec fn are_between(changes: [Change], before: [Day], after: [Day]) -> Bool {
+  are_in_date_order(changes)
+    and (every change in changes { is_real(change, before, after) })
+    and every date: Date {
+      if pay_of(before, date) != pay_of(after, date) {
+        any change in changes { change.date == date }
+      }
+    }
 }
 
 spec fn is_real(change: Change, before: [Day], after: [Day]) -> Bool {

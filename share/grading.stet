@@ -119,7 +119,13 @@ spec fn allows_at_most(policy: Policy, start: Date, most: Allowance) -> Bool {
   }
 }
 
-spec fn is_in_date_order(days: [Day]) -> Bool {
+// These days are in date order with none repeated, and each has the right pay after those before
+// it.
+pub spec fn is_graded_by(days: [Day], policy: Policy) -> Bool {
+  is_in_date_order(days) and follows_policy(days, policy)
+}
+
+pub spec fn is_in_date_order(days: [Day]) -> Bool {
   every i in 0..days.size {
     every j in 0..i { days[j].date < days[i].date }
   }

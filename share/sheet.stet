@@ -3,7 +3,7 @@ import time { Date }
 import ./absence { Dates, Status }
 import ./balance { Balance, balance_on }
 import ./changes { Change }
-import ./grading { Day, grade }
+import ./grading { Day, grade, is_graded_by, pay_of }
 import ./policy { Policy }
 
 pub data Signed { clerk: Text, at: Moment }
@@ -43,26 +43,88 @@ pub fn Sheet.dates_with(self, status: Status) -> List<Date> {
 }
 
 // The accepted days, with their pay.
-pub fn Sheet.days(self) -> List<Day> { grade(@dates_with(:accepted), @policy) }
+pub fn Sheet.days(self) -> List<Day> {
+  claim @would_have(result, [], [])
+
+  grade(@dates_with(:accepted), @policy)
+}
 
 // What's left for the next sick day after these. That's today, unless today is among them.
 pub fn Sheet.balance_after(self, days: [Day]) -> Balance {
+  claim result.is_right(days, @policy)
+  claim match days.last() {
+    some(last) if last.date >= @today =>
+      last.date.year == 9999 or time.days_between(last.date, result.date) == 1
+    else => result.date == @today
+  }
+
   after_last = days.last()?.date.plus_days(1) else @today
   balance_on(days, @policy, max(@today, after_last))
 }
 
 // The days as they would be if these dates were accepted too.
 pub fn Sheet.days_with(self, dates: [Date]) -> List<Day> {
+  claim @would_have(result, dates, [])
+
   grade(@dates_with(:accepted) + dates, @policy)
 }
 
 // What would change if these dates were accepted.
 pub fn Sheet.if_added(self, dates: [Date]) -> List<Change> {
-  changes.between(@days(), @days_with(dates))
+  claim every after: List<Day> {
+    if @would_have(after, dates, []) { changes.are_between(result, @days(), after) }
+  }
+
+  days = @days_with(dates)
+  proof @has_one_grading(days, dates, [])
+  changes.between(@days(), days)
 }
 
 // What would change if these dates were no longer accepted.
 pub fn Sheet.if_removed(self, dates: [Date]) -> List<Change> {
-  rest = @dates_with(:accepted).filter(date => not dates.has(date))
-  changes.between(@days(), grade(rest, @policy))
+  claim every after: List<Day> {
+    if @would_have(after, [], dates) { changes.are_between(result, @days(), after) }
+  }
+
+  days = grade(@dates_with(:accepted).filter(date => not dates.has(date)), @policy)
+  proof @has_one_grading(days, [], dates)
+  changes.between(@days(), days)
+}
+
+// The pay that a sheet shows for the next sick day is what that day gets once it's accepted.
+pub proof fn next_day_gets_what_was_shown(sheet: Sheet) {
+  require every day in sheet.days() { day.date.year < 9999 }
+
+  spec shown = sheet.balance_after(sheet.days())
+  claim pay_of(sheet.days_with([shown.date]), shown.date) == shown.pay()
+
+  grading.next_day_is_graded_last(
+    sheet.days(),
+    sheet.days_with([shown.date]),
+    sheet.policy,
+    shown.date,
+  )
+}
+
+// These are just the accepted days, rightly graded, once some dates have been added or removed.
+pub spec fn Sheet.would_have(self, days: [Day], added: [Date], removed: [Date]) -> Bool {
+  is_graded_by(days, @policy) and every date: Date {
+    (pay_of(days, date) is not none)
+      == ((@is_accepted(date) or added.has(date)) and not removed.has(date))
+  }
+}
+
+spec fn Sheet.is_accepted(self, date: Date) -> Bool {
+  any report in @reports { report.status is :accepted and report.dates.has(date) }
+}
+
+proof fn Sheet.has_one_grading(self, days: [Day], added: [Date], removed: [Date]) {
+  require @would_have(days, added, removed)
+  claim every other: List<Day> {
+    every date: Date {
+      if @would_have(other, added, removed) { pay_of(other, date) == pay_of(days, date) }
+    }
+  } by {
+    grading.gradings_agree(other, @policy, days, @policy, date)
+  }
 }

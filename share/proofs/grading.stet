@@ -3,7 +3,7 @@ part of grading
 
 // The year's last paid day looked back over all of its others.
 proof fn year_is_within(days: [Day], policy: Policy, start: Date, most: Allowance) {
-  require is_in_date_order(days) and follows_policy(days, policy)
+  require is_graded_by(days, policy)
   require allows_at_most(policy, start, most)
   claim paid_in_year(days, start, :full) <= most.full
   claim paid_in_year(days, start, :half) <= most.half
@@ -20,7 +20,8 @@ proof fn year_is_within(days: [Day], policy: Policy, start: Date, most: Allowanc
   }
 }
 
-proof fn gradings_agree(a: [Day], policy_a: Policy, b: [Day], policy_b: Policy, last: Date) {
+// There is only one way to grade the same dates by the same allowances.
+pub proof fn gradings_agree(a: [Day], policy_a: Policy, b: [Day], policy_b: Policy, last: Date) {
   require are_alike_through(a, policy_a, b, policy_b, last)
   claim pay_of(a, last) == pay_of(b, last)
 
@@ -28,6 +29,24 @@ proof fn gradings_agree(a: [Day], policy_a: Policy, b: [Day], policy_b: Policy, 
     begin_alike(a, policy_a, b, policy_b, last, at + 1)
     prove b[at] == a[at]
   }
+}
+
+// A day that's added after all the others looks back on them as they were.
+pub proof fn next_day_is_graded_last(days: [Day], longer: [Day], policy: Policy, next: Date) {
+  require is_graded_by(days, policy) and is_graded_by(longer, policy)
+  require every day in days { day.date < next }
+  require every date: Date {
+    (pay_of(longer, date) is not none) == (pay_of(days, date) is not none or date == next)
+  }
+
+  claim pay_of(longer, next) == pay_on(days, next, policy.allowance_on(next))
+
+  at = days.size
+  if days.last() is some(last) { begin_alike(days, policy, longer, policy, last.date, at) }
+  prove pay_of(longer, next) is not none
+  prove at < longer.size and identical(longer[..at], days)
+  prove pay_of(longer, longer[at].date) is not none
+  prove longer[at].date == next
 }
 
 // Each next day has the same date in both, and the same days to look back on.
@@ -62,14 +81,10 @@ spec fn are_alike_through(
   policy_b: Policy,
   last: Date,
 ) -> Bool {
-  is_in_date_order(a)
-    and follows_policy(a, policy_a)
-    and is_in_date_order(b)
-    and follows_policy(b, policy_b)
-    and every date: Date {
-      if date <= last {
-        (pay_of(a, date) is none) == (pay_of(b, date) is none)
-          and policy_a.allowance_on(date) == policy_b.allowance_on(date)
-      }
+  is_graded_by(a, policy_a) and is_graded_by(b, policy_b) and every date: Date {
+    if date <= last {
+      (pay_of(a, date) is none) == (pay_of(b, date) is none)
+        and policy_a.allowance_on(date) == policy_b.allowance_on(date)
     }
+  }
 }
