@@ -3,7 +3,8 @@ import calls { Seen }
 import server/backend { Now, User }
 import server/private_rows { Private }
 import ../share/absence { Reason, Status }
-import ../share/changes { Change }
+import ../share/changes { Change, are_between }
+import ../share/grading { Day }
 import ../share/sheet { Report, Sheet }
 import ./access
 import ./sheets
@@ -20,6 +21,17 @@ pub data Review {
 }
 
 fn Review.new(user: User, sheet: Sheet, report: Report) -> Review {
+  claim result.employee_id == sheet.employee_id and result.report == report
+  claim every after: List<Day> {
+    is_outcome = if report.status is :accepted {
+      sheet.would_have(after, [], report.dates)
+    } else {
+      sheet.would_have(after, report.dates, [])
+    }
+
+    if is_outcome { are_between(result.changes, sheet.days(), after) }
+  }
+
   Review {
     employee_id: sheet.employee_id,
     name: sheet.name,

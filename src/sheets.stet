@@ -22,13 +22,39 @@ pub fn all_sheets(db: State, user: User, now: Moment) -> List<Sheet> {
 }
 
 pub fn sheet_of(db: State, user: User, employee_id: Str, now: Moment) -> Sheet {
+  claim if succeeds { user.id == employee_id or access.may(user, :payroll) }
+  claim if succeeds {
+    result.employee_id == employee_id and db.policy() == result.policy
+  }
+
+  // It has each of this employee's saved reports, and no other.
+  claim if succeeds {
+    every report in result.reports {
+      access.saved_row(db.reports, user, employee_id, report.number) is some(row)
+        and row.dates == report.dates
+        and row.status == report.status
+    }
+  }
+
+  claim if succeeds {
+    every number: Int {
+      db.reports.row((employee_id, number)) is none
+        or any report in result.reports { report.number == number }
+    }
+  }
+
   saved = access.reports(db, user, employee_id)
+  reports = saved.map((number, report) => shown(db, number, report))
+  prove every number, _ in saved {
+    any report in reports { report.number == number }
+  }
+
   Sheet {
     employee_id,
     name: account.name_of(db, employee_id),
     today: db.today(now),
     policy: db.policy() else fail allowance.not_set(),
-    reports: saved.map((number, report) => shown(db, number, report)),
+    reports,
     payments: access.pay_lines(db, user, employee_id).map((run, line) => payment(db, run, line)),
   }
 }
