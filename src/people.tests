@@ -1,10 +1,14 @@
+import tasks
 import test_tabs { open_tab }
 import server/scenarios { TestClient, anonymous, checkpoint }
 import ./account { mailed_code, signed_in }
 import ./main { play }
+import ./office { open_office, own_sheet }
+import ./pay_runs { record_run }
 import ./people
 import ./reset
 import ./roles { Role }
+import ./team
 
 // Returns someone whom the admin has invited, and their account's id.
 pub fn invited(name: Str, role: Role = :employee) -> (TestClient, Text) {
@@ -74,5 +78,84 @@ test "a clerk corrects a name, which its owner can't" with scenarios, test_tabs 
     desk.type("Their name", "Ann Okafor")
     desk.click("Save")
     expect ann.open_tab("/account").is_visible("Ann Okafor, employee")
+  })
+}
+
+test "withdrawing an invitation ends its link, removes its sheet and frees its address"
+    with scenarios, test_tabs {
+  play(() => {
+    (clerk, since) = (open_office().clerk, checkpoint())
+    clerk.send(Server.people.invite("bo", "bo@example.com", :employee))
+    code = mailed_code("bo", since)
+    expect names_on_sheets(clerk) == ["Admin", "ann", "bo", "pat"]
+
+    desk = clerk.open_tab("/people")
+    desk.click("Change bo@example.com")
+    desk.click("Withdraw the invitation")
+    expect not desk.is_visible("bo@example.com")
+    expect names_on_sheets(clerk) == ["Admin", "ann", "pat"]
+    expect anonymous().send(Server.reset.set_password(code, "a-password")) fails e
+      and e.message == "This link has been used or has expired."
+    expect own_sheet(invited("bo").0).name == "bo"
+  })
+}
+
+fn names_on_sheets(clerk: TestClient) -> List<Text> {
+  clerk.send(Server.team.summaries()).map(summary => copy summary.name).sorted()
+}
+
+test "someone who has joined can't be withdrawn, and stays in pay runs" with scenarios {
+  play(() => {
+    office = open_office()
+    (admin, ann_id) = (office.admin, own_sheet(office.ann).employee_id)
+    office.record(office.ann, "2027-02-01")
+    record_run(office.clerk)
+    office.record(office.ann, "2027-02-02")
+
+    // None of these makes her an invitee again.
+    anonymous().send(Server.reset.send_link("ann@example.com"))
+    admin.send(Server.people.set_disabled(ann_id, each(false, true)))
+    expect admin.send(Server.people.invite("amy", "ann@example.com", :employee)) fails e
+      and e.kind is :invalid
+    expect admin.send(Server.people.withdraw(ann_id)) fails e
+      and e.message.contains("may be in use")
+
+    expect office.clerk.send(Server.pay_runs.one(1)).lines[0].name == "ann"
+    expect office.clerk.send(Server.pay_runs.next(none)).lines[0].name == "ann"
+  })
+}
+
+test "an employee can't withdraw an invitation, and nor can a clerk withdraw a clerk's"
+    with scenarios {
+  play(() => {
+    office = open_office()
+    office.admin.send(Server.people.invite("bo", "bo@example.com", :employee))
+    office.admin.send(Server.people.invite("sam", "sam@example.com", :clerk))
+    for (caller, name) in [(office.ann, "bo"), (office.clerk, "sam")] {
+      expect caller.send(Server.people.withdraw(id_of(office.admin, name))) fails e
+        and e.kind is :forbidden
+    }
+
+    expect names_on_sheets(office.clerk) == ["Admin", "ann", "bo", "pat", "sam"]
+  })
+}
+
+test "if someone joins as their invitation is withdrawn, exactly one of the two succeeds"
+    with scenarios {
+  play(() => {
+    (clerk, since) = (open_office().clerk, checkpoint())
+    clerk.send(Server.people.invite("bo", "bo@example.com", :employee))
+    joining = Server.reset.set_password(mailed_code("bo", since), "a-password")
+    withdrawing = Server.people.withdraw(id_of(clerk, "bo"))
+    statuses = simulate(only: [], () => tasks.map_index(2, i => {
+      if i == 0 {
+        anonymous().post_call(joining).status()
+      } else {
+        clerk.post_call(withdrawing).status()
+      }
+    }))
+
+    expect (statuses[0] == 200) != (statuses[1] == 200)
+    expect names_on_sheets(clerk).has("bo") == (statuses[0] == 200)
   })
 }

@@ -98,6 +98,18 @@ pub State is saved_state.Stored {
     ) and after.pay_lines.all_changes(before.pay_lines, (key, _, row) => row?.owner == key.0)
     checks.guard_rule("a row is private to its own employee", are_owned)
 
+    // Sheets and pay runs find an employee by their name, and show a signature by it.
+    are_named = after.reports.all_changes(
+      before.reports,
+      (key, _, row) => row is none or after.names.has(key.0),
+    )
+      and after.pay_lines.all_changes(before.pay_lines, (key, _, _) => after.names.has(key.0))
+      and after.names.all_changes(
+        before.names,
+        (id, _, name) => name is not none or not after.mentions(id),
+      )
+    checks.guard_rule("everyone on a report or a pay run keeps a name", are_named)
+
     are_apart =
       after.reports.all_changes(before.reports, (key, _, _) => after.has_no_date_twice(key.0))
     checks.guard_rule("no date is on two of an employee's reports", are_apart)
@@ -208,6 +220,14 @@ fn keeps_first_allowance(before: State, after: State, tx: saved_state.Tx) -> Boo
     some(first) => after.first_allowance == first
     none => after.first_allowance is none or after.first_allowance?.set_at == tx.now
   }
+}
+
+// This reads every report, so it's only for when a name is removed.
+fn State.mentions(self, user_id: Str) -> Bool {
+  @reports.count_under(user_id) > 0
+    or @pay_lines.count_under(user_id) > 0
+    or @reports.all().values().any(row => inside(some(row))?.decided?.clerk_id == user_id)
+    or @pay_runs.all().values().any(run => run.recorded.clerk_id == user_id)
 }
 
 fn State.has_no_date_twice(self, employee_id: Str) -> Bool {

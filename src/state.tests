@@ -42,6 +42,7 @@ fn change_on(date: Str, from: Pay?, to: Pay?) -> Change { Change { date: on(date
 // and is now owed full pay.
 fn sample() -> State {
   var current = State { first_allowance: month_old() }
+  for id in ["ann", "bo", "pat"] { current.names.insert(id, id) }
   current.reports.insert(("ann", 1), report_of("ann", "2027-02-01"))
   current.reports.insert(("ann", 2), report_of("ann", "2027-02-02", :accepted))
   add_run(edit current, 1, none, :half)
@@ -197,6 +198,29 @@ test "a pay run leaves nobody out, even someone who has no reports left" {
   }
 
   expect not may_record(before, "2027-03-01", [change_on("2027-02-02", :half, :full)])
+}
+
+test "everyone on a report or a pay run keeps a name" {
+  var before = sample()
+  part = each("none", "reported", "was paid", "decided", "recorded")
+  match part {
+    "reported" => before.reports.put(("bo", 1), report_of("bo", "2027-02-01"))
+    "was paid" => add_line(edit before, "bo", 1, [change_on("2027-02-01", none, :full)])
+    "decided" =>
+      before.reports.put(("ann", 1), report_of("ann", "2027-02-01", :accepted, signed_by("bo")))
+    "recorded" => add_run(edit before, 2, :half, :full, signed_by("bo"))
+    else => {}
+  }
+
+  expect is_allowed_from(before, "pat", Role.clerk.rank(), current => current.names.remove("bo"))
+    == (part == "none")
+}
+
+test "someone with no name can't have a report" {
+  expect not is_allowed(
+    "cy",
+    current => current.reports.put(("cy", 1), report_of("cy", "2027-02-01")),
+  )
 }
 
 test "only an admin sets the terms" {
