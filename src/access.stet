@@ -61,7 +61,8 @@ fn rows_of<T: store.Row + Copy + Owned + Equal>(
   claim succeeds == (user.id == employee_id or user.role == Role.clerk.rank())
   claim if succeeds {
     every number: Int {
-      result.has(number) == (rows.row((employee_id, number)) is not none) and result.get(number) == saved_row(rows, user, employee_id, number)
+      result.has(number) == (rows.row((employee_id, number)) is not none)
+        and result.get(number) == saved_row(rows, user, employee_id, number)
     }
   }
 
@@ -70,8 +71,10 @@ fn rows_of<T: store.Row + Copy + Owned + Equal>(
   var found = Map<Int, T>()
   for row in rows.all().under(employee_id) {
     invariant every number: Int {
-      is_done = rows.row((employee_id, number)) is not none and not _rest.rows_left().has((employee_id, number))
-      found.has(number) == is_done and (not is_done or found.get(number) == saved_row(rows, user, employee_id, number))
+      is_done = rows.row((employee_id, number)) is not none
+        and not _rest.rows_left().has((employee_id, number))
+      found.has(number) == is_done
+        and (not is_done or found.get(number) == saved_row(rows, user, employee_id, number))
     }
 
     found[row.key().1] = open(user, row.value()) else panic("a row is owned by its employee")
@@ -80,7 +83,12 @@ fn rows_of<T: store.Row + Copy + Owned + Equal>(
   found
 }
 
-pub spec fn saved_row<T: store.Row + Copy + Owned>(rows: store.Table<(Text, Int), Private<T>>, user: User, employee_id: Str, number: Int) -> T? {
+pub spec fn saved_row<T: store.Row + Copy + Owned>(
+  rows: store.Table<(Text, Int), Private<T>>,
+  user: User,
+  employee_id: Str,
+  number: Int,
+) -> T? {
   open(user, try rows.row((employee_id, number)))
 }
 

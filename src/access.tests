@@ -1,4 +1,4 @@
-import calls { Seen }
+import calls { Edit, Seen }
 import server/access_test { Customer }
 import server/request_search
 import server/scenarios { anonymous }
@@ -8,9 +8,9 @@ import ../share/policy { Allowance }
 import ./account { joined, signed_in }
 import ./allowance
 import ./main { play }
-import ./office { open_office, own_sheet, send_report }
+import ./office { Office, open_office, own_sheet, send_report }
 import ./pay_runs { record_run }
-import ./people { invited }
+import ./people { id_of, invited }
 import ./reports
 
 // This fails if a user can see or change what's another's, or use what's only for staff. It finds
@@ -75,6 +75,41 @@ test "no request breaks a rule or crashes its handler" (seed: request_search.See
     ],
     requests: 300,
   )
+}
+
+// The search above never has a day to pay or an invitation to withdraw, so this one starts with
+// both. It can't replace that one, since it only replays the set-up's decision, which is out of
+// date by then. Its set-up is slower, so it has fewer seeds.
+type FewSeeds = u8 where it < 24
+
+test "no request breaks a rule when a pay run is due and an invitation is open" (seed: FewSeeds)
+    with scenarios {
+  set_time_limit(5m)
+  request_search.run(
+    play_with_allowance,
+    seed,
+    set_up_open_work,
+    except: [
+      "POST /_calls/account/join",
+      "POST /_calls/allowance/set_first",
+      "POST /_calls/allowance/set_time_zone",
+      "POST /_calls/review/accept",
+      "POST /_calls/review/send_back",
+    ],
+    requests: 300,
+  )
+}
+
+fn set_up_open_work(name: Str) -> Customer {
+  customer = set_up_users(name)
+  office = Office { admin: customer.staff[0], clerk: customer.staff[1], ann: customer.people[0] }
+  office.record(office.ann, "2027-02-08")
+
+  office.admin.send(Server.people.invite("guest-{name}", "guest-{name}@example.com", :employee))
+  guest_id = id_of(office.admin, "guest-{name}")
+  _ = office.admin.send(Server.people.rename(guest_id, Edit.of("guest-{name}", "Guest {name}")))
+  office.admin.send(Server.people.set_role(guest_id, :clerk))
+  customer
 }
 
 fn play_with_allowance(scene: fn()) {
