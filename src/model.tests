@@ -1,0 +1,223 @@
+// Plays generated histories on the real server and on a plain model, which is written from NOTES.md
+// and shares none of the app's logic. The proofs would pass a server that refused everything, so
+// this also expects just the right calls to be refused.
+import calls { Seen }
+import time { Date }
+import server/scenarios { TestClient, kill, start, wait }
+import ../share/absence { on }
+import ../share/changes { Change }
+import ../share/grading { Day, Pay }
+import ../share/policy { Allowance, Amendment }
+import ./allowance
+import ./main { play }
+import ./office { Office, open_office, own_sheet }
+import ./pay_runs
+import ./reports
+import ./review
+import ./team
+
+table Zone | title: Str           | hours_ahead: Int {
+  utc      | "UTC"                | 0
+  east     | "Pacific/Kiritimati" | 14
+  west     | "Pacific/Pago_Pago"  | -11
+}
+
+// These are around a scene's first day and a year before it, so that they often meet. With no leap
+// day between them, a year is 365 days.
+fn calendar() -> List<Date> {
+  on("2026-02-28").through(on("2026-03-03")) + on("2027-02-26").through(on("2027-03-03"))
+}
+
+type DateIndex = Int where 0 <= it < 10
+type Two = Int where 0 <= it <= 1
+type Few = Int where 0 <= it <= 3
+
+type Action =
+  | report(Two, DateIndex, Few, is_accepted: Bool)
+  | accept(Two)
+  | send_back(Two)
+  | withdraw(Two)
+  | pay_run(DateIndex)
+  | schedule(Few, full: Few, half: Few)
+  | cancel
+  | move_to(Zone)
+  | wait_half_a_day
+  | restart
+
+type Actions = List<Action> where 8 <= it.size <= 24
+
+type Stage = waiting | accepted | returned
+data Filed { dates: List<Date>, stage: Stage }
+data Employee { client: TestClient, filed: List<Filed> = [], paid: Map<Date, Pay> = Map() }
+
+data Model {
+  office: Office,
+  employees: List<Employee>,
+  amendments: List<Amendment> = [],
+  zone: Zone = :utc,
+  latest_begun: Date,
+}
+
+test "the server agrees with a plain model, whatever happens" (actions: Actions) with scenarios {
+  set_time_limit(2m)
+  play(() => {
+    office = open_office()
+    employees = [office.ann, office.admin].map(client => Employee { client })
+    var model = Model { office, employees, latest_begun: on("2027-03-01") }
+    for action in actions {
+      model.perform(action)
+      model.latest_begun = max(model.latest_begun, model.today())
+      for who in 0..2 { model.compare_sheet(who) }
+    }
+
+    model.pay_run(on("2028-01-01"))
+  })
+}
+
+fn Model.perform(edit self, action: Action) {
+  match action {
+    :report(who, first, more, is_accepted) => {
+      @report(who, calendar()[first..min(10, first + more + 1)])
+      if is_accepted { @decide(who, :accepted) }
+    }
+    :accept(who) => @decide(who, :accepted)
+    :send_back(who) => @decide(who, :returned)
+    :withdraw(who) => @withdraw(who)
+    :pay_run(through) => @pay_run(calendar()[through])
+    :schedule(later, full, half) => @schedule(calendar()[6 + later], Allowance { full, half })
+    :cancel => @cancel()
+    :move_to(zone) => {
+      @office.admin.send(Server.allowance.set_time_zone(zone.title))
+      @zone = zone
+    }
+    :wait_half_a_day => wait(12h)
+    :restart => {
+      kill()
+      start([])
+    }
+  }
+}
+
+fn Model.today(self) -> Date { time.date(Clock.now() + 1h * @zone.hours_ahead) }
+
+fn Model.allowance_on(self, date: Date) -> Allowance {
+  started = @amendments.filter(amendment => amendment.starts <= date)
+  started.max_by(amendment => amendment.starts)?.allowance else Allowance { full: 3, half: 2 }
+}
+
+// The full-pay and half-pay days that are left on `date`, after these earlier ones.
+fn Model.left_on(self, earlier: Map<Date, Pay>, date: Date) -> (Int, Int) {
+  allowed = @allowance_on(date)
+  var left: List<Int> = [allowed.full, allowed.half, 0]
+  for used, pay in earlier {
+    if time.days_between(used, date) < 365 { left[Int(pay)] -= 1 }
+  }
+
+  (max(0, left[0]), max(0, left[1]))
+}
+
+fn Model.owed(self, who: Int) -> Map<Date, Pay> {
+  var owed = Map<Date, Pay>()
+  for date in calendar() {
+    if @employees[who].filed.any(filed => filed.stage is :accepted and filed.dates.has(date)) {
+      (full, half) = @left_on(owed, date)
+      owed[date] = if full > 0 { :full } else if half > 0 { :half } else { :unpaid }
+    }
+  }
+
+  owed
+}
+
+fn differences(before: Map<Date, Pay>, after: Map<Date, Pay>) -> List<Change> {
+  calendar()
+    .map(date => Change { date, from: before.get(date), to: after.get(date) })
+    .filter(change => change.from != change.to)
+}
+
+fn status_if(is_valid: Bool) -> Int {
+  if is_valid { 200 } else { 400 }
+}
+
+fn Model.report(edit self, who: Int, dates: [Date]) {
+  is_valid = dates.all(date => {
+    date <= @today() and not @employees[who].filed.any(filed => filed.dates.has(date))
+  })
+
+  expect @employees[who].client.post_call(Server.reports.send(dates)).status()
+    == status_if(is_valid)
+  if is_valid { @employees[who].filed.push(Filed { dates, stage: :waiting }) }
+}
+
+// Decides the newest report that can be given this decision.
+fn Model.decide(edit self, who: Int, stage: Stage) {
+  at = @employees[who].filed.find_last_where(
+    filed => filed.stage != stage and filed.stage != :returned
+  ) else return
+  client = @employees[who].client
+  seen = Seen.of(@office.review(client, own_sheet(client).reports[at].number))
+  @office.clerk.send(
+    if stage is :accepted {
+      Server.review.accept(seen)
+    } else {
+      Server.review.send_back(seen, :at_work)
+    }
+  )
+
+  // A waiting report is shown with what accepting it would change, even if it's then returned.
+  before = @owed(who)
+  was_waiting = @employees[who].filed[at].stage is :waiting
+  @employees[who].filed[at].stage = if was_waiting { :accepted } else { :returned }
+  expect seen.value.changes == differences(before, @owed(who))
+  @employees[who].filed[at].stage = stage
+}
+
+fn Model.withdraw(edit self, who: Int) {
+  edit employee = @employees[who]
+  is_valid = (employee.filed.first() else return).stage != :accepted
+  withdrawing = Server.reports.withdraw(Seen.of(own_sheet(employee.client).reports[0]))
+  expect employee.client.post_call(withdrawing).status() == status_if(is_valid)
+  if is_valid { employee.filed.remove(0) }
+}
+
+fn Model.schedule(edit self, starts: Date, allowed: Allowance) {
+  is_valid = starts > @latest_begun and @amendments.all(amendment => amendment.starts != starts)
+  expect @office.admin.post_call(Server.allowance.schedule(starts, allowed)).status()
+    == status_if(is_valid)
+  if is_valid { @amendments.push(Amendment { starts, allowance: allowed }) }
+}
+
+fn Model.cancel(edit self) {
+  oldest = @amendments.first() else return
+  is_valid = oldest.starts > @latest_begun
+  expect @office.admin.post_call(Server.allowance.cancel(Seen.of(oldest))).status()
+    == status_if(is_valid)
+  if is_valid { @amendments.remove(0) }
+}
+
+fn Model.pay_run(edit self, through: Date) {
+  var due = Map<Text, List<Change>>()
+  for who in 0..2 {
+    var owed = @owed(who)
+    owed.retain((date, _) => date <= min(through, @today()) or @employees[who].paid.has(date))
+    changed = differences(@employees[who].paid, owed)
+    if not changed.is_empty() { due[own_sheet(@employees[who].client).employee_id] = changed }
+    @employees[who].paid = owed
+  }
+
+  clerk = @office.clerk
+  shown = clerk.send(Server.pay_runs.next(through))
+  expect Map.of(shown.lines, line => (copy line.employee_id, copy line.changes)) == due
+  if due.is_empty() { return }
+  number = clerk.send(Server.pay_runs.record(Seen.of(shown)))
+  expect clerk.send(Server.pay_runs.one(number)).lines == shown.lines
+}
+
+fn Model.compare_sheet(self, who: Int) {
+  (sheet, owed) = (own_sheet(@employees[who].client), @owed(who))
+  expect sheet.today == @today()
+  expect sheet.days() == owed.map((date, pay) => Day { date, pay })
+
+  next_day = max(@today(), owed.keys().max()?.plus_days(1) else @today())
+  row = @office.clerk.send(Server.team.summaries()).first_where(it => it.id == sheet.employee_id)
+  expect row.map(it => (it.full_left, it.half_left)) == @left_on(owed, next_day)
+}
