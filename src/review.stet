@@ -89,13 +89,21 @@ fn decide(user: User, edit db: State, now: Moment, seen: Seen<Review>, status: S
   saved = access.report_to_decide(db, user, employee_id, number)
   if saved.status is :returned(_) { fail calls.invalid("That report has already been returned.") }
   if saved.status == status { fail calls.invalid("That report has already been accepted.") }
-  seen.check_unchanged(
-    review_of(user, db, now, employee_id, number),
-    message: "This report, or what it would regrade, has changed. Please look at it again.",
-  )
+  check_up_to_date(user, db, now, seen)
 
   report = state.Report { ..saved, status, decided: Signature { clerk_id: user.id, at: now } }
   db.reports.put((employee_id, number), Private(employee_id, report))
+}
+
+fn check_up_to_date(user: User, db: State, now: Moment, seen: Seen<Review>) {
+  claim if succeeds {
+    review_of(user, db, now, seen.value.employee_id, seen.value.report.number) == seen.value
+  }
+
+  seen.check_unchanged(
+    review_of(user, db, now, seen.value.employee_id, seen.value.report.number),
+    message: "This report, or what it would regrade, has changed. Please look at it again.",
+  )
 }
 
 fn review_of(user: User, db: State, now: Moment, employee_id: Str, number: Int) -> Review {
