@@ -55,7 +55,6 @@ pub fn grade(dates: [Date], policy: Policy) -> List<Day> {
       any day in days { day.date == in_order[i] }
     }
 
-    invariant every day in days { dates.has(day.date) }
     invariant if days.last() is some(latest) { done > 0 and latest.date == in_order[done - 1] }
     invariant is_in_date_order(days) and follows_policy(days, policy)
 

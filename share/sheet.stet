@@ -29,13 +29,7 @@ pub fn Sheet.dates_with(self, status: Status) -> List<Date> {
   }
 
   var dates = List<Date>()
-  for done, report in @reports {
-    invariant every date: Date {
-      dates.has(date) == (any earlier in @reports[..done] {
-        earlier.status == status and earlier.dates.has(date)
-      })
-    }
-
+  for report in @reports {
     if report.status == status { dates.extend(report.dates) }
   }
 

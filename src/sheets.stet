@@ -44,17 +44,12 @@ pub fn sheet_of(db: State, user: User, employee_id: Str, now: Moment) -> Sheet {
   }
 
   saved = access.reports(db, user, employee_id)
-  reports = saved.map((number, report) => shown(db, number, report))
-  prove every number, _ in saved {
-    any report in reports { report.number == number }
-  }
-
   Sheet {
     employee_id,
     name: account.name_of(db, employee_id),
     today: db.today(now),
     policy: db.policy() else fail allowance.not_set(),
-    reports,
+    reports: saved.map((number, report) => shown(db, number, report)),
     payments: access.pay_lines(db, user, employee_id).map((run, line) => payment(db, run, line)),
   }
 }

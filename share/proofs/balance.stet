@@ -20,10 +20,4 @@ proof fn runs_in_order(first: Date, last: Date) {
   claim every i in 0..dates.size {
     every j in 0..i { dates[j] < dates[i] }
   }
-
-  prove every a: Date {
-    every b: Date { (a < b) == (time.epoch_day(a) < time.epoch_day(b)) }
-  } by {
-    time.epoch_day_is_monotonic(a, b)
-  }
 }

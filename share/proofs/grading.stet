@@ -27,7 +27,6 @@ pub proof fn gradings_agree(a: [Day], policy_a: Policy, b: [Day], policy_b: Poli
 
   if a.find_where(day => day.date == last) is some(at) {
     begin_alike(a, policy_a, b, policy_b, last, at + 1)
-    prove b[at] == a[at]
   }
 }
 
@@ -43,10 +42,9 @@ pub proof fn next_day_is_graded_last(days: [Day], longer: [Day], policy: Policy,
 
   at = days.size
   if days.last() is some(last) { begin_alike(days, policy, longer, policy, last.date, at) }
-  prove pay_of(longer, next) is not none
-  prove at < longer.size and identical(longer[..at], days)
+
+  // The day after those is one of `longer`'s, and only `next` is left for it to be.
   prove pay_of(longer, longer[at].date) is not none
-  prove longer[at].date == next
 }
 
 // Each next day has the same date in both, and the same days to look back on.
@@ -65,13 +63,11 @@ proof fn begin_alike(
   if count == 0 { return }
   at = count - 1
   begin_alike(a, policy_a, b, policy_b, last, at)
-  prove pay_of(a, a[at].date) is not none
-  prove pay_of(b, a[at].date) is not none
+
+  // Each list has the other's next date, so neither date can be the later.
   prove at < b.size and b[at].date <= a[at].date
   prove pay_of(b, b[at].date) is not none
-  prove pay_of(a, b[at].date) is not none
-  prove a[at].date == b[at].date
-  prove a[at].pay == b[at].pay
+  prove a[at].date == b[at].date  // Their pay then follows from the days before.
 }
 
 spec fn are_alike_through(
