@@ -20,6 +20,8 @@
 - Only I and the clerks can see my absences. An admin can't, and nor can a colleague or a visitor.
 - Nobody else can report a day for me, or change the days that I reported.
 - Only a clerk accepts or returns a report, and never their own.
+- A decision or a pay run is signed by the clerk who made it, with the time.
+- Everyone on a report or a pay run keeps a name, since sheets and pay runs find them by it.
 
 ### Reports
 - A report holds dates and nothing else, so there's nowhere to put a medical detail.
@@ -41,6 +43,7 @@
 
 ### Pay runs
 - Each accepted day goes to payroll once. If it's regraded or taken back later, that goes once too.
+- A pay run leaves payroll with just the accepted days, at their right pay, apart from new days after its cut-off.
 - A recorded pay run never changes.
 
 ## Other rules
@@ -53,7 +56,8 @@
 - A clerk picks the reason for a return from a list, and can't type one.
 - A returned report keeps its dates until the employee corrects or withdraws it.
 - "Today" is the date in the employer's time zone, which is UTC until an admin sets it.
-- People join by invitation. Someone who is disabled keeps their sheet, and is still in pay runs.
+- People join by invitation, which can be withdrawn until they've joined.
+- Someone who is disabled keeps their sheet, and is still in pay runs.
 - A pay run can be cut off at an earlier day. That holds back later new days, but never a correction.
 - A clerk or an admin can correct anyone's name. An employee can't change their own.
 - No mail is sent about absences.

@@ -21,27 +21,44 @@ To check a change, run `stet prove --thorough` and `stet test --thorough --scrip
 
 ## What's proved, and what's tested
 **Proved of the grading,** in share/, for any dates and any allowance:
-- Each date that it's given is graded once, in date order, by the paid days in the year before it. Unpaid days play no part.
-- No rolling year has more full-pay days, or more half-pay days, than the highest allowance in force during it.
-- A used day stops counting on exactly the date that's worked out for its return.
-- Comparing two gradings lists every day whose pay differs, once, and no other.
+- Each date is graded once, in date order, by the paid days in the year before it. Unpaid days play no part. Nor do later days, later allowances, or the order of the reports.
+- No rolling year has more full-pay days, or more half-pay days, than the highest allowance in force during it. A year runs from any day to the eve of its anniversary, such as January 1 to December 31.
+- A used day stops counting on exactly the date that's worked out for its return, which is its anniversary.
 
-These share one definition of "the year before". That it ends on the anniversary is only tested, with examples and against a separate model. So is that the screens and pay runs pass these functions the right days.
+**Proved of a sheet's figures,** for any date before the year 9999:
+- A sheet has just its employee's saved reports, and the saved allowances. Just its accepted days are graded.
+- The days that are allowed, used and left are right, and the pay that's given for the next sick day is what that day would get.
+- The list of days to come back has every paid day that still counts, and no other. The outlook has the right days left for each date in the year ahead.
+- The preview of accepting a report, or of returning an accepted one, lists every day whose pay that would change, once, and no other.
+
+These stop at the values. That each screen asks for the right ones and draws them is only tested, and so is the clerk's table of everyone.
+
+**Proved of a pay run's sums,** for one employee:
+- A run has every new day up to its cut-off and every correction, once each and nothing else. Each goes from what payroll last had to the day's pay.
+- After a run, all the amounts that have been sent for a day add up to what it's owed, unless it's a new day after the cut-off.
+
+That the server gives these sums the right days, for everyone, isn't proved, but is checked whenever a run is saved. The CSV file is only tested.
 
 **Proved for every mutation,** in src/rules.stet:
-- Only the employee says which days they missed, and never one that hasn't come. Working out today's date in the employer's time zone is only tested.
+- Only the employee says which days they missed, and never one that hasn't come.
 - Only a clerk decides a report, and never their own. An accepted report can only be returned.
-- Only a clerk records a pay run, and its saved rows are never edited or removed.
-- Only an admin sets the allowance. A change starts tomorrow or later, apart from a correction to the first allowance in its first 30 days.
+- Only a clerk records a pay run. Its saved rows are never edited or removed, and none is added later.
+- A decision or a pay run is saved with the account of the clerk who made it, and the time when they did.
+- Only an admin sets the allowance or the time zone. No change of allowance regrades a day that has begun, and no change of time zone makes a day count as not begun. The exception is a correction to the first allowance while that's still open.
 
-**Checked on every save:** no date is on two of an employee's reports, and no day or correction goes to payroll twice.
+These trust the server's clock not to be set back. Working out today's date in a time zone is only tested, and so is that the first allowance stays open for 30 days.
 
-**Privacy:** outside those rules, one function can look inside a saved report or pay line, and it's proved to do so just for the row's employee or a clerk. That no reply gives an absence away in some other way is tested, by comparing all that a colleague, an admin and a former clerk are sent, with the absence and without it.
+**Checked on every save,** and not proved:
+- No date is on two of an employee's reports, and each report or pay line is private to its own employee.
+- No day or correction goes to payroll twice. A run leaves payroll with just the accepted days, at their right pay, and holds back only new days after its cut-off.
+- Only a clerk or an admin sets someone else's name, and everyone on a report or a pay run keeps one.
 
-**Only tested:** what the page shows, that pay runs add up to what's owed, that a decision from an out-of-date screen is refused, and races, lost replies and crashes. test/large.py runs 200 employees through the built server.
+**Privacy:** outside those rules, one function can look inside a saved report or pay line, and it's proved to do so just for the row's employee or a clerk. That no reply gives an absence away in some other way is only tested, by comparing all that a colleague, an admin and a former clerk are sent, with the absence and without it.
+
+**Only tested:** that valid requests are accepted, that a decision or a run from an out-of-date screen is refused, invitations and accounts, and races, lost replies and crashes. src/model.tests plays generated histories on the server and on a plain model, and test/large.py runs 200 employees through the built server.
 
 ## Whom you have to trust
-An admin chooses the clerks, and so could make a clerk's account for themselves. Each employee's sheet therefore names everyone who can see it. Admins can also demote or disable each other. Whoever runs the server can read its data, which isn't encrypted, and its log, which shows when each account sent a report.
+An admin chooses the clerks, and so could make a clerk's account for themselves. Each employee's sheet therefore names everyone who can see it. Admins can also demote or disable each other. A signature is shown by its clerk's present name, which any clerk or admin can correct. Whoever runs the server can read its data, which isn't encrypted, and its log, which shows when each account sent a report.
 
 ## Finding your way
 Start with share/grading.stet, which the server and the page both use. In src/, state.stet has the saved data, rules.stet its rules, and access.stet who may see and do what. The screens are in site/src/.
