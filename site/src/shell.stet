@@ -60,7 +60,8 @@ view NavLink(section: Str, children: view()) {
   live here = router.segments().first() else ""
   live is_current = @here == section or (@here == "report" and section.is_empty())
 
-  <a href="/{section}" aria-current={if @is_current { "page" }}>
+  address: Href = if section.is_empty() { "/" } else { "/{section}" }  // A hole can't be empty.
+  <a href={address} aria-current={if @is_current { "page" }}>
     children()
   </a>
 }
