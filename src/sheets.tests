@@ -71,6 +71,18 @@ test "the list and the chart show when each used day comes back" with scenarios,
   })
 }
 
+test "the keyboard brings up the figures of a step in the chart" with scenarios, test_tabs {
+  play(() => {
+    tab = office_with_history().ann.open_tab("/")
+    tab.focus("Report sick days")
+    for _ in 0..2 { tab.press("tab") }
+    wait(1s)
+    expect tab.is_focused(css(".step:nth-child(2)"))
+    expect tab.texts(css("[role=tooltip]"))
+      == ["From Jun 9, 2027: 1 day at full pay and 1 at half pay"]
+  })
+}
+
 test "a sheet that's left open overnight shows a day that has come back" with scenarios, test_tabs {
   play(() => {
     office = open_office()
