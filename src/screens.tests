@@ -43,11 +43,15 @@ fn follow_links(tab: BrowserTab, inspect: fn(BrowserTab)) -> Int {
   found.size
 }
 
-test "every link leads to a screen, and not to an error" with scenarios, test_tabs {
-  set_time_limit(2m)
+test "every link leads to a screen, whose tooltips the keyboard can reach"
+    with scenarios, test_tabs {
+  set_time_limit(3m)
   play(() => {
-    expect tour(tab => {
+    screens = tour(tab => {
       expect tab.count(css(".shell h1")) == 1 and tab.count(css(".entrance")) == 0
-    }) == [5, 5, 14]
+      expect tab.count(css(`[data-tip]:not(button):not(a):not([tabindex="0"])`)) == 0
+    })
+
+    expect screens == [5, 5, 14]
   })
 }
