@@ -6,7 +6,7 @@ figure { flex: 3 1 22rem; min-width: 0; margin: 0 }
 .plot { display: flex; height: 11rem; border-bottom: 1px solid var(--input); print-color-adjust: exact }
 .step { display: flex; flex-direction: column; justify-content: end; overflow: hidden }
 .step > div { display: grid; place-items: center; background: color-mix(in srgb, var(--pay) 30%, var(--pay-tint)); color: var(--foreground); font-size: .8rem; font-weight: 600; line-height: 1 }
-.step:hover > div { background: var(--pay); color: var(--on-pay) }
+.step:is(:hover, :focus-visible) > div { background: var(--pay); color: var(--on-pay) }
 .slim span { display: none }
 
 .axis { position: relative; height: 1.75rem; font-size: .72rem; color: var(--muted-foreground) }

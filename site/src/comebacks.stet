@@ -73,6 +73,7 @@ view Step(balance: Balance, width: F64, tallest: Int) {
     class.slim={width < least_labeled_width}
     style.width="{width}%"
     role="listitem"
+    tabindex="0"
     aria-label={@label}
     data-tip={@label}
   >
