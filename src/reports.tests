@@ -2,7 +2,7 @@ import tasks
 import test_tabs { css }
 import server/scenarios { TestClient, anonymous, kill, start, wait }
 import ../share/absence { dates_of }
-import ./account { joined }
+import ./account { joined, signed_in }
 import ./main { play }
 import ./office { Office, open_office, own_sheet, send_report }
 import ./review
@@ -182,6 +182,26 @@ test "an employee sees why a report was returned, sends it again, and withdraws 
     tab.click("Withdraw Feb 5, 2027")
     tab.click("Withdraw it")
     expect not tab.is_visible("Open reports") and own_sheet(office.ann).reports.size == 1
+  })
+}
+
+test "a returned report can be sent again once its first day is over three years old"
+    with scenarios, test_tabs {
+  play(() => {
+    office = open_office()
+    office.record(office.ann, "2024-03-01 2024-03-02 2024-06-03")
+    wait(24h * 29)
+    office.clerk.send(
+      Server.review.send_back(Seen.of(office.review(office.ann, 1)), :not_working_day)
+    )
+    wait(24h * 40)
+    ann = signed_in("ann")
+    tab = ann.open_tab("/report/1")
+    for label in ["Earlier month", "Earlier month", "Mar 2, 2024", "Send to payroll"] {
+      tab.click(label)
+    }
+
+    expect own_sheet(ann).dates_with(:waiting) == dates_of("2024-03-01 2024-06-03")
   })
 }
 
