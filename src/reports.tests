@@ -1,7 +1,7 @@
 import tasks
 import test_tabs { css }
 import server/scenarios { TestClient, anonymous, kill, start, wait }
-import ../share/absence { dates_of }
+import ../share/absence { dates_of, on }
 import ./account { joined, signed_in }
 import ./main { play }
 import ./office { Office, open_office, own_sheet, send_report }
@@ -30,6 +30,19 @@ test "a report's days are from three years ago up to the employer's today" with 
     expect refusal(ann, "2024-03-01 2027-03-01") == ""
     admin.send(Server.allowance.set_time_zone("Pacific/Honolulu"))
     expect refusal(admin, "2027-03-01") == "You can't report a day that hasn't come yet."
+  })
+}
+
+// Each date is counted from February 29, 2024, which is just too old when a scene starts.
+test "a correction goes back to the report's own first day or three years, however late it's made"
+    with scenarios {
+  (first, days_later, corrected) = (each(1, 2), each(0, 1, 2), each(0, 1, 2))
+  play(() => {
+    (ann, calendar) = (open_office().ann, on("2024-02-29").through(on("2024-03-31")))
+    sent = send_report(ann, "{calendar[first]}")
+    wait(24h * days_later)
+    reply = ann.post_call(Server.reports.correct(Seen.of(sent), [calendar[corrected]]))
+    expect reply.status() == if corrected >= first or corrected > days_later { 200 } else { 400 }
   })
 }
 
