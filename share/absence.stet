@@ -17,8 +17,12 @@ pub table Reason  | text: Str {
 pub type Status = waiting | accepted | returned(Reason)
 
 // This leaves room to enter the history that affects today's pay, and stops a mistyped year.
-pub fn earliest_reportable(today: Date) -> Date {
-  today.plus_months(-36) else panic("the clock is wrong")
+// `replaced` has the dates of the report that's being corrected, which may be older than that by now.
+pub fn earliest_reportable(today: Date, replaced: [Date]) -> Date {
+  claim every date in replaced { result <= date }
+
+  limit = today.plus_months(-36) else panic("the clock is wrong")
+  min(limit, replaced.min() else limit)
 }
 
 pub fn is_ascending(dates: [Date]) -> Bool {

@@ -14,7 +14,7 @@ import ./state { State }
 export mutation send(user: User, edit db: State, now: Now, dates: Dates) {
   if db.first_allowance is none { fail allowance.not_set() }
   number = (access.reports(db, user, user.id).keys().max() else 0) + 1
-  check_in_range(dates, db.today(now))
+  check_in_range(dates, db.today(now), [])
   check_unreported(user, db, number, dates)
   db.reports.insert((user.id, number), Private(user.id, state.Report { dates, sent_at: now }))
 }
@@ -23,7 +23,7 @@ export mutation send(user: User, edit db: State, now: Now, dates: Dates) {
 export mutation correct(user: User, edit db: State, now: Now, seen: Seen<Report>, dates: Dates) {
   check_changeable(user, db, seen)
   number = seen.value.number
-  check_in_range(dates, db.today(now))
+  check_in_range(dates, db.today(now), seen.value.dates)
   check_unreported(user, db, number, dates)
   db.reports.put((user.id, number), Private(user.id, state.Report { dates, sent_at: now }))
 }
@@ -43,12 +43,12 @@ fn check_changeable(user: User, db: State, seen: Seen<Report>) {
   seen.check_unchanged(sheets.shown(db, number, saved))
 }
 
-fn check_in_range(dates: Dates, today: Date) {
+fn check_in_range(dates: Dates, today: Date, replaced: [Date]) {
   if dates[dates.size - 1] > today {
     fail calls.invalid("You can't report a day that hasn't come yet.")
   }
 
-  if dates[0] < earliest_reportable(today) {
+  if dates[0] < earliest_reportable(today, replaced) {
     fail calls.invalid("A report can only go back three years.")
   }
 }

@@ -3,11 +3,10 @@ import calls
 import icons { Icon }
 import locale
 import time { Date, YearMonth }
-import ../../share/absence { earliest_reportable }
 import ./layout { Field }
 
 // `taken` has the dates that are on the employee's other reports.
-pub view DayPicker(edit chosen: List<Date>, taken: [Date], today: Date) {
+pub view DayPicker(edit chosen: List<Date>, taken: [Date], earliest: Date, today: Date) {
   var last_month = (@chosen.max() else today).year_month()
   live first_month = months_on(@last_month, -1)
 
@@ -28,7 +27,7 @@ pub view DayPicker(edit chosen: List<Date>, taken: [Date], today: Date) {
       <button
         class="ghost icon earlier"
         aria-label="Earlier month"
-        disabled={@first_month <= earliest_reportable(today).year_month()}
+        disabled={@first_month <= earliest.year_month()}
         on.click={@last_month = @first_month}
       >
         <Icon name={icons.chevron_left}/>
@@ -46,12 +45,12 @@ pub view DayPicker(edit chosen: List<Date>, taken: [Date], today: Date) {
           month={month}
           chosen={@chosen}
           taken={taken}
-          today={today}
+          earliest={earliest} today={today}
           on.toggle={toggle(value)}
         />
       }
     </div>
-    <StretchForm taken={taken} today={today} on.add={add(value)}/>
+    <StretchForm taken={taken} earliest={earliest} today={today} on.add={add(value)}/>
   </div>
 }
 
@@ -59,7 +58,7 @@ fn months_on(month: YearMonth, count: Int) -> YearMonth {
   month.plus_months(count) else panic("the picker stays near today")
 }
 
-view Month(month: YearMonth, chosen: [Date], taken: [Date], today: Date, on.toggle: Date) {
+view Month(month: YearMonth, chosen: [Date], taken: [Date], earliest: Date, today: Date, on.toggle: Date) {
   <div class="month">
     <h2>{locale.date(month.first_day(), :month_and_year)}</h2>
     for weekday in 1..=7 { <small>{locale.weekday_name(weekday, short: true)}</small> }
@@ -72,7 +71,7 @@ view Month(month: YearMonth, chosen: [Date], taken: [Date], today: Date, on.togg
         aria-label={locale.date(date)}
         aria-pressed={chosen.has(date) and not taken.has(date)}
         aria-current={if date == today { "date" }}
-        disabled={taken.has(date) or not (earliest_reportable(today) <= date <= today)}
+        disabled={taken.has(date) or not (earliest <= date <= today)}
         on.click={on.toggle(date)}
       >
         "{date.day}"
@@ -81,11 +80,11 @@ view Month(month: YearMonth, chosen: [Date], taken: [Date], today: Date, on.togg
   </div>
 }
 
-view StretchForm(taken: [Date], today: Date, on.add: List<Date>) {
+view StretchForm(taken: [Date], earliest: Date, today: Date, on.add: List<Date>) {
   var works = List.filled_by(7, index => index < 5)
 
   fn add(first: Date, last: Date) {
-    if first < earliest_reportable(today) {
+    if first < earliest {
       fail calls.invalid("A report can only go back three years.", field: "first")
     }
 

@@ -3,7 +3,7 @@ import calls
 import router
 import time { Date }
 import widgets/toasts
-import ../../share/absence { Dates }
+import ../../share/absence { Dates, earliest_reportable }
 import ../../share/sheet { Report, Sheet }
 import ../../src/reports
 import ../../src/sheets
@@ -74,7 +74,7 @@ view ReportEditor(others: Sheet, first_choice: [Date] = [], on.send: Dates) {
   }
 
   <div class="editor">
-    <DayPicker chosen={edit @chosen} taken={@taken} today={others.today}/>
+    <DayPicker chosen={edit @chosen} taken={@taken} earliest={earliest_reportable(others.today, first_choice)} today={others.today}/>
     <div class="stack">
       if @dates.is_empty() {
         <p class="empty">
