@@ -218,6 +218,22 @@ test "a returned report can be sent again once its first day is over three years
   })
 }
 
+test "the page asks before a link discards days that haven't been sent" with scenarios, test_tabs {
+  play(() => {
+    ann = open_office().ann
+    _ = send_report(ann, "2027-02-01")
+    address = each("/report", "/report/1")
+    tab = ann.open_tab(address)
+    for label in ["Feb 2, 2027", "My sheet"] { tab.click(label) }
+    expect tab.address() == address  // A test's tab answers no.
+    expect tab.browser_messages() == ["Leave without sending these days?"]
+
+    // With the day unticked, there's nothing to lose.
+    for label in ["Feb 2, 2027", "My sheet"] { tab.click(label) }
+    expect tab.address() == "/"
+  })
+}
+
 // This one runs in Chromium, since the simulated browser can't read that style.
 test "a Friday is in the calendar's fifth column" with scenarios, test_tabs {
   play(() => {
