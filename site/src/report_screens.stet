@@ -67,6 +67,13 @@ view ReportEditor(others: Sheet, first_choice: [Date] = [], on.send: Dates) {
   live taken = others.reports.flat_map(other => copy other.dates)
   live dates = @chosen.filter(date => not @taken.has(date)).sorted()
 
+  // This asks, where a form would keep a draft, so that no absence is stored on a shared device.
+  task guard_choice {
+    run while @dates != first_choice
+
+    await router.ask_before_leaving("Leave without sending these days?")
+  }
+
   fn send() {
     await on.send(Dates.of(@dates) else return)
     toasts.show("Your report is with payroll.", kind: :success)
