@@ -147,6 +147,17 @@ test "a sheet names the clerks who can see it, and tells a lone clerk why theirs
   })
 }
 
+test "a lone clerk is still told why their reports wait while a second is only invited"
+    with scenarios, test_tabs {
+  play(() => {
+    office = open_office()
+    office.admin.send(Server.people.invite("sam", "sam@example.com", :clerk))
+    tab = office.clerk.open_tab("/")
+    expect tab.has_text(css("main"), "until there's a second clerk")
+    expect tab.has_text(css("hgroup"), "Only you and sam can see this")
+  })
+}
+
 test "the calendar goes back as far as the earliest report, even one that's waiting"
     with scenarios, test_tabs {
   play(() => {
