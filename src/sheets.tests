@@ -1,9 +1,13 @@
 // These read back what a sheet shows. The allowance is three full-pay days and two half-pay days.
+import calls { Seen }
 import test_tabs { css }
-import server/scenarios { wait }
+import server/scenarios { anonymous, wait }
+import ./account { signed_in }
 import ./main { play }
 import ./office { Office, open_office, send_report, table_rows }
-import ./people { invited }
+import ./people { id_of, invited }
+import ./review { Review }
+import ./roles { Role }
 
 // Ann's first day has come back. Of the rest, three get full pay and the last gets half pay.
 fn office_with_history() -> Office {
@@ -155,6 +159,30 @@ test "a lone clerk is still told why their reports wait while a second is only i
     tab = office.clerk.open_tab("/")
     expect tab.has_text(css("main"), "until there's a second clerk")
     expect tab.has_text(css("hgroup"), "Only you and sam can see this")
+  })
+}
+
+test "a sheet says that reports will wait just when nobody could sign in and decide one"
+    with scenarios, test_tabs {
+  (role, has_joined, is_disabled) =
+    (each(Role.employee, Role.clerk, Role.admin), each(true, false), each(true, false))
+  play(() => {
+    office = open_office()
+    if has_joined {
+      _ = invited("sam", role)
+    } else {
+      office.admin.send(Server.people.invite("sam", "sam@example.com", role))
+    }
+
+    office.admin.send(Server.people.set_disabled(id_of(office.admin, "sam"), is_disabled))
+    own = office.review(office.clerk, send_report(office.clerk, "2027-02-01").number)
+    seen = Seen.of(Review { ..own, may_decide: true })
+
+    is_warned = office.clerk.open_tab("/").count(css(".alert")) == 1
+    signing_in = Server.account.sign_in("sam@example.com", "a-password")
+    is_decided = anonymous().post_call(signing_in).status() == 200
+      and signed_in("sam").post_call(Server.review.accept(seen)).status() == 200
+    expect is_warned != is_decided
   })
 }
 
