@@ -14,6 +14,7 @@ view MySheet() at "/" in Shell {
   live mine = await Server.sheets.mine()
   live me = await Server.account.me()
   live clerks = await Server.account.my_clerks()
+  live readers = ["you"] + @clerks.map(clerk => copy clerk.name)
 
   <title>"My sheet"</title>
   if @mine is some(sheet) {
@@ -21,12 +22,12 @@ view MySheet() at "/" in Shell {
       <hgroup>
         <h1>"My sheet"</h1>
         <p>
-          "{locale.date(sheet.today, :full)} · Only {locale.list(["you"] + @clerks)} can see this"
+          "{locale.date(sheet.today, :full)} · Only {locale.list(@readers)} can see this"
         </p>
       </hgroup>
       <a class="button primary" href="/report"><Icon name={icons.plus}/>"Report sick days"</a>
     </header>
-    if @clerks.is_empty() { <NoClerk me={@me}/> }
+    if not @clerks.any(clerk => clerk.has_joined) { <NoClerk me={@me}/> }
     <Standing sheet={sheet}/>
     <OpenReports all={sheet.reports}>
       view buttons(report) { <OwnButtons report={report}/> }
