@@ -2,6 +2,8 @@
 import calls { Seen }
 import test_tabs { css }
 import server/scenarios { anonymous, wait }
+import ../share/absence { on }
+import ../share/policy { Allowance }
 import ./account { signed_in }
 import ./main { play }
 import ./office { Office, open_office, send_report, table_rows }
@@ -72,6 +74,24 @@ test "the list and the chart show when each used day comes back" with scenarios,
     expect tab.attribute(css(".step:nth-child(3) .pay-full"), "style") == "height: 40%;"
     expect tab.attribute(css(".step:nth-child(3)"), "aria-label")
       == "From Jun 10, 2027: 2 days at full pay and 1 at half pay"
+  })
+}
+
+test "days that a cut has taken away aren't promised back" with scenarios, test_tabs {
+  play(() => {
+    office = open_office()
+    office.record(office.ann, "2026-06-09 2026-09-01 2027-02-01")
+    office.admin.send(Server.allowance.schedule(on("2027-04-01"), Allowance { full: 1, half: 2 }))
+    tab = office.ann.open_tab("/")
+    expect tab.texts(css(".comebacks li span")) == ["Feb 1, 2028", "Full pay"]
+    expect tab.is_visible("2 used days won't come back, because of a cut in the allowance.")
+    expect table_rows(office.clerk.open_tab("/team"))[1]
+      == "ann | Half pay | 0 | 2 | 0 | Feb 1, 2028"
+
+    office.admin.send(Server.allowance.schedule(on("2028-02-01"), Allowance { full: 0, half: 2 }))
+    tab.reload()
+    expect tab.count(css(".comebacks li")) == 0 and tab.count(css(".step")) == 1
+    expect tab.is_visible("3 used days won't come back, because of a cut in the allowance.")
   })
 }
 
