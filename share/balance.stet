@@ -129,6 +129,15 @@ pub fn comebacks(days: [Day], start: Date) -> List<Comeback> {
   groups
 }
 
+// A day that's listed is there to be used on the date that's promised.
+pub proof fn listed_days_are_there(days: [Day], policy: Policy, start: Date, listed: Day) {
+  require every day in days { day.date.year < 9999 }
+  require ungrouped(comebacks(days, start)).has(listed)
+
+  spec then = balance_on(days.filter(day => day.date < start), policy, comes_back(listed.date))
+  claim if listed.pay is :full { then.full.left() > 0 } else { then.half.left() > 0 }
+}
+
 spec fn ungrouped(groups: [Comeback]) -> [Day] {
   groups.flat_map(group => group.used.map(date => Day { date, pay: group.pay }))
 }

@@ -1,5 +1,5 @@
 import ./absence { dates_of, on }
-import ./grading { allowing, grade }
+import ./grading { Few, NearMarch, allowing, grade }
 import ./policy { Amendment }
 
 fn sample_days() -> List<Day> {
@@ -39,4 +39,33 @@ test "after a cut, a day that comes back frees nothing until fewer are used than
 
   expect steps_for(policy)
     == ["2027-03-01 1 0", "2027-04-01 0 0", "2027-06-08 1 0", "2027-11-02 2 0", "2027-11-03 2 1"]
+}
+
+// A cut only matters to someone who has used several days.
+type ManyDates = List<NearMarch> where it.size >= 12
+
+test "each date has as many days listed as it adds to those that are left" (
+  drawn: ManyDates,
+  full: Few,
+  half: Few,
+  changed: NearMarch,
+) {
+  var policy = allowing(3, 3)
+  policy.amendments = [Amendment { starts: changed.date(), allowance: Allowance { full, half } }]
+  start = on(each("2027-02-28", "2028-03-05"))
+  days = grade(drawn.map(near => near.date()).filter(date => date < start), policy)
+  groups = comebacks(days, start)
+
+  var eve = balance_on(days, policy, start)
+  for date in start.through(comes_back(start)) {
+    now = balance_on(days, policy, date)
+    for (pay, was, pot) in [(Pay.full, eve.full, now.full), (Pay.half, eve.half, now.half)] {
+      listed = groups
+        .filter(group => group.pay == pay)
+        .sum(group => group.used.count(used => comes_back(used) == date))
+      expect listed == pot.left() - Pot { ..pot, used: was.used }.left()
+    }
+
+    eve = now
+  }
 }
