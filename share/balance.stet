@@ -106,17 +106,18 @@ spec fn left_in(balance: Balance) -> (Int, Int) { (balance.full.left(), balance.
 // Days of one kind that were used close together, and so come back one after another.
 pub data Comeback { pay: Pay, used: List<Date> }
 
-pub fn comebacks(days: [Day], start: Date) -> List<Comeback> {
+pub fn comebacks(days: [Day], policy: Policy, start: Date) -> List<Comeback> {
   // The groups have just the paid days that have yet to come back, in order and each as its own
   // kind.
-  claim ungrouped(result)
-    == days.filter(day => day.pay != :unpaid and is_in_year_before(day.date, start))
+  spec paid = days.filter(day => day.pay != :unpaid and is_in_year_before(day.date, start))
+  claim ungrouped(result) == paid.filter(day => is_regained(day, paid, policy))
   claim every group in result { not group.used.is_empty() }
 
   counting = still_counting(days, start)
+  regained = counting.filter(day => is_regained(day, counting, policy))
   var groups = List<Comeback>()
-  for done, day in counting {
-    invariant ungrouped(groups) == counting[..done]
+  for done, day in regained {
+    invariant ungrouped(groups) == regained[..done]
     invariant every group in groups { not group.used.is_empty() }
 
     if edit groups.last() is some(group) and group.goes_on_with(day) {
@@ -129,13 +130,26 @@ pub fn comebacks(days: [Day], start: Date) -> List<Comeback> {
   groups
 }
 
+// A day frees nothing when it stops counting if later ones still fill the allowance, as they can
+// after a cut.
+fn is_regained(day: Day, counting: [Day], policy: Policy) -> Bool {
+  Allowance { full, half } = policy.allowance_on(comes_back(day.date))
+  later = counting.count(other => other.pay == day.pay and other.date > day.date)
+  later < if day.pay is :full { full } else { half }
+}
+
 // A day that's listed is there to be used on the date that's promised.
 pub proof fn listed_days_are_there(days: [Day], policy: Policy, start: Date, listed: Day) {
   require every day in days { day.date.year < 9999 }
-  require ungrouped(comebacks(days, start)).has(listed)
+  require ungrouped(comebacks(days, policy, start)).has(listed)
 
   spec then = balance_on(days.filter(day => day.date < start), policy, comes_back(listed.date))
   claim if listed.pay is :full { then.full.left() > 0 } else { then.half.left() > 0 }
+
+  (counting, back) = (still_counting(days, start), comes_back(listed.date))
+  prove counting.has(listed) and is_regained(listed, counting, policy)
+  counts_alike(days, start, back)
+  only_later_days_count(counting, listed)
 }
 
 spec fn ungrouped(groups: [Comeback]) -> [Day] {
@@ -147,6 +161,6 @@ fn Comeback.goes_on_with(self, day: Day) -> Bool {
   @pay == day.pay and @used.last() is some(latest) and time.days_between(latest, day.date) <= 3
 }
 
-fn still_counting(days: [Day], date: Date) -> List<Day> {
+pub fn still_counting(days: [Day], date: Date) -> List<Day> {
   days.filter(day => day.pay != :unpaid and is_in_year_before(day.date, date))
 }

@@ -18,7 +18,7 @@ expect comes_back(on("2027-02-28")) == on("2028-02-28")
 expect comes_back(on("2028-02-29")) == on("2029-03-01")
 
 test "paid days come back in groups, leaving out the unpaid and those that are already back" {
-  expect comebacks(sample_days(), on("2027-03-01")) == [
+  expect comebacks(sample_days(), allowing(4, 1), on("2027-03-01")) == [
     Comeback { pay: :full, used: dates_of("2026-06-05 2026-06-08") },
     Comeback { pay: :full, used: dates_of("2026-11-02") },
     Comeback { pay: :half, used: dates_of("2026-11-03") },
@@ -54,7 +54,7 @@ test "each date has as many days listed as it adds to those that are left" (
   policy.amendments = [Amendment { starts: changed.date(), allowance: Allowance { full, half } }]
   start = on(each("2027-02-28", "2028-03-05"))
   days = grade(drawn.map(near => near.date()).filter(date => date < start), policy)
-  groups = comebacks(days, start)
+  groups = comebacks(days, policy, start)
 
   var eve = balance_on(days, policy, start)
   for date in start.through(comes_back(start)) {

@@ -14,9 +14,9 @@ test "a clerk sees where everyone stands, and takes back an accepted report"
     desk = office.clerk.open_tab("/")
     desk.click("Sheets")
     expect table_rows(desk) == [
-      "Admin | Full pay | 3 | 2 | 0 | Nothing used",
+      "Admin | Full pay | 3 | 2 | 0 | None",
       "ann | Half pay | 0 | 1 | 2 | Sep 1, 2027",
-      "pat | Full pay | 3 | 2 | 0 | Nothing used",
+      "pat | Full pay | 3 | 2 | 0 | None",
     ]
 
     desk.click("ann")

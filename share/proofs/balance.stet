@@ -10,6 +10,13 @@ proof fn counts_alike(days: [Day], start: Date, date: Date) {
   claim used_before(still_counting(days, start), date, :half) == used_before(past, date, :half)
 }
 
+// When a day comes back, so have all those before it.
+proof fn only_later_days_count(days: [Day], day: Day) {
+  require day.date.year < 9999
+  claim used_before(days, comes_back(day.date), day.pay)
+    <= days.count(other => other.pay == day.pay and other.date > day.date)
+}
+
 // `through` says this in day numbers, and the claims here compare dates.
 proof fn runs_in_order(first: Date, last: Date) {
   require first <= last

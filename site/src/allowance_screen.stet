@@ -108,7 +108,7 @@ view HowItWorks() {
       <div>
         <h3>"Days come back"</h3>
         <p class="muted">
-          "There's no yearly reset. Each paid day comes back on its anniversary, as the same kind of day. Unpaid days use nothing up."
+          "There's no yearly reset. Each paid day comes back on its anniversary, as the same kind of day, unless the allowance has been cut. Unpaid days use nothing up."
         </p>
       </div>
       <div>

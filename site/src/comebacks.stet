@@ -1,7 +1,7 @@
 // When used days come back, as a chart of the year ahead and as a list.
 import locale
 import time { Date }
-import ../../share/balance { Balance, comebacks, comes_back, outlook }
+import ../../share/balance { Balance, comebacks, comes_back, outlook, still_counting }
 import ../../share/sheet { Sheet }
 import ./badges { PayBadge }
 import ./wording { day_count, left_text, span }
@@ -9,11 +9,12 @@ import ./wording { day_count, left_text, span }
 pub view Comebacks(sheet: Sheet) {
   live days = sheet.days()
   live start = sheet.balance_after(@days).date
-  live groups = comebacks(@days, @start)
+  live groups = comebacks(@days, sheet.policy, @start)
+  live lost = still_counting(@days, @start).size - @groups.sum(group => group.used.size)
 
   <section>
     <h2>"When used days come back"</h2>
-    if @groups.is_empty() {
+    if @groups.is_empty() and @lost == 0 {
       <p class="muted">"No paid days from the past year count, so the whole allowance is there."</p>
     } else {
       <div class="comebacks">
@@ -31,6 +32,11 @@ pub view Comebacks(sheet: Sheet) {
           }
         </ul>
       </div>
+    }
+    if @lost > 0 {
+      <p class="muted">
+        "{@lost.with_noun("used day", "used days")} won't come back, because of a cut in the allowance."
+      </p>
     }
   </section>
 }

@@ -65,7 +65,7 @@ view DayTable(days: [Day], policy: Policy) {
     column("pay", "Pay"),
     column("full_used", "Full pay used", sortable: false),
     column("half_used", "Half pay used", sortable: false),
-    column("back_on", "Back on"),
+    column("back_on", "Stops counting"),
   ]
   live rows = days.map(day => DayRow(day, days, policy))
   live table = data_table.table(@rows, row => "{row.date}", @columns, default_sort: "-date")

@@ -38,7 +38,7 @@ view Team() at "/team" in Shell {
         "next_back" => if summary.next_back is some(date) {
           "{locale.date(date)}"
         } else {
-          <span class="muted">"Nothing used"</span>
+          <span class="muted">"None"</span>
         }
         else => "{@table.cell_text(summary, field)}"
       }
