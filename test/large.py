@@ -6,6 +6,7 @@ import os
 import re
 import subprocess
 import time
+import timeit
 import urllib.request
 import uuid
 
@@ -74,20 +75,35 @@ def timed(browser, route, **arguments):
     return result
 
 
+def past_days(today, count):
+    return [str(today - datetime.timedelta(back)) for back in reversed(range(count))]
+
+
+def flood_queue(clerk, employee, dates):
+    """Each waiting report is graded along with all of its employee's accepted days."""
+    employee.call("reports/send", dates=dates[365:])
+    clerk.call("review/accept", seen=clerk.call("review/queue")[0])
+    for date in dates[:365]:
+        employee.call("reports/send", dates=[date])
+
+    assert len(timed(clerk, "review/queue")) == 365
+    fastest = min(timeit.repeat(lambda: clerk.call("review/queue"), number=1, repeat=5))
+    assert fastest < 0.75, f"the queue took {fastest:.2f} s"
+
+
 def play():
     admin = signed_in("admin@example.com")
     admin.call("allowance/set_first", allowance={"full": 20, "half": 20})
     today = datetime.date.fromisoformat(admin.call("allowance/terms")["today"])
-    clerk, *employees = hire(admin, ["clerk"] + ["employee"] * EMPLOYEES)
+    clerk, flooder, *employees = hire(admin, ["clerk", "employee"] + ["employee"] * EMPLOYEES)
 
     for employee in employees:
         length = 3 * 365 if employee is employees[0] else 50
-        dates = [str(today - datetime.timedelta(back)) for back in reversed(range(length))]
-        employee.call("reports/send", dates=dates)
+        employee.call("reports/send", dates=past_days(today, length))
 
     for review in timed(clerk, "review/queue"):
         clerk.call("review/accept", seen=review)
-    assert len(timed(clerk, "team/summaries")) == EMPLOYEES + 2
+    assert len(timed(clerk, "team/summaries")) == EMPLOYEES + 3
 
     run = timed(clerk, "pay_runs/next")
     pays = [change["to"] for line in run["lines"] for change in line["changes"]]
@@ -95,6 +111,8 @@ def play():
     assert pays.count("full") == pays.count("half") == 20 * allowances_used
     timed(clerk, "pay_runs/record", seen=run)
     assert timed(clerk, "pay_runs/next")["lines"] == []
+
+    flood_queue(clerk, flooder, past_days(today, 3 * 365))
 
 
 settings = {**os.environ, "ADMIN_EMAIL": "admin@example.com", "ADMIN_PASSWORD": PASSWORD, "SMTP": "log"}
