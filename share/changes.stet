@@ -1,6 +1,6 @@
 // The differences between two gradings of one employee's days.
 import time { Date }
-import ./grading { Day, Pay, pay_of }
+import ./grading { Day, Pay, pay_by_date, pay_of }
 
 // `from` is none for a day that's new, and `to` is none for one that's taken back.
 pub data Change { key date: Date, from: Pay?, to: Pay? }
@@ -12,6 +12,7 @@ pub fn between(before: [Day], after: [Day]) -> List<Change> {
   claim are_between(result, before, after)
 
   dates = (before.map(day => day.date) + after.map(day => day.date)).sorted()
+  (was, now) = (pay_by_date(before), pay_by_date(after))
   var changes = List<Change>()
   for done, date in dates {
     invariant every change in changes { is_real(change, before, after) }
@@ -24,7 +25,7 @@ pub fn between(before: [Day], after: [Day]) -> List<Change> {
     invariant are_in_date_order(changes)
     invariant if changes.last() is some(latest) { done > 0 and latest.date <= dates[done - 1] }
 
-    (from, to) = (pay_of(before, date), pay_of(after, date))
+    (from, to) = (was.get(date), now.get(date))
     if from != to and changes.last()?.date != date { changes.push(Change { date, from, to }) }
   }
 

@@ -16,6 +16,20 @@ pub fn pay_of(days: [Day], date: Date) -> Pay? {
   days.first_where(day => day.date == date)?.pay
 }
 
+// For looking up many dates.
+pub fn pay_by_date(days: [Day]) -> Map<Date, Pay> {
+  claim every date: Date { result.get(date) == pay_of(days, date) }
+
+  var pays = Map<Date, Pay>()
+  for done, day in days {
+    invariant every date: Date { pays.get(date) == pay_of(days[..done], date) }
+
+    if not pays.has(day.date) { pays[day.date] = day.pay }
+  }
+
+  pays
+}
+
 // Whether `earlier` is in the year before `date`. A day drops out of that on its anniversary.
 pub fn is_in_year_before(earlier: Date, date: Date) -> Bool {
   claim result == (date != earlier and is_in_year_from(earlier, date))
@@ -30,7 +44,7 @@ pub fn used_before(days: [Day], date: Date, pay: Pay) -> Size {
 }
 
 // What a sick day on `date` gets, after these days.
-pub fn pay_on(days: [Day], date: Date, allowance: Allowance) -> Pay {
+pub spec fn pay_on(days: [Day], date: Date, allowance: Allowance) -> Pay {
   if used_before(days, date, :full) < allowance.full { return :full }
   if used_before(days, date, :half) < allowance.half { :half } else { :unpaid }
 }
@@ -49,7 +63,7 @@ pub fn grade(dates: [Date], policy: Policy) -> List<Day> {
   claim follows_policy(result, policy)
 
   in_order = dates.sorted()
-  var days = List<Day>()
+  var days = List<Day>(), year = Window {}
   for done, date in in_order {
     invariant every i in 0..done {
       any day in days { day.date == in_order[i] }
@@ -57,12 +71,48 @@ pub fn grade(dates: [Date], policy: Policy) -> List<Day> {
 
     invariant if days.last() is some(latest) { done > 0 and latest.date == in_order[done - 1] }
     invariant is_in_date_order(days) and follows_policy(days, policy)
+    invariant year.counts(days)
+    invariant every i in 0..year.start { has_dropped_out(days[i].date, in_order[done - 1]) }
 
     if days.last()?.date == date { continue }
-    days.push(Day { date, pay: pay_on(days, date, policy.allowance_on(date)) })
+    year.move_to(date, days)
+    days.push(Day { date, pay: year.use_day(policy.allowance_on(date)) })
   }
 
   days
+}
+
+// A running count of the paid days from the position `start` on, so that no day is counted afresh.
+data Window { start: Int = 0, full: Int = 0, half: Int = 0 }
+
+// Drops the days that are over a year before `date`.
+fn Window.move_to(edit self, date: Date, days: [Day]) {
+  proved require @counts(days) and is_in_date_order(days) and days.all(day => day.date < date)
+  proved require every i in 0..@start { has_dropped_out(days[i].date, date) }
+  claim @counts(days) and every i in 0..@start { has_dropped_out(days[i].date, date) }
+  claim @full == used_before(days, date, :full) and @half == used_before(days, date, :half)
+
+  while @start < days.size and not is_in_year_before(days[@start].date, date) {
+    invariant @counts(days) and every i in 0..@start { has_dropped_out(days[i].date, date) }
+
+    if days[@start].pay is :full { @full -= 1 }
+    if days[@start].pay is :half { @half -= 1 }
+    @start += 1
+  }
+
+  proof year_starts_at(days, @start, date)
+}
+
+fn Window.use_day(edit self, allowance: Allowance) -> Pay {
+  if @full < allowance.full {
+    @full += 1
+    :full
+  } else if @half < allowance.half {
+    @half += 1
+    :half
+  } else {
+    :unpaid
+  }
 }
 
 // No rolling year, wherever it starts, has more paid days of a kind than were ever allowed during

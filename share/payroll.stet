@@ -9,17 +9,14 @@ import ./grading { Day, Pay, pay_of }
 pub fn as_paid(sent: [Change]) -> List<Day> {
   claim every date: Date { pay_of(result, date) == last_sent(sent, date) }
 
-  var days = List<Day>()
+  var paid = Map<Date, Pay>()
   for done, change in sent {
-    invariant every day: Day {
-      days.has(day) == (last_sent(sent[..done], day.date) == day.pay)
-    }
+    invariant every date: Date { paid.get(date) == last_sent(sent[..done], date) }
 
-    days.retain(day => day.date != change.date)
-    if change.to is some(pay) { days.push(Day { date: change.date, pay }) }
+    if change.to is some(pay) { paid[change.date] = pay } else { _ = paid.swap_remove(change.date) }
   }
 
-  days
+  paid.map((date, pay) => Day { date, pay })
 }
 
 // The new days up to `through`, and every correction. A correction isn't held back, since payroll

@@ -84,3 +84,27 @@ spec fn are_alike_through(
     }
   }
 }
+
+spec fn Window.counts(self, days: [Day]) -> Bool {
+  0 <= @start <= days.size
+    and @full == days[@start..].count(day => day.pay == :full)
+    and @half == days[@start..].count(day => day.pay == :half)
+}
+
+spec fn has_dropped_out(earlier: Date, date: Date) -> Bool {
+  earlier < date and not is_in_year_before(earlier, date)
+}
+
+// Once one day is in the year before `date`, so are all the later ones.
+proof fn year_starts_at(days: [Day], start: Int, date: Date) {
+  require 0 <= start <= days.size and is_in_date_order(days) and days.all(day => day.date < date)
+  require every i in 0..start { has_dropped_out(days[i].date, date) }
+  require start == days.size or is_in_year_before(days[start].date, date)
+  claim every pay: Pay {
+    used_before(days, date, pay) == days[start..].count(day => day.pay == pay)
+  } by {
+    prove every day in days[start..] { is_in_year_before(day.date, date) }
+    prove used_before(days[..start], date, pay) == 0
+    prove used_before(days, date, pay) == used_before(days[start..], date, pay)
+  }
+}
