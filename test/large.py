@@ -1,5 +1,5 @@
 #!/usr/bin/env python3
-"""Runs the built server with a large workforce, one of whom sends the largest possible report."""
+"""Runs the built server with a large workforce, many of whom send the largest possible report."""
 import datetime
 import json
 import os
@@ -12,6 +12,7 @@ import uuid
 
 URL = os.environ["URL"].rstrip("/")
 EMPLOYEES = 200
+LONG_ABSENT = 60
 PASSWORD = "a-long-test-password"
 
 
@@ -98,7 +99,7 @@ def play():
     clerk, flooder, *employees = hire(admin, ["clerk", "employee"] + ["employee"] * EMPLOYEES)
 
     for employee in employees:
-        length = 3 * 365 if employee is employees[0] else 50
+        length = 3 * 365 if employee in employees[:LONG_ABSENT] else 50
         employee.call("reports/send", dates=past_days(today, length))
 
     for review in timed(clerk, "review/queue"):
@@ -107,7 +108,7 @@ def play():
 
     run = timed(clerk, "pay_runs/next")
     pays = [change["to"] for line in run["lines"] for change in line["changes"]]
-    allowances_used = EMPLOYEES - 1 + 3
+    allowances_used = EMPLOYEES - LONG_ABSENT + 3 * LONG_ABSENT
     assert pays.count("full") == pays.count("half") == 20 * allowances_used
     timed(clerk, "pay_runs/record", seen=run)
     assert timed(clerk, "pay_runs/next")["lines"] == []
