@@ -13,6 +13,7 @@ import uuid
 URL = os.environ["URL"].rstrip("/")
 EMPLOYEES = 200
 LONG_ABSENT = 60
+MAX_REQUEST = 100_000  # This is room for one employee's days, and not for everyone's.
 PASSWORD = "a-long-test-password"
 
 
@@ -28,6 +29,7 @@ class Browser:
             "origin": URL,
         }
         body = json.dumps(arguments).encode()
+        assert len(body) < MAX_REQUEST, f"{route} grows with the workforce, to {len(body)} bytes"
         request = urllib.request.Request(f"{URL}/_calls/{route}", body, headers)
         with urllib.request.urlopen(request, timeout=30) as reply:
             self.cookie = reply.headers.get("set-cookie", self.cookie).split(";")[0]
