@@ -208,7 +208,7 @@ fn Model.pay_run(edit self, through: Date) {
   shown = clerk.send(Server.pay_runs.next(through))
   expect Map.of(shown.lines, line => (copy line.employee_id, copy line.changes)) == due
   if due.is_empty() { return }
-  number = clerk.send(Server.pay_runs.record(Seen.of(shown)))
+  number = clerk.send(Server.pay_runs.record(Seen.of(shown.stamp)))
   expect clerk.send(Server.pay_runs.one(number)).lines == shown.lines
 }
 

@@ -1,5 +1,8 @@
 // A pay run has whatever payroll hasn't been told yet, which is the new days and the corrections.
 import calls { Seen }
+import codec
+import json { Json }
+import sha256
 import time { Date }
 import server/backend { Now, User }
 import server/private_rows { Private }
@@ -14,7 +17,12 @@ import ./state { PayLine, PayRun, Signature, State }
 // One employee's part of a run.
 pub data Line { key employee_id: Text, name: Text, changes: List<Change> }
 
-pub data NextRun { through: Date, lines: List<Line> }
+pub Line is Json
+
+// Stands for the run that a clerk was shown, which may be too large to send back.
+pub data Stamp { through: Date, digest: Text }
+
+pub data NextRun { through: Date, lines: List<Line>, stamp: Stamp }
 pub data Heading { key number: Int, through: Date, recorded: Signed }
 pub data RecordedRun { heading: Heading, lines: List<Line> }
 
@@ -23,13 +31,13 @@ export query next(user: User, db: State, now: Now, through: Date?) -> NextRun {
   next_run(user, db, now, through)
 }
 
-export mutation record(user: User, edit db: State, now: Now, seen: Seen<NextRun>) -> Int {
+export mutation record(user: User, edit db: State, now: Now, seen: Seen<Stamp>) -> Int {
   run = next_run(user, db, now, seen.value.through)
   if run.lines.is_empty() {
     fail calls.invalid("Everything up to that day is already in a pay run.")
   }
 
-  seen.check_unchanged(run, message: "This pay run has changed. Please look at it again.")
+  seen.check_unchanged(run.stamp, message: "This pay run has changed. Please look at it again.")
 
   number = db.pay_runs.size() + 1
   recorded = Signature { clerk_id: user.id, at: now }
@@ -54,16 +62,18 @@ export query one(user: User, db: State, number: Int) -> RecordedRun {
 
 fn next_run(user: User, db: State, now: Moment, wanted: Date?) -> NextRun {
   today = db.today(now)
-  var run = NextRun { through: min(wanted else today, today), lines: [] }
+  through = min(wanted else today, today)
+  var lines = List<Line>()
   for sheet in sheets.all_sheets(db, user, now) {
     sent = sheet.payments.flat_map(payment => copy payment.changes)
-    changes = payroll.outstanding(sent, sheet.days(), run.through)
+    changes = payroll.outstanding(sent, sheet.days(), through)
     if not changes.is_empty() {
-      run.lines.push(Line { employee_id: sheet.employee_id, name: sheet.name, changes })
+      lines.push(Line { employee_id: sheet.employee_id, name: sheet.name, changes })
     }
   }
 
-  run
+  digest = codec.hex(sha256.sha256(json.encode(lines)))
+  NextRun { through, lines, stamp: Stamp { through, digest } }
 }
 
 pub fn recorded_run(user: User, db: State, number: Int) -> RecordedRun {

@@ -1,17 +1,23 @@
+import calls { Edit }
 import tasks
 import test_tabs { css }
 import server/scenarios { TestClient, wait }
 import ../share/absence { on }
 import ../share/changes { summary }
+import ../share/policy { Allowance }
 import ./account { joined }
 import ./main { play }
 import ./office { open_office, own_sheet, send_report, table_rows }
 import ./people { invited }
 import ./review
+import ./reports
+import ./allowance
 
 fn due(clerk: TestClient) -> NextRun { clerk.send(Server.pay_runs.next(none)) }
 
-pub fn record_run(clerk: TestClient) { _ = clerk.send(Server.pay_runs.record(Seen.of(due(clerk)))) }
+pub fn record_run(clerk: TestClient) {
+  _ = clerk.send(Server.pay_runs.record(Seen.of(due(clerk).stamp)))
+}
 
 test "a day goes to payroll once, and taking it back goes in a later run" with scenarios {
   play(() => {
@@ -36,7 +42,7 @@ test "a run is only recorded by a clerk, and as it now is" with scenarios {
   play(() => {
     office = open_office()
     office.record(office.ann, "2027-02-01")
-    recording = Server.pay_runs.record(Seen.of(due(office.clerk)))
+    recording = Server.pay_runs.record(Seen.of(due(office.clerk).stamp))
     expect office.admin.send(recording) fails e and e.kind is :forbidden
     expect office.ann.send(recording) fails e and e.kind is :forbidden
     office.record(office.ann, "2027-02-02")
@@ -45,12 +51,38 @@ test "a run is only recorded by a clerk, and as it now is" with scenarios {
   })
 }
 
+test "a run is out of date if just a day's date, pay or employee has changed" with scenarios {
+  play(() => {
+    office = open_office()
+    office.record(office.ann, "2027-02-01")
+    recording = Server.pay_runs.record(Seen.of(due(office.clerk).stamp))
+    office.clerk.send(Server.review.send_back(Seen.of(office.review(office.ann, 1)), :at_work))
+    office.ann.send(Server.reports.withdraw(Seen.of(own_sheet(office.ann).reports[0])))
+
+    changed = each("nothing", "date", "pay", "employee")
+    office.record(
+      if changed == "employee" { office.admin } else { office.ann },
+      if changed == "date" { "2027-02-02" } else { "2027-02-01" },
+    )
+    if changed == "pay" {
+      cut = Edit.of(Allowance { full: 3, half: 2 }, Allowance { full: 0, half: 2 })
+      _ = office.admin.send(Server.allowance.correct_first(cut))
+    }
+
+    if changed == "nothing" {
+      expect office.clerk.send(recording) == 1
+    } else {
+      expect office.clerk.send(recording) fails e and e.message.contains("look at it again")
+    }
+  })
+}
+
 test "of two clerks who record the same run at once, only one succeeds" with scenarios {
   play(() => {
     office = open_office()
     office.record(office.ann, "2027-02-01")
     clerks = [copy office.clerk, invited("sam", :clerk).0]
-    recording = Server.pay_runs.record(Seen.of(due(office.clerk)))
+    recording = Server.pay_runs.record(Seen.of(due(office.clerk).stamp))
     simulate(only: [], () => {
       replies = tasks.map_index(2, i => clerks[i].post_call(recording))
       expect replies.count(reply => reply.status() == 200) == 1
@@ -82,7 +114,7 @@ test "a run is recorded once and whole, even if the server crashes or its disk f
     office.record(office.ann, "2027-02-01")
     office.record(office.admin, "2027-02-01")
     same_call = office.clerk.with_header("idempotency-key", "first-run")
-    recording = Server.pay_runs.record(Seen.of(due(office.clerk)))
+    recording = Server.pay_runs.record(Seen.of(due(office.clerk).stamp))
     _ = simulate(() => same_call.post_call(recording))
     expect same_call.send(recording) == 1 and due(office.clerk).lines.is_empty()
     expect office.clerk.send(Server.pay_runs.one(1)).lines.size == 2

@@ -112,7 +112,7 @@ def play():
     pays = [change["to"] for line in run["lines"] for change in line["changes"]]
     allowances_used = EMPLOYEES - LONG_ABSENT + 3 * LONG_ABSENT
     assert pays.count("full") == pays.count("half") == 20 * allowances_used
-    timed(clerk, "pay_runs/record", seen=run)
+    timed(clerk, "pay_runs/record", seen=run["stamp"])
     assert timed(clerk, "pay_runs/next")["lines"] == []
 
     flood_queue(clerk, flooder, past_days(today, 3 * 365))

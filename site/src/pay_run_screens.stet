@@ -58,7 +58,7 @@ view PayRuns(edit through: Date? = none) at "/pay-runs" in Shell {
 }
 
 view RecordButton(run: NextRun) {
-  live decision = calls.deciding_on(run)
+  live decision = calls.deciding_on(run.stamp)
 
   fn record() {
     detail = "This can't be undone. If any of its days changes later, the next run will correct it."
