@@ -17,7 +17,8 @@ pub table Reason  | text: Str {
 pub type Status = waiting | accepted | returned(Reason)
 
 // This leaves room to enter the history that affects today's pay, and stops a mistyped year.
-// `replaced` has the dates of the report that's being corrected, which may be older than that by now.
+// `replaced` has the dates of the report that's being corrected, which may be older than that by
+// now.
 pub fn earliest_reportable(today: Date, replaced: [Date]) -> Date {
   claim every date in replaced { result <= date }
 

@@ -25,7 +25,10 @@ export query my_clerks(user: User) -> List<Clerk> {
   everyone = database.members().list().items
   clerks =
     everyone.filter(it => it.role == Role.clerk.rank() and not it.disabled and it.id != user.id)
-  clerks.map(clerk => Clerk { name: name_of(database.state(), clerk.id), has_joined: not clerk.invited })
+  clerks.map(clerk => Clerk {
+    name: name_of(database.state(), clerk.id),
+    has_joined: not clerk.invited,
+  })
 }
 
 // The page calls this twice: the first call mails a code, and the second brings it. Without that, a

@@ -45,7 +45,8 @@ pub view DayPicker(edit chosen: List<Date>, taken: [Date], earliest: Date, today
           month={month}
           chosen={@chosen}
           taken={taken}
-          earliest={earliest} today={today}
+          earliest={earliest}
+          today={today}
           on.toggle={toggle(value)}
         />
       }
@@ -58,7 +59,14 @@ fn months_on(month: YearMonth, count: Int) -> YearMonth {
   month.plus_months(count) else panic("the picker stays near today")
 }
 
-view Month(month: YearMonth, chosen: [Date], taken: [Date], earliest: Date, today: Date, on.toggle: Date) {
+view Month(
+  month: YearMonth,
+  chosen: [Date],
+  taken: [Date],
+  earliest: Date,
+  today: Date,
+  on.toggle: Date,
+) {
   <div class="month">
     <h2>{locale.date(month.first_day(), :month_and_year)}</h2>
     for weekday in 1..=7 { <small>{locale.weekday_name(weekday, short: true)}</small> }

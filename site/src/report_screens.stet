@@ -81,7 +81,12 @@ view ReportEditor(others: Sheet, first_choice: [Date] = [], on.send: Dates) {
   }
 
   <div class="editor">
-    <DayPicker chosen={edit @chosen} taken={@taken} earliest={earliest_reportable(others.today, first_choice)} today={others.today}/>
+    <DayPicker
+      chosen={edit @chosen}
+      taken={@taken}
+      earliest={earliest_reportable(others.today, first_choice)}
+      today={others.today}
+    />
     <div class="stack">
       if @dates.is_empty() {
         <p class="empty">

@@ -21,9 +21,7 @@ view MySheet() at "/" in Shell {
     <header>
       <hgroup>
         <h1>"My sheet"</h1>
-        <p>
-          "{locale.date(sheet.today, :full)} · Only {locale.list(@readers)} can see this"
-        </p>
+        <p>"{locale.date(sheet.today, :full)} · Only {locale.list(@readers)} can see this"</p>
       </hgroup>
       <a class="button primary" href="/report"><Icon name={icons.plus}/>"Report sick days"</a>
     </header>

@@ -61,6 +61,7 @@ view NavLink(section: Str, children: view()) {
   live is_current = @here == section or (@here == "report" and section.is_empty())
 
   address: Href = if section.is_empty() { "/" } else { "/{section}" }  // A hole can't be empty.
+
   <a href={address} aria-current={if @is_current { "page" }}>
     children()
   </a>
