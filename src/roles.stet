@@ -12,6 +12,14 @@ pub table Role.rank(self) -> Int {
   :admin    => 5
 }
 
+// The claims about who may see and decide are worded with ranks, so only these would notice a
+// mistake in them. A new account has rank 0.
+claim every a: Role {
+  every b: Role { a == b or a.rank() != b.rank() }
+}
+
+claim 0 == Role.employee.rank() and 0 < Role.clerk.rank() < Role.admin.rank()
+
 pub fn with_rank(rank: Int) -> Role {
   Role.all.filter(role => role.rank() <= rank).max_by(role => role.rank()) else :employee
 }

@@ -19,10 +19,13 @@ pub State is saved_state.Stored {
       begun_before_move: _,
     } = after
 
-    only_own_name = names.all_changes(before.names, (member_id, _, _) => member_id == tx.user_id)
+    is_joining = names.all_changes(
+      before.names,
+      (member_id, old_name, _) => member_id == tx.user_id and old_name is none,
+    )
     tx.guard_rule(
-      "only staff can set someone else's name",
-      only_own_name or tx.role >= Role.clerk.rank(),
+      "only staff change a name, or set someone else's",
+      is_joining or tx.role >= Role.clerk.rank(),
     )
 
     kept_dates = tx.keeps_rule(

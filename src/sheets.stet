@@ -24,7 +24,9 @@ pub fn all_sheets(db: State, user: User, now: Moment) -> List<Sheet> {
 pub fn sheet_of(db: State, user: User, employee_id: Str, now: Moment) -> Sheet {
   claim if succeeds { user.id == employee_id or access.may(user, :payroll) }
   claim if succeeds {
-    result.employee_id == employee_id and db.policy() == result.policy
+    result.employee_id == employee_id
+      and db.policy() == result.policy
+      and result.today == db.today(now)
   }
 
   // It has each of this employee's saved reports, and no other.

@@ -72,8 +72,10 @@ fn may_save(user_id: Str, role: Role, number: Int, dates: Str, status: Status = 
   )
 }
 
-test "only staff can set someone else's name" {
-  expect is_allowed("ann", current => current.names.put("ann", "Ann"))
+test "only staff change a name, or set someone else's" {
+  expect is_allowed("cy", current => current.names.put("cy", "Cy"))
+  expect not is_allowed("bo", current => current.names.put("cy", "Cy"))
+  expect not is_allowed("ann", current => current.names.put("ann", "Ann"))
   expect not is_allowed("bo", current => current.names.put("ann", "Ann"))
   expect is_allowed("bo", Role.clerk.rank(), current => current.names.put("ann", "Ann"))
 }
