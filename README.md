@@ -26,9 +26,9 @@ To check a change, run `stet prove --thorough` and `stet test --thorough --scrip
 - A used day stops counting on exactly the date that's worked out for its return, which is its anniversary.
 
 **Proved of a sheet's figures,** for any date before the year 9999:
-- A sheet has just its employee's saved reports, and the saved allowances. Just its accepted days are graded.
+- A sheet has just its employee's saved reports, the saved allowances and the server's date. Just its accepted days are graded.
 - The days that are allowed, used and left are right, and the pay that's given for the next sick day is what that day would get.
-- The list of days to come back has every paid day that still counts, and no other. The outlook has the right days left for each date in the year ahead.
+- The list of days to come back has only paid days that still count, and a day of that kind is left on each date that it gives. That it has just as many as each date adds, even after a cut in the allowance, is only tested. The outlook has the right days left for each date in the year ahead.
 - The preview of accepting a report, or of returning an accepted one, lists every day whose pay that would change, once, and no other.
 
 These stop at the values. That each screen asks for the right ones and draws them is only tested, and so is the clerk's table of everyone.
@@ -51,14 +51,14 @@ These trust the server's clock not to be set back. Working out today's date in a
 **Checked on every save,** and not proved:
 - No date is on two of an employee's reports, and each report or pay line is private to its own employee.
 - No day or correction goes to payroll twice. A run leaves payroll with just the accepted days, at their right pay, and holds back only new days after its cut-off.
-- Only a clerk or an admin sets someone else's name, and everyone on a report or a pay run keeps one.
+- Only a clerk or an admin changes a name or sets someone else's, and everyone on a report or a pay run keeps one.
 
 **Privacy:** outside those rules, one function can look inside a saved report or pay line, and it's proved to do so just for the row's employee or a clerk. That no reply gives an absence away in some other way is only tested, by comparing all that a colleague, an admin and a former clerk are sent, with the absence and without it.
 
-**Only tested:** that valid requests are accepted, that a decision or a run from an out-of-date screen is refused, invitations and accounts, and races, lost replies and crashes. src/model.tests plays generated histories on the server and on a plain model, and test/large.py runs 200 employees through the built server.
+**Only tested:** that valid requests are accepted, that a decision or a run from an out-of-date screen is refused, invitations and accounts, and races, lost replies and crashes. src/model.tests plays generated histories on the server and on a plain model, and test/large.py runs 200 employees through the built server. src/screens.tests follows each role's links to every screen, and share/sheet.tests limits the work on a long history.
 
 ## Whom you have to trust
-An admin chooses the clerks, and so could make a clerk's account for themselves. Each employee's sheet therefore names everyone who can see it. Admins can also demote or disable each other. A signature is shown by its clerk's present name, which any clerk or admin can correct. Whoever runs the server can read its data, which isn't encrypted, and its log, which shows when each account sent a report.
+An admin chooses the clerks, and so could make a clerk's account for themselves. Each employee's sheet names everyone who can see it now, by names that staff choose, but not those who could before. A clerk could invite a second account of their own, and decide its reports. Admins can also demote or disable each other. A signature is shown by its clerk's present name, which any clerk or admin can correct. Whoever runs the server can read its data, which isn't encrypted, and its log, which shows when each account sent a report. NOTES.md asks about these.
 
 ## Finding your way
 Start with share/grading.stet, which the server and the page both use. In src/, state.stet has the saved data, rules.stet its rules, and access.stet who may see and do what. The screens are in site/src/.

@@ -21,7 +21,7 @@ export mutation send(user: User, edit db: State, now: Now, dates: Dates) {
 
 // Replaces the dates of a report that's waiting or has been returned, and sends it again.
 export mutation correct(user: User, edit db: State, now: Now, seen: Seen<Report>, dates: Dates) {
-  check_changeable(user, db, seen)
+  check_changeable(user, db, seen)  // After this, `seen` is known to be the saved report.
   number = seen.value.number
   check_in_range(dates, db.today(now), seen.value.dates)
   check_unreported(user, db, number, dates)
