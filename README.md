@@ -6,7 +6,7 @@ An absence sheet that works out which sick days get full, half or no pay, by loo
 - **Payroll clerks** accept or return each report, and first see what it would regrade. A *pay run* gathers the new days and the corrections since the last one, and downloads as CSV.
 - **Admins** set the allowance and give out roles. They can't see anyone else's absences.
 
-NOTES.md has the rules, and the questions that the brief left open.
+NOTES.md has the rules.
 
 ## Starting it
 This needs Stet, and Node 22.15 or later.
@@ -58,7 +58,12 @@ These trust the server's clock not to be set back. Working out today's date in a
 **Only tested:** that valid requests are accepted, that a decision or a run from an out-of-date screen is refused, invitations and accounts, and races, lost replies and crashes. src/model.tests plays generated histories on the server and on a plain model, and test/large.py runs 200 employees through the built server. src/screens.tests follows each role's links to every screen, and share/sheet.tests limits the work on a long history.
 
 ## Whom you have to trust
-An admin chooses the clerks, and so could make a clerk's account for themselves. Each employee's sheet names everyone who can see it now, by names that staff choose, but not those who could before. A clerk could invite a second account of their own, and decide its reports. Admins can also demote or disable each other. A signature is shown by its clerk's present name, which any clerk or admin can correct. Whoever runs the server can read its data, which isn't encrypted, and its log, which shows when each account sent a report. NOTES.md asks about these.
+An admin chooses the clerks, and so could make a clerk's account for themselves. Each employee's sheet names everyone who can see it now, by names that staff choose, but not those who could before. A clerk could invite a second account of their own, and decide its reports. Admins can also demote or disable each other. A signature is shown by its clerk's present name, which any clerk or admin can correct. Whoever runs the server can read its data, which isn't encrypted, and its log, which shows when each account sent a report.
+
+## Limits
+- Correcting the first allowance in its 30 days regrades days that have been paid, so the next run can take that pay back.
+- If the server's clock is set back a day, an admin can regrade a day that has been paid.
+- An account's calls aren't limited, so a script can add about a gigabyte an hour to the log. `calls_per_tenant_per_second` in src/routes.stet would slow it down.
 
 ## Finding your way
 Start with share/grading.stet, which the server and the page both use. In src/, state.stet has the saved data, rules.stet its rules, and access.stet who may see and do what. The screens are in site/src/.
