@@ -1,24 +1,42 @@
 // The workplace that most scenes start from. They begin on Monday, March 1, 2027.
-import calls { Seen }
+import calls { Edit, Seen }
 import test_tabs { BrowserTab, css }
-import server/scenarios { TestClient }
-import ../share/absence { dates_of }
+import server/scenarios { TestClient, move_clock }
+import ../share/absence { dates_of, on }
 import ../share/policy { Allowance }
 import ../share/sheet { Report, Sheet }
 import ./account { joined, signed_in }
 import ./allowance
-import ./people { invited }
+import ./pay_runs { record_run }
+import ./people { id_of, invited }
 import ./reports
 import ./review { Review }
 import ./sheets
 
 pub data Office { admin: TestClient, clerk: TestClient, ann: TestClient }
 
-// Pat is the clerk, and the allowance is three days at full pay and then two at half pay.
-pub fn open_office() -> Office {
+// Pat is the clerk.
+pub fn open_office(allowed: Allowance = Allowance { full: 3, half: 2 }) -> Office {
   admin = signed_in("admin")
-  admin.send(Server.allowance.set_first(Allowance { full: 3, half: 2 }))
+  admin.send(Server.allowance.set_first(allowed))
   Office { admin, clerk: invited("pat", :clerk).0, ann: joined("ann") }
+}
+
+// It's January 8, 2027, and two days of each kind are allowed. Pat has accepted Ann's December 7
+// and 8, which had full pay in run 1. That was cut off at December 31.
+pub fn office_in_january() -> Office {
+  move_clock(24h * -52)
+  office = open_office(Allowance { full: 2, half: 2 })
+  office.record(office.ann, "2026-12-07 2026-12-08")
+  record_run(office.clerk, on("2026-12-31"))
+  office
+}
+
+// `account` is the name that they joined with.
+pub fn Office.rename(self, account: Str, name: Str) {
+  id = id_of(@admin, account)
+  person = @admin.send(Server.people.list()).first_where(it => it.id == id) else panic("listed")
+  _ = @admin.send(Server.people.rename(id, Edit.of(person.name, name)))
 }
 
 pub fn own_sheet(employee: TestClient) -> Sheet {

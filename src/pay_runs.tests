@@ -7,7 +7,7 @@ import ../share/changes { summary }
 import ../share/policy { Allowance }
 import ./account { joined }
 import ./main { play }
-import ./office { open_office, own_sheet, send_report, table_rows }
+import ./office { office_in_january, open_office, own_sheet, send_report, table_rows }
 import ./people { invited }
 import ./review
 import ./reports
@@ -15,8 +15,14 @@ import ./allowance
 
 fn due(clerk: TestClient) -> NextRun { clerk.send(Server.pay_runs.next(none)) }
 
-pub fn record_run(clerk: TestClient) {
-  _ = clerk.send(Server.pay_runs.record(Seen.of(due(clerk).stamp)))
+pub fn record_run(clerk: TestClient, through: Date? = none) {
+  shown = clerk.send(Server.pay_runs.next(through))
+  _ = clerk.send(Server.pay_runs.record(Seen.of(shown.stamp)))
+}
+
+// The rows of a run's file, without their quotes.
+pub fn file_rows(clerk: TestClient, number: Int) -> List<Text> {
+  clerk.get("/pay-runs/{number}/csv").body.lines()[1..].map(row => row.replace(`"`, ""))
 }
 
 test "a day goes to payroll once, and taking it back goes in a later run" with scenarios {
@@ -122,6 +128,31 @@ test "a run is recorded once and whole, even if the server crashes or its disk f
 }
 
 // ## Through the page
+
+test "a run and a decision keep the names that they were made with" with scenarios, test_tabs {
+  play(() => {
+    office = office_in_january()
+    file = office.clerk.get("/pay-runs/1/csv").body
+    office.rename("ann", "Ann Lee")
+    office.rename("pat", "Sam")
+    expect office.clerk.get("/pay-runs/1/csv").body == file
+
+    desk = office.clerk.open_tab("/pay-runs/1")
+    expect desk.is_visible("Up to Dec 31, 2026 · Recorded by pat on Jan 8, 2027")
+    expect table_rows(desk) == ["ann | 2 | 0 | 0 | 0 | 2.0"]
+    for label in ["Sheets", "Ann Lee"] { desk.click(label) }
+    expect desk.is_visible("2 days · Accepted by pat on Jan 8, 2027")
+
+    office.record(office.ann, "2027-01-04")
+    record_run(office.clerk)
+    expect file_rows(office.clerk, 2) == ["Ann Lee,ann@example.com,2027-01-04,,half,0.5"]
+    desk.click("Pay runs")
+    expect desk.texts(css(".list small")) == [
+      "Up to Jan 8, 2027 · Recorded by Sam on Jan 8, 2027",
+      "Up to Dec 31, 2026 · Recorded by pat on Jan 8, 2027",
+    ]
+  })
+}
 
 test "a clerk records a run up to a cut-off, and the next one corrects it"
     with scenarios, test_tabs {
