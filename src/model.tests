@@ -11,7 +11,7 @@ import ../share/policy { Allowance, Amendment }
 import ./allowance
 import ./main { play }
 import ./office { Office, open_office, own_sheet }
-import ./pay_runs
+import ./pay_runs { RecordedRun }
 import ./reports
 import ./review
 import ./team
@@ -32,6 +32,8 @@ type DateIndex = Int where 0 <= it < 10
 type Two = Int where 0 <= it <= 1
 type Few = Int where 0 <= it <= 3
 
+type Account = ann | admin | pat
+
 type Action =
   | report(Two, DateIndex, Few, is_accepted: Bool)
   | accept(Two)
@@ -41,18 +43,23 @@ type Action =
   | schedule(Few, full: Few, half: Few)
   | cancel
   | move_to(Zone)
+  | rename(Account, Few)
   | wait_half_a_day
   | restart
 
 type Actions = List<Action> where 8 <= it.size <= 24
 
 type Stage = waiting | accepted | returned
-data Filed { dates: List<Date>, stage: Stage }
+data Filed { dates: List<Date>, stage: Stage, signer: Text? = none }
 data Employee { client: TestClient, filed: List<Filed> = [], paid: Map<Date, Pay> = Map() }
+
+data Record { run: RecordedRun, file: Text }
 
 data Model {
   office: Office,
   employees: List<Employee>,
+  names: List<Text> = ["ann", "Admin", "pat"],  // by Account
+  records: List<Record> = [],                   // each run, as it was first shown
   amendments: List<Amendment> = [],
   zone: Zone = :utc,
   latest_begun: Date,
@@ -68,6 +75,7 @@ test "the server agrees with a plain model, whatever happens" (actions: Actions)
       model.perform(action)
       model.latest_begun = max(model.latest_begun, model.today())
       for who in 0..2 { model.compare_sheet(who) }
+      model.compare_records()
     }
 
     model.pay_run(on("2028-01-01"))
@@ -90,6 +98,10 @@ fn Model.perform(edit self, action: Action) {
       @office.admin.send(Server.allowance.set_time_zone(zone.title))
       @zone = zone
     }
+    :rename(account, number) => {
+      @names[Int(account)] = "Name {number}"
+      @office.rename(account.name, @names[Int(account)])
+    }
     :wait_half_a_day => wait(12h)
     :restart => {
       kill()
@@ -99,6 +111,8 @@ fn Model.perform(edit self, action: Action) {
 }
 
 fn Model.today(self) -> Date { time.date(Clock.now() + 1h * @zone.hours_ahead) }
+
+fn Model.clerk_name(self) -> Text { @names[Int(Account.pat)] }
 
 fn Model.allowance_on(self, date: Date) -> Allowance {
   started = @amendments.filter(amendment => amendment.starts <= date)
@@ -169,6 +183,7 @@ fn Model.decide(edit self, who: Int, stage: Stage) {
   @employees[who].filed[at].stage = if was_waiting { :accepted } else { :returned }
   expect seen.value.changes == differences(before, @owed(who))
   @employees[who].filed[at].stage = stage
+  @employees[who].filed[at].signer = @clerk_name()
 }
 
 fn Model.withdraw(edit self, who: Int) {
@@ -209,12 +224,30 @@ fn Model.pay_run(edit self, through: Date) {
   expect Map.of(shown.lines, line => (copy line.employee_id, copy line.changes)) == due
   if due.is_empty() { return }
   number = clerk.send(Server.pay_runs.record(Seen.of(shown.stamp)))
-  expect clerk.send(Server.pay_runs.one(number)).lines == shown.lines
+  record = @fetch_record(number)
+  expect record.run.lines == shown.lines and record.run.heading.recorded.clerk == @clerk_name()
+  @records.push(record)
+}
+
+fn Model.fetch_record(self, number: Int) -> Record {
+  Record {
+    run: @office.clerk.send(Server.pay_runs.one(number)),
+    file: @office.clerk.get("/pay-runs/{number}/csv").body,
+  }
+}
+
+// Nothing that's done later changes a run's screen, its file or its line in the list.
+fn Model.compare_records(self) {
+  for i, record in @records { expect @fetch_record(i + 1) == record }
+  expect @office.clerk.send(Server.pay_runs.history())
+    == @records.map(record => copy record.run.heading).reversed()
 }
 
 fn Model.compare_sheet(self, who: Int) {
   (sheet, owed) = (own_sheet(@employees[who].client), @owed(who))
-  expect sheet.today == @today()
+  expect sheet.today == @today() and sheet.name == @names[who]
+  expect sheet.reports.map(report => copy report.decided?.clerk)
+    == @employees[who].filed.map(filed => copy filed.signer)
   expect sheet.days() == owed.map((date, pay) => Day { date, pay })
 
   next_day = max(@today(), owed.keys().max()?.plus_days(1) else @today())
