@@ -15,7 +15,8 @@ None.
 - Nobody who has been able to read my sheet can be taken off its lists of present and former clerks.
 - Nobody else can report a day for me, even if I'm too ill to, or change the days that I reported.
 - Only a clerk accepts or returns a report, and never their own.
-- A decision or a pay run is signed by the clerk who made it, with the time.
+- A decision or a pay run is signed by the clerk who made it, with the time and the name that they had
+  then. No renaming changes who signed it.
 - Everyone on a report or a pay run keeps a name, since sheets and pay runs find them by it.
 
 ### Reports
@@ -40,7 +41,8 @@ None.
 ### Pay runs
 - Each accepted day goes to payroll once. If it's regraded or taken back later, that goes once too.
 - A pay run leaves payroll with just the accepted days, at their right pay, apart from new days after its cut-off.
-- A recorded pay run never changes.
+- Nothing that's done later changes what a recorded pay run shows, on its screen, in the list of runs or
+  in its file. That includes its employees' names.
 
 ## Other rules
 - The allowance is the same for everyone, whatever their hours or length of service.
@@ -72,5 +74,7 @@ None.
   someone who could decide its reports.
 - Someone who is disabled keeps their sheet, and is still in pay runs.
 - A pay run can be cut off at an earlier day. That holds back later new days, but never a correction.
-- A clerk or an admin can correct anyone's name. An employee can't change their own.
+- A clerk or an admin can correct anyone's name. An employee can't change their own. Everything but a
+  decision's signature and a recorded run shows today's name.
+- A decision or a run from before names were saved with them keeps those that it showed at that upgrade.
 - No mail is sent about absences.

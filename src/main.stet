@@ -10,6 +10,7 @@ import server/compression
 import server/config
 import server/earlier_pages
 import server/http
+import server/members
 import server/private_rows
 import server/saved_state
 import ./access
@@ -23,6 +24,10 @@ claim never uses private_rows.read_as except [
   state.State.rules,
   state.State.invariants,
 ]
+
+// A recorded run's file has each employee's email address, which is their account's name.
+claim never uses members.set_name
+claim never uses members.change_name
 
 fn main() {
   system.private_file_modes()  // so that this machine's other users can't read what it saves

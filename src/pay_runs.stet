@@ -10,9 +10,8 @@ import ../share/changes { Change }
 import ../share/payroll
 import ../share/sheet { Signed }
 import ./access
-import ./account
 import ./sheets
-import ./state { PayLine, PayRun, Signature, State }
+import ./state { PayLine, PayRun, State }
 
 // One employee's part of a run.
 pub data Line { key employee_id: Text, name: Text, changes: List<Change> }
@@ -40,11 +39,12 @@ export mutation record(user: User, edit db: State, now: Now, seen: Seen<Stamp>) 
   seen.check_unchanged(run.stamp, message: "This pay run has changed. Please look at it again.")
 
   number = db.pay_runs.size() + 1
-  recorded = Signature { clerk_id: user.id, at: now }
+  recorded = db.signature(user.id, now)
   db.pay_runs.insert(number, PayRun { through: run.through, recorded })
   for line in run.lines {
     db.pay_lines.insert((line.employee_id, number), Private(line.employee_id, PayLine {
       changes: line.changes,
+      name: db.names.get(line.employee_id),
     }))
   }
 
@@ -81,7 +81,11 @@ pub fn recorded_run(user: User, db: State, number: Int) -> RecordedRun {
   saved = db.pay_runs.get(number) else fail calls.not_found("There's no such pay run.")
   lines = db.names.all().keys().filter_map(employee_id => {
     line = try access.open(user, try db.pay_lines.get((employee_id, number)))
-    some(Line { employee_id, name: account.name_of(db, employee_id), changes: line.changes })
+    some(Line {
+      employee_id,
+      name: db.recorded_name(employee_id, line.name),
+      changes: line.changes,
+    })
   })
 
   RecordedRun { heading: heading_of(db, number, saved), lines }

@@ -68,14 +68,14 @@ Invitation is backend.Change {
     if @role is not :employee { roles.check_at_least(staff.role, :admin) }
     member = password_reset.invite(edit tx, @email, members.as_staff(staff), database)
     members.set_role(edit tx, member.id, @role.rank(), members.as_staff(staff), database)
-    db.names.put(member.id, @name)
+    db.set_name(member.id, @name)
   }
 }
 
 // Removes someone who hasn't accepted, which ends their link and frees their address.
 export mutation withdraw(staff: Staff, edit db: State, edit tx: Tx, id: Text) {
   members.withdraw_invitation(edit tx, id, members.as_staff(staff), database)
-  db.names.remove(id)
+  db.remove_name(id)
 }
 
 // Employees can't rename themselves, since a clerk goes by the name on a report.
@@ -83,7 +83,7 @@ export mutation rename(_: Staff, edit db: State, id: Text, change: Edit<Text>) -
   saved = db.names.get(id) else fail calls.not_found()
   name =
     UserName.of(change.over(saved)) else fail calls.invalid("Enter a name of up to 100 characters.")
-  db.names.put(id, name)
+  db.set_name(id, name)
   name
 }
 

@@ -8,7 +8,7 @@ import ../share/grading { Day }
 import ../share/sheet { Report, Sheet }
 import ./access
 import ./sheets
-import ./state { Signature, State }
+import ./state { State }
 
 // A report, and what accepting it would change. For one that's accepted, it's what returning it
 // would change. A decision brings this back, and is refused if any of it is out of date.
@@ -91,7 +91,7 @@ fn decide(user: User, edit db: State, now: Moment, seen: Seen<Review>, status: S
   if saved.status == status { fail calls.invalid("That report has already been accepted.") }
   check_up_to_date(user, db, now, seen)
 
-  report = state.Report { ..saved, status, decided: Signature { clerk_id: user.id, at: now } }
+  report = state.Report { ..saved, status, decided: db.signature(user.id, now) }
   db.reports.put((employee_id, number), Private(employee_id, report))
 }
 

@@ -10,6 +10,7 @@ pub State is saved_state.Stored {
     // A new table won't compile until it's listed here, as a reminder to give it a rule.
     State {
       names,
+      original_names: _,
       reports: _,
       pay_runs: _,
       pay_lines: _,
@@ -27,6 +28,12 @@ pub State is saved_state.Stored {
       "only staff change a name, or set someone else's",
       is_joining or tx.role >= Role.clerk.rank(),
     )
+
+    kept_names = tx.keeps_rule(
+      "a record that was saved without names goes on showing the same ones",
+      keeps_recorded_names(before, after),
+    )
+    proved require kept_names
 
     kept_dates = tx.keeps_rule(
       "only the employee says which days they missed",
@@ -62,7 +69,7 @@ pub State is saved_state.Stored {
     )
 
     kept_signatures = tx.keeps_rule(
-      "a decision or a pay run is signed with its own clerk and time",
+      "a decision or a pay run is saved with its own clerk, time and names",
       is_truly_signed(before, after, tx),
     )
     proved require kept_signatures
@@ -101,7 +108,7 @@ pub State is saved_state.Stored {
     ) and after.pay_lines.all_changes(before.pay_lines, (key, _, row) => row?.owner == key.0)
     checks.guard_rule("a row is private to its own employee", are_owned)
 
-    // Sheets and pay runs find an employee by their name, and show a signature by it.
+    // Sheets and pay runs find an employee by their name, and an older record shows it.
     are_named = after.reports.all_changes(
       before.reports,
       (key, _, row) => row is none or after.names.has(key.0),
@@ -123,6 +130,21 @@ pub State is saved_state.Stored {
     )
     checks.guard_rule("no day or correction goes to payroll twice", are_paid_once)
   }
+}
+
+fn keeps_recorded_names(before: State, after: State) -> Bool {
+  after.names.all_changes(before.names, (id, _, _) => keeps_original_name(before, after, id))
+    and after.original_names.all_changes(
+      before.original_names,
+      (id, _, _) => keeps_original_name(before, after, id),
+    )
+}
+
+// Someone who has no name isn't on any record.
+fn keeps_original_name(before: State, after: State, id: Str) -> Bool {
+  not before.names.has(id)
+    or not after.names.has(id)
+    or after.original_name(id) == before.original_name(id)
 }
 
 fn changes_only_own_dates(before: State, after: State, tx: saved_state.Tx) -> Bool {
@@ -164,11 +186,14 @@ fn only_adds_runs(before: State, after: State, tx: saved_state.Tx) -> Bool {
 }
 
 fn is_truly_signed(before: State, after: State, tx: saved_state.Tx) -> Bool {
-  signature = Signature { clerk_id: tx.user_id, at: tx.now }
+  signature = Signature { clerk_id: tx.user_id, at: tx.now, name: before.names.get(tx.user_id) }
   after.pay_runs.all_changes(before.pay_runs, (_, _, run) => run?.recorded == signature)
     and after.reports.all_changes(before.reports, (_, _, row) => {
       report = inside(row) else return true
       report.status is :waiting or report.decided == signature
+    })
+    and after.pay_lines.all_changes(before.pay_lines, (key, _, row) => {
+      inside(row) is some(line) and line.name == before.names.get(key.0)
     })
 }
 

@@ -67,5 +67,5 @@ fn payment(db: State, run_number: Int, line: PayLine) -> Payment {
 }
 
 pub fn signed(db: State, signature: Signature) -> Signed {
-  Signed { clerk: account.name_of(db, signature.clerk_id), at: signature.at }
+  Signed { clerk: db.recorded_name(signature.clerk_id, signature.name), at: signature.at }
 }

@@ -17,7 +17,9 @@ import ./roles { Role }
 pub type UserName = Text
   where not it.is_blank() and it.char_count() <= 100, "Enter a name of up to 100 characters."
 
-pub data Signature { clerk_id: Text, at: Moment }
+// `name` is the one that they had then, here and in a PayLine. Older records have none, so read it
+// with `State.recorded_name`.
+pub data Signature { clerk_id: Text, at: Moment, name: UserName? }
 
 pub data Report {
   dates: Dates,
@@ -27,7 +29,7 @@ pub data Report {
 } where (status is :waiting) == (decided is none)
 
 pub data PayRun { through: Date, recorded: Signature }
-pub data PayLine { changes: List<Change> }
+pub data PayLine { changes: List<Change>, name: UserName? }
 
 pub data SavedAllowance { allowance: Allowance, set_at: Moment }
 
@@ -37,6 +39,9 @@ pub fn SavedAllowance.is_correctable(self, now: Moment) -> Bool { now < @set_at 
 pub type State {
   // By user id. Show these to others, and not email addresses.
   pub names: store.Table<Text, UserName> = store.Table(),
+
+  // For those who have been renamed since records began to keep names, the name that they had then.
+  original_names: store.Table<Text, UserName> = store.Table(),
 
   // By employee and number. Each employee's reports are numbered apart, so that a number says
   // nothing about anyone else's.
@@ -52,6 +57,29 @@ pub type State {
 }
 
 pub State is store.Tables
+
+pub fn State.set_name(edit self, user_id: Str, name: UserName) {
+  if @original_name(user_id) is some(original) { @original_names.put(user_id, original) }
+  @names.put(user_id, name)
+}
+
+pub fn State.remove_name(edit self, user_id: Str) {
+  @names.remove(user_id)
+  @original_names.remove(user_id)
+}
+
+fn State.original_name(self, user_id: Str) -> UserName? {
+  @original_names.get(user_id) else @names.get(user_id)
+}
+
+// The name that a record shows for this person, given any that was saved with it.
+pub fn State.recorded_name(self, user_id: Str, saved: UserName?) -> Text {
+  saved else @original_name(user_id) else panic("everyone on a record keeps a name")
+}
+
+pub fn State.signature(self, clerk_id: Str, at: Moment) -> Signature {
+  Signature { clerk_id, at, name: @names.get(clerk_id) }
+}
 
 // This is none until an admin has set the first allowance.
 pub fn State.policy(self) -> Policy? {

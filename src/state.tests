@@ -8,7 +8,7 @@ fn month_old() -> SavedAllowance {
 
 fn now() -> Moment { on("2027-03-01").start_of_day() }
 
-fn signed_by(clerk_id: Str) -> Signature { Signature { clerk_id, at: now() } }
+fn signed_by(clerk_id: Str) -> Signature { Signature { clerk_id, at: now(), name: clerk_id } }
 
 fn report_of(
   owner: Str,
@@ -33,7 +33,7 @@ fn add_run(
 }
 
 fn add_line(edit current: State, owner: Str, number: Int, changes: [Change]) {
-  current.pay_lines.put((owner, number), Private(owner, PayLine { changes }))
+  current.pay_lines.put((owner, number), Private(owner, PayLine { changes, name: owner }))
 }
 
 fn change_on(date: Str, from: Pay?, to: Pay?) -> Change { Change { date: on(date), from, to } }
@@ -73,11 +73,11 @@ fn may_save(user_id: Str, role: Role, number: Int, dates: Str, status: Status = 
 }
 
 test "only staff change a name, or set someone else's" {
-  expect is_allowed("cy", current => current.names.put("cy", "Cy"))
-  expect not is_allowed("bo", current => current.names.put("cy", "Cy"))
-  expect not is_allowed("ann", current => current.names.put("ann", "Ann"))
-  expect not is_allowed("bo", current => current.names.put("ann", "Ann"))
-  expect is_allowed("bo", Role.clerk.rank(), current => current.names.put("ann", "Ann"))
+  expect is_allowed("cy", current => current.set_name("cy", "Cy"))
+  expect not is_allowed("bo", current => current.set_name("cy", "Cy"))
+  expect not is_allowed("ann", current => current.set_name("ann", "Ann"))
+  expect not is_allowed("bo", current => current.set_name("ann", "Ann"))
+  expect is_allowed("bo", Role.clerk.rank(), current => current.set_name("ann", "Ann"))
 }
 
 test "only the employee says which days they missed" {
@@ -138,9 +138,14 @@ test "a pay line is only saved along with its run" {
   )
 }
 
-test "a decision or a pay run is signed with its own clerk and time" {
-  signature =
-    each(signed_by("pat"), signed_by("sam"), Signature { clerk_id: "pat", at: now() - 1s })
+test "a decision or a pay run is signed with its own clerk, time and name" {
+  signature = each(
+    signed_by("pat"),
+    Signature { ..signed_by("pat"), clerk_id: "sam" },
+    Signature { ..signed_by("pat"), at: now() - 1s },
+    Signature { ..signed_by("pat"), name: "sam" },
+    Signature { ..signed_by("pat"), name: none },
+  )
   (clerk, is_true) = (Role.clerk.rank(), signature == signed_by("pat"))
   expect is_allowed("pat", clerk, current => add_run(edit current, 2, :half, :full, signature))
     == is_true
@@ -148,6 +153,29 @@ test "a decision or a pay run is signed with its own clerk and time" {
   decided =
     report_of("ann", "2027-02-01", each(Status.accepted, Status.returned(:at_work)), signature)
   expect is_allowed("pat", clerk, current => current.reports.put(("ann", 1), decided)) == is_true
+}
+
+test "a pay line is saved with its employee's name" {
+  name = UserName.of(each("ann", "bo", ""))
+  expect is_allowed("pat", Role.clerk.rank(), current => {
+    add_run(edit current, 2, :half, :full)
+    line = PayLine { changes: [change_on("2027-02-02", :half, :full)], name }
+    current.pay_lines.put(("ann", 2), Private("ann", line))
+  }) == (name == "ann")
+}
+
+test "a record that was saved without names goes on showing the same ones" {
+  var renamed = sample()
+  for name in ["Ann Lee", "Bo"] {
+    renamed.set_name("ann", name)
+    expect renamed.recorded_name("ann", none) == "ann"
+    expect renamed.recorded_name("ann", "Ann Lee") == "Ann Lee"
+  }
+
+  clerk = Role.clerk.rank()
+  expect not is_allowed("pat", clerk, current => current.names.put("ann", "Bo"))
+  expect not is_allowed("pat", clerk, current => current.original_names.put("ann", "Bo"))
+  expect not is_allowed_from(renamed, "pat", clerk, current => current.original_names.remove("ann"))
 }
 
 test "no day or correction goes to payroll twice" {
