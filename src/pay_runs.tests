@@ -44,6 +44,27 @@ test "a day goes to payroll once, and taking it back goes in a later run" with s
   })
 }
 
+test "a cut-off before the last run's is refused, so a deduction goes with its late day"
+    with scenarios {
+  play(() => {
+    office = office_in_january()
+    office.record(office.ann, "2026-12-01")
+    for through in [on("2026-11-30"), on("2026-12-30")] {
+      expect record_run(office.clerk, through) fails e and e.message.contains("December 31, 2026")
+      forged = Seen.of(Stamp { ..due(office.clerk).stamp, through })
+      expect office.clerk.send(Server.pay_runs.record(forged)) fails e
+        and e.message.contains("December 31, 2026")
+    }
+
+    expect office.clerk.send(Server.pay_runs.history()).size == 1
+    record_run(office.clerk, on("2026-12-31"))
+    expect file_rows(office.clerk, 2) == [
+      "ann,ann@example.com,2026-12-01,,full,1.0",
+      "ann,ann@example.com,2026-12-08,full,half,-0.5",
+    ]
+  })
+}
+
 test "a run is only recorded by a clerk, and as it now is" with scenarios {
   play(() => {
     office = open_office()
