@@ -68,6 +68,11 @@ pub State is saved_state.Stored {
       settles_everyone(before, after),
     )
 
+    tx.guard_rule(
+      "no correction goes to payroll ahead of the day that caused it",
+      sends_every_cause(before, after),
+    )
+
     kept_signatures = tx.keeps_rule(
       "a decision or a pay run is saved with its own clerk, time and names",
       is_truly_signed(before, after, tx),
@@ -283,6 +288,15 @@ fn settles(before: State, after: State, employee_id: Str, through: Date) -> Bool
   graded = grade(after.accepted_dates(employee_id), after.policy() else return false)
   owed = graded.filter(day => day.date <= through or had.has(day.date))
   after.paid_days(employee_id) == Map.of(owed, day => (day.date, day.pay))
+}
+
+// The days that payroll has are enough to explain the pay that it has for each of them.
+fn sends_every_cause(before: State, after: State) -> Bool {
+  after.pay_lines.all_changes(before.pay_lines, (key, _, _) => {
+    paid = after.paid_days(key.0) else return false
+    graded = grade(paid.keys(), after.policy() else return false)
+    graded.all(day => paid.get(day.date) == day.pay)
+  })
 }
 
 fn State.accepted_dates(self, employee_id: Str) -> List<Date> {

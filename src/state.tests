@@ -219,6 +219,17 @@ test "a pay run has just the accepted days up to its cut-off, at their right pay
   }
 }
 
+test "no correction goes to payroll ahead of the day that caused it" {
+  var before = sample()
+  add_line(edit before, "ann", 1, [change_on("2027-02-02", none, :full)])
+  late = "2027-01-04 2027-01-05 2027-01-06"
+  before.reports.insert(("ann", 3), report_of("ann", late, :accepted))
+  new_days = dates_of(late).map(date => Change { date, from: none, to: :full })
+  deduction = change_on("2027-02-02", :full, :half)
+  expect may_record(before, "2027-01-06", new_days + [deduction])
+  expect not may_record(before, "2027-01-05", new_days[..2] + [deduction])
+}
+
 test "a pay run leaves nobody out, even someone who has no reports left" {
   var before = sample()
   if each(true, false) {
