@@ -41,6 +41,7 @@ None.
 ### Pay runs
 - Each accepted day goes to payroll once. If it's regraded or taken back later, that goes once too.
 - A pay run leaves payroll with just the accepted days, at their right pay, apart from new days after its cut-off.
+- A correction never goes to payroll ahead of the late day that caused it.
 - Nothing that's done later changes what a recorded pay run shows, on its screen, in the list of runs or
   in its file. That includes its employees' names.
 
@@ -74,6 +75,8 @@ None.
   someone who could decide its reports.
 - Someone who is disabled keeps their sheet, and is still in pay runs.
 - A pay run can be cut off at an earlier day. That holds back later new days, but never a correction.
+- A cut-off before the latest of any recorded run is refused, with that date. That date itself is always
+  allowed, and takes today's place as the cut-off if a new time zone has moved today back before it.
 - A clerk or an admin can correct anyone's name. An employee can't change their own. Everything but a
   decision's signature and a recorded run shows today's name.
 - A decision or a run from before names were saved with them keeps those that it showed at that upgrade.

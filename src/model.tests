@@ -60,6 +60,7 @@ data Model {
   employees: List<Employee>,
   names: List<Text> = ["ann", "Admin", "pat"],  // by Account
   records: List<Record> = [],                   // each run, as it was first shown
+  cut_offs: List<Date> = [],
   amendments: List<Amendment> = [],
   zone: Zone = :utc,
   latest_begun: Date,
@@ -209,24 +210,33 @@ fn Model.cancel(edit self) {
   if is_valid { @amendments.remove(0) }
 }
 
-fn Model.pay_run(edit self, through: Date) {
+fn Model.pay_run(edit self, wanted: Date) {
+  clerk = @office.clerk
+  latest = @cut_offs.max()
+  if latest is some(date) and wanted < date {
+    expect clerk.post_call(Server.pay_runs.next(wanted)).status() == 400
+    return
+  }
+
+  through = min(wanted, max(@today(), latest else @today()))
   var due = Map<Text, List<Change>>()
   for who in 0..2 {
     var owed = @owed(who)
-    owed.retain((date, _) => date <= min(through, @today()) or @employees[who].paid.has(date))
+    owed.retain((date, _) => date <= through or @employees[who].paid.has(date))
     changed = differences(@employees[who].paid, owed)
     if not changed.is_empty() { due[own_sheet(@employees[who].client).employee_id] = changed }
     @employees[who].paid = owed
   }
 
-  clerk = @office.clerk
-  shown = clerk.send(Server.pay_runs.next(through))
+  shown = clerk.send(Server.pay_runs.next(wanted))
+  expect shown.through == through
   expect Map.of(shown.lines, line => (copy line.employee_id, copy line.changes)) == due
   if due.is_empty() { return }
   number = clerk.send(Server.pay_runs.record(Seen.of(shown.stamp)))
   record = @fetch_record(number)
   expect record.run.lines == shown.lines and record.run.heading.recorded.clerk == @clerk_name()
   @records.push(record)
+  @cut_offs.push(through)
 }
 
 fn Model.fetch_record(self, number: Int) -> Record {

@@ -12,6 +12,7 @@ import ../share/sheet { Signed }
 import ./access
 import ./sheets
 import ./state { PayLine, PayRun, State }
+import ./wording { long_date }
 
 // One employee's part of a run.
 pub data Line { key employee_id: Text, name: Text, changes: List<Change> }
@@ -25,7 +26,7 @@ pub data NextRun { through: Date, lines: List<Line>, stamp: Stamp }
 pub data Heading { key number: Int, through: Date, recorded: Signed }
 pub data RecordedRun { heading: Heading, lines: List<Line> }
 
-// `through` is the last day to include, which is today if it's left out.
+// `through` is the last day to include, which is the latest that's allowed if it's left out.
 export query next(user: User, db: State, now: Now, through: Date?) -> NextRun {
   next_run(user, db, now, through)
 }
@@ -61,8 +62,8 @@ export query one(user: User, db: State, number: Int) -> RecordedRun {
 }
 
 fn next_run(user: User, db: State, now: Moment, wanted: Date?) -> NextRun {
-  today = db.today(now)
-  through = min(wanted else today, today)
+  access.permit(user, :payroll)  // A refused cut-off would tell anyone that there has been a run.
+  through = cut_off(db, now, wanted)
   var lines = List<Line>()
   for sheet in sheets.all_sheets(db, user, now) {
     sent = sheet.payments.flat_map(payment => copy payment.changes)
@@ -74,6 +75,34 @@ fn next_run(user: User, db: State, now: Moment, wanted: Date?) -> NextRun {
 
   digest = codec.hex(sha256.sha256(json.encode(lines)))
   NextRun { through, lines, stamp: Stamp { through, digest } }
+}
+
+// A late day only regrades later ones. So if no run is cut off before an earlier one, each late day
+// goes to payroll along with the corrections that it causes.
+fn cut_off(db: State, now: Moment, wanted: Date?) -> Date {
+  spec runs = db.pay_runs.all().values()
+  claim fails == (wanted is some(date) and any run in runs { date < run.through })
+  claim if succeeds {
+    every run in runs { run.through <= result }
+  }
+
+  // It's only after today if a new time zone has moved today back before a recorded cut-off.
+  claim if succeeds {
+    result <= db.today(now) or any run in runs { run.through == result }
+  }
+
+  claim if succeeds and wanted is some(date) { min(date, db.today(now)) <= result <= date }
+
+  today = db.today(now)
+  through = min(wanted else today, today)
+  latest = db.pay_runs.all().values().map(run => run.through).max() else return through
+  if wanted is some(date) and date < latest {
+    fail calls.invalid(
+      "A pay run has already been cut off at {long_date(latest)}, so this one can't be cut off earlier."
+    )
+  }
+
+  max(through, latest)
 }
 
 pub fn recorded_run(user: User, db: State, number: Int) -> RecordedRun {

@@ -56,6 +56,8 @@ test "a cut-off before the last run's is refused, so a deduction goes with its l
         and e.message.contains("December 31, 2026")
     }
 
+    expect office.admin.send(Server.pay_runs.next(on("2026-11-30"))) fails e
+      and e.kind is :forbidden
     expect office.clerk.send(Server.pay_runs.history()).size == 1
     record_run(office.clerk, on("2026-12-31"))
     expect file_rows(office.clerk, 2) == [
@@ -63,6 +65,32 @@ test "a cut-off before the last run's is refused, so a deduction goes with its l
       "ann,ann@example.com,2026-12-08,full,half,-0.5",
     ]
   })
+}
+
+test "the last cut-off is still allowed once a time zone has moved today back" with scenarios {
+  play(() => {
+    office = open_office()
+    office.record(office.ann, "2027-02-01")
+    record_run(office.clerk)
+    office.record(office.ann, "2027-03-01")
+    office.admin.send(Server.allowance.set_time_zone("Pacific/Pago_Pago"))
+    expect record_run(office.clerk, own_sheet(office.ann).today) fails e
+      and e.message.contains("March 1, 2027")
+
+    record_run(office.clerk, each(none, some(on("2027-03-01")), some(on("2027-03-02"))))
+    expect office.clerk.send(Server.pay_runs.one(2)).heading.through == on("2027-03-01")
+    expect file_rows(office.clerk, 2) == ["ann,ann@example.com,2027-03-01,,full,1.0"]
+  })
+}
+
+test "the latest cut-off counts, even among older runs that were recorded out of order" {
+  var db = State {}
+  now = on("2027-01-08").start_of_day()
+  for (number, through) in [(1, on("2026-12-31")), (2, on("2026-11-30"))] {
+    db.pay_runs.insert(number, PayRun { through, recorded: db.signature("pat", now) })
+  }
+
+  expect cut_off(db, now, on("2026-12-30")) fails e and e.message.contains("December 31, 2026")
 }
 
 test "a run is only recorded by a clerk, and as it now is" with scenarios {
@@ -206,6 +234,26 @@ test "a clerk records a run up to a cut-off, and the next one corrects it"
     expect desk.is_visible("Up to Jan 31, 2027 · Recorded by pat on Mar 1, 2027")
     expect table_rows(desk) == ["ann | 3 | 2 | 1 | 0 | 4.0", "bo | 1 | 0 | 0 | 0 | 1.0"]
     expect desk.texts(css(".stats dd")) == ["7", "0", "5.0"]
+  })
+}
+
+test "a clerk is told why a cut-off is too early, and can choose another"
+    with scenarios, test_tabs {
+  play(() => {
+    office = office_in_january()
+    office.record(office.ann, "2026-12-01")
+    desk = office.clerk.open_tab(each("/pay-runs", "/pay-runs?through=2026-12-30"))
+    desk.type("Cut off earlier", "2026-11-30")
+    wait(1s)
+    expect desk.texts(css("main .alert")) == [
+      "A pay run has already been cut off at December 31, 2026, so this one can't be cut off earlier.",
+    ]
+    expect desk.is_visible("Pay run 1") and not desk.is_visible("Record this pay run")
+
+    desk.type("Cut off earlier", "2026-12-31")
+    wait(1s)
+    for label in ["Record this pay run", "Record it"] { desk.click(label) }
+    expect desk.address() == "/pay-runs/2" and table_rows(desk) == ["ann | 1 | 0 | 0 | 1 | 0.5"]
   })
 }
 

@@ -1,7 +1,6 @@
 // What an employee does with their own reports.
 import calls { Seen }
 import time { Date }
-import zone
 import server/backend { Now, User }
 import server/private_rows { Private }
 import ../share/absence { Dates, earliest_reportable }
@@ -10,6 +9,7 @@ import ./access
 import ./allowance
 import ./sheets
 import ./state { State }
+import ./wording { long_date }
 
 export mutation send(user: User, edit db: State, now: Now, dates: Dates) {
   if db.first_allowance is none { fail allowance.not_set() }
@@ -57,9 +57,7 @@ fn check_in_range(dates: Dates, today: Date, replaced: [Date]) {
 fn check_unreported(user: User, db: State, number: Int, dates: Dates) {
   for other_number, other in access.reports(db, user, user.id) {
     if other_number != number and dates.first_where(date => other.dates.has(date)) is some(date) {
-      fail calls.invalid(
-        "{zone.format("%B %-d, %Y", date.start_of_day())} is already on one of your reports."
-      )
+      fail calls.invalid("{long_date(date)} is already on one of your reports.")
     }
   }
 }

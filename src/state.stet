@@ -41,7 +41,7 @@ pub type State {
   pub names: store.Table<Text, UserName> = store.Table(),
 
   // For those who have been renamed since records began to keep names, the name that they had then.
-  original_names: store.Table<Text, UserName> = store.Table(),
+  pub original_names: store.Table<Text, UserName> = store.Table(),
 
   // By employee and number. Each employee's reports are numbered apart, so that a number says
   // nothing about anyone else's.

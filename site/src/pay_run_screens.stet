@@ -11,34 +11,28 @@ import ./pay_lines { PayLines }
 import ./shell { Shell }
 
 view PayRuns(edit through: Date? = none) at "/pay-runs" in Shell {
-  live next = await Server.pay_runs.next(@through)
+  // This isn't awaited, so that a cut-off that's refused leaves its field on the screen.
+  live asked = Server.pay_runs.next(@through)
+  live shown = calls.keep_previous(@asked)
   live history = await Server.pay_runs.history()
   live waiting = await Server.review.queue()
-  live left_out = @waiting.count(it => it.report.dates[0] <= @next.through)
 
   <title>"Pay runs"</title>
   <header>
     <hgroup>
       <h1>"Next pay run"</h1>
-      <p>
-        "Accepted days up to {locale.date(@next.through)} that aren't in a run yet, and every correction"
-      </p>
+      if @asked.failure is none and @shown.value is some(next) {
+        <p>
+          "Accepted days up to {locale.date(next.through)} that aren't in a run yet, and every correction"
+        </p>
+      }
     </hgroup>
     <label>"Cut off earlier" <input type="date" value={edit @through}/></label>
   </header>
-  if @left_out > 0 {
-    <p class="alert">
-      <span>
-        "This leaves out "
-        <a href="/review">{@left_out.with_noun("waiting report", "waiting reports")}</a> "."
-      </span>
-    </p>
-  }
-  if @next.lines.is_empty() {
-    <p class="empty">"There's nothing new to pay or correct."</p>
-  } else {
-    <PayLines lines={@next.lines}/>
-    <RecordButton key={@next.through} run={@next}/>
+  if @asked.failure is some(refusal) {
+    <p class="alert warning" role="alert">{refusal.message}</p>
+  } else if @shown.value is some(next) {
+    <Preview run={next} left_out={@waiting.count(it => it.report.dates[0] <= next.through)}/>
   }
   if not @history.is_empty() {
     <section>
@@ -54,6 +48,23 @@ view PayRuns(edit through: Date? = none) at "/pay-runs" in Shell {
         }
       </ul>
     </section>
+  }
+}
+
+view Preview(run: NextRun, left_out: Int) {
+  if left_out > 0 {
+    <p class="alert">
+      <span>
+        "This leaves out "
+        <a href="/review">{left_out.with_noun("waiting report", "waiting reports")}</a> "."
+      </span>
+    </p>
+  }
+  if run.lines.is_empty() {
+    <p class="empty">"There's nothing new to pay or correct."</p>
+  } else {
+    <PayLines lines={run.lines}/>
+    <RecordButton key={run.through} run={run}/>
   }
 }
 
