@@ -165,9 +165,7 @@ fn Model.report(edit self, who: Int, dates: [Date]) {
 
 // Decides the newest report that can be given this decision.
 fn Model.decide(edit self, who: Int, stage: Stage) {
-  at = @employees[who].filed.find_last_where(
-    filed => filed.stage != stage and filed.stage != :returned
-  ) else return
+  at = @employees[who].filed.find_last_where(filed => filed.stage != stage) else return
   client = @employees[who].client
   seen = Seen.of(@office.review(client, own_sheet(client).reports[at].number))
   @office.clerk.send(
@@ -180,8 +178,8 @@ fn Model.decide(edit self, who: Int, stage: Stage) {
 
   // A waiting report is shown with what accepting it would change, even if it's then returned.
   before = @owed(who)
-  was_waiting = @employees[who].filed[at].stage is :waiting
-  @employees[who].filed[at].stage = if was_waiting { :accepted } else { :returned }
+  was_accepted = @employees[who].filed[at].stage is :accepted
+  @employees[who].filed[at].stage = if was_accepted { :returned } else { :accepted }
   expect seen.value.changes == differences(before, @owed(who))
   @employees[who].filed[at].stage = stage
   @employees[who].filed[at].signer = @clerk_name()

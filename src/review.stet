@@ -69,6 +69,7 @@ export query one(user: User, db: State, now: Now, employee_id: Text, number: Int
   review_of(user, db, now, employee_id, number)
 }
 
+// This also undoes a return.
 export mutation accept(user: User, edit db: State, now: Now, seen: Seen<Review>) {
   decide(user, edit db, now, seen, :accepted)
 }
@@ -87,7 +88,10 @@ export mutation send_back(
 fn decide(user: User, edit db: State, now: Moment, seen: Seen<Review>, status: Status) {
   (employee_id, number) = (seen.value.employee_id, seen.value.report.number)
   saved = access.report_to_decide(db, user, employee_id, number)
-  if saved.status is :returned(_) { fail calls.invalid("That report has already been returned.") }
+  if saved.status is :returned(_) and status is :returned(_) {
+    fail calls.invalid("That report has already been returned.")
+  }
+
   if saved.status == status { fail calls.invalid("That report has already been accepted.") }
   check_up_to_date(user, db, now, seen)
 

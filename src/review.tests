@@ -1,11 +1,12 @@
 import tasks
 import test_tabs { css }
-import server/scenarios { wait }
+import server/scenarios { TestClient, wait }
 import ../share/absence { dates_of }
 import ../share/changes { summary }
 import ./account { joined }
 import ./main { play }
-import ./office { Office, open_office, own_sheet, send_report, table_rows }
+import ./office { Office, office_in_january, open_office, own_sheet, send_report, table_rows }
+import ./pay_runs { file_rows, record_run }
 import ./people { invited }
 import ./reports
 
@@ -66,7 +67,7 @@ test "a report that's decided or withdrawn can't be acted on as if it were waiti
 
     clerk.send(Server.review.send_back(Seen.of(accepted), :on_request))
     returned = office.review(ann, 1)
-    expect clerk.send(Server.review.accept(Seen.of(returned))) fails e
+    expect clerk.send(Server.review.send_back(Seen.of(returned), :at_work)) fails e
       and e.message.contains("already been returned")
     ann.send(Server.reports.withdraw(Seen.of(returned.report)))
     expect clerk.send(Server.review.accept(Seen.of(returned))) fails e
@@ -96,10 +97,84 @@ test "only a clerk decides, and a clerk's own report needs another" with scenari
   })
 }
 
+test "a clerk's own returned report needs another clerk, who signs it anew" with scenarios {
+  play(() => {
+    (office, (sam, _)) = (open_office(), invited("sam", :clerk))
+    _ = send_report(sam, "2027-02-01")
+    returned = return_first_report(office, sam)
+    own = sam.send(Server.review.one(returned.employee_id, 1))
+    expect sam.send(Server.review.accept(Seen.of(own))) fails e and e.kind is :forbidden
+
+    wait(1h)
+    invited("kim", :clerk).0.send(Server.review.accept(Seen.of(returned)))
+    expect own_sheet(sam).reports[0].decided is some(signed)
+      and signed.clerk == "kim"
+      and signed.at >= returned.report.sent_at + 1h
+  })
+}
+
+fn return_first_report(office: Office, employee: TestClient) -> Review {
+  office.clerk.send(Server.review.send_back(Seen.of(office.review(employee, 1)), :at_work))
+  office.review(employee, 1)
+}
+
+test "undoing a leaver's return pays again only what a run has taken back" with scenarios {
+  play(() => {
+    office = office_in_january()
+    (clerk, accepted) = (office.clerk, office.review(office.ann, 1))
+    office.admin.send(Server.people.set_disabled(accepted.employee_id, true))
+    clerk.send(Server.review.send_back(Seen.of(accepted), :at_work))
+    expect clerk.send(Server.review.queue()).is_empty()
+      and clerk.send(Server.review.to_decide()) == 0
+
+    is_taken_back = each(false, true)
+    if is_taken_back { record_run(clerk) }
+    returned = clerk.send(Server.review.one(accepted.employee_id, 1))
+    clerk.send(Server.review.accept(Seen.of(returned)))
+    days = clerk.send(Server.sheets.of_employee(accepted.employee_id)).days()
+    expect days.map(day => day.pay) == [:full, :full]
+    expect clerk.send(Server.pay_runs.next(none)).lines.is_empty() != is_taken_back
+    if not is_taken_back { return }
+
+    record_run(clerk)
+    for (number, pay) in [(1, ",full,1.0"), (2, "full,taken back,-1.0"), (3, ",full,1.0")] {
+      expect file_rows(clerk, number)
+        == ["ann,ann@example.com,2026-12-07,{pay}", "ann,ann@example.com,2026-12-08,{pay}"]
+    }
+  })
+}
+
+test "a returned report isn't accepted if it has been withdrawn, corrected or regraded meanwhile"
+    with scenarios {
+  play(() => {
+    office = office_in_january()
+    seen = return_first_report(office, office.ann)
+    change = each("withdrawn", "corrected", "regraded")
+    match change {
+      "withdrawn" => office.ann.send(Server.reports.withdraw(Seen.of(seen.report)))
+      "corrected" =>
+        office.ann.send(Server.reports.correct(Seen.of(seen.report), seen.report.dates))
+      else => office.record(office.ann, "2026-12-01")
+    }
+
+    expect office.clerk.send(Server.review.accept(Seen.of(seen))) fails e
+      and e.message.contains(
+        if change == "withdrawn" { "been withdrawn" } else { "look at it again" }
+      )
+  })
+}
+
 test "if a clerk accepts as the employee withdraws, exactly one of them succeeds" with scenarios {
+  is_returned = each(false, true)
   play(() => {
     office = open_office()
-    seen = office.review(office.ann, send_report(office.ann, "2027-02-01").number)
+    _ = send_report(office.ann, "2027-02-01")
+    seen = if is_returned {
+      return_first_report(office, office.ann)
+    } else {
+      office.review(office.ann, 1)
+    }
+
     statuses = simulate(only: [], () => tasks.map_index(2, i => {
       if i == 0 {
         return office.clerk.post_call(Server.review.accept(Seen.of(seen))).status()
@@ -184,5 +259,34 @@ test "a clerk returns a report with a reason, and has no buttons for their own"
     expect desk.is_visible("Another clerk has to decide your own report.")
     expect desk.count(css("main button, nav .badge")) == 0
     expect ann.open_tab("/review").is_visible("Only a payroll clerk can do that.")
+  })
+}
+
+test "a clerk opens a returned report from its sheet, sees its effect, and accepts it"
+    with scenarios, test_tabs {
+  play(() => {
+    office = office_in_january()
+    returned = return_first_report(office, office.ann).report
+    office.record(office.ann, "2026-12-01")
+    desk = office.clerk.open_tab("/team")
+    for label in ["ann", "Review Dec 7 – Dec 8, 2026"] { desk.click(label) }
+    expect desk.is_visible("Accepting it would add") and not desk.is_visible("Return")
+    expect desk.texts(css(".own-days strong, .own-days li"))
+      == ["1 day at full pay", "Mon, Dec 7, 2026", "1 day at half pay", "Tue, Dec 8, 2026"]
+
+    if each(false, true) {
+      office.ann.send(Server.reports.correct(Seen.of(returned), returned.dates))
+      wait(5s)
+      desk.click("Accept")
+      expect desk.has_text(css("body"), "has changed since")
+      expect own_sheet(office.ann).reports[0].status is :waiting
+    }
+
+    desk.click("Accept")
+    record_run(office.clerk)
+    expect file_rows(office.clerk, 2) == [
+      "ann,ann@example.com,2026-12-01,,full,1.0",
+      "ann,ann@example.com,2026-12-08,full,half,-0.5",
+    ]
   })
 }

@@ -101,25 +101,24 @@ view ReviewScreen(employee_id: Text, number: Int) at "/review/{employee_id}/{num
   </header>
   if @report.status is :returned(reason) {
     <p class="alert">"This is with {@shown.name}, who was told: “{reason.text}”"</p>
+  }
+  <div class="columns">
+    <section>
+      <h2>
+        if @report.status is :accepted {
+          "Returning it would take back"
+        } else {
+          "Accepting it would add"
+        }
+      </h2>
+      <OwnDays changes={@shown.changes}/>
+    </section>
+    <section><h2>"Their other days"</h2><Regrades changes={@shown.changes}/></section>
+  </div>
+  if @shown.may_decide {
+    <Decision shown={@shown}/>
   } else {
-    <div class="columns">
-      <section>
-        <h2>
-          if @report.status is :accepted {
-            "Returning it would take back"
-          } else {
-            "Accepting it would add"
-          }
-        </h2>
-        <OwnDays changes={@shown.changes}/>
-      </section>
-      <section><h2>"Their other days"</h2><Regrades changes={@shown.changes}/></section>
-    </div>
-    if @shown.may_decide {
-      <Decision shown={@shown}/>
-    } else {
-      <p class="alert">"Another clerk has to decide your own report."</p>
-    }
+    <p class="alert">"Another clerk has to decide your own report."</p>
   }
   <section><h2>"Their sheet as it stands"</h2><YearGrid sheet={@sheet}/></section>
 }
@@ -144,10 +143,12 @@ view Decision(shown: Review) {
   }
 
   <div class="row">
-    if shown.report.status is :waiting {
+    if shown.report.status is not :accepted {
       <button class="primary" on.click={await accept()}><Icon name={icons.check}/>"Accept"</button>
     }
-    <button on.click={@is_returning = true}><Icon name={icons.undo_2}/>"Return"</button>
+    if shown.report.status is not :returned(_) {
+      <button on.click={@is_returning = true}><Icon name={icons.undo_2}/>"Return"</button>
+    }
   </div>
   if @is_returning {
     <Dialog aria-label="A return" on.close={@is_returning = false}>

@@ -57,15 +57,13 @@ view EmployeeSheet(id: Text) at "/team/{id}" in Shell {
   <Standing sheet={@sheet}/>
   <OpenReports all={@sheet.reports}>
     view buttons(report) {
-      if report.status is :waiting {
-        <a
-          class="button small"
-          href="/review/{id}/{report.number}"
-          aria-label="Review {span(report.dates)}"
-        >
-          "Review"
-        </a>
-      }
+      <a
+        class="button small"
+        href="/review/{id}/{report.number}"
+        aria-label="Review {span(report.dates)}"
+      >
+        "Review"
+      </a>
     }
   </OpenReports>
   <Comebacks sheet={@sheet}/>
