@@ -19,7 +19,7 @@ test "each route keeps users apart" with scenarios {
   set_time_limit(5m)
   access_test.run(play_with_allowance, set_up_users, [
     :shared("/_calls/account/join"),
-    :shared("/_calls/account/my_clerks"),
+    :shared("/_calls/clerks/mine"),
     :shared("/_calls/reset/*"),
     :shared("/_calls/allowance/terms"),
   ])
@@ -27,7 +27,7 @@ test "each route keeps users apart" with scenarios {
 
 // The test above lets a `:shared` route send anything. This one plays a scene twice, changing only
 // a secret, and fails if any route then sends an outsider something different.
-test "only staff can tell what a member's email address is" with scenarios {
+test "only staff can tell what an employee's email address is" with scenarios {
   set_time_limit(5m)
   two_worlds.run(play_with_allowance, worlds => {
     (admin, (bo, _)) = (signed_in("admin"), invited("bo"))

@@ -18,19 +18,6 @@ export query me(user: User, db: State) -> Me {
   Me { name: name_of(db, user.id), role, duties: Duty.all.filter(duty => access.may(user, duty)) }
 }
 
-pub data Clerk { name: Text, has_joined: Bool }
-
-// The other people who can see the user's sheet, or could by taking up their invitation.
-export query my_clerks(user: User) -> List<Clerk> {
-  everyone = database.members().list().items
-  clerks =
-    everyone.filter(it => it.role == Role.clerk.rank() and not it.disabled and it.id != user.id)
-  clerks.map(clerk => Clerk {
-    name: name_of(database.state(), clerk.id),
-    has_joined: not clerk.invited,
-  })
-}
-
 // The page calls this twice: the first call mails a code, and the second brings it. Without that, a
 // stranger could take someone's address, and be given their records by staff who go by it. The
 // function that's passed last runs in the transaction that adds the user. It can refuse them or

@@ -29,6 +29,12 @@ claim never uses private_rows.read_as except [
 claim never uses members.set_name
 claim never uses members.change_name
 
+// These two note a clerk who stops being one, and no other code can stop them.
+claim never uses members.set_role except [people.give_role]
+claim never uses members.disable except [people.set_disabled]
+claim never uses members.remove_account
+claim never uses members.delete_account
+
 fn main() {
   system.private_file_modes()  // so that this machine's other users can't read what it saves
   host = settings.host("HOST") else "127.0.0.1"

@@ -4,6 +4,7 @@ import server/http
 import ./account
 import ./account_mail
 import ./allowance
+import ./clerks
 import ./pay_run_file
 import ./pay_runs
 import ./people
@@ -25,6 +26,7 @@ pub fn config() -> http.Config {
 pub fn add(edit router: backend.Router) {
   account.add_routes(edit router)
   allowance.add_routes(edit router)
+  clerks.add_routes(edit router)
   pay_run_file.add_route(edit router)
   pay_runs.add_routes(edit router)
   people.add_routes(edit router)

@@ -11,6 +11,7 @@ pub State is saved_state.Stored {
     State {
       names,
       original_names: _,
+      former_clerks,
       reports: _,
       pay_runs: _,
       pay_lines: _,
@@ -34,6 +35,12 @@ pub State is saved_state.Stored {
       keeps_recorded_names(before, after),
     )
     proved require kept_names
+
+    kept_clerks = tx.keeps_rule(
+      "a former clerk is never forgotten",
+      former_clerks.all_changes(before.former_clerks, (_, _, row) => row is not none),
+    )
+    proved require kept_clerks
 
     kept_dates = tx.keeps_rule(
       "only the employee says which days they missed",

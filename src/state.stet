@@ -31,17 +31,23 @@ pub data Report {
 pub data PayRun { through: Date, recorded: Signature }
 pub data PayLine { changes: List<Change>, name: UserName? }
 
+// When someone last stopped being able to read every sheet. `until` is the employer's date then.
+pub data FormerClerk { until: Date, at: Moment }
+
 pub data SavedAllowance { allowance: Allowance, set_at: Moment }
 
 // The first allowance covers the past too, so a slip in it could otherwise never be put right.
 pub fn SavedAllowance.is_correctable(self, now: Moment) -> Bool { now < @set_at + 24h * 30 }
 
 pub type State {
-  // By user id. Show these to others, and not email addresses.
+  // By user id. Show these to others, and not email addresses, apart from a clerk's.
   pub names: store.Table<Text, UserName> = store.Table(),
 
   // For those who have been renamed since records began to keep names, the name that they had then.
   pub original_names: store.Table<Text, UserName> = store.Table(),
+
+  // By user id. The row stays if they become a clerk again.
+  pub former_clerks: store.Table<Text, FormerClerk> = store.Table(),
 
   // By employee and number. Each employee's reports are numbered apart, so that a number says
   // nothing about anyone else's.

@@ -80,6 +80,17 @@ test "only staff change a name, or set someone else's" {
   expect is_allowed("bo", Role.clerk.rank(), current => current.set_name("ann", "Ann"))
 }
 
+test "a former clerk is never forgotten" {
+  var before = sample()
+  before.former_clerks.insert("bo", FormerClerk { until: on("2027-03-01"), at: now() })
+  expect not is_allowed_from(
+    before,
+    "ann",
+    Role.admin.rank(),
+    current => current.former_clerks.remove("bo"),
+  )
+}
+
 test "only the employee says which days they missed" {
   expect may_save("ann", :employee, each(1, 3), "2027-02-03")
   expect not may_save(

@@ -2,6 +2,7 @@
 import icons { Icon }
 import locale
 import ../../src/account
+import ../../src/clerks { Clerks }
 import ../../src/sheets
 import ./allowance_screen { NoAllowanceYet }
 import ./comebacks { Comebacks }
@@ -13,8 +14,8 @@ import ./standing { Standing }
 view MySheet() at "/" in Shell {
   live mine = await Server.sheets.mine()
   live me = await Server.account.me()
-  live clerks = await Server.account.my_clerks()
-  live readers = ["you"] + @clerks.map(clerk => copy clerk.name)
+  live clerks = await Server.clerks.mine()
+  live readers = ["you"] + @clerks.present.map(clerk => copy clerk.name)
 
   <title>"My sheet"</title>
   if @mine is some(sheet) {
@@ -25,17 +26,53 @@ view MySheet() at "/" in Shell {
       </hgroup>
       <a class="button primary" href="/report"><Icon name={icons.plus}/>"Report sick days"</a>
     </header>
-    if not @clerks.any(clerk => clerk.has_joined) { <NoClerk me={@me}/> }
+    if not @clerks.present.any(clerk => clerk.has_joined) { <NoClerk me={@me}/> }
     <Standing sheet={sheet}/>
     <OpenReports all={sheet.reports}>
       view buttons(report) { <OwnButtons report={report}/> }
     </OpenReports>
     <Comebacks sheet={sheet}/>
     <SickDays sheet={sheet}/>
+    <Readers all={@clerks}/>
   } else {
     <h1>"Welcome"</h1>
     <NoAllowanceYet may_set={@me.duties.has(:set_policy)}/>
   }
+}
+
+view Readers(all: Clerks) {
+  <div class="columns">
+    <section class="present-clerks">
+      <h2>"Who else can see this"</h2>
+      if all.present.is_empty() {
+        <p class="muted">"Nobody can at present."</p>
+      } else {
+        <ul class="list">
+          for clerk in all.present {
+            <Reader name={clerk.name} email={clerk.email}>
+              if clerk.has_joined { "Payroll clerk" } else { "Invited as a clerk" }
+            </Reader>
+          }
+        </ul>
+      }
+    </section>
+    if not all.former.is_empty() {
+      <section class="former-clerks">
+        <h2>"Who could see it before"</h2>
+        <ul class="list">
+          for clerk in all.former {
+            <Reader name={clerk.name} email={clerk.email}>
+              "Clerk until {locale.date(clerk.until)}"
+            </Reader>
+          }
+        </ul>
+      </section>
+    }
+  </div>
+}
+
+view Reader(name: Str, email: Str, children: view()) {
+  <li><div><b>{name}</b><small>{email}</small></div><span class="muted">children()</span></li>
 }
 
 view NoClerk(me: account.Me) {
