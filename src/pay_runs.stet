@@ -42,7 +42,14 @@ export mutation record(user: User, edit db: State, now: Now, seen: Seen<Stamp>) 
   number = db.pay_runs.size() + 1
   recorded = db.signature(user.id, now)
   db.pay_runs.insert(number, PayRun { through: run.through, recorded })
+  spec earlier = db.pay_lines
   for line in run.lines {
+    invariant every key: (Text, Int) {
+      db.pay_lines.row(key) == earlier.row(key)
+        or (access.saved_row(db.pay_lines, user, key.0, key.1) is some(saved)
+          and saved.name == db.names.row(key.0))
+    }
+
     db.pay_lines.insert((line.employee_id, number), Private(line.employee_id, PayLine {
       changes: line.changes,
       name: db.names.get(line.employee_id),

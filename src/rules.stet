@@ -81,10 +81,16 @@ pub State is saved_state.Stored {
     )
 
     kept_signatures = tx.keeps_rule(
-      "a decision or a pay run is saved with its own clerk, time and names",
+      "a decision or a pay run is signed with its own clerk, time and name",
       is_truly_signed(before, after, tx),
     )
     proved require kept_signatures
+
+    kept_payees = tx.keeps_rule(
+      "a pay run is saved with its employees' names",
+      names_its_employees(before, after),
+    )
+    proved require kept_payees
 
     kept_terms = tx.keeps_rule(
       "only an admin sets the terms",
@@ -204,9 +210,13 @@ fn is_truly_signed(before: State, after: State, tx: saved_state.Tx) -> Bool {
       report = inside(row) else return true
       report.status is :waiting or report.decided == signature
     })
-    and after.pay_lines.all_changes(before.pay_lines, (key, _, row) => {
-      inside(row) is some(line) and line.name == before.names.get(key.0)
-    })
+}
+
+fn names_its_employees(before: State, after: State) -> Bool {
+  after.pay_lines.all_changes(before.pay_lines, (key, _, row) => {
+    line = inside(row) else return true
+    line.name == after.names.get(key.0)
+  })
 }
 
 fn has_same_terms(before: State, after: State) -> Bool {

@@ -80,7 +80,7 @@ fn State.original_name(self, user_id: Str) -> UserName? {
 
 // The name that a record shows for this person, given any that was saved with it.
 pub fn State.recorded_name(self, user_id: Str, saved: UserName?) -> Text {
-  saved else @original_name(user_id) else panic("everyone on a record keeps a name")
+  saved else @original_name(user_id) else ""
 }
 
 pub fn State.signature(self, clerk_id: Str, at: Moment) -> Signature {
