@@ -152,6 +152,45 @@ pub proof fn listed_days_are_there(days: [Day], policy: Policy, start: Date, lis
   only_later_days_count(counting, listed)
 }
 
+// A used day that's left out frees nothing on its date. Only February 29 shares that date with a
+// later day, which is listed in its place if there's room for just one.
+pub proof fn unlisted_days_are_lost(days: [Day], policy: Policy, start: Date, used: Day) {
+  require every day in days { day.date.year < 9999 }
+  require days.has(used) and used.pay != :unpaid and is_in_year_before(used.date, start)
+  require not ungrouped(comebacks(days, policy, start)).has(used)
+
+  spec then = balance_on(days.filter(day => day.date < start), policy, comes_back(used.date))
+  spec left = if used.pay is :full { then.full.left() } else { then.half.left() }
+  claim left <= still_counting(days, start).count(day => comes_back_with(day, used))
+
+  (counting, back) = (still_counting(days, start), comes_back(used.date))
+  prove counting.has(used) and not is_regained(used, counting, policy)
+  counts_alike(days, start, back)
+  later_days_still_count(counting, used, start)
+}
+
+spec fn comes_back_with(later: Day, used: Day) -> Bool {
+  later.pay == used.pay
+    and (used.date.month, used.date.day) == (2, 29)
+    and (later.date.year, later.date.month, later.date.day) == (used.date.year, 3, 1)
+}
+
+// Every used day is listed, unless the allowance is cut before it comes back.
+pub proof fn only_a_cut_loses_a_day(dates: [Date], policy: Policy, start: Date, used: Day) {
+  spec days = grading.grade(dates, policy)
+
+  require every day in days { day.date.year < 9999 }
+  require days.has(used) and used.pay != :unpaid and is_in_year_before(used.date, start)
+  require grading.allows_at_most(policy, used.date, policy.allowance_on(comes_back(used.date)))
+
+  claim if comebacks(days, policy, start) returns groups { ungrouped(groups).has(used) }
+
+  grading.no_year_is_overpaid(dates, policy, used.date, policy.allowance_on(comes_back(used.date)))
+  later_days_share_its_year(days, start, used)
+  prove still_counting(days, start).has(used)
+    and is_regained(used, still_counting(days, start), policy)
+}
+
 spec fn ungrouped(groups: [Comeback]) -> [Day] {
   groups.flat_map(group => group.used.map(date => Day { date, pay: group.pay }))
 }

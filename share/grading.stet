@@ -156,11 +156,11 @@ pub spec fn is_in_year_from(start: Date, date: Date) -> Bool {
   date.year == if is_earlier_in_year { start.year + 1 } else { start.year }
 }
 
-spec fn paid_in_year(days: [Day], start: Date, pay: Pay) -> Int {
+pub spec fn paid_in_year(days: [Day], start: Date, pay: Pay) -> Int {
   days.count(day => day.pay == pay and is_in_year_from(start, day.date))
 }
 
-spec fn allows_at_most(policy: Policy, start: Date, most: Allowance) -> Bool {
+pub spec fn allows_at_most(policy: Policy, start: Date, most: Allowance) -> Bool {
   every date: Date {
     if is_in_year_from(start, date) {
       policy.allowance_on(date).full <= most.full and policy.allowance_on(date).half <= most.half

@@ -6,7 +6,7 @@ import ../share/absence { on }
 import ../share/policy { Allowance }
 import ./account { signed_in }
 import ./main { play }
-import ./office { Office, open_office, send_report, table_rows }
+import ./office { Office, office_in_january, open_office, send_report, table_rows }
 import ./people { id_of, invited }
 import ./review { Review }
 import ./roles { Role }
@@ -92,6 +92,18 @@ test "days that a cut has taken away aren't promised back" with scenarios, test_
     tab.reload()
     expect tab.count(css(".comebacks li")) == 0 and tab.count(css(".step")) == 1
     expect tab.is_visible("3 used days won't come back, because of a cut in the allowance.")
+  })
+}
+
+test "a sheet lists both days of a used allowance, until a cut loses the first"
+    with scenarios, test_tabs {
+  play(() => {
+    office = office_in_january()
+    tab = office.ann.open_tab("/")
+    expect tab.texts(css(".comebacks li span")) == ["Dec 7 – Dec 8, 2027", "Full pay"]
+    office.admin.send(Server.allowance.schedule(on("2027-02-01"), Allowance { full: 1, half: 2 }))
+    tab.reload()
+    expect tab.texts(css(".comebacks li span")) == ["Dec 8, 2027", "Full pay"]
   })
 }
 

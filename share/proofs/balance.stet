@@ -17,6 +17,31 @@ proof fn only_later_days_count(days: [Day], day: Day) {
     <= days.count(other => other.pay == day.pay and other.date > day.date)
 }
 
+// When a day comes back, those after it still count, unless they come back with it.
+proof fn later_days_still_count(days: [Day], used: Day, start: Date) {
+  require used.date.year < 9999 and is_in_year_before(used.date, start)
+  require every day in days { day.date < start }
+  claim days.count(other => other.pay == used.pay and other.date > used.date)
+    <= used_before(days, comes_back(used.date), used.pay)
+      + days.count(day => comes_back_with(day, used))
+
+  if not days.is_empty() { later_days_still_count(days[..days.size - 1], used, start) }
+}
+
+// The year from a day that still counts has that day, and all the later ones that do.
+proof fn later_days_share_its_year(days: [Day], start: Date, used: Day) {
+  require is_in_year_before(used.date, start)
+
+  spec later =
+    still_counting(days, start).count(other => other.pay == used.pay and other.date > used.date)
+  claim later + (if days.has(used) { 1 } else { 0 })
+    <= grading.paid_in_year(days, used.date, used.pay)
+
+  if not days.is_empty() {
+    later_days_share_its_year(days[..days.size - 1], start, used)
+  }
+}
+
 // `through` says this in day numbers, and the claims here compare dates.
 proof fn runs_in_order(first: Date, last: Date) {
   require first <= last
