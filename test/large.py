@@ -94,6 +94,13 @@ def flood_queue(clerk, employee, dates):
     assert fastest < 0.75, f"the queue took {fastest:.2f} s"
 
 
+def undo_a_return(clerk, employee_id):
+    report = {"employee_id": employee_id, "number": 1}
+    timed(clerk, "review/send_back", seen=clerk.call("review/one", **report), reason="at_work")
+    timed(clerk, "review/accept", seen=clerk.call("review/one", **report))
+    assert clerk.call("pay_runs/next")["lines"] == []
+
+
 def play():
     admin = signed_in("admin@example.com")
     admin.call("allowance/set_first", allowance={"full": 20, "half": 20})
@@ -114,6 +121,12 @@ def play():
     assert pays.count("full") == pays.count("half") == 20 * allowances_used
     timed(clerk, "pay_runs/record", seen=run["stamp"])
     assert timed(clerk, "pay_runs/next")["lines"] == []
+
+    longest = max(run["lines"], key=lambda line: len(line["changes"]))
+    undo_a_return(clerk, longest["employee_id"])
+    timed(clerk, "people/rename", id=longest["employee_id"], change={"was": longest["name"], "now": "Bo"})
+    assert timed(clerk, "pay_runs/one", number=1)["lines"] == run["lines"]
+    assert len(timed(flooder, "clerks/mine")["present"]) == 1
 
     flood_queue(clerk, flooder, past_days(today, 3 * 365))
 
