@@ -7,7 +7,6 @@ import ./allowance
 import ./main { play }
 import ./office { Office, office_in_january, open_office, own_sheet }
 import ./people { id_of, invited }
-import ./reset
 import ./sheets
 
 test "a sheet lists a clerk who has stopped, but not one who never joined"

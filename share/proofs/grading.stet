@@ -105,6 +105,5 @@ proof fn year_starts_at(days: [Day], start: Int, date: Date) {
   } by {
     prove every day in days[start..] { is_in_year_before(day.date, date) }
     prove used_before(days[..start], date, pay) == 0
-    prove used_before(days, date, pay) == used_before(days[start..], date, pay)
   }
 }
