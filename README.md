@@ -2,8 +2,8 @@
 
 An absence sheet that works out which sick days get full, half or no pay, by looking back a year from each day.
 
-- **Employees** pick the days that they missed from a calendar. Their sheet shows what's left, why each day got its pay, and when used days come back.
-- **Payroll clerks** accept or return each report, and first see what it would regrade. A *pay run* gathers the new days and the corrections since the last one, and downloads as CSV.
+- **Employees** pick the days that they missed from a calendar. Their sheet shows what's left, why each day got its pay, when used days come back, and who can or once could read it.
+- **Payroll clerks** accept or return each report, and first see what it would regrade. They can undo either decision from the employee's sheet. A *pay run* gathers the new days and the corrections since the last one, and downloads as CSV.
 - **Admins** set the allowance and give out roles. They can't see anyone else's absences.
 
 NOTES.md has the rules.
@@ -28,7 +28,7 @@ To check a change, run `stet prove --thorough` and `stet test --thorough --scrip
 **Proved of a sheet's figures,** for any date before the year 9999:
 - A sheet has just its employee's saved reports, the saved allowances and the server's date. Just its accepted days are graded.
 - The days that are allowed, used and left are right, and the pay that's given for the next sick day is what that day would get.
-- The list of days to come back has only paid days that still count, and a day of that kind is left on each date that it gives. That it has just as many as each date adds, even after a cut in the allowance, is only tested. The outlook has the right days left for each date in the year ahead.
+- The list of days to come back has only paid days that still count, and a day of that kind is left on each date that it gives. It has every such day, unless the allowance is cut before that day comes back. Even then, a day is only left out if none of its kind would be left on its date, or for February 29, none but March 1's. That a date never has more listed than it adds is only tested. The outlook has the right days left for each date in the year ahead.
 - The preview of accepting a report, or of returning an accepted one, lists every day whose pay that would change, once, and no other.
 
 These stop at the values. That each screen asks for the right ones and draws them is only tested, and so is the clerk's table of everyone.
@@ -37,13 +37,17 @@ These stop at the values. That each screen asks for the right ones and draws the
 - A run has every new day up to its cut-off and every correction, once each and nothing else. Each goes from what payroll last had to the day's pay.
 - After a run, all the amounts that have been sent for a day add up to what it's owed, unless it's a new day after the cut-off.
 
+It's also proved that a cut-off is refused just when it's before a recorded run's, and that the one that's used never is.
+
 That the server gives these sums the right days, for everyone, isn't proved, but is checked whenever a run is saved. The CSV file is only tested.
 
 **Proved for every mutation,** in src/rules.stet:
 - Only the employee says which days they missed, and never one that hasn't come.
 - Only a clerk decides a report, and never their own. An accepted report can only be returned.
 - Only a clerk records a pay run. Its saved rows are never edited or removed, and none is added later.
-- A decision or a pay run is saved with the account of the clerk who made it, and the time when they did.
+- A decision or a pay run is saved with the account of the clerk who made it, the name that they had then, and the time. A run is also saved with its employees' names.
+- No renaming changes the name that's used for an older record, which was saved without one.
+- A former clerk who has been noted is never removed.
 - Only an admin sets the allowance or the time zone. No change of allowance regrades a day that has begun, and no change of time zone makes a day count as not begun. The exception is a correction to the first allowance while that's still open.
 
 These trust the server's clock not to be set back. Working out today's date in a time zone is only tested, and so is that the first allowance stays open for 30 days.
@@ -51,14 +55,17 @@ These trust the server's clock not to be set back. Working out today's date in a
 **Checked on every save,** and not proved:
 - No date is on two of an employee's reports, and each report or pay line is private to its own employee.
 - No day or correction goes to payroll twice. A run leaves payroll with just the accepted days, at their right pay, and holds back only new days after its cut-off.
+- No correction goes to payroll ahead of the late day that caused it: the days that payroll has for someone in a run, graded by themselves, get just the pay that it has.
 - Only a clerk or an admin changes a name or sets someone else's, and everyone on a report or a pay run keeps one.
 
 **Privacy:** outside those rules, one function can look inside a saved report or pay line, and it's proved to do so just for the row's employee or a clerk. That no reply gives an absence away in some other way is only tested, by comparing all that a colleague, an admin and a former clerk are sent, with the absence and without it.
 
-**Only tested:** that valid requests are accepted, that a decision or a run from an out-of-date screen is refused, invitations and accounts, and races, lost replies and crashes. src/model.tests plays generated histories on the server and on a plain model, and test/large.py runs 200 employees through the built server. src/screens.tests follows each role's links to every screen, and share/sheet.tests limits the work on a long history.
+**Checked by the compiler:** nothing changes an email address or removes someone who has joined, and just one function gives roles, and one disables.
+
+**Only tested:** that the screens and the file show a record's saved names, that each clerk who stops is noted and listed, that valid requests are accepted, that a decision or a run from an out-of-date screen is refused, invitations and accounts, and races, lost replies and crashes. src/model.tests plays generated histories on the server and on a plain model, src/clerks.tests compares the lists of clerks with who could really read a sheet, and test/large.py runs 200 employees through the built server. src/screens.tests follows each role's links to every screen, and share/sheet.tests limits the work on a long history.
 
 ## Whom you have to trust
-An admin chooses the clerks, and so could make a clerk's account for themselves. Each employee's sheet names everyone who can see it now, by names that staff choose, but not those who could before. A clerk could invite a second account of their own, and decide its reports. Admins can also demote or disable each other. A signature is shown by its clerk's present name, which any clerk or admin can correct. Whoever runs the server can read its data, which isn't encrypted, and its log, which shows when each account sent a report.
+An admin chooses the clerks, and so could make a clerk's account for themselves. Each employee's sheet lists the present and former clerks, with their email addresses, since staff choose the names. Clerks who stopped before the app began to keep that list are unknown, and aren't on it. A clerk could invite a second account of their own, and decide its reports. Admins can also demote or disable each other. A signature has the name that its clerk had at the time, which any clerk or admin could have set, even to a colleague's. Decisions and runs from before names were saved with them keep those that they showed at that upgrade. Whoever runs the server can read its data, which isn't encrypted, and its log, which shows when each account sent a report.
 
 ## Limits
 - Correcting the first allowance in its 30 days regrades days that have been paid, so the next run can take that pay back.
