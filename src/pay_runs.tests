@@ -257,6 +257,22 @@ test "a clerk is told why a cut-off is too early, and can choose another"
   })
 }
 
+test "the next run follows a change, and Record is then stopped once" with scenarios, test_tabs {
+  play(() => {
+    office = open_office()
+    office.record(office.ann, "2027-02-01")
+    desk = office.clerk.open_tab("/pay-runs")
+    office.rename("ann", "Bo")
+    wait(5s)
+    expect table_rows(desk) == ["Bo | 1 | 0 | 0 | 0 | 1.0"]
+    for label in ["Record this pay run", "Record it"] { desk.click(label) }
+    expect desk.has_text(css("body"), "has changed since")
+    expect office.clerk.send(Server.pay_runs.history()).is_empty()
+    for label in ["Record this pay run", "Record it"] { desk.click(label) }
+    expect desk.address() == "/pay-runs/1"
+  })
+}
+
 test "a paid day that's taken back shows as a deduction" with scenarios, test_tabs {
   play(() => {
     office = open_office()
