@@ -8,35 +8,44 @@ None.
 ### Who may see and do what
 - An **employee** reports their own sick days, corrects or withdraws a report that isn't accepted, and
   sees their own sheet. Clerks and admins are employees too.
-- A **payroll clerk** sees everyone's sheet, accepts or returns reports, records pay runs, and invites
-  and disables employees.
+- A **payroll clerk** sees everyone's sheet, accepts or returns reports, records contracts and pay runs,
+  and invites and disables employees.
 - An **admin** acts for the employer. They set the allowance and the time zone, and give out roles.
-- Only I and the clerks can see my absences. An admin can't, and nor can a colleague or a visitor.
+- Only I and the clerks can see my absences or my contract. An admin can't, and nor can a colleague or a visitor.
 - Nobody who has been able to read my sheet can be taken off its lists of present and former clerks.
 - Nobody else can report a day for me, even if I'm too ill to, or change the days that I reported.
 - Only a clerk accepts or returns a report, and never their own.
-- A decision or a pay run is signed by the clerk who made it, with the time and the name that they had
-  then. No renaming changes who signed it.
-- Everyone on a report or a pay run keeps a name, since sheets and pay runs find them by it.
+- A decision, a contract or a pay run is signed by the clerk who made it, with the time and the name that
+  they had then. No renaming changes who signed it.
+- Everyone on a report, a contract or a pay run keeps a name, since sheets and pay runs find them by it.
 
 ### Reports
 - A report holds dates and nothing else, so there's nowhere to put a medical detail.
 - No date is on two of my reports.
 - Nobody reports a day that hasn't come yet.
+- No day on any of my reports is before my start date, whether it's waiting, accepted or returned.
 - An accepted report stays as it is, unless a clerk returns it.
 - A clerk's decision does just what they were shown. If that has changed meanwhile, they look again.
 
+### Contracts
+- Only a clerk other than me changes my contract.
+- A change regrades just the days that the clerk was shown, even paid ones. If the contract or that preview
+  has changed meanwhile, they look again.
+- Each version is kept, and nobody can alter it. A contract is only removed along with its invitation.
+
 ### Grading
+- Each day is graded by that employee's own allowance on that date.
 - A day gets full pay if the year before it has fewer full-pay days than the allowance. Failing that, it
   gets half pay if that year has fewer half-pay days than the allowance. Otherwise it's unpaid.
-- No rolling year has more full-pay days, or more half-pay days, than the employer allows.
+- No rolling year has more full-pay days, or more half-pay days, than the highest allowance that the
+  employee had during it.
 - Days are graded in date order, whatever order they were reported in.
 - No date counts twice.
 - Unpaid days use up no allowance, and nor do days that aren't accepted.
 - A sheet lists every used day that will come back.
-- A change of allowance is only scheduled or canceled before its day has begun, so it never regrades
-  today or a day that has passed. A day that has begun stays begun, even if a new time zone moves the
-  date back. The one exception is an early correction of the first allowance (below).
+- A change of the employer's allowance, with its steps, is only scheduled or canceled before its day has
+  begun, so it never regrades today or a day that has passed. A day that has begun stays begun, even if a
+  new time zone moves the date back. The one exception is an early correction of the first allowance (below).
 
 ### Pay runs
 - Each accepted day goes to payroll once. If it's regraded or taken back later, that goes once too.
@@ -46,18 +55,37 @@ None.
   in its file. That includes its employees' names.
 
 ## Other rules
-- The allowance is the same for everyone, whatever their hours or length of service.
+- The employer's allowance is for a five-day week, from the first day of service. It has up to ten steps,
+  each from a different number of months' service, 1 to 600. A step may give fewer days than the one before.
+- A contract has a start date, a working week from then, and up to 50 later weeks, each from a different,
+  later date. A week is chosen weekdays, or varied shifts of 1 to 7 days. Its dates are from 1950 to 2100.
+- Steps and later weeks can be entered in any order.
+- A clerk can record a contract for someone who is invited or disabled, and before the allowance is set.
+- My allowance on a date is the employer's that's in force, at the latest step that I've reached, times my
+  days a week on that date, divided by five, and rounded up, to 366 at most. With no contract, it's the
+  employer's without steps or scaling.
+- A step is reached on the start date's day of the month or, if the month lacks it, on the next month's
+  first. Before the start date, service is nil and the first working week applies.
+- A sheet shows how today's allowance is worked out, and every version of the contract. Its next change is
+  the first later date on which either figure differs, so one that rounds to the same days is passed over.
+- A clerk's preview of a decision or a contract gives the net change in days' pay, and marks the regraded
+  days that payroll has, even at no pay. A pay run that changes those marks makes the preview out of date.
+- A day before the start date is refused, and so is a start date after a reported day. Each refusal names
+  the earliest such day.
+- A stretch picks the contract's weekdays for each date, and Monday to Friday for varied shifts or no
+  contract. Once the employee changes the ticks, those apply to the whole stretch.
 - A used day comes back on the same date a year later, as the same kind of day, since full-pay and
   half-pay days are counted apart. February 29 comes back on March 1.
 - After a cut, a used day doesn't come back if later ones still fill the allowance on that date. The
   sheet says how many won't.
-- Each day is graded by the allowance that was in force on it.
 - The first allowance covers all earlier days too. It can be corrected for 30 days after it's set, in
   case of a slip, and that regrades even days that have been paid. Nobody can report until it's set.
 - A report can go back three years, so that recent history can be entered. Only whole days are reported.
 - A correction can also go back to the report's own first day, however old that is by now.
 - Days that are picked but not sent aren't stored, so the page asks before a link or a reload discards them.
-- Any day of the week can be reported, since people work shifts. The clerk checks that it was a working day.
+- Any day of the week can be reported, since people swap shifts. One that's outside the contract's weekdays
+  is graded as usual, and is marked for the employee before sending, and in the clerk's queue and review.
+- On a phone, each sick day in the year's calendar is at least 24 pixels each way.
 - A clerk picks the reason for a return from a list, and can't type one.
 - A returned report keeps its dates until the employee corrects or withdraws it. Until then a clerk can
   accept it as it stands, from the employee's sheet, even if they're disabled. That's a decision like any
@@ -78,6 +106,6 @@ None.
 - A cut-off before the latest of any recorded run is refused, with that date. That date itself is always
   allowed, and takes today's place as the cut-off if a new time zone has moved today back before it.
 - A clerk or an admin can correct anyone's name. An employee can't change their own. Everything but a
-  decision's signature and a recorded run shows today's name.
+  signature and a recorded run shows today's name.
 - A decision or a run from before names were saved with them keeps those that it showed at that upgrade.
 - No mail is sent about absences.
