@@ -27,7 +27,7 @@ pub fn balance_on(days: [Day], policy: Policy, date: Date) -> Balance {
   claim result.pay() == grading.pay_on(days, date, policy.allowance_on(date))
   claim result.date == date and result.is_right(days, policy)
 
-  Allowance { full, half } = policy.allowance_on(date)
+  Allowance { full, half, .. } = policy.allowance_on(date)
   Balance {
     date,
     full: Pot { allowed: full, used: used_before(days, date, :full) },
@@ -133,7 +133,7 @@ pub fn comebacks(days: [Day], policy: Policy, start: Date) -> List<Comeback> {
 // A day frees nothing when it stops counting if later ones still fill the allowance, as they can
 // after a cut.
 fn is_regained(day: Day, counting: [Day], policy: Policy) -> Bool {
-  Allowance { full, half } = policy.allowance_on(comes_back(day.date))
+  Allowance { full, half, .. } = policy.allowance_on(comes_back(day.date))
   later = counting.count(other => other.pay == day.pay and other.date > day.date)
   later < if day.pay is :full { full } else { half }
 }

@@ -3,8 +3,22 @@ import time { Date }
 
 pub type DayCount = Int where 0 <= it <= 366, "Enter a number of days from 0 to 366."
 
-// How many days of each kind are paid in any rolling year.
-pub data Allowance { full: DayCount, half: DayCount }
+pub type ServiceMonths = Int where 1 <= it <= 600, "Enter a number of months from 1 to 600."
+
+// The days that are allowed once someone has served this many months.
+pub data Step { months: ServiceMonths, full: DayCount, half: DayCount }
+
+pub const max_steps = 10
+
+// These are in any order.
+pub type Steps = List<Step>
+  where it.size <= max_steps
+      and it.all(step => it.count(other => other.months == step.months) == 1),
+    "Add up to ten steps, each from a different number of months."
+
+// How many days of each kind are paid in any rolling year, for a five-day week. `full` and `half`
+// are from the first day of service.
+pub data Allowance { full: DayCount, half: DayCount, steps: Steps = [] }
 
 pub data Amendment { key starts: Date, allowance: Allowance }
 

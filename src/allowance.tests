@@ -1,4 +1,4 @@
-import test_tabs { css, open_blank_tab }
+import test_tabs { BrowserTab, css, open_blank_tab }
 import server/scenarios { wait }
 import ../share/absence { on }
 import ./account { sign_in_by_form, signed_in }
@@ -141,6 +141,59 @@ test "an employee sees the allowance that an admin sets, corrects and changes"
     expect tab.texts(css(".list small"))
       == ["From the beginning", "From Mar 2, 2027", "From Jun 1, 2027"]
     expect tab.count(css("main button")) == 0
+  })
+}
+
+fn type_step(tab: BrowserTab, number: Int, figures: [Str]) {
+  for i, figure in figures {
+    tab.type(
+      css(".service-step:nth-of-type({number}) .figures > :nth-child({i + 1}) input"),
+      figure,
+    )
+  }
+}
+
+test "steps are set, corrected, scheduled and canceled with their allowance"
+    with scenarios, test_tabs {
+  play(() => {
+    tab = signed_in("admin").open_tab("/allowance")
+    tab.type("Days at full pay", "2")
+    tab.type("Days at half pay", "2")
+    for _ in 0..2 { tab.click("Add a service step") }
+    type_step(tab, 1, ["24", "10", "9"])
+    for (months, message) in [
+      ("0", "Enter a number of months from 1 to 600."),
+      ("601", "Enter a number of months from 1 to 600."),
+      ("24", "each from a different number of months."),
+    ] {
+      type_step(tab, 2, [months, "5", "4"])
+      tab.click("Set the allowance")
+      expect tab.has_text(css("form"), message)
+    }
+
+    type_step(tab, 2, ["6"])
+    tab.click("Set the allowance")
+    expect tab.texts(css("main > .service-steps li")) == [
+      "From 6 months' service: 5 days at full pay, then 4 at half pay",
+      "From 24 months' service: 10 days at full pay, then 9 at half pay",
+    ]
+
+    for label in ["Correct", "Remove step 1", "Save", "Schedule a change", "Add a service step"] {
+      tab.click(label)
+    }
+
+    tab.type("Starts on", "2027-04-01")
+    tab.type("Days at full pay", "3")
+    tab.type("Days at half pay", "3")
+    type_step(tab, 1, ["1", "7", "0"])
+    tab.click("Schedule")
+    expect tab.texts(css(".list .service-steps li")) == [
+      "From 6 months' service: 5 days at full pay, then 4 at half pay",
+      "From 1 month's service: 7 days at full pay, then 0 at half pay",
+    ]
+
+    tab.click("Cancel the change on Apr 1, 2027")
+    expect tab.count(css(".list .service-steps li")) == 1
   })
 }
 

@@ -1,6 +1,7 @@
 // These tests break each rule in `State.rules` on purpose. The mutations never do, so nothing else
 // would notice if a rule were weakened or removed. The same works for a rule that you add.
 import ../share/absence { dates_of, on }
+import ../share/policy { stepped }
 
 fn month_old() -> SavedAllowance {
   SavedAllowance { allowance: Allowance { full: 3, half: 2 }, set_at: now() - 24h * 30 }
@@ -296,6 +297,10 @@ test "not even an admin changes the allowance for days that have passed" {
   expect not is_allowed("bo", admin, current => { current.first_allowance = none })
   expect not is_allowed("bo", admin, current => {
     if edit current.first_allowance is some(first) { first.allowance.full = 0 }
+  })
+
+  expect not is_allowed("bo", admin, current => {
+    if edit current.first_allowance is some(first) { first.allowance.steps = stepped.steps }
   })
 }
 

@@ -2,12 +2,12 @@
 import calls
 import icons { Icon }
 import locale
-import ../../share/policy { Amendment, Policy }
+import ../../share/policy { Allowance, Amendment, Policy }
 import ../../src/account
 import ../../src/allowance { Terms }
 import ./allowance_forms { CorrectionDialog, FirstAllowanceForm, ScheduleDialog }
 import ./shell { Shell }
-import ./wording { allowance_text, day_count }
+import ./wording { allowance_text, day_count, step_text }
 
 view AllowanceScreen() at "/allowance" in Shell {
   live terms = await Server.allowance.terms()
@@ -17,7 +17,10 @@ view AllowanceScreen() at "/allowance" in Shell {
 
   <title>"Allowance"</title>
   <header>
-    <hgroup><h1>"Allowance"</h1><p>"What each employee is paid for in any rolling year"</p></hgroup>
+    <hgroup>
+      <h1>"Allowance"</h1>
+      <p>"What's paid for in any rolling year, on a five-day week from the first day of service"</p>
+    </hgroup>
     if @may_set and @terms.policy is not none {
       <button class="primary" on.click={@is_scheduling = true}>
         <Icon name={icons.calendar_clock}/>"Schedule a change"
@@ -31,6 +34,7 @@ view AllowanceScreen() at "/allowance" in Shell {
       <div class="pay-half"><dt>"Then half pay"</dt><dd>{day_count(current.half)}</dd></div>
       <div class="pay-unpaid"><dt>"After that"</dt><dd>"No pay"</dd></div>
     </dl>
+    <ServiceSteps allowance={current}/>
     <History policy={policy} terms={@terms} may_set={@may_set}/>
   } else {
     <NoAllowanceYet may_set={@may_set}/>
@@ -50,6 +54,16 @@ pub view NoAllowanceYet(may_set: Bool) {
   }
 }
 
+view ServiceSteps(allowance: Allowance) {
+  if not allowance.steps.is_empty() {
+    <ul class="service-steps">
+      for step in allowance.steps.sorted_by(it => it.months) key step.months {
+        <li>{step_text(step)}</li>
+      }
+    </ul>
+  }
+}
+
 view History(policy: Policy, terms: Terms, may_set: Bool) {
   var is_correcting = false
 
@@ -57,7 +71,11 @@ view History(policy: Policy, terms: Terms, may_set: Bool) {
     <h2>"Over time"</h2>
     <ul class="list">
       <li>
-        <div>{allowance_text(policy.first)}<small>"From the beginning"</small></div>
+        <div>
+          {allowance_text(policy.first)}
+          <ServiceSteps allowance={policy.first}/>
+          <small>"From the beginning"</small>
+        </div>
         if may_set and terms.is_first_correctable {
           <button class="small" on.click={@is_correcting = true}>"Correct"</button>
         }
@@ -81,7 +99,11 @@ view AmendmentRow(amendment: Amendment, is_ahead: Bool, may_set: Bool) {
   live starts = locale.date(amendment.starts)
 
   <li>
-    <div>{allowance_text(amendment.allowance)}<small>"From {@starts}"</small></div>
+    <div>
+      {allowance_text(amendment.allowance)}
+      <ServiceSteps allowance={amendment.allowance}/>
+      <small>"From {@starts}"</small>
+    </div>
     if is_ahead { <span class="badge">"Scheduled"</span> }
     if is_ahead and may_set {
       <button

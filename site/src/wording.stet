@@ -3,13 +3,17 @@ import locale
 import time { Date }
 import ../../share/balance { Balance }
 import ../../share/grading { Pay }
-import ../../share/policy { Allowance }
+import ../../share/policy { Allowance, Step }
 import ../../share/sheet { Report }
 
 pub fn day_count(count: Int) -> Text { count.with_noun("day", "days") }
 
 pub fn allowance_text(allowance: Allowance) -> Text {
   "{day_count(allowance.full)} at full pay, then {allowance.half} at half pay"
+}
+
+pub fn step_text(step: Step) -> Text {
+  "From {step.months.with_noun("month's", "months'")} service: {day_count(step.full)} at full pay, then {step.half} at half pay"
 }
 
 pub table pay_title(pay: Pay) -> Str {
