@@ -1,6 +1,6 @@
 import ./absence { dates_of, on }
 import ./grading { Few, NearMarch, allowing, grade }
-import ./policy { Amendment }
+import ./policy { Allowance, Amendment }
 
 fn sample_days() -> List<Day> {
   grade(
@@ -9,8 +9,8 @@ fn sample_days() -> List<Day> {
   )
 }
 
-fn steps_for(policy: Policy) -> List<Text> {
-  outlook(sample_days(), policy, on("2027-03-01"))
+fn steps_for(entitlement: Entitlement) -> List<Text> {
+  outlook(sample_days(), entitlement, on("2027-03-01"))
     .map(step => "{step.date} {step.full.left()} {step.half.left()}")
 }
 
@@ -31,13 +31,13 @@ test "the outlook steps up as each day comes back" {
 }
 
 test "after a cut, a day that comes back frees nothing until fewer are used than allowed" {
-  var policy = allowing(4, 1)
-  policy.amendments.push(Amendment {
+  var entitlement = allowing(4, 1)
+  entitlement.policy.amendments.push(Amendment {
     starts: on("2027-04-01"),
     allowance: Allowance { full: 2, half: 1 },
   })
 
-  expect steps_for(policy)
+  expect steps_for(entitlement)
     == ["2027-03-01 1 0", "2027-04-01 0 0", "2027-06-08 1 0", "2027-11-02 2 0", "2027-11-03 2 1"]
 }
 
@@ -50,15 +50,17 @@ test "each date has as many days listed as it adds to those that are left" (
   half: Few,
   changed: NearMarch,
 ) {
-  var policy = allowing(3, 3)
-  policy.amendments = [Amendment { starts: changed.date(), allowance: Allowance { full, half } }]
+  var entitlement = allowing(3, 3)
+  entitlement.policy.amendments = [
+    Amendment { starts: changed.date(), allowance: Allowance { full, half } },
+  ]
   start = on(each("2027-02-28", "2028-03-05"))
-  days = grade(drawn.map(near => near.date()).filter(date => date < start), policy)
-  groups = comebacks(days, policy, start)
+  days = grade(drawn.map(near => near.date()).filter(date => date < start), entitlement)
+  groups = comebacks(days, entitlement, start)
 
-  var eve = balance_on(days, policy, start)
+  var eve = balance_on(days, entitlement, start)
   for date in start.through(comes_back(start)) {
-    now = balance_on(days, policy, date)
+    now = balance_on(days, entitlement, date)
     for (pay, was, pot) in [(Pay.full, eve.full, now.full), (Pay.half, eve.half, now.half)] {
       listed = groups
         .filter(group => group.pay == pay)

@@ -2,7 +2,7 @@
 part proofs/grading
 
 import time { Date }
-import ./policy { Allowance, Policy }
+import ./entitlement { Entitlement, Quota }
 
 pub type Pay = full | half | unpaid
 
@@ -44,13 +44,13 @@ pub fn used_before(days: [Day], date: Date, pay: Pay) -> Size {
 }
 
 // What a sick day on `date` gets, after these days.
-pub spec fn pay_on(days: [Day], date: Date, allowance: Allowance) -> Pay {
-  if used_before(days, date, :full) < allowance.full { return :full }
-  if used_before(days, date, :half) < allowance.half { :half } else { :unpaid }
+pub spec fn pay_on(days: [Day], date: Date, quota: Quota) -> Pay {
+  if used_before(days, date, :full) < quota.full { return :full }
+  if used_before(days, date, :half) < quota.half { :half } else { :unpaid }
 }
 
 // Grades one employee's sick days, which may come in any order and more than once.
-pub fn grade(dates: [Date], policy: Policy) -> List<Day> {
+pub fn grade(dates: [Date], entitlement: Entitlement) -> List<Day> {
   // Just these dates are graded, once each and in date order.
   claim every date in dates {
     any day in result { day.date == date }
@@ -60,7 +60,7 @@ pub fn grade(dates: [Date], policy: Policy) -> List<Day> {
   claim is_in_date_order(result)
 
   // A day's pay depends only on the paid days in the year before it.
-  claim follows_policy(result, policy)
+  claim follows_entitlement(result, entitlement)
 
   in_order = dates.sorted()
   var days = List<Day>(), year = Window {}
@@ -70,13 +70,13 @@ pub fn grade(dates: [Date], policy: Policy) -> List<Day> {
     }
 
     invariant if days.last() is some(latest) { done > 0 and latest.date == in_order[done - 1] }
-    invariant is_in_date_order(days) and follows_policy(days, policy)
+    invariant is_in_date_order(days) and follows_entitlement(days, entitlement)
     invariant year.counts(days)
     invariant every i in 0..year.start { has_dropped_out(days[i].date, in_order[done - 1]) }
 
     if days.last()?.date == date { continue }
     year.move_to(date, days)
-    days.push(Day { date, pay: year.use_day(policy.allowance_on(date)) })
+    days.push(Day { date, pay: year.use_day(entitlement.quota_on(date)) })
   }
 
   days
@@ -103,11 +103,11 @@ fn Window.move_to(edit self, date: Date, days: [Day]) {
   proof year_starts_at(days, @start, date)
 }
 
-fn Window.use_day(edit self, allowance: Allowance) -> Pay {
-  if @full < allowance.full {
+fn Window.use_day(edit self, quota: Quota) -> Pay {
+  if @full < quota.full {
     @full += 1
     :full
-  } else if @half < allowance.half {
+  } else if @half < quota.half {
     @half += 1
     :half
   } else {
@@ -117,33 +117,45 @@ fn Window.use_day(edit self, allowance: Allowance) -> Pay {
 
 // No rolling year, wherever it starts, has more paid days of a kind than were ever allowed during
 // it.
-pub proof fn no_year_is_overpaid(dates: [Date], policy: Policy, start: Date, most: Allowance) {
-  require allows_at_most(policy, start, most)
-  claim paid_in_year(grade(dates, policy), start, :full) <= most.full
-  claim paid_in_year(grade(dates, policy), start, :half) <= most.half
+pub proof fn no_year_is_overpaid(
+  dates: [Date],
+  entitlement: Entitlement,
+  start: Date,
+  most: Quota,
+) {
+  require allows_at_most(entitlement, start, most)
+  claim paid_in_year(grade(dates, entitlement), start, :full) <= most.full
+  claim paid_in_year(grade(dates, entitlement), start, :half) <= most.half
 
-  year_is_within(grade(dates, policy), policy, start, most)
+  year_is_within(grade(dates, entitlement), entitlement, start, most)
 }
 
 // A day's pay depends on nothing after it, and not on the order or the repeats in `dates`. So
 // neither a later absence nor a change of allowance that starts later can regrade it.
 pub proof fn later_changes_regrade_nothing(
   dates: [Date],
-  policy: Policy,
+  entitlement: Entitlement,
   other_dates: [Date],
-  other_policy: Policy,
+  other_entitlement: Entitlement,
   date: Date,
 ) {
   require every earlier: Date {
     if earlier <= date {
       dates.has(earlier) == other_dates.has(earlier)
-        and policy.allowance_on(earlier) == other_policy.allowance_on(earlier)
+        and entitlement.quota_on(earlier) == other_entitlement.quota_on(earlier)
     }
   }
 
-  claim pay_of(grade(dates, policy), date) == pay_of(grade(other_dates, other_policy), date)
+  claim pay_of(grade(dates, entitlement), date)
+    == pay_of(grade(other_dates, other_entitlement), date)
 
-  gradings_agree(grade(dates, policy), policy, grade(other_dates, other_policy), other_policy, date)
+  gradings_agree(
+    grade(dates, entitlement),
+    entitlement,
+    grade(other_dates, other_entitlement),
+    other_entitlement,
+    date,
+  )
 }
 
 // A whole year, from `start` to the eve of its anniversary. It's worded apart from
@@ -160,18 +172,18 @@ pub spec fn paid_in_year(days: [Day], start: Date, pay: Pay) -> Int {
   days.count(day => day.pay == pay and is_in_year_from(start, day.date))
 }
 
-pub spec fn allows_at_most(policy: Policy, start: Date, most: Allowance) -> Bool {
+pub spec fn allows_at_most(entitlement: Entitlement, start: Date, most: Quota) -> Bool {
   every date: Date {
     if is_in_year_from(start, date) {
-      policy.allowance_on(date).full <= most.full and policy.allowance_on(date).half <= most.half
+      entitlement.quota_on(date).full <= most.full and entitlement.quota_on(date).half <= most.half
     }
   }
 }
 
 // These days are in date order with none repeated, and each has the right pay after those before
 // it.
-pub spec fn is_graded_by(days: [Day], policy: Policy) -> Bool {
-  is_in_date_order(days) and follows_policy(days, policy)
+pub spec fn is_graded_by(days: [Day], entitlement: Entitlement) -> Bool {
+  is_in_date_order(days) and follows_entitlement(days, entitlement)
 }
 
 pub spec fn is_in_date_order(days: [Day]) -> Bool {
@@ -180,15 +192,15 @@ pub spec fn is_in_date_order(days: [Day]) -> Bool {
   }
 }
 
-spec fn follows_policy(days: [Day], policy: Policy) -> Bool {
+spec fn follows_entitlement(days: [Day], entitlement: Entitlement) -> Bool {
   every i in 0..days.size {
-    is_rightly_graded(days[i], days[..i], policy.allowance_on(days[i].date))
+    is_rightly_graded(days[i], days[..i], entitlement.quota_on(days[i].date))
   }
 }
 
-spec fn is_rightly_graded(day: Day, earlier: [Day], allowance: Allowance) -> Bool {
-  has_full_left = used_before(earlier, day.date, :full) < allowance.full
-  has_half_left = used_before(earlier, day.date, :half) < allowance.half
+spec fn is_rightly_graded(day: Day, earlier: [Day], quota: Quota) -> Bool {
+  has_full_left = used_before(earlier, day.date, :full) < quota.full
+  has_half_left = used_before(earlier, day.date, :half) < quota.half
   match day.pay {
     :full => has_full_left
     :half => has_half_left and not has_full_left

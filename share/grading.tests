@@ -1,10 +1,12 @@
 import ./absence { dates_of, on }
-import ./policy { Amendment }
+import ./policy { Allowance, Amendment, Policy }
 
-pub fn allowing(full: Int, half: Int) -> Policy { Policy { first: Allowance { full, half } } }
+pub fn allowing(full: Int, half: Int) -> Entitlement {
+  Entitlement { policy: Policy { first: Allowance { full, half } } }
+}
 
-fn pays(dates: Str, policy: Policy) -> Text {
-  grade(dates_of(dates), policy).map(day => Text(day.pay.name)).join(" ")
+fn pays(dates: Str, entitlement: Entitlement) -> Text {
+  grade(dates_of(dates), entitlement).map(day => Text(day.pay.name)).join(" ")
 }
 
 test "full pay is used first, then half pay, and then none" {
@@ -41,12 +43,12 @@ test "a full-pay day comes back as one, even while half-pay days still count" {
 }
 
 test "each day is graded by the allowance that was in force on it" {
-  var policy = allowing(1, 0)
-  policy.amendments = [
+  var entitlement = allowing(1, 0)
+  entitlement.policy.amendments = [
     Amendment { starts: on("2026-03-04"), allowance: Allowance { full: 3, half: 0 } },
     Amendment { starts: on("2026-03-05"), allowance: Allowance { full: 1, half: 1 } },
   ]
-  expect pays("2026-03-02 2026-03-03 2026-03-04 2026-03-05", policy) == "full unpaid full half"
+  expect pays("2026-03-02 2026-03-03 2026-03-04 2026-03-05", entitlement) == "full unpaid full half"
 }
 
 // ## Against a plain model

@@ -20,12 +20,26 @@ pub type Steps = List<Step>
 // are from the first day of service.
 pub data Allowance { full: DayCount, half: DayCount, steps: Steps = [] }
 
+// The latest step that's reached with this much service, if any is.
+pub fn Allowance.step_after(self, months: Int) -> Step? {
+  // The grading and its claims both call this, so only these would notice a mistake in it.
+  claim (result is none) == (every step in @steps { step.months > months })
+  claim if result is some(reached) {
+    @steps.has(reached)
+      and reached.months <= months
+      and every step in @steps { step.months <= reached.months or step.months > months }
+  }
+
+  latest = try @steps.max_by(step => (step.months <= months, step.months))
+  if latest.months <= months { latest } else { none }
+}
+
 pub data Amendment { key starts: Date, allowance: Allowance }
 
 // `first` covers every day before the amendments, which are in date order.
 pub data Policy { first: Allowance, amendments: List<Amendment> = [] }
 
-pub fn Policy.allowance_on(self, date: Date) -> Allowance {
+pub fn Policy.allowance_on(self, date: Date) -> read Allowance {
   // The grading and its claims both call this, so only these would notice a mistake in it.
   claim if @amendments.all(amendment => amendment.starts > date) { result == @first }
   claim every i in 0..@amendments.size {

@@ -4,7 +4,7 @@ import ./absence { Dates, Status }
 import ./balance { Balance, balance_on }
 import ./changes { Change }
 import ./grading { Day, grade, is_graded_by, pay_of }
-import ./policy { Policy }
+import ./entitlement { Entitlement }
 
 pub data Signed { clerk: Text, at: Moment }
 
@@ -17,7 +17,7 @@ pub data Sheet {
   employee_id: Text,
   name: Text,
   today: Date,
-  policy: Policy,
+  entitlement: Entitlement,
   reports: List<Report>,
   payments: List<Payment>,
 }
@@ -40,12 +40,12 @@ pub fn Sheet.dates_with(self, status: Status) -> List<Date> {
 pub fn Sheet.days(self) -> List<Day> {
   claim @would_have(result, [], [])
 
-  grade(@dates_with(:accepted), @policy)
+  grade(@dates_with(:accepted), @entitlement)
 }
 
 // What's left for the next sick day after these. That's today, unless today is among them.
 pub fn Sheet.balance_after(self, days: [Day]) -> Balance {
-  claim result.is_right(days, @policy)
+  claim result.is_right(days, @entitlement)
   claim match days.last() {
     some(last) if last.date >= @today =>
       last.date.year == 9999 or time.days_between(last.date, result.date) == 1
@@ -53,14 +53,14 @@ pub fn Sheet.balance_after(self, days: [Day]) -> Balance {
   }
 
   after_last = days.last()?.date.plus_days(1) else @today
-  balance_on(days, @policy, max(@today, after_last))
+  balance_on(days, @entitlement, max(@today, after_last))
 }
 
 // The days as they would be if these dates were accepted too.
 pub fn Sheet.days_with(self, dates: [Date]) -> List<Day> {
   claim @would_have(result, dates, [])
 
-  grade(@dates_with(:accepted) + dates, @policy)
+  grade(@dates_with(:accepted) + dates, @entitlement)
 }
 
 // What would change if these dates were accepted.
@@ -80,7 +80,7 @@ pub fn Sheet.if_removed(self, dates: [Date]) -> List<Change> {
     if @would_have(after, [], dates) { changes.are_between(result, @days(), after) }
   }
 
-  days = grade(@dates_with(:accepted).filter(date => not dates.has(date)), @policy)
+  days = grade(@dates_with(:accepted).filter(date => not dates.has(date)), @entitlement)
   proof @has_one_grading(days, [], dates)
   changes.between(@days(), days)
 }
@@ -95,14 +95,14 @@ pub proof fn next_day_gets_what_was_shown(sheet: Sheet) {
   grading.next_day_is_graded_last(
     sheet.days(),
     sheet.days_with([shown.date]),
-    sheet.policy,
+    sheet.entitlement,
     shown.date,
   )
 }
 
 // These are just the accepted days, rightly graded, once some dates have been added or removed.
 pub spec fn Sheet.would_have(self, days: [Day], added: [Date], removed: [Date]) -> Bool {
-  is_graded_by(days, @policy) and every date: Date {
+  is_graded_by(days, @entitlement) and every date: Date {
     (pay_of(days, date) is not none)
       == ((@is_accepted(date) or added.has(date)) and not removed.has(date))
   }
@@ -119,6 +119,6 @@ proof fn Sheet.has_one_grading(self, days: [Day], added: [Date], removed: [Date]
       if @would_have(other, added, removed) { pay_of(other, date) == pay_of(days, date) }
     }
   } by {
-    grading.gradings_agree(other, @policy, days, @policy, date)
+    grading.gradings_agree(other, @entitlement, days, @entitlement, date)
   }
 }

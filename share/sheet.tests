@@ -12,7 +12,7 @@ test "the work on a sheet grows only in step with its history" {
     employee_id: "ann",
     name: "Ann",
     today: on("2027-03-01"),
-    policy: allowing(130, 130),
+    entitlement: allowing(130, 130),
     reports: [report],
     payments: [],
   }
@@ -21,8 +21,8 @@ test "the work on a sheet grows only in step with its history" {
     days = sheet.days()
     expect sheet.if_added([sheet.today]).size == 1
     expect sheet.if_removed([on("2027-02-28")]).size == 1
-    expect comebacks(days, sheet.policy, sheet.today).sum(group => group.used.size) == 259
-    expect outlook(days, sheet.policy, sheet.today).size == 260
+    expect comebacks(days, sheet.entitlement, sheet.today).sum(group => group.used.size) == 259
+    expect outlook(days, sheet.entitlement, sheet.today).size == 260
 
     sent = payroll.outstanding([], days, sheet.today)
     expect payroll.outstanding(sent, days, sheet.today).is_empty()

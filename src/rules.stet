@@ -239,18 +239,20 @@ spec fn has_same_amendments_through(before: State, after: State, last: Date) -> 
 }
 
 // What that rule is for. Unless it corrects the first allowance, no change regrades a day that has
-// begun, whatever days the employee has missed.
+// begun, whatever the employee's contract and the days that they've missed.
 pub proof fn begun_days_keep_their_pay(
   before: State,
   after: State,
   latest_begun: Date,
+  contract: Contract?,
   dates: [Date],
   date: Date,
 ) {
   require has_same_amendments_through(before, after, latest_begun) and date <= latest_begun
   require after.first_allowance == before.first_allowance
   claim if before.policy() is some(was) and after.policy() is some(now) {
-    pay_of(grade(dates, now), date) == pay_of(grade(dates, was), date)
+    pay_of(grade(dates, Entitlement { policy: now, contract }), date)
+      == pay_of(grade(dates, Entitlement { policy: was, contract }), date)
   }
 
   if before.policy() is some(was) and after.policy() is some(now) {
@@ -260,7 +262,13 @@ pub proof fn begun_days_keep_their_pay(
       policy.later_amendments_are_ignored(was, now, earlier)
     }
 
-    grading.later_changes_regrade_nothing(dates, was, dates, now, date)
+    grading.later_changes_regrade_nothing(
+      dates,
+      Entitlement { policy: was, contract },
+      dates,
+      Entitlement { policy: now, contract },
+      date,
+    )
   }
 }
 
@@ -302,7 +310,8 @@ fn settles_everyone(before: State, after: State) -> Bool {
 // Only a day after `through` that payroll doesn't have yet is held back.
 fn settles(before: State, after: State, employee_id: Str, through: Date) -> Bool {
   had = before.paid_days(employee_id) else return false
-  graded = grade(after.accepted_dates(employee_id), after.policy() else return false)
+  graded =
+    grade(after.accepted_dates(employee_id), after.entitlement(employee_id) else return false)
   owed = graded.filter(day => day.date <= through or had.has(day.date))
   after.paid_days(employee_id) == Map.of(owed, day => (day.date, day.pay))
 }
@@ -311,9 +320,13 @@ fn settles(before: State, after: State, employee_id: Str, through: Date) -> Bool
 fn sends_every_cause(before: State, after: State) -> Bool {
   after.pay_lines.all_changes(before.pay_lines, (key, _, _) => {
     paid = after.paid_days(key.0) else return false
-    graded = grade(paid.keys(), after.policy() else return false)
+    graded = grade(paid.keys(), after.entitlement(key.0) else return false)
     graded.all(day => paid.get(day.date) == day.pay)
   })
+}
+
+fn State.entitlement(self, _employee_id: Str) -> Entitlement? {
+  Entitlement { policy: try @policy() }
 }
 
 fn State.accepted_dates(self, employee_id: Str) -> List<Date> {

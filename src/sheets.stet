@@ -1,5 +1,6 @@
 // Puts an employee's sheet together.
 import server/backend { Now, User }
+import ../share/entitlement { Entitlement }
 import ../share/sheet { Payment, Report, Sheet, Signed }
 import ./access
 import ./account
@@ -25,7 +26,7 @@ pub fn sheet_of(db: State, user: User, employee_id: Str, now: Moment) -> Sheet {
   claim if succeeds { user.id == employee_id or access.may(user, :payroll) }
   claim if succeeds {
     result.employee_id == employee_id
-      and db.policy() == result.policy
+      and db.policy() == result.entitlement.policy
       and result.today == db.today(now)
   }
 
@@ -50,7 +51,7 @@ pub fn sheet_of(db: State, user: User, employee_id: Str, now: Moment) -> Sheet {
     employee_id,
     name: account.name_of(db, employee_id),
     today: db.today(now),
-    policy: db.policy() else fail allowance.not_set(),
+    entitlement: Entitlement { policy: db.policy() else fail allowance.not_set() },
     reports: saved.map((number, report) => shown(db, number, report)),
     payments: access.pay_lines(db, user, employee_id).map((run, line) => payment(db, run, line)),
   }

@@ -9,6 +9,8 @@ import server/saved_state
 import server/store
 import ../share/absence { Dates, Status }
 import ../share/changes { Change }
+import ../share/contract { Contract }
+import ../share/entitlement { Entitlement }
 import ../share/grading { Pay, grade, pay_of }
 import ../share/policy { Allowance, Amendment, Policy }
 import ./roles { Role }

@@ -33,7 +33,7 @@ fn summarize(sheet: Sheet) -> Summary {
     next_pay: balance.pay(),
     full_left: balance.full.left(),
     half_left: balance.half.left(),
-    next_back: comebacks(days, sheet.policy, balance.date)
+    next_back: comebacks(days, sheet.entitlement, balance.date)
       .first()
       .map(group => comes_back(group.used[0])),
     days_waiting: sheet.dates_with(:waiting).size,

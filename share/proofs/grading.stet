@@ -2,15 +2,15 @@
 part of grading
 
 // The year's last paid day looked back over all of its others.
-proof fn year_is_within(days: [Day], policy: Policy, start: Date, most: Allowance) {
-  require is_graded_by(days, policy)
-  require allows_at_most(policy, start, most)
+proof fn year_is_within(days: [Day], entitlement: Entitlement, start: Date, most: Quota) {
+  require is_graded_by(days, entitlement)
+  require allows_at_most(entitlement, start, most)
   claim paid_in_year(days, start, :full) <= most.full
   claim paid_in_year(days, start, :half) <= most.half
 
   last = days.last() else return
   earlier = days[..days.size - 1]
-  year_is_within(earlier, policy, start, most)
+  year_is_within(earlier, entitlement, start, most)
   if is_in_year_from(start, last.date) {
     prove every day in earlier {
       if is_in_year_from(start, day.date) { is_in_year_before(day.date, last.date) }
@@ -21,27 +21,40 @@ proof fn year_is_within(days: [Day], policy: Policy, start: Date, most: Allowanc
 }
 
 // There is only one way to grade the same dates by the same allowances.
-pub proof fn gradings_agree(a: [Day], policy_a: Policy, b: [Day], policy_b: Policy, last: Date) {
-  require are_alike_through(a, policy_a, b, policy_b, last)
+pub proof fn gradings_agree(
+  a: [Day],
+  entitlement_a: Entitlement,
+  b: [Day],
+  entitlement_b: Entitlement,
+  last: Date,
+) {
+  require are_alike_through(a, entitlement_a, b, entitlement_b, last)
   claim pay_of(a, last) == pay_of(b, last)
 
   if a.find_where(day => day.date == last) is some(at) {
-    begin_alike(a, policy_a, b, policy_b, last, at + 1)
+    begin_alike(a, entitlement_a, b, entitlement_b, last, at + 1)
   }
 }
 
 // A day that's added after all the others looks back on them as they were.
-pub proof fn next_day_is_graded_last(days: [Day], longer: [Day], policy: Policy, next: Date) {
-  require is_graded_by(days, policy) and is_graded_by(longer, policy)
+pub proof fn next_day_is_graded_last(
+  days: [Day],
+  longer: [Day],
+  entitlement: Entitlement,
+  next: Date,
+) {
+  require is_graded_by(days, entitlement) and is_graded_by(longer, entitlement)
   require every day in days { day.date < next }
   require every date: Date {
     (pay_of(longer, date) is not none) == (pay_of(days, date) is not none or date == next)
   }
 
-  claim pay_of(longer, next) == pay_on(days, next, policy.allowance_on(next))
+  claim pay_of(longer, next) == pay_on(days, next, entitlement.quota_on(next))
 
   at = days.size
-  if days.last() is some(last) { begin_alike(days, policy, longer, policy, last.date, at) }
+  if days.last() is some(last) {
+    begin_alike(days, entitlement, longer, entitlement, last.date, at)
+  }
 
   // The day after those is one of `longer`'s, and only `next` is left for it to be.
   prove pay_of(longer, longer[at].date) is not none
@@ -50,19 +63,19 @@ pub proof fn next_day_is_graded_last(days: [Day], longer: [Day], policy: Policy,
 // Each next day has the same date in both, and the same days to look back on.
 proof fn begin_alike(
   a: [Day],
-  policy_a: Policy,
+  entitlement_a: Entitlement,
   b: [Day],
-  policy_b: Policy,
+  entitlement_b: Entitlement,
   last: Date,
   count: Size,
 ) {
-  require are_alike_through(a, policy_a, b, policy_b, last)
+  require are_alike_through(a, entitlement_a, b, entitlement_b, last)
   require count <= a.size and (count == 0 or a[count - 1].date <= last)
   claim count <= b.size and identical(a[..count], b[..count])
 
   if count == 0 { return }
   at = count - 1
-  begin_alike(a, policy_a, b, policy_b, last, at)
+  begin_alike(a, entitlement_a, b, entitlement_b, last, at)
 
   // Each list has the other's next date, so neither date can be the later.
   prove at < b.size and b[at].date <= a[at].date
@@ -72,15 +85,15 @@ proof fn begin_alike(
 
 spec fn are_alike_through(
   a: [Day],
-  policy_a: Policy,
+  entitlement_a: Entitlement,
   b: [Day],
-  policy_b: Policy,
+  entitlement_b: Entitlement,
   last: Date,
 ) -> Bool {
-  is_graded_by(a, policy_a) and is_graded_by(b, policy_b) and every date: Date {
+  is_graded_by(a, entitlement_a) and is_graded_by(b, entitlement_b) and every date: Date {
     if date <= last {
       (pay_of(a, date) is none) == (pay_of(b, date) is none)
-        and policy_a.allowance_on(date) == policy_b.allowance_on(date)
+        and entitlement_a.quota_on(date) == entitlement_b.quota_on(date)
     }
   }
 }

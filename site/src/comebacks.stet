@@ -9,7 +9,7 @@ import ./wording { day_count, left_text, span }
 pub view Comebacks(sheet: Sheet) {
   live days = sheet.days()
   live start = sheet.balance_after(@days).date
-  live groups = comebacks(@days, sheet.policy, @start)
+  live groups = comebacks(@days, sheet.entitlement, @start)
   live lost = still_counting(@days, @start).size - @groups.sum(group => group.used.size)
 
   <section>
@@ -18,7 +18,7 @@ pub view Comebacks(sheet: Sheet) {
       <p class="muted">"No paid days from the past year count, so the whole allowance is there."</p>
     } else {
       <div class="comebacks">
-        <OutlookChart steps={outlook(@days, sheet.policy, @start)} start={@start}/>
+        <OutlookChart steps={outlook(@days, sheet.entitlement, @start)} start={@start}/>
         <ul class="list">
           for group in @groups key group.used[0] {
             <li>

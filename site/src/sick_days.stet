@@ -7,7 +7,7 @@ import widgets/tabs
 import ../../share/balance { balance_on, comes_back }
 import ../../share/grading { Day, Pay }
 import ../../share/payroll { amount }
-import ../../share/policy { Policy }
+import ../../share/entitlement { Entitlement }
 import ../../share/sheet { Payment, Sheet }
 import ./badges { PayBadge }
 import ./effects { ChangeList }
@@ -37,7 +37,7 @@ pub view SickDays(sheet: Sheet) {
     <tabs.Panel id="sick-days">
       match @display {
         :calendar => <YearGrid sheet={sheet}/>
-        :list => <DayTable days={sheet.days()} policy={sheet.policy}/>
+        :list => <DayTable days={sheet.days()} entitlement={sheet.entitlement}/>
         :payments => <Payments payments={sheet.payments}/>
       }
     </tabs.Panel>
@@ -48,8 +48,8 @@ data DayRow { date: Date, pay: Pay, full_used: Text, half_used: Text, back_on: D
 
 DayRow is fields.Fields
 
-fn DayRow.new(day: Day, days: [Day], policy: Policy) -> DayRow {
-  before = balance_on(days, policy, day.date)
+fn DayRow.new(day: Day, days: [Day], entitlement: Entitlement) -> DayRow {
+  before = balance_on(days, entitlement, day.date)
   DayRow {
     date: day.date,
     pay: day.pay,
@@ -59,7 +59,7 @@ fn DayRow.new(day: Day, days: [Day], policy: Policy) -> DayRow {
   }
 }
 
-view DayTable(days: [Day], policy: Policy) {
+view DayTable(days: [Day], entitlement: Entitlement) {
   live columns = [
     column("date", "Date"),
     column("pay", "Pay"),
@@ -67,7 +67,7 @@ view DayTable(days: [Day], policy: Policy) {
     column("half_used", "Half pay used", sortable: false),
     column("back_on", "Stops counting"),
   ]
-  live rows = days.map(day => DayRow(day, days, policy))
+  live rows = days.map(day => DayRow(day, days, entitlement))
   live table = data_table.table(@rows, row => "{row.date}", @columns, default_sort: "-date")
 
   <p class="muted">"Each row has what was already used in the year before that day."</p>

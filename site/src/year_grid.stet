@@ -4,7 +4,7 @@ import locale
 import time { Date, YearMonth }
 import ../../share/balance { balance_on, comes_back }
 import ../../share/grading { Day, Pay, is_in_year_before, pay_of }
-import ../../share/policy { Policy }
+import ../../share/entitlement { Entitlement }
 import ../../share/sheet { Sheet }
 import ./wording { pay_title, pay_words }
 
@@ -32,7 +32,7 @@ pub view YearGrid(sheet: Sheet) {
 
   <p class="explanation" role="status">
     if @explained is some(day) {
-      <Explanation day={day} days={@days} policy={sheet.policy}/>
+      <Explanation day={day} days={@days} entitlement={sheet.entitlement}/>
     } else {
       "The shaded days are the year before {locale.date(@looking_from)}. Choose a sick day to look back from it instead."
     }
@@ -89,8 +89,8 @@ view Square(date: Date, pay: Pay?, is_waiting: Bool, looking_from: Date, on.choo
   }
 }
 
-view Explanation(day: Day, days: [Day], policy: Policy) {
-  live before = balance_on(days, policy, day.date)
+view Explanation(day: Day, days: [Day], entitlement: Entitlement) {
+  live before = balance_on(days, entitlement, day.date)
 
   <strong>"{locale.date(day.date)} gets {pay_words(day.pay)}. "</strong>
   "The year before it used {@before.full.used} of {@before.full.allowed} full-pay days and {@before.half.used} of {@before.half.allowed} half-pay days. "
