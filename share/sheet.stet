@@ -4,6 +4,7 @@ import ./absence { Dates, Status }
 import ./balance { Balance, balance_on }
 import ./changes { Change }
 import ./grading { Day, grade, is_graded_by, pay_of }
+import ./payroll
 import ./entitlement { Entitlement }
 
 pub data Signed { clerk: Text, at: Moment }
@@ -83,6 +84,21 @@ pub fn Sheet.if_removed(self, dates: [Date]) -> List<Change> {
   days = grade(@dates_with(:accepted).filter(date => not dates.has(date)), @entitlement)
   proof @has_one_grading(days, [], dates)
   changes.between(@days(), days)
+}
+
+// Every change that has been in a pay run, oldest first.
+pub fn Sheet.sent(self) -> List<Change> { @payments.flat_map(payment => copy payment.changes) }
+
+// The regraded days that payroll already has, even if that's at no pay.
+pub fn Sheet.with_payroll(self, effect: [Change]) -> List<Date> {
+  claim every date: Date {
+    result.has(date) == (payroll.last_sent(@sent(), date) is not none and any change in effect {
+      change.date == date and change.from is not none and change.to is not none
+    })
+  }
+
+  paid = grading.pay_by_date(payroll.as_paid(@sent()))
+  effect.filter(change => change.is_regrade() and paid.has(change.date)).map(change => change.date)
 }
 
 // The pay that a sheet shows for the next sick day is what that day gets once it's accepted.

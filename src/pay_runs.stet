@@ -73,8 +73,7 @@ fn next_run(user: User, db: State, now: Moment, wanted: Date?) -> NextRun {
   through = cut_off(db, now, wanted)
   var lines = List<Line>()
   for sheet in sheets.all_sheets(db, user, now) {
-    sent = sheet.payments.flat_map(payment => copy payment.changes)
-    changes = payroll.outstanding(sent, sheet.days(), through)
+    changes = payroll.outstanding(sheet.sent(), sheet.days(), through)
     if not changes.is_empty() {
       lines.push(Line { employee_id: sheet.employee_id, name: sheet.name, changes })
     }

@@ -1,5 +1,6 @@
 // A clerk's queue of reports, and their decisions.
 import calls { Seen }
+import time { Date }
 import server/backend { Now, User }
 import server/private_rows { Private }
 import ../share/absence { Reason, Status }
@@ -17,6 +18,7 @@ pub data Review {
   name: Text,
   report: Report,
   changes: List<Change>,
+  with_payroll: List<Date>,
   may_decide: Bool,
 }
 
@@ -32,15 +34,18 @@ fn Review.new(user: User, sheet: Sheet, report: Report) -> Review {
     if is_outcome { are_between(result.changes, sheet.days(), after) }
   }
 
+  effect = if report.status is :accepted {
+    sheet.if_removed(report.dates)
+  } else {
+    sheet.if_added(report.dates)
+  }
+
   Review {
     employee_id: sheet.employee_id,
     name: sheet.name,
     report,
-    changes: if report.status is :accepted {
-      sheet.if_removed(report.dates)
-    } else {
-      sheet.if_added(report.dates)
-    },
+    changes: effect,
+    with_payroll: sheet.with_payroll(effect),
     may_decide: access.may_decide(user, sheet.employee_id),
   }
 }

@@ -197,7 +197,48 @@ test "one employee's days use none of another's allowance" with scenarios {
   })
 }
 
+test "a day is marked as with payroll only while it's there, and a new mark stops a decision"
+    with scenarios {
+  play(() => {
+    office = office_in_january()
+    returned = return_first_report(office, office.ann)
+    record_run(office.clerk)
+    office.clerk.send(Server.review.accept(Seen.of(returned)))
+    seen = office.review(office.ann, send_report(office.ann, "2026-12-01").number)
+    expect summary(seen.changes) == ["2026-12-01 new full", "2026-12-08 full half"]
+    expect seen.with_payroll.is_empty()
+
+    record_run(office.clerk)
+    expect office.clerk.send(Server.review.accept(Seen.of(seen))) fails e
+      and e.message.contains("look at it again")
+    expect office.review(office.ann, 2).with_payroll == dates_of("2026-12-08")
+  })
+}
+
 // ## Through the page
+
+test "a review gives the net change, and marks the regraded days that payroll has"
+    with scenarios, test_tabs {
+  play(() => {
+    office = office_in_january()
+    office.record(office.ann, "2026-12-09")
+    _ = send_report(office.ann, "2026-12-01 2026-12-02")
+    desk = office.clerk.open_tab("/review")
+    desk.click("ann")
+    expect desk.texts(css(".own-days strong")) == ["2 days at full pay"]
+    expect desk.texts(css(".changes span, .changes small")).chunks(4).map(row => row.join(" | "))
+      == [
+        "Mon, Dec 7, 2026 | Full pay | Half pay | Already with payroll",
+        "Tue, Dec 8, 2026 | Full pay | Half pay | Already with payroll",
+        "Wed, Dec 9, 2026 | Half pay | No pay",
+      ]
+    expect desk.texts(css(".net-change b")) == ["+0.5"]
+
+    desk.click("Accept")
+    desk.visit("/review/{own_sheet(office.ann).employee_id}/3")
+    expect desk.texts(css(".net-change b")) == ["-0.5"]
+  })
+}
 
 test "a clerk sees what a late report would regrade, and accepts it once"
     with scenarios, test_tabs {

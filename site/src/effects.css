@@ -10,3 +10,6 @@ li { margin: 0 }
 .changes li { display: grid; grid-template-columns: 1fr auto auto 5.75rem; gap: .5rem; align-items: center; justify-items: start; max-width: none; padding-block: .5rem }
 .changes li + li { border-top: 1px solid var(--border) }
 .changes i { display: grid; color: var(--muted-foreground) }
+.changes small { grid-column: 1 / -1; margin-top: -.5rem; color: var(--muted-foreground) }
+
+.net-change b { font-size: 1.25rem }

@@ -1,7 +1,9 @@
-// Shows what a report would do to someone's pay.
+// Shows what a report or a contract would do to someone's pay.
 import icons { Icon }
+import time { Date }
 import ../../share/changes { Change }
 import ../../share/grading { Pay }
+import ../../share/payroll { amount }
 import ./badges { PayBadge }
 import ./wording { day_count, pay_words, with_weekday }
 
@@ -30,7 +32,7 @@ view PayGroup(pay: Pay, changes: [Change]) {
 }
 
 // The other days whose pay would change.
-pub view Regrades(changes: [Change]) {
+pub view Regrades(changes: [Change], with_payroll: [Date] = []) {
   live regrades = changes.filter(change => change.is_regrade())
 
   if @regrades.is_empty() {
@@ -38,12 +40,21 @@ pub view Regrades(changes: [Change]) {
   } else {
     <div class="regrades">
       <h3>"This would regrade {day_count(@regrades.size)} already accepted"</h3>
-      <ChangeList changes={@regrades}/>
+      <ChangeList changes={@regrades} with_payroll={with_payroll}/>
     </div>
   }
 }
 
-pub view ChangeList(changes: [Change]) {
+pub view NetChange(changes: [Change]) {
+  live net = changes.sum(amount)
+
+  <p class="net-change">
+    "Net change in days' pay: "
+    <b class.danger={@net < 0}>"{if @net > 0 { "+" } else { "" }}{@net}"</b>
+  </p>
+}
+
+pub view ChangeList(changes: [Change], with_payroll: [Date] = []) {
   <ul class="changes">
     for change in changes {
       <li>
@@ -59,6 +70,7 @@ pub view ChangeList(changes: [Change]) {
         } else {
           <span class="badge">"Taken back"</span>
         }
+        if with_payroll.has(change.date) { <small>"Already with payroll"</small> }
       </li>
     }
   </ul>

@@ -12,7 +12,7 @@ import ../../share/absence { Reason }
 import ../../src/review { Review }
 import ../../src/sheets
 import ./badges { StatusBadge }
-import ./effects { OwnDays, Regrades }
+import ./effects { NetChange, OwnDays, Regrades }
 import ./shell { Shell }
 import ./wording { day_count, last_step, span }
 import ./year_grid { YearGrid }
@@ -113,8 +113,9 @@ view ReviewScreen(employee_id: Text, number: Int) at "/review/{employee_id}/{num
       </h2>
       <OwnDays changes={@shown.changes}/>
     </section>
-    <section><h2>"Their other days"</h2><Regrades changes={@shown.changes}/></section>
+    <section><h2>"Their other days"</h2><Regrades changes={@shown.changes} with_payroll={@shown.with_payroll}/></section>
   </div>
+  <NetChange changes={@shown.changes}/>
   if @shown.may_decide {
     <Decision shown={@shown}/>
   } else {
