@@ -5,11 +5,14 @@ import ./balance { Balance, balance_on }
 import ./changes { Change }
 import ./grading { Day, grade, is_graded_by, pay_of }
 import ./payroll
+import ./contract { Contract }
 import ./entitlement { Entitlement }
 
 pub data Signed { clerk: Text, at: Moment }
 
 pub data Report { key number: Int, dates: Dates, sent_at: Moment, status: Status, decided: Signed? }
+
+pub data Version { key number: Int, contract: Contract, signed: Signed }
 
 // What one pay run had for this employee.
 pub data Payment { at: Moment, changes: List<Change> }
@@ -19,6 +22,7 @@ pub data Sheet {
   name: Text,
   today: Date,
   entitlement: Entitlement,
+  versions: List<Version> = [],  // of their contract, oldest first
   reports: List<Report>,
   payments: List<Payment>,
 }
@@ -84,6 +88,22 @@ pub fn Sheet.if_removed(self, dates: [Date]) -> List<Change> {
   days = grade(@dates_with(:accepted).filter(date => not dates.has(date)), @entitlement)
   proof @has_one_grading(days, [], dates)
   changes.between(@days(), days)
+}
+
+// What would change if this were their contract.
+pub fn Sheet.if_under(self, contract: Contract) -> List<Change> {
+  claim every after: List<Day> {
+    if @under(contract).would_have(after, [], []) { changes.are_between(result, @days(), after) }
+  }
+
+  changed = @under(contract)
+  days = changed.days()
+  proof changed.has_one_grading(days, [], [])
+  changes.between(@days(), days)
+}
+
+pub fn Sheet.under(self, contract: Contract) -> Sheet {
+  Sheet { ..self, entitlement: Entitlement { policy: @entitlement.policy, contract } }
 }
 
 // Every change that has been in a pay run, oldest first.

@@ -5,7 +5,7 @@ import server/backend { User }
 import server/private_rows { Private }
 import server/store
 import ./roles { Role }
-import ./state { PayLine, Report, State }
+import ./state { PayLine, Report, State, Version }
 
 pub type Duty = payroll | set_policy | invite | give_roles
 
@@ -51,6 +51,12 @@ pub fn reports(db: State, user: User, employee_id: Str) -> Map<Int, Report> {
 // An employee's part of each pay run, oldest first.
 pub fn pay_lines(db: State, user: User, employee_id: Str) -> Map<Int, PayLine> {
   rows_of(db.pay_lines, user, employee_id)
+}
+
+// The versions of an employee's contract by number, oldest first.
+pub fn contract(db: State, user: User, employee_id: Str) -> Map<Int, Version> {
+  if not db.names.has(employee_id) { fail calls.not_found() }
+  rows_of(db.contracts, user, employee_id)
 }
 
 fn rows_of<T: store.Row + Copy + Owned + Equal>(
@@ -110,4 +116,13 @@ pub fn report_to_decide(db: State, user: User, employee_id: Str, number: Int) ->
   }
 
   report(db, user, employee_id, number)
+}
+
+pub fn contract_to_change(db: State, user: User, employee_id: Str) -> Map<Int, Version> {
+  permit(user, :payroll)
+  if not may_decide(user, employee_id) {
+    fail calls.forbidden("Another clerk has to record your own contract.")
+  }
+
+  contract(db, user, employee_id)
 }

@@ -3,15 +3,17 @@ import server/access_test { Customer }
 import server/request_search
 import server/scenarios { anonymous }
 import server/two_worlds
-import ../share/absence { dates_of }
-import ../share/policy { Allowance }
+import ../share/absence { dates_of, on }
+import ../share/contract { started, with_week }
+import ../share/policy { Allowance, Amendment, stepped }
 import ./account { joined, signed_in }
 import ./allowance
 import ./main { play }
-import ./office { Office, open_office, own_sheet, send_report }
+import ./office { Office, open_office, own_sheet, save_contract, send_report }
 import ./pay_runs { record_run }
 import ./people { id_of, invited }
 import ./reports
+import ./sheets
 
 // This fails if a user can see or change what's another's, or use what's only for staff. It finds
 // each export by itself. What's meant to be shared is listed here.
@@ -62,6 +64,26 @@ test "neither a colleague, an admin nor a former clerk can tell that Ann has bee
   })
 }
 
+test "neither a colleague, an admin nor a former clerk can tell that anyone has a contract"
+    with scenarios {
+  set_time_limit(5m)
+  two_worlds.run(play, worlds => {
+    (office, bo, (former, former_id)) = (open_office(stepped), joined("bo"), invited("sam", :clerk))
+    office.admin.send(Server.people.set_role(former_id, :employee))
+    office.admin.send(Server.people.invite("cy", "cy@example.com", :employee))
+    (ann_id, cy_id) = (own_sheet(office.ann).employee_id, id_of(office.admin, "cy"))
+    outsiders = [copy bo, copy office.admin, copy former, anonymous()]
+    _ = worlds.secretly(owner: office.ann, outsiders: outsiders, () => {
+      for id in [ann_id, cy_id] { save_contract(office.clerk, id, started("2020-01-01")) }
+      office.ann.post_call(Server.sheets.mine())
+    })
+
+    office.admin.send(Server.people.withdraw(cy_id))
+    office.admin.send(Server.allowance.set_time_zone("Asia/Tokyo"))
+    for outsider in [bo, office.admin, former] { _ = send_report(outsider, "2027-02-01") }
+  })
+}
+
 test "no request breaks a rule or crashes its handler" (seed: request_search.Seed) with scenarios {
   set_time_limit(5m)
   request_search.run(
@@ -109,12 +131,15 @@ fn set_up_open_work(name: Str) -> Customer {
   guest_id = id_of(office.admin, "guest-{name}")
   _ = office.admin.send(Server.people.rename(guest_id, Edit.of("guest-{name}", "Guest {name}")))
   office.admin.send(Server.people.set_role(guest_id, :clerk))
+  save_contract(office.clerk, guest_id, started("2027-04-01"))
   customer
 }
 
+const usual = Allowance { full: 3, half: 2 }
+
 fn play_with_allowance(scene: fn()) {
   play(() => {
-    signed_in("admin").send(Server.allowance.set_first(Allowance { full: 3, half: 2 }))
+    signed_in("admin").send(Server.allowance.set_first(usual))
     scene()
   })
 }
@@ -135,12 +160,24 @@ fn set_up_users(name: Str) -> Customer {
   user.send(
     Server.reports.correct(Seen.of(send_report(user, "2027-02-01")), dates_of("2027-02-02"))
   )
+  contract = with_week(
+    with_week(started("2020-01-01"), "2026-01-01", :shifts(3)),
+    "2027-04-01",
+    :weekdays([1, 2]),
+  )
+  save_contract(clerk, own_sheet(user).employee_id, contract)
+
+  change = Amendment { starts: on("2027-04-01"), allowance: stepped }
+  _ = admin.send(Server.allowance.correct_first(Edit.of(usual, stepped)))
+  _ = admin.send(Server.allowance.correct_first(Edit.of(stepped, usual)))
+  admin.send(Server.allowance.schedule(change.starts, stepped))
+  admin.send(Server.allowance.cancel(Seen.of(change)))
   Customer {
     people: [user],
     staff: [copy admin, copy clerk],  // They may see every user's data.
     staff_only: [
       "/_calls/people/*", "/pay-runs/:number/csv", "/_calls/pay_runs/*", "/_calls/team/*",
-      "/_calls/review/queue", "/_calls/review/one", "/_calls/review/accept",
+      "/_calls/contracts/*", "/_calls/review/queue", "/_calls/review/one", "/_calls/review/accept",
       "/_calls/review/send_back", "/_calls/allowance/set_first", "/_calls/allowance/correct_first",
       "/_calls/allowance/schedule", "/_calls/allowance/cancel", "/_calls/allowance/set_time_zone",
     ],

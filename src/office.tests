@@ -3,10 +3,12 @@ import calls { Edit, Seen }
 import test_tabs { BrowserTab, css }
 import server/scenarios { TestClient, move_clock }
 import ../share/absence { dates_of, on }
-import ../share/policy { Allowance }
+import ../share/contract { Contract }
+import ../share/policy { Allowance, stepped }
 import ../share/sheet { Report, Sheet }
 import ./account { joined, signed_in }
 import ./allowance
+import ./contracts
 import ./pay_runs { record_run }
 import ./people { id_of, invited }
 import ./reports
@@ -30,6 +32,23 @@ pub fn office_in_january() -> Office {
   office.record(office.ann, "2026-12-07 2026-12-08")
   record_run(office.clerk, on("2026-12-31"))
   office
+}
+
+// It's January 8, 2027. Two days of each kind are allowed, five from 6 months' service, and ten
+// from 24 months.
+pub fn office_with_steps() -> Office {
+  move_clock(24h * -52)
+  open_office(stepped)
+}
+
+// The clerk previews this contract, and saves it.
+pub fn save_contract(clerk: TestClient, employee_id: Str, contract: Contract) {
+  shown = clerk.send(Server.contracts.preview(employee_id, contract))
+  clerk.send(Server.contracts.save(Seen.of(shown)))
+}
+
+pub fn Office.employ(self, employee: TestClient, contract: Contract) {
+  save_contract(@clerk, own_sheet(employee).employee_id, contract)
 }
 
 // `account` is the name that they joined with.

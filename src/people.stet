@@ -76,7 +76,7 @@ Invitation is backend.Change {
 // Removes someone who hasn't accepted, which ends their link and frees their address.
 export mutation withdraw(staff: Staff, edit db: State, edit tx: Tx, id: Text) {
   members.withdraw_invitation(edit tx, id, members.as_staff(staff), database)
-  db.remove_name(id)
+  db.remove_invitee(id)
 }
 
 // Employees can't rename themselves, since a clerk goes by the name on a report.

@@ -5,6 +5,7 @@ import ./account
 import ./account_mail
 import ./allowance
 import ./clerks
+import ./contracts
 import ./pay_run_file
 import ./pay_runs
 import ./people
@@ -27,6 +28,7 @@ pub fn add(edit router: backend.Router) {
   account.add_routes(edit router)
   allowance.add_routes(edit router)
   clerks.add_routes(edit router)
+  contracts.add_routes(edit router)
   pay_run_file.add_route(edit router)
   pay_runs.add_routes(edit router)
   people.add_routes(edit router)

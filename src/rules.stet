@@ -13,6 +13,7 @@ pub State is saved_state.Stored {
       original_names: _,
       former_clerks,
       reports: _,
+      contracts: _,
       pay_runs: _,
       pay_lines: _,
       first_allowance: _,
@@ -64,6 +65,20 @@ pub State is saved_state.Stored {
     )
     proved require kept_to_past
 
+    kept_contracts = tx.keeps_rule(
+      "only another clerk changes a contract, and no version is altered",
+      only_adds_versions(before, after, tx),
+    )
+    proved require kept_contracts
+
+    tx.guard_rule(
+      "a contract is only removed along with its account",
+      after.contracts.all_changes(
+        before.contracts,
+        (key, _, row) => row is not none or tx.members.get(key.0) is none,
+      ),
+    )
+
     kept_runs = tx.keeps_rule(
       "only a clerk records a pay run, and then it never changes",
       only_adds_runs(before, after, tx),
@@ -81,7 +96,7 @@ pub State is saved_state.Stored {
     )
 
     kept_signatures = tx.keeps_rule(
-      "a decision or a pay run is signed with its own clerk, time and name",
+      "a decision, a contract or a pay run is signed with its own clerk, time and name",
       is_truly_signed(before, after, tx),
     )
     proved require kept_signatures
@@ -123,7 +138,12 @@ pub State is saved_state.Stored {
     are_owned = after.reports.all_changes(
       before.reports,
       (key, _, row) => row is none or row?.owner == key.0,
-    ) and after.pay_lines.all_changes(before.pay_lines, (key, _, row) => row?.owner == key.0)
+    )
+      and after.pay_lines.all_changes(before.pay_lines, (key, _, row) => row?.owner == key.0)
+      and after.contracts.all_changes(
+        before.contracts,
+        (key, _, row) => row is none or row?.owner == key.0,
+      )
     checks.guard_rule("a row is private to its own employee", are_owned)
 
     // Sheets and pay runs find an employee by their name, and an older record shows it.
@@ -132,11 +152,15 @@ pub State is saved_state.Stored {
       (key, _, row) => row is none or after.names.has(key.0),
     )
       and after.pay_lines.all_changes(before.pay_lines, (key, _, _) => after.names.has(key.0))
+      and after.contracts.all_changes(
+        before.contracts,
+        (key, _, row) => row is none or after.names.has(key.0),
+      )
       and after.names.all_changes(
         before.names,
         (id, _, name) => name is not none or not after.mentions(id),
       )
-    checks.guard_rule("everyone on a report or a pay run keeps a name", are_named)
+    checks.guard_rule("everyone on a report, a contract or a pay run keeps a name", are_named)
 
     are_apart =
       after.reports.all_changes(before.reports, (key, _, _) => after.has_no_date_twice(key.0))
@@ -194,6 +218,14 @@ fn reports_only_past(before: State, after: State, tx: saved_state.Tx) -> Bool {
   })
 }
 
+// A version goes only when its employee does, as when an invitation is withdrawn.
+fn only_adds_versions(before: State, after: State, tx: saved_state.Tx) -> Bool {
+  after.contracts.all_changes(before.contracts, (key, old_row, new_row) => {
+    if new_row is none { return not after.names.has(key.0) }
+    old_row is none and tx.role == Role.clerk.rank() and key.0 != tx.user_id
+  })
+}
+
 // A line that's added to an earlier run would change that run too.
 fn only_adds_runs(before: State, after: State, tx: saved_state.Tx) -> Bool {
   is_clerk = tx.role == Role.clerk.rank()
@@ -209,6 +241,10 @@ fn is_truly_signed(before: State, after: State, tx: saved_state.Tx) -> Bool {
     and after.reports.all_changes(before.reports, (_, _, row) => {
       report = inside(row) else return true
       report.status is :waiting or report.decided == signature
+    })
+    and after.contracts.all_changes(before.contracts, (_, _, row) => {
+      version = inside(row) else return true
+      version.signature == signature
     })
 }
 
@@ -280,11 +316,13 @@ fn keeps_first_allowance(before: State, after: State, tx: saved_state.Tx) -> Boo
   }
 }
 
-// This reads every report, so it's only for when a name is removed.
+// This reads every report and contract, so it's only for when a name is removed.
 fn State.mentions(self, user_id: Str) -> Bool {
   @reports.count_under(user_id) > 0
     or @pay_lines.count_under(user_id) > 0
     or @reports.all().values().any(row => inside(some(row))?.decided?.clerk_id == user_id)
+    or @contracts.count_under(user_id) > 0
+    or @contracts.all().values().any(row => inside(some(row))?.signature.clerk_id == user_id)
     or @pay_runs.all().values().any(run => run.recorded.clerk_id == user_id)
 }
 
@@ -325,8 +363,12 @@ fn sends_every_cause(before: State, after: State) -> Bool {
   })
 }
 
-fn State.entitlement(self, _employee_id: Str) -> Entitlement? {
-  Entitlement { policy: try @policy() }
+fn State.entitlement(self, employee_id: Str) -> Entitlement? {
+  Entitlement { policy: try @policy(), contract: @contract_of(employee_id) }
+}
+
+fn State.contract_of(self, employee_id: Str) -> Contract? {
+  inside(@contracts.all().under(employee_id).reversed().limit(1).values().first())?.contract
 }
 
 fn State.accepted_dates(self, employee_id: Str) -> List<Date> {

@@ -1,7 +1,7 @@
 // Puts an employee's sheet together.
 import server/backend { Now, User }
 import ../share/entitlement { Entitlement }
-import ../share/sheet { Payment, Report, Sheet, Signed }
+import ../share/sheet { Payment, Report, Sheet, Signed, Version }
 import ./access
 import ./account
 import ./allowance
@@ -47,14 +47,24 @@ pub fn sheet_of(db: State, user: User, employee_id: Str, now: Moment) -> Sheet {
   }
 
   saved = access.reports(db, user, employee_id)
+  versions = versions_of(db, user, employee_id)
   Sheet {
     employee_id,
     name: account.name_of(db, employee_id),
     today: db.today(now),
-    entitlement: Entitlement { policy: db.policy() else fail allowance.not_set() },
+    entitlement: Entitlement { policy: db.policy() else fail allowance.not_set(), contract: versions.last()?.contract },
+    versions,
     reports: saved.map((number, report) => shown(db, number, report)),
     payments: access.pay_lines(db, user, employee_id).map((run, line) => payment(db, run, line)),
   }
+}
+
+pub fn versions_of(db: State, user: User, employee_id: Str) -> List<Version> {
+  access.contract(db, user, employee_id).map((number, saved) => Version {
+    number,
+    contract: saved.contract,
+    signed: signed(db, saved.signature),
+  })
 }
 
 pub fn shown(db: State, number: Int, saved: state.Report) -> Report {

@@ -30,6 +30,9 @@ pub data Report {
   decided: Signature? = none,
 } where (status is :waiting) == (decided is none)
 
+// One version of an employee's contract. Their latest is the one that counts, for every date.
+pub data Version { contract: Contract, signature: Signature }
+
 pub data PayRun { through: Date, recorded: Signature }
 pub data PayLine { changes: List<Change>, name: UserName? }
 
@@ -55,6 +58,9 @@ pub type State {
   // nothing about anyone else's.
   pub reports: store.Table<(Text, Int), Private<Report>> = store.Table(),
 
+  // by employee and number
+  pub contracts: store.Table<(Text, Int), Private<Version>> = store.Table(),
+
   pub pay_runs: store.Table<Int, PayRun> = store.Table(),                     // by number
   pub pay_lines: store.Table<(Text, Int), Private<PayLine>> = store.Table(),  // by employee and run
 
@@ -71,7 +77,9 @@ pub fn State.set_name(edit self, user_id: Str, name: UserName) {
   @names.put(user_id, name)
 }
 
-pub fn State.remove_name(edit self, user_id: Str) {
+// For someone whose invitation is withdrawn, who can have only a name and a contract.
+pub fn State.remove_invitee(edit self, user_id: Str) {
+  _ = @contracts.remove_range(:under(user_id))
   @names.remove(user_id)
   @original_names.remove(user_id)
 }

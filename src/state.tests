@@ -1,6 +1,7 @@
 // These tests break each rule in `State.rules` on purpose. The mutations never do, so nothing else
 // would notice if a rule were weakened or removed. The same works for a rule that you add.
 import ../share/absence { dates_of, on }
+import ../share/contract { started }
 import ../share/policy { stepped }
 
 fn month_old() -> SavedAllowance {
@@ -134,6 +135,45 @@ test "a report is private to its own employee" {
   )
 }
 
+fn version_of(
+  owner: Str,
+  starts: Str,
+  signature: Signature = signed_by("pat"),
+) -> Private<Version> {
+  Private(owner, Version { contract: started(starts), signature })
+}
+
+test "only a clerk changes a contract, and never their own" {
+  (user_id, role) = (each("pat", "ann"), each(Role.employee, Role.clerk, Role.admin))
+  version = version_of("ann", "2020-01-01", signed_by(user_id))
+  expect is_allowed(user_id, role.rank(), current => current.contracts.put(("ann", 1), version))
+    == (role is :clerk and user_id == "pat")
+}
+
+test "a version of a contract is never altered, and only goes with its employee" {
+  var before = sample()
+  for number in [1, 2] {
+    before.contracts.put(("bo", number), version_of("bo", "2020-01-01"))
+  }
+
+  clerk = Role.clerk.rank()
+  key = (Text("bo"), each(1, 2))
+  altered = version_of("bo", "2021-01-01")
+  expect not is_allowed_from(before, "pat", clerk, current => current.contracts.put(key, altered))
+  expect not is_allowed_from(before, "pat", clerk, current => current.contracts.remove(key))
+  expect is_allowed_from(before, "pat", clerk, current => current.remove_invitee("bo"))
+}
+
+test "a contract is private to its own employee, who has a name" {
+  (id, owner) = each(("ann", "bo"), ("cy", "cy"))
+  version = version_of(owner, "2020-01-01")
+  expect not is_allowed(
+    "pat",
+    Role.clerk.rank(),
+    current => current.contracts.put((id, 1), version),
+  )
+}
+
 test "only a clerk records a pay run, and then it never changes" {
   role = each(Role.employee, Role.clerk, Role.admin)
   expect is_allowed("pat", role.rank(), current => add_run(edit current, 2, :half, :full))
@@ -150,7 +190,7 @@ test "a pay line is only saved along with its run" {
   )
 }
 
-test "a decision or a pay run is signed with its own clerk, time and name" {
+test "a decision, a contract or a pay run is signed with its own clerk, time and name" {
   signature = each(
     signed_by("pat"),
     Signature { ..signed_by("pat"), clerk_id: "sam" },
@@ -165,6 +205,9 @@ test "a decision or a pay run is signed with its own clerk, time and name" {
   decided =
     report_of("ann", "2027-02-01", each(Status.accepted, Status.returned(:at_work)), signature)
   expect is_allowed("pat", clerk, current => current.reports.put(("ann", 1), decided)) == is_true
+
+  version = version_of("ann", "2020-01-01", signature)
+  expect is_allowed("pat", clerk, current => current.contracts.put(("ann", 1), version)) == is_true
 }
 
 test "a pay line is saved with its employee's name" {
@@ -253,15 +296,17 @@ test "a pay run leaves nobody out, even someone who has no reports left" {
   expect not may_record(before, "2027-03-01", [change_on("2027-02-02", :half, :full)])
 }
 
-test "everyone on a report or a pay run keeps a name" {
+test "everyone on a report, a contract or a pay run keeps a name" {
   var before = sample()
-  part = each("none", "reported", "was paid", "decided", "recorded")
+  part = each("none", "reported", "was paid", "decided", "recorded", "employed", "signed")
   match part {
     "reported" => before.reports.put(("bo", 1), report_of("bo", "2027-02-01"))
     "was paid" => add_line(edit before, "bo", 1, [change_on("2027-02-01", none, :full)])
     "decided" =>
       before.reports.put(("ann", 1), report_of("ann", "2027-02-01", :accepted, signed_by("bo")))
     "recorded" => add_run(edit before, 2, :half, :full, signed_by("bo"))
+    "employed" => before.contracts.put(("bo", 1), version_of("bo", "2020-01-01"))
+    "signed" => before.contracts.put(("ann", 1), version_of("ann", "2020-01-01", signed_by("bo")))
     else => {}
   }
 

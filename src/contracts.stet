@@ -1,0 +1,57 @@
+// A clerk's changes to an employee's contract. Each one is previewed, and saved as a new version.
+import calls { Seen }
+import time { Date }
+import server/backend { Now, User }
+import server/private_rows { Private }
+import ../share/changes { Change }
+import ../share/contract { Contract }
+import ./access
+import ./sheets
+import ./state { State }
+
+// What saving a contract would change. Saving brings this back, and is refused if any of it is out
+// of date. `number` is the version that it would be, so another clerk's save always changes it.
+pub data Preview {
+  employee_id: Text,
+  number: Int,
+  contract: Contract,
+  changes: List<Change> = [],
+  with_payroll: List<Date> = [],
+}
+
+export query preview(
+  user: User,
+  db: State,
+  now: Now,
+  employee_id: Text,
+  contract: Contract,
+) -> Preview {
+  preview_of(user, db, now, employee_id, contract)
+}
+
+export mutation save(user: User, edit db: State, now: Now, seen: Seen<Preview>) {
+  Preview { employee_id, number, contract, .. } = seen.value
+  seen.check_unchanged(
+    preview_of(user, db, now, employee_id, contract),
+    message: "This contract, or what it would regrade, has changed. Please look at it again.",
+  )
+
+  version = state.Version { contract, signature: db.signature(user.id, now) }
+  db.contracts.insert((employee_id, number), Private(employee_id, version))
+}
+
+fn preview_of(user: User, db: State, now: Moment, employee_id: Str, contract: Contract) -> Preview {
+  number = (access.contract_to_change(db, user, employee_id).keys().max() else 0) + 1
+
+  // Until there's an allowance, nobody has a sheet or a report.
+  if db.first_allowance is none { return Preview { employee_id, number, contract } }
+  sheet = sheets.sheet_of(db, user, employee_id, now)
+  effect = sheet.if_under(contract)
+  Preview {
+    employee_id,
+    number,
+    contract,
+    changes: effect,
+    with_payroll: sheet.with_payroll(effect),
+  }
+}
