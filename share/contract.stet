@@ -56,3 +56,12 @@ pub fn Contract.service_on(self, date: Date) -> Int {
   months = (date.year - @starts.year) * 12 + date.month - @starts.month
   max(0, if date.day < @starts.day { months - 1 } else { months })
 }
+
+// The earliest of these dates that's before the start date, if any is.
+pub fn Contract.first_too_early(self, dates: [Date]) -> Date? {
+  claim (result is none) == (every date in dates { date >= @starts })
+  claim if result is some(first) { dates.has(first) and every date in dates { first <= date } }
+
+  first = try dates.min()
+  if first < @starts { first } else { none }
+}

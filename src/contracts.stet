@@ -8,6 +8,7 @@ import ../share/contract { Contract }
 import ./access
 import ./sheets
 import ./state { State }
+import ./wording { long_date }
 
 // What saving a contract would change. Saving brings this back, and is refused if any of it is out
 // of date. `number` is the version that it would be, so another clerk's save always changes it.
@@ -46,6 +47,12 @@ fn preview_of(user: User, db: State, now: Moment, employee_id: Str, contract: Co
   // Until there's an allowance, nobody has a sheet or a report.
   if db.first_allowance is none { return Preview { employee_id, number, contract } }
   sheet = sheets.sheet_of(db, user, employee_id, now)
+  if contract.first_too_early(sheet.reports.flat_map(report => copy report.dates)) is some(date) {
+    fail calls.invalid(
+      "{long_date(date)} is on one of their reports, so the start date can't be later than that."
+    )
+  }
+
   effect = sheet.if_under(contract)
   Preview {
     employee_id,

@@ -10,6 +10,7 @@ import ./main { play }
 import ./office { Office, office_with_steps, own_sheet, save_contract, send_report }
 import ./pay_runs { file_rows, record_run }
 import ./people { id_of, invited }
+import ./reports
 import ./review
 
 // Ann has no contract, and run 1 has paid her week at full, full, half, half and no pay.
@@ -112,6 +113,76 @@ test "of two saves and an acceptance that race, only one succeeds" with scenario
     }))
 
     expect replies.count(reply => reply.status() == 200) == 1
+  })
+}
+
+test "a start date can't be after a day on any report, nor a reported day before it"
+    with scenarios {
+  play(() => {
+    office = office_with_steps()
+    (clerk, ann) = (office.clerk, office.ann)
+    later = Seen.of(send_report(ann, "2026-12-21"))
+    seen = Seen.of(office.review(ann, send_report(ann, "2026-12-07 2026-12-08").number))
+    match each("waiting", "accepted", "returned") {
+      "accepted" => clerk.send(Server.review.accept(seen))
+      "returned" => clerk.send(Server.review.send_back(seen, :at_work))
+      else => {}
+    }
+
+    for starts in ["2026-12-08", "2026-12-09", "2027-01-01"] {
+      expect office.employ(ann, started(starts)) fails e
+        and e.message.starts_with("December 7, 2026 is on one of their reports")
+    }
+
+    office.employ(ann, started("2026-12-07"))
+    early = dates_of("2026-12-04 2026-12-05 2026-12-09")
+    for call in [Server.reports.send(early), Server.reports.correct(later, early)] {
+      expect ann.send(call) fails e
+        and e.message == "December 4, 2026 is before your start date, December 7, 2026."
+    }
+  })
+}
+
+test "if a start date is saved as an earlier day is reported, exactly one of the two succeeds"
+    with scenarios {
+  play(() => {
+    Office { clerk, ann, .. } = office_with_steps()
+    shown = clerk.send(Server.contracts.preview(id_of(clerk, "ann"), started("2026-12-07")))
+    statuses = simulate(only: [], () => tasks.map_index(2, i => {
+      if i == 0 {
+        return clerk.post_call(Server.contracts.save(Seen.of(shown))).status()
+      }
+
+      ann.post_call(Server.reports.send(dates_of("2026-12-04"))).status()
+    }))
+
+    expect statuses.sorted() == [200, 400]
+  })
+}
+
+test "the server refuses a contract or a step that doesn't fit its limits" with scenarios {
+  play(() => {
+    office = office_with_steps()
+    ann_id = id_of(office.clerk, "ann")
+    for (days, later, status) in [
+      ("[1]", ["2026-06-11", "2100-12-31"], 200),
+      ("[]", ["2026-06-11", "2100-12-31"], 400),
+      ("[1]", ["2026-06-10", "2100-12-31"], 400),
+      ("[1]", ["2026-06-11", "2026-06-11"], 400),
+      ("[1]", ["2026-06-11", "2101-01-01"], 400),
+    ] {
+      week = `"week":{"weekdays":` + days + "}"
+      weeks = later.map(date => `{"starts":"` + date + `",` + week + "}").join(",")
+      contract = `{"starts":"2026-06-10",` + week + `,"later":[` + weeks + "]}"
+      body = `{"employee_id":"` + ann_id + `","contract":` + contract + "}"
+      expect office.clerk.post("/_calls/contracts/preview", body).status() == status
+    }
+
+    for (months, status) in [(6, 400), (0, 400), (601, 400), (600, 200)] {
+      steps = [6, months].map(count => `{"full":1,"half":1,"months":` + "{count}}").join(",")
+      body = `{"starts":"2027-02-01","allowance":{"full":1,"half":1,"steps":[` + steps + "]}}"
+      expect office.admin.post("/_calls/allowance/schedule", body).status() == status
+    }
   })
 }
 

@@ -14,6 +14,7 @@ import ./wording { long_date }
 export mutation send(user: User, edit db: State, now: Now, dates: Dates) {
   if db.first_allowance is none { fail allowance.not_set() }
   number = (access.reports(db, user, user.id).keys().max() else 0) + 1
+  check_started(user, db, dates)
   check_in_range(dates, db.today(now), [])
   check_unreported(user, db, number, dates)
   db.reports.insert((user.id, number), Private(user.id, state.Report { dates, sent_at: now }))
@@ -23,6 +24,7 @@ export mutation send(user: User, edit db: State, now: Now, dates: Dates) {
 export mutation correct(user: User, edit db: State, now: Now, seen: Seen<Report>, dates: Dates) {
   check_changeable(user, db, seen)  // After this, `seen` is known to be the saved report.
   number = seen.value.number
+  check_started(user, db, dates)
   check_in_range(dates, db.today(now), seen.value.dates)
   check_unreported(user, db, number, dates)
   db.reports.put((user.id, number), Private(user.id, state.Report { dates, sent_at: now }))
@@ -41,6 +43,13 @@ fn check_changeable(user: User, db: State, seen: Seen<Report>) {
   }
 
   seen.check_unchanged(sheets.shown(db, number, saved))
+}
+
+fn check_started(user: User, db: State, dates: Dates) {
+  contract = sheets.versions_of(db, user, user.id).last()?.contract else return
+  if contract.first_too_early(dates) is some(date) {
+    fail calls.invalid("{long_date(date)} is before your start date, {long_date(contract.starts)}.")
+  }
 }
 
 fn check_in_range(dates: Dates, today: Date, replaced: [Date]) {

@@ -166,6 +166,12 @@ pub State is saved_state.Stored {
       after.reports.all_changes(before.reports, (key, _, _) => after.has_no_date_twice(key.0))
     checks.guard_rule("no date is on two of an employee's reports", are_apart)
 
+    are_started = after.reports.all_changes(
+      before.reports,
+      (key, _, _) => after.starts_in_time(key.0),
+    ) and after.contracts.all_changes(before.contracts, (key, _, _) => after.starts_in_time(key.0))
+    checks.guard_rule("no reported day is before its employee's start date", are_started)
+
     are_paid_once = after.pay_lines.all_changes(
       before.pay_lines,
       (key, _, _) => after.paid_days(key.0) is not none,
@@ -333,6 +339,14 @@ fn State.has_no_date_twice(self, employee_id: Str) -> Bool {
   }
 
   Set.of(dates).size == dates.size
+}
+
+fn State.starts_in_time(self, employee_id: Str) -> Bool {
+  starts = @contract_of(employee_id)?.starts else return true
+  @reports.all().under(employee_id).values().all(row => {
+    report = inside(some(row)) else return true
+    report.dates[0] >= starts
+  })
 }
 
 // This finds employees by their rows, where a pay run goes by their names, and it shares only the

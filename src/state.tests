@@ -164,6 +164,20 @@ test "a version of a contract is never altered, and only goes with its employee"
   expect is_allowed_from(before, "pat", clerk, current => current.remove_invitee("bo"))
 }
 
+test "no reported day is before its employee's start date" {
+  starts = each("2027-02-01", "2027-02-02")
+  version = version_of("ann", starts)
+  expect is_allowed("pat", Role.clerk.rank(), current => current.contracts.put(("ann", 1), version))
+    == (starts == "2027-02-01")
+
+  var before = sample()
+  before.contracts.put(("bo", 1), version_of("bo", "2020-01-01"))
+  before.contracts.put(("bo", 2), version_of("bo", starts))
+  report = report_of("bo", "2027-02-01 2027-02-02")
+  expect is_allowed_from(before, "bo", 0, current => current.reports.put(("bo", 1), report))
+    == (starts == "2027-02-01")
+}
+
 test "a contract is private to its own employee, who has a name" {
   (id, owner) = each(("ann", "bo"), ("cy", "cy"))
   version = version_of(owner, "2020-01-01")
