@@ -1,5 +1,6 @@
 // When an employee started, and which days they work.
 import time { Date }
+import ./policy { ServiceMonths }
 
 pub type ContractDate = Date where 1950 <= it.year <= 2100, "Enter a date from 1950 to 2100."
 
@@ -55,6 +56,14 @@ pub fn Contract.week_on(self, date: Date) -> read Week {
 pub fn Contract.service_on(self, date: Date) -> Int {
   months = (date.year - @starts.year) * 12 + date.month - @starts.month
   max(0, if date.day < @starts.day { months - 1 } else { months })
+}
+
+// The date on which they've served this many months.
+pub fn Contract.reaches(self, months: ServiceMonths) -> Date {
+  (year, month) = (@starts.year + (@starts.month - 1 + months) / 12, (@starts.month - 1 + months) % 12 + 1)
+
+  // December has every day, so the next month is in the same year.
+  Date.of(year, month, @starts.day) else Date { year, month: month + 1, day: 1 }
 }
 
 // The earliest of these dates that's before the start date, if any is.

@@ -45,3 +45,26 @@ test "a step that's reached during an absence raises the pay of the days from th
   expect grade(dates, under(started("2026-06-10"))).map(day => day.pay)
     == [:full, :full, :half, :full, :full, :full, :half]
 }
+
+fn next_for(own: Entitlement) -> Text {
+  date = own.next_change(on("2027-01-08")) else return "none"
+  "{date} {figures(own, "{date}").0}"
+}
+
+test "the next change is the first date with different figures" {
+  expect next_for(under(none)) == "none" and next_for(under(started("2025-01-08"))) == "none"
+  expect next_for(under(started("2026-06-10"))) == "2028-06-10 10"
+  expect next_for(under(started("2026-08-31"))) == "2027-03-01 5"
+
+  // On one day a week, the step from 2 days to 5 leaves it at one.
+  expect next_for(under(started("2026-11-03", :weekdays([2])))) == "2028-11-03 2"
+
+  var own = under(with_week(started("2020-01-01"), "2027-01-20", :shifts(5)))
+  own.policy.amendments = [
+    Amendment {
+      starts: on("2027-02-01"),
+      allowance: Allowance { full: 10, half: 10, steps: [Step { months: 600, full: 20, half: 0 }] },
+    },
+  ]
+  expect next_for(own) == "2070-01-01 20"
+}

@@ -52,7 +52,10 @@ pub fn sheet_of(db: State, user: User, employee_id: Str, now: Moment) -> Sheet {
     employee_id,
     name: account.name_of(db, employee_id),
     today: db.today(now),
-    entitlement: Entitlement { policy: db.policy() else fail allowance.not_set(), contract: versions.last()?.contract },
+    entitlement: Entitlement {
+      policy: db.policy() else fail allowance.not_set(),
+      contract: versions.last()?.contract,
+    },
     versions,
     reports: saved.map((number, report) => shown(db, number, report)),
     payments: access.pay_lines(db, user, employee_id).map((run, line) => payment(db, run, line)),

@@ -3,10 +3,13 @@ import calls { Seen }
 import test_tabs { css }
 import server/scenarios { anonymous, wait }
 import ../share/absence { on }
+import ../share/contract { started, with_week }
 import ../share/policy { Allowance }
-import ./account { signed_in }
+import ./account { joined, signed_in }
 import ./main { play }
-import ./office { Office, office_in_january, open_office, send_report, table_rows }
+import ./office {
+  Office, office_in_january, office_with_steps, open_office, send_report, table_rows,
+}
 import ./people { id_of, invited }
 import ./review { Review }
 import ./roles { Role }
@@ -86,7 +89,7 @@ test "days that a cut has taken away aren't promised back" with scenarios, test_
     expect tab.texts(css(".comebacks li span")) == ["Feb 1, 2028", "Full pay"]
     expect tab.is_visible("2 used days won't come back, because of a cut in the allowance.")
     expect table_rows(office.clerk.open_tab("/team"))[1]
-      == "ann | Half pay | 0 | 2 | 0 | Feb 1, 2028"
+      == "ann | Half pay | 0 | 2 | 0 | Feb 1, 2028 | No contract"
 
     office.admin.send(Server.allowance.schedule(on("2028-02-01"), Allowance { full: 0, half: 2 }))
     tab.reload()
@@ -227,5 +230,104 @@ test "the calendar goes back as far as the earliest report, even one that's wait
     expect tab.count(css(".year .waiting")) == 0
     tab.click("Show an earlier year")
     expect tab.count(css(".year .waiting")) == 1 and not tab.is_visible("Show an earlier year")
+  })
+}
+
+// ## With service steps and contracts
+
+test "each sheet shows its own allowance, and the clerk's table marks those with no contract"
+    with scenarios, test_tabs {
+  play(() => {
+    (office, bo) = (office_with_steps(), joined("bo"))
+    office.employ(bo, started("2020-01-01", :weekdays([5, 1, 3])))
+    office.employ(joined("cy"), started("2020-01-01", :shifts(6)))
+    office.employ(joined("di"), started("2026-11-03", :weekdays([2])))
+    desk = office.clerk.open_tab("/team")
+    expect table_rows(desk)[1..5] == [
+      "ann | Full pay | 2 | 2 | 0 | None | No contract",
+      "bo | Full pay | 6 | 6 | 0 | None | Jan 1, 2020",
+      "cy | Full pay | 12 | 12 | 0 | None | Jan 1, 2020",
+      "di | Full pay | 1 | 1 | 0 | None | Nov 3, 2026",
+    ]
+
+    desk.click("ann")
+    expect desk.texts(css(".own-allowance h3"))
+      == ["Today: 2 days at full pay, then 2 at half pay", "No change is due"]
+    expect desk.has_text(css(".today"), "No contract is recorded")
+    for label in ["Sheets", "di"] { desk.click(label) }
+    expect desk.texts(css(".today li"))[1]
+      == "From the first day of service: 2 days at full pay, then 2 at half pay, for a five-day week."
+
+    office.admin.send(Server.allowance.schedule(on("2027-02-01"), Allowance { full: 3, half: 3 }))
+    expect bo.open_tab("/").texts(css(".own-allowance h3, .own-allowance li, .own-allowance p"))
+      == [
+        "Today: 6 days at full pay, then 6 at half pay",
+        "Started on Jan 1, 2020, which is 84 months' service.",
+        "From 24 months' service: 10 days at full pay, then 10 at half pay, for a five-day week.",
+        "3 days a week (Mon, Wed, Fri), so each is multiplied by 3, divided by 5 and rounded up, to 366 at most.",
+        "Next change: Feb 1, 2027",
+        "It becomes 2 days at full pay, then 2 at half pay. That's 4 days fewer at full pay, and 4 days fewer at half pay.",
+      ]
+  })
+}
+
+test "a sheet follows a step that's reached during an absence, and gives the next one"
+    with scenarios, test_tabs {
+  play(() => {
+    (office, bo) = (office_with_steps(), joined("bo"))
+    office.employ(office.ann, started("2026-06-10"))
+    office.employ(bo, started("2026-08-31"))
+    office.record(
+      office.ann,
+      "2026-12-07 2026-12-08 2026-12-09 2026-12-10 2026-12-11 2026-12-14 2026-12-15",
+    )
+
+    tab = office.ann.open_tab("/")
+    expect tab.texts(css(".year button")) == ["F", "F", "½", "F", "F", "F", "½"]
+    expect tab.texts(css(".pot strong")) == ["0 days", "3 days"]
+    expect tab.texts(css(".next-change > *")) == [
+      "Next change: Jun 10, 2028",
+      "It becomes 10 days at full pay, then 10 at half pay. That's 5 days more at full pay, and 5 days more at half pay.",
+    ]
+
+    tab.click("Day by day")
+    expect table_rows(tab)[3..5] == [
+      "Thu, Dec 10, 2026 | Full pay | 2 of 5 | 1 of 5 | Dec 10, 2027",
+      "Wed, Dec 9, 2026 | Half pay | 2 of 2 | 0 of 2 | Dec 9, 2027",
+    ]
+
+    bos_tab = bo.open_tab("/")
+    expect bos_tab.is_visible("Next change: Mar 1, 2027")
+    expect bos_tab.has_text(css(".next-change"), "5 days at full pay, then 5 at half pay")
+  })
+}
+
+test "a shorter week is a cut like any other, and the sheet keeps each version"
+    with scenarios, test_tabs {
+  play(() => {
+    office = office_with_steps()
+    office.employ(office.ann, started("2020-01-01"))
+    office.record(office.ann, "2026-12-07 2026-12-08 2026-12-09 2026-12-10 2026-12-11 2026-12-14")
+    office.employ(office.ann, with_week(started("2020-01-01"), "2027-01-01", :weekdays([1, 2])))
+    office.record(office.ann, "2027-01-04")
+    office.rename("pat", "Sam")
+
+    tab = office.ann.open_tab("/")
+    expect tab.texts(css(".year button")) == ["½", "F", "F", "F", "F", "F", "F"]
+    expect tab.is_visible("Today: 4 days at full pay, then 4 at half pay")
+    expect tab.texts(css(".pot strong")) == ["0 days", "3 days"]
+    expect tab.texts(css(".comebacks li span"))
+      == ["Dec 9 – Dec 14, 2027", "Full pay", "Jan 4, 2028", "Half pay"]
+    expect tab.texts(css(".comebacks li b")) == ["+4 days", "+1 day"]
+    expect tab.is_visible("2 used days won't come back, because of a cut in the allowance.")
+    expect tab.texts(css(".versions p, .versions small, .versions .badge")) == [
+      "Start date Jan 1, 2020: 5 days a week (Mon, Tue, Wed, Thu, Fri)",
+      "From Jan 1, 2027: 2 days a week (Mon, Tue)",
+      "Version 2 · Saved by pat on Jan 8, 2027",
+      "Current",
+      "Start date Jan 1, 2020: 5 days a week (Mon, Tue, Wed, Thu, Fri)",
+      "Version 1 · Saved by pat on Jan 8, 2027",
+      "Replaced",
+    ]
   })
 }

@@ -16,6 +16,7 @@ pub data Summary {
   half_left: Int,
   next_back: Date?,
   days_waiting: Int,
+  starts: Date?,  // This is none if they have no contract.
 }
 
 pub Summary is fields.Fields
@@ -37,5 +38,6 @@ fn summarize(sheet: Sheet) -> Summary {
       .first()
       .map(group => comes_back(group.used[0])),
     days_waiting: sheet.dates_with(:waiting).size,
+    starts: sheet.entitlement.contract?.starts,
   }
 }

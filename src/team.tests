@@ -14,9 +14,9 @@ test "a clerk sees where everyone stands, and takes back an accepted report"
     desk = office.clerk.open_tab("/")
     desk.click("Sheets")
     expect table_rows(desk) == [
-      "Admin | Full pay | 3 | 2 | 0 | None",
-      "ann | Half pay | 0 | 1 | 2 | Sep 1, 2027",
-      "pat | Full pay | 3 | 2 | 0 | None",
+      "Admin | Full pay | 3 | 2 | 0 | None | No contract",
+      "ann | Half pay | 0 | 1 | 2 | Sep 1, 2027 | No contract",
+      "pat | Full pay | 3 | 2 | 0 | None | No contract",
     ]
 
     desk.click("ann")
@@ -30,7 +30,7 @@ test "a clerk sees where everyone stands, and takes back an accepted report"
       desk.click(label)
     }
 
-    expect table_rows(desk)[1] == "ann | Half pay | 0 | 2 | 2 | Feb 1, 2028"
+    expect table_rows(desk)[1] == "ann | Half pay | 0 | 2 | 2 | Feb 1, 2028 | No contract"
   })
 }
 

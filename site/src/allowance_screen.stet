@@ -72,7 +72,7 @@ view History(policy: Policy, terms: Terms, may_set: Bool) {
     <ul class="list">
       <li>
         <div>
-          {allowance_text(policy.first)}
+          {allowance_text(policy.first.full, policy.first.half)}
           <ServiceSteps allowance={policy.first}/>
           <small>"From the beginning"</small>
         </div>
@@ -100,7 +100,7 @@ view AmendmentRow(amendment: Amendment, is_ahead: Bool, may_set: Bool) {
 
   <li>
     <div>
-      {allowance_text(amendment.allowance)}
+      {allowance_text(amendment.allowance.full, amendment.allowance.half)}
       <ServiceSteps allowance={amendment.allowance}/>
       <small>"From {@starts}"</small>
     </div>
@@ -121,6 +121,12 @@ view HowItWorks() {
   <section>
     <h2>"How a day is graded"</h2>
     <div class="columns">
+      <div>
+        <h3>"Service and working week"</h3>
+        <p class="muted">
+          "Each employee gets the latest step that they've reached, in proportion to their days a week, rounded up. With no contract, there are no steps and no scaling."
+        </p>
+      </div>
       <div>
         <h3>"Look back a year"</h3>
         <p class="muted">

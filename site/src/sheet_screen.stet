@@ -7,9 +7,11 @@ import ../../src/sheets
 import ./allowance_screen { NoAllowanceYet }
 import ./comebacks { Comebacks }
 import ./open_reports { OpenReports, OwnButtons }
+import ./own_allowance { OwnAllowance }
 import ./shell { Shell }
 import ./sick_days { SickDays }
 import ./standing { Standing }
+import ./versions { Versions }
 
 view MySheet() at "/" in Shell {
   live mine = await Server.sheets.mine()
@@ -31,8 +33,10 @@ view MySheet() at "/" in Shell {
     <OpenReports all={sheet.reports}>
       view buttons(report) { <OwnButtons report={report}/> }
     </OpenReports>
+    <OwnAllowance entitlement={sheet.entitlement} today={sheet.today}/>
     <Comebacks sheet={sheet}/>
     <SickDays sheet={sheet}/>
+    <Versions all={sheet.versions}/>
     <Readers all={@clerks}/>
   } else {
     <h1>"Welcome"</h1>

@@ -8,9 +8,11 @@ import ../../src/team
 import ./badges { PayBadge }
 import ./comebacks { Comebacks }
 import ./open_reports { OpenReports }
+import ./own_allowance { OwnAllowance }
 import ./shell { Shell }
 import ./sick_days { SickDays }
 import ./standing { Standing }
+import ./versions { Versions }
 import ./wording { day_count, last_step, pay_title, span }
 
 view Team() at "/team" in Shell {
@@ -25,6 +27,7 @@ view Team() at "/team" in Shell {
     column("half_left", "Half pay left"),
     column("days_waiting", "Days waiting"),
     column("next_back", "Next comes back"),
+    column("starts", "Start date"),
   ]
   live table = data_table.table(@summaries, summary => summary.id, @columns, default_sort: "name")
 
@@ -39,6 +42,11 @@ view Team() at "/team" in Shell {
           "{locale.date(date)}"
         } else {
           <span class="muted">"None"</span>
+        }
+        "starts" => if summary.starts is some(date) {
+          "{locale.date(date)}"
+        } else {
+          <span class="badge warning">"No contract"</span>
         }
         else => "{@table.cell_text(summary, field)}"
       }
@@ -66,8 +74,10 @@ view EmployeeSheet(id: Text) at "/team/{id}" in Shell {
       </a>
     }
   </OpenReports>
+  <OwnAllowance entitlement={@sheet.entitlement} today={@sheet.today}/>
   <Comebacks sheet={@sheet}/>
   <SickDays sheet={@sheet}/>
+  <Versions all={@sheet.versions}/>
   <AcceptedReports sheet={@sheet}/>
 }
 

@@ -2,18 +2,30 @@
 import locale
 import time { Date }
 import ../../share/balance { Balance }
+import ../../share/contract { Week }
 import ../../share/grading { Pay }
-import ../../share/policy { Allowance, Step }
+import ../../share/policy { Step }
 import ../../share/sheet { Report }
 
 pub fn day_count(count: Int) -> Text { count.with_noun("day", "days") }
 
-pub fn allowance_text(allowance: Allowance) -> Text {
-  "{day_count(allowance.full)} at full pay, then {allowance.half} at half pay"
+pub fn allowance_text(full: Int, half: Int) -> Text {
+  "{day_count(full)} at full pay, then {half} at half pay"
 }
 
+pub fn service_text(months: Int) -> Text { "{months.with_noun("month's", "months'")} service" }
+
 pub fn step_text(step: Step) -> Text {
-  "From {step.months.with_noun("month's", "months'")} service: {day_count(step.full)} at full pay, then {step.half} at half pay"
+  "From {service_text(step.months)}: {allowance_text(step.full, step.half)}"
+}
+
+pub fn week_text(week: Week) -> Text {
+  which = match week {
+    :weekdays(chosen) => chosen.sorted().map(day => locale.weekday_name(day, short: true)).join(", ")
+    :shifts(_) => "varied shifts"
+  }
+
+  "{day_count(week.days())} a week ({which})"
 }
 
 pub table pay_title(pay: Pay) -> Str {

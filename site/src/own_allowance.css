@@ -1,0 +1,2 @@
+h3 { margin: 0 0 .4rem }
+p, ol { margin: 0 }

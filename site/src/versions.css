@@ -1,0 +1,2 @@
+.term { margin: 0 }
+small { white-space: normal }
