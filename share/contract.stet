@@ -14,6 +14,8 @@ pub type DaysAWeek = Int where 1 <= it <= 7, "Enter a number of days from 1 to 7
 
 pub type Week = weekdays(Weekdays) | shifts(DaysAWeek)
 
+pub const monday_to_friday = Week.weekdays([1, 2, 3, 4, 5])
+
 pub fn Week.days(self) -> DaysAWeek {
   match self {
     :weekdays(chosen) => chosen.size

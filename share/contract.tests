@@ -1,8 +1,6 @@
 import ./absence { on }
 
-pub const monday_to_friday = Week.weekdays([1, 2, 3, 4, 5])
-
-pub fn started(date: Str, week: Week = monday_to_friday) -> Contract {
+pub fn started(date: Str, week: Week = :weekdays([1, 2, 3, 4, 5])) -> Contract {
   Contract { starts: on(date), week }
 }
 

@@ -5,10 +5,25 @@ import server/backend { Now, User }
 import server/private_rows { Private }
 import ../share/changes { Change }
 import ../share/contract { Contract }
+import ../share/sheet { Version }
 import ./access
+import ./account
 import ./sheets
 import ./state { State }
 import ./wording { long_date }
+
+// A contract can be recorded before the allowance is set, when nobody has a sheet yet.
+pub data History { name: Text, versions: List<Version>, has_sheet: Bool, may_change: Bool }
+
+export query history(user: User, db: State, employee_id: Text) -> History {
+  access.permit(user, :payroll)
+  History {
+    name: account.name_of(db, employee_id),
+    versions: sheets.versions_of(db, user, employee_id),
+    has_sheet: db.first_allowance is not none,
+    may_change: access.may_decide(user, employee_id),
+  }
+}
 
 // What saving a contract would change. Saving brings this back, and is refused if any of it is out
 // of date. `number` is the version that it would be, so another clerk's save always changes it.
@@ -44,7 +59,6 @@ export mutation save(user: User, edit db: State, now: Now, seen: Seen<Preview>) 
 fn preview_of(user: User, db: State, now: Moment, employee_id: Str, contract: Contract) -> Preview {
   number = (access.contract_to_change(db, user, employee_id).keys().max() else 0) + 1
 
-  // Until there's an allowance, nobody has a sheet or a report.
   if db.first_allowance is none { return Preview { employee_id, number, contract } }
   sheet = sheets.sheet_of(db, user, employee_id, now)
   if contract.first_too_early(sheet.reports.flat_map(report => copy report.dates)) is some(date) {

@@ -1,8 +1,9 @@
 import tasks
-import server/scenarios { kill, start }
+import test_tabs { BrowserTab, css }
+import server/scenarios { kill, start, wait }
 import ../share/absence { dates_of }
 import ../share/changes { summary }
-import ../share/contract { started }
+import ../share/contract { started, with_week }
 import ../share/policy { stepped }
 import ./account { joined, signed_in }
 import ./allowance
@@ -231,5 +232,131 @@ test "withdrawing an invitation removes its contract, and nobody else's" with sc
     office.admin.send(Server.people.withdraw(bo_id))
     expect office.clerk.send(Server.contracts.save(Seen.of(shown))) fails e and e.kind is :not_found
     expect own_sheet(joined("bo")).versions.is_empty() and own_sheet(office.ann).versions.size == 1
+  })
+}
+
+// ## Through the page
+
+fn preview_from(desk: BrowserTab, starts: Str) {
+  desk.type("Start date", starts)
+  desk.click("Preview")
+}
+
+test "a clerk sees every regrade and the net change, and saves the contract once"
+    with scenarios, test_tabs {
+  play(() => {
+    (office, ann_id) = office_with_paid_week()
+    desk = office.clerk.open_tab("/team/{ann_id}")
+    desk.click("Record a contract")
+    preview_from(desk, "2026-12-09")
+    expect desk.has_text(css(".proposal .alert"), "December 7, 2026 is on one of their reports")
+    expect not desk.is_visible("Save this contract")
+
+    desk.click("Back to editing")
+    preview_from(desk, "2026-06-10")
+    expect desk.texts(css(".changes span, .changes small")).chunks(4).map(row => row.join(" | "))
+      == [
+        "Thu, Dec 10, 2026 | Half pay | Full pay | Already with payroll",
+        "Fri, Dec 11, 2026 | No pay | Full pay | Already with payroll",
+      ]
+    expect desk.texts(css(".net-change b")) == ["+1.5"]
+
+    desk.set_network(each(:ok, :lost_reply(1)))
+    desk.click("Save this contract")
+    wait(45s)
+    expect desk.address() == "/team/{ann_id}" and desk.is_visible("Change the contract")
+    expect own_sheet(office.ann).versions.map(it => copy it.contract) == [started("2026-06-10")]
+  })
+}
+
+test "a clerk adds and removes later weeks, and is told what doesn't fit"
+    with scenarios, test_tabs {
+  play(() => {
+    office = office_with_steps()
+    office.employ(office.ann, started("2020-01-01", :weekdays([1])))
+    desk = office.clerk.open_tab("/team/{id_of(office.clerk, "ann")}/contract")
+    for label in ["Mon", "Preview"] { desk.click(label) }
+    expect desk.has_text(css("form"), "Choose at least one weekday")
+
+    desk.click("Sun")
+    for _ in 0..3 { desk.click("Add a later working week") }
+    desk.click("Remove later week 2")
+    desk.type(css("fieldset:nth-of-type(2) [type=date]"), "2027-01-01")
+    desk.type(css("fieldset:nth-of-type(2) select"), "shifts")
+    desk.type("Days a week", "6")
+    for (date, message) in [
+      ("2020-01-01", "has to begin after the start date"),
+      ("2027-01-01", "each from a different date"),
+      ("2101-01-01", "Enter a date from 1950 to 2100."),
+    ] {
+      desk.type(css("fieldset:nth-of-type(3) [type=date]"), date)
+      desk.click("Preview")
+      expect desk.has_text(css("form"), message)
+    }
+
+    desk.type(css("fieldset:nth-of-type(3) [type=date]"), "2026-01-01")
+    desk.click("Preview")
+    expect desk.texts(css(".proposal .term")) == [
+      "Start date Jan 1, 2020: 1 day a week (Sun)",
+      "From Jan 1, 2026: 5 days a week (Mon, Tue, Wed, Thu, Fri)",
+      "From Jan 1, 2027: 6 days a week (varied shifts)",
+    ]
+    expect desk.is_visible("No day's pay would change.")
+    desk.click("Save this contract")
+    expect desk.is_visible("Today: 12 days at full pay, then 12 at half pay")
+  })
+}
+
+test "Save is stopped once if the regrades change under the clerk's eyes"
+    with scenarios, test_tabs {
+  play(() => {
+    (office, ann_id) = office_with_paid_week()
+    desk = office.clerk.open_tab("/team/{ann_id}/contract")
+    preview_from(desk, "2026-06-10")
+    office.record(office.ann, "2026-12-14")
+    wait(5s)
+    desk.click("Save this contract")
+    expect desk.has_text(css("body"), "has changed since")
+      and own_sheet(office.ann).versions.is_empty()
+    expect desk.texts(css(".net-change b")) == ["+2.5"] and desk.count(css(".changes small")) == 2
+    desk.click("Save this contract")
+    expect own_sheet(office.ann).versions.size == 1
+  })
+}
+
+test "a version that's saved while a clerk is editing or previewing isn't replaced unseen"
+    with scenarios, test_tabs {
+  play(() => {
+    (office, (kim, _)) = (office_with_steps(), invited("kim", :clerk))
+    ann_id = id_of(kim, "ann")
+    office.employ(office.ann, started("2020-01-01"))
+    desk = office.clerk.open_tab("/team/{ann_id}/contract")
+    desk.type("Start date", "2019-01-01")
+    is_previewing = each(false, true)
+    if is_previewing { desk.click("Preview") }
+    save_contract(kim, ann_id, with_week(started("2020-01-01"), "2027-01-01", :shifts(2)))
+    wait(5s)
+    if not is_previewing { desk.click("Preview") }
+    expect desk.has_text(css(".proposal"), "has changed since you began")
+    expect not desk.is_visible("Save this contract")
+
+    for label in ["Back to editing", "Preview", "Save this contract"] { desk.click(label) }
+    expect own_sheet(office.ann).entitlement.contract
+      == with_week(started("2019-01-01"), "2027-01-01", :shifts(2))
+  })
+}
+
+test "a clerk reaches a contract from People, but has no form for their own"
+    with scenarios, test_tabs {
+  play(() => {
+    (clerk, _) = invited("pat", :clerk)
+    clerk.send(Server.people.invite("bo", "bo@example.com", :employee))
+    desk = clerk.open_tab("/people")
+    for label in ["Change bo@example.com", "Contract"] { desk.click(label) }
+    preview_from(desk, "2027-04-01")
+    for label in ["Save this contract", "Change pat@example.com", "Contract"] { desk.click(label) }
+    expect clerk.send(Server.contracts.history(id_of(clerk, "bo"))).versions.size == 1
+    expect desk.is_visible("Another clerk has to record your own contract.")
+    expect desk.count(css("main form")) == 0
   })
 }

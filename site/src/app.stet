@@ -5,6 +5,7 @@ import site
 import ./layout { Doorway, Layout }
 import ./account_screen
 import ./allowance_screen
+import ./contract_screen
 import ./pay_run_screens
 import ./people_screen
 import ./report_screens

@@ -32,11 +32,11 @@ view PayGroup(pay: Pay, changes: [Change]) {
 }
 
 // The other days whose pay would change.
-pub view Regrades(changes: [Change], with_payroll: [Date] = []) {
+pub view Regrades(changes: [Change], with_payroll: [Date] = [], if_none: Str = "No other day's pay would change.") {
   live regrades = changes.filter(change => change.is_regrade())
 
   if @regrades.is_empty() {
-    <p class="muted">"No other day's pay would change."</p>
+    <p class="muted">{if_none}</p>
   } else {
     <div class="regrades">
       <h3>"This would regrade {day_count(@regrades.size)} already accepted"</h3>

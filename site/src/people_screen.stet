@@ -1,6 +1,7 @@
 // The list of accounts, for clerks and admins.
 import editing { Draft }
 import icons { Icon }
+import router
 import extra/data_table { DataTable, FilterOption, column }
 import widgets/dialog
 import widgets/menus { Menu, MenuItem }
@@ -53,7 +54,7 @@ view PeopleScreen() at "/people" in Shell {
           if person.is_invited { <span class="badge">"Invited"</span> }
           if person.is_disabled { <span class="badge danger">"Disabled"</span> }
         }
-        "actions" => <PersonMenu person={person} roles_to_give={@roles_to_give}/>
+        "actions" => <PersonMenu person={person} roles_to_give={@roles_to_give} is_clerk={@me.duties.has(:payroll)}/>
         else => "{@table.cell_text(person, field)}"
       }
     }
@@ -63,7 +64,7 @@ view PeopleScreen() at "/people" in Shell {
   }
 }
 
-view PersonMenu(person: Person, roles_to_give: [Role]) {
+view PersonMenu(person: Person, roles_to_give: [Role], is_clerk: Bool) {
   var is_renaming = false
 
   action give(role: Role) {
@@ -81,6 +82,9 @@ view PersonMenu(person: Person, roles_to_give: [Role]) {
   <Menu class="ghost icon small" aria-label="Change {person.email}">
     view label() { <Icon name={icons.ellipsis}/> }
     <MenuItem on.click={@is_renaming = true}>"Rename"</MenuItem>
+    if is_clerk {
+      <MenuItem on.click={router.push("/team/{person.id}/contract")}>"Contract"</MenuItem>
+    }
     for role in roles_to_give if person.may_change and role != person.role {
       <MenuItem on.click={give(role)}>{giving(role)}</MenuItem>
     }

@@ -1,4 +1,5 @@
 // A clerk's table of everyone, and one employee's sheet.
+import icons { Icon }
 import locale
 import extra/data_table { DataTable, FilterOption, column }
 import ../../share/grading { Pay }
@@ -61,6 +62,10 @@ view EmployeeSheet(id: Text) at "/team/{id}" in Shell {
   <title>"An employee's sheet"</title>
   <header>
     <hgroup><h1>"{@sheet.name}'s sheet"</h1><p>{locale.date(@sheet.today, :full)}</p></hgroup>
+    <a class="button" href="/team/{id}/contract">
+      <Icon name={icons.file_pen_line}/>
+      if @sheet.versions.is_empty() { "Record a contract" } else { "Change the contract" }
+    </a>
   </header>
   <Standing sheet={@sheet}/>
   <OpenReports all={@sheet.reports}>

@@ -1,0 +1,1 @@
+.proposal { max-width: 38rem }
