@@ -14,7 +14,7 @@ pub type DaysAWeek = Int where 1 <= it <= 7, "Enter a number of days from 1 to 7
 
 pub type Week = weekdays(Weekdays) | shifts(DaysAWeek)
 
-pub const monday_to_friday = Week.weekdays([1, 2, 3, 4, 5])
+pub const monday_to_friday: Weekdays = [1, 2, 3, 4, 5]
 
 pub fn Week.days(self) -> DaysAWeek {
   match self {
@@ -52,6 +52,11 @@ pub fn Contract.week_on(self, date: Date) -> read Week {
 
   latest = @later.max_by(change => (change.starts <= date, change.starts)) else return @week
   if latest.starts <= date { latest.week } else { @week }
+}
+
+// Nothing is outside a week of varied shifts.
+pub fn Contract.is_outside_week(self, date: Date) -> Bool {
+  @week_on(date) is :weekdays(chosen) and not chosen.has(date.weekday())
 }
 
 // How many whole months they've served on this date.

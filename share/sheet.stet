@@ -106,6 +106,11 @@ pub fn Sheet.under(self, contract: Contract) -> Sheet {
   Sheet { ..self, entitlement: Entitlement { policy: @entitlement.policy, contract } }
 }
 
+// Those of these dates that aren't on the contract's weekdays. They're graded like any other.
+pub fn Sheet.outside_week(self, dates: [Date]) -> List<Date> {
+  dates.filter(date => @entitlement.contract?.is_outside_week(date) else false)
+}
+
 // Every change that has been in a pay run, oldest first.
 pub fn Sheet.sent(self) -> List<Change> { @payments.flat_map(payment => copy payment.changes) }
 

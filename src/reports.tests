@@ -1,10 +1,11 @@
 import tasks
-import test_tabs { css }
+import test_tabs { BrowserTab, css }
 import server/scenarios { TestClient, anonymous, kill, start, wait }
 import ../share/absence { dates_of, on }
+import ../share/contract { started, with_week }
 import ./account { joined, signed_in }
 import ./main { play }
-import ./office { Office, open_office, own_sheet, send_report }
+import ./office { Office, office_with_steps, open_office, own_sheet, send_report, table_rows }
 import ./review
 
 fn refusal(employee: TestClient, dates: Str) -> Text {
@@ -149,6 +150,90 @@ test "a stretch adds just the working days that aren't reported yet" with scenar
     tab.type("Last day off", "2026-11-04")
     for label in ["Mon", "Sat", "Add these days", "Send to payroll"] { tab.click(label) }
     expect own_sheet(ann).reports[1].dates == dates_of("2026-10-30 2026-10-31 2026-11-04")
+  })
+}
+
+fn add_stretch(tab: BrowserTab, first: Str, last: Str, ticks: [Str] = []) {
+  tab.click("Off for longer, or a while ago?")
+  tab.type("First day off", first)
+  tab.type("Last day off", last)
+  for label in ticks { tab.click(label) }
+  tab.click("Add these days")
+}
+
+test "a stretch follows each date's week, and a swapped day is marked but graded as usual"
+    with scenarios, test_tabs {
+  play(() => {
+    office = office_with_steps()
+    office.employ(office.ann, with_week(started("2020-01-01"), "2027-01-01", :weekdays([1, 2])))
+    tab = office.ann.open_tab("/report")
+    add_stretch(tab, "2026-12-30", "2027-01-08")
+    expect tab.texts(css(".own-days li"))
+      == ["Wed, Dec 30, 2026", "Thu, Dec 31, 2026", "Mon, Jan 4, 2027", "Tue, Jan 5, 2027"]
+    expect tab.count(css(".outside-week")) == 0
+    tab.click("Jan 6, 2027")
+    expect tab.texts(css(".outside-week li")) == ["Wed, Jan 6, 2027"]
+    tab.click("Send to payroll")
+
+    desk = office.clerk.open_tab("/review")
+    expect desk.texts(css("td .warning")) == ["Jan 6 outside their week"]
+    desk.click("ann")
+    expect desk.texts(css(".outside-week li")) == ["Wed, Jan 6, 2027"]
+    desk.click("Accept")
+    expect own_sheet(office.ann).days().map(day => day.pay) == [:full, :full, :full, :full, :half]
+  })
+}
+
+test "on varied shifts, a stretch picks Monday to Friday and no day is marked"
+    with scenarios, test_tabs {
+  play(() => {
+    office = office_with_steps()
+    office.employ(office.ann, started("2020-01-01", :shifts(2)))
+    tab = office.ann.open_tab("/report")
+    add_stretch(tab, "2027-01-01", "2027-01-04")
+    tab.click("Jan 3, 2027")
+    expect tab.count(css(".outside-week")) == 0
+    tab.click("Send to payroll")
+    expect table_rows(office.clerk.open_tab("/review"))
+      == ["ann | Jan 1 – Jan 4, 2027 | Jan 8, 2027 | 3 | Nothing"]
+  })
+}
+
+test "an employee's own ticks apply to the whole stretch, until they're put back"
+    with scenarios, test_tabs {
+  play(() => {
+    office = office_with_steps()
+    office.employ(
+      office.ann,
+      with_week(started("2020-01-01", :weekdays([3])), "2027-01-01", :weekdays([1])),
+    )
+    tab = office.ann.open_tab("/report")
+    add_stretch(tab, "2026-12-30", "2027-01-08", ["Thu"])
+    expect tab.texts(css(".outside-week li"))
+      == ["Thu, Dec 31, 2026", "Wed, Jan 6, 2027", "Thu, Jan 7, 2027"]
+    for label in ["Clear", "Go back to my usual days", "Add these days"] { tab.click(label) }
+    expect tab.texts(css(".own-days li")) == ["Wed, Dec 30, 2026", "Mon, Jan 4, 2027"]
+    expect tab.is_checked("Wed") and not tab.is_checked("Thu")
+  })
+}
+
+test "days before the start date can't be picked, but one that already was can be dropped"
+    with scenarios, test_tabs {
+  play(() => {
+    office = office_with_steps()
+    tab = office.ann.open_tab("/report")
+    tab.click("Dec 4, 2026")
+    office.employ(office.ann, started("2026-12-07"))
+    wait(5s)
+    tab.click("Send to payroll")
+    expect tab.has_text(css("body"), "December 4, 2026 is before your start date")
+    tab.click("Dec 4, 2026")
+    expect tab.is_disabled("Dec 4, 2026") and tab.is_enabled("Dec 7, 2026")
+    expect tab.is_visible("Your start date is Dec 7, 2026, so earlier days can't be reported.")
+
+    add_stretch(tab, "2026-11-29", "2026-12-08")
+    expect tab.is_visible("Nov 30, 2026 is before your start date.")
+      and tab.is_disabled("Send to payroll")
   })
 }
 

@@ -19,6 +19,7 @@ pub data Review {
   report: Report,
   changes: List<Change>,
   with_payroll: List<Date>,
+  outside_week: List<Date>,
   may_decide: Bool,
 }
 
@@ -46,6 +47,7 @@ fn Review.new(user: User, sheet: Sheet, report: Report) -> Review {
     report,
     changes: effect,
     with_payroll: sheet.with_payroll(effect),
+    outside_week: sheet.outside_week(report.dates),
     may_decide: access.may_decide(user, sheet.employee_id),
   }
 }

@@ -5,9 +5,11 @@ import locale
 import ../../share/contract { Contract, Week, max_later_weeks, monday_to_friday }
 import ./layout { Field }
 
+const usual = Week.weekdays(monday_to_friday)
+
 pub view ContractForm(current: Contract?, is_hidden: Bool, on.propose: Contract) {
   var draft =
-    Draft.of(current).preset((edit new) => if current is none { new.week.set(monday_to_friday) })
+    Draft.of(current).preset((edit new) => if current is none { new.week.set(usual) })
 
   // A contract is private, so what's typed isn't kept on a device that may be shared.
   <form
@@ -38,7 +40,7 @@ pub view ContractForm(current: Contract?, is_hidden: Bool, on.propose: Contract)
     <div class="row">
       <button class="primary">"Preview"</button>
       if @draft.later.size < max_later_weeks {
-        <button type="button" on.click={@draft.later.add().week.set(monday_to_friday)}>
+        <button type="button" on.click={@draft.later.add().week.set(usual)}>
           <Icon name={icons.plus}/>"Add a later working week"
         </button>
       }

@@ -3,12 +3,14 @@ import calls
 import icons { Icon }
 import locale
 import time { Date, YearMonth }
+import ../../share/contract { Contract, Weekdays, monday_to_friday }
 import ./layout { Field }
 
 // `taken` has the dates that are on the employee's other reports.
-pub view DayPicker(edit chosen: List<Date>, taken: [Date], earliest: Date, today: Date) {
+pub view DayPicker(edit chosen: List<Date>, taken: [Date], earliest: Date, today: Date, contract: Contract?) {
   var last_month = (@chosen.max() else today).year_month()
   live first_month = months_on(@last_month, -1)
+  live first_allowed = max(earliest, contract?.starts else earliest)
 
   fn toggle(date: Date) {
     if @chosen.has(date) { @chosen.retain(other => other != date) } else { @chosen.push(date) }
@@ -27,7 +29,7 @@ pub view DayPicker(edit chosen: List<Date>, taken: [Date], earliest: Date, today
       <button
         class="ghost icon earlier"
         aria-label="Earlier month"
-        disabled={@first_month <= earliest.year_month()}
+        disabled={@first_month <= @first_allowed.year_month()}
         on.click={@last_month = @first_month}
       >
         <Icon name={icons.chevron_left}/>
@@ -45,13 +47,16 @@ pub view DayPicker(edit chosen: List<Date>, taken: [Date], earliest: Date, today
           month={month}
           chosen={@chosen}
           taken={taken}
-          earliest={earliest}
+          earliest={@first_allowed}
           today={today}
           on.toggle={toggle(value)}
         />
       }
     </div>
-    <StretchForm taken={taken} earliest={earliest} today={today} on.add={add(value)}/>
+    if contract?.starts is some(starts) and starts > @first_month.first_day() {
+      <p class="muted">"Your start date is {locale.date(starts)}, so earlier days can't be reported."</p>
+    }
+    <StretchForm taken={taken} earliest={earliest} today={today} contract={contract} on.add={add(value)}/>
   </div>
 }
 
@@ -79,7 +84,7 @@ view Month(
         aria-label={locale.date(date)}
         aria-pressed={chosen.has(date) and not taken.has(date)}
         aria-current={if date == today { "date" }}
-        disabled={taken.has(date) or not (earliest <= date <= today)}
+        disabled={taken.has(date) or not (earliest <= date <= today or chosen.has(date))}
         on.click={on.toggle(date)}
       >
         "{date.day}"
@@ -88,8 +93,21 @@ view Month(
   </div>
 }
 
-view StretchForm(taken: [Date], earliest: Date, today: Date, on.add: List<Date>) {
-  var works = List.filled_by(7, index => index < 5)
+fn usual_weekdays(contract: Contract?, date: Date) -> Weekdays {
+  if contract is some(terms) and terms.week_on(date) is :weekdays(chosen) { chosen } else { monday_to_friday }
+}
+
+view StretchForm(taken: [Date], earliest: Date, today: Date, contract: Contract?, on.add: List<Date>) {
+  var ticked: List<Int>? = none  // This is none until the employee changes the ticks.
+  var first_typed = ""
+  live shown = weekdays_on(Date.parse(@first_typed) else today)
+
+  fn weekdays_on(date: Date) -> List<Int> { @ticked else usual_weekdays(contract, date).map(day => Int(day)) }
+
+  fn tick(weekday: Int, is_on: Bool) {
+    others = @shown.filter(other => other != weekday)
+    @ticked = if is_on { others + [weekday] } else { others }
+  }
 
   fn add(first: Date, last: Date) {
     if first < earliest {
@@ -104,9 +122,13 @@ view StretchForm(taken: [Date], earliest: Date, today: Date, on.add: List<Date>)
       fail calls.invalid("That's before the first day.", field: "last")
     }
 
-    dates = first.through(last).filter(date => @works[date.weekday() - 1] and not taken.has(date))
+    dates = first.through(last).filter(date => weekdays_on(date).has(date.weekday()) and not taken.has(date))
     if dates.is_empty() {
       fail calls.invalid("That stretch has no working days left to report.")
+    }
+
+    if contract?.first_too_early(dates) is some(date) {
+      fail calls.invalid("{locale.date(date)} is before your start date.", field: "first")
     }
 
     on.add(dates)
@@ -116,7 +138,7 @@ view StretchForm(taken: [Date], earliest: Date, today: Date, on.add: List<Date>)
     <summary>"Off for longer, or a while ago?"</summary>
     <form on.submit={add(form)} data-never-store="">
       <div class="ends">
-        <Field label="First day off" name="first" type="date" required/>
+        <Field label="First day off" name="first" type="date" required on.input={@first_typed = value}/>
         <Field label="Last day off" name="last" type="date" required/>
       </div>
       <fieldset>
@@ -124,11 +146,16 @@ view StretchForm(taken: [Date], earliest: Date, today: Date, on.add: List<Date>)
         <div class="row">
           for weekday in 1..=7 {
             <label>
-              <input type="checkbox" checked={edit @works[weekday - 1]}/>
+              <input type="checkbox" checked={@shown.has(weekday)} on.change={tick(weekday, checked)}/>
               {locale.weekday_name(weekday, short: true)}
             </label>
           }
         </div>
+        if contract is not none and @ticked is not none {
+          <div><button type="button" class="link" on.click={@ticked = none}>"Go back to my usual days"</button></div>
+        } else if contract?.later.is_empty() == false {
+          <small class="muted">"Each date follows your working week on that date, unless you change these."</small>
+        }
       </fieldset>
       <div><button>"Add these days"</button></div>
     </form>

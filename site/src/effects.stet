@@ -31,6 +31,20 @@ view PayGroup(pay: Pay, changes: [Change]) {
   }
 }
 
+// `whose` is "your" or "their".
+pub view OutsideWeek(dates: [Date], whose: Str) {
+  if not dates.is_empty() {
+    <div class="alert warning outside-week">
+      <div>
+        <strong>"{day_count(dates.size)} outside {whose} usual weekdays"</strong>
+        <ul>
+          for date in dates key date { <li>{with_weekday(date)}</li> }
+        </ul>
+      </div>
+    </div>
+  }
+}
+
 // The other days whose pay would change.
 pub view Regrades(changes: [Change], with_payroll: [Date] = [], if_none: Str = "No other day's pay would change.") {
   live regrades = changes.filter(change => change.is_regrade())

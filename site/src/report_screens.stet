@@ -9,7 +9,7 @@ import ../../src/reports
 import ../../src/sheets
 import ./allowance_screen { NoAllowanceYet }
 import ./day_picker { DayPicker }
-import ./effects { OwnDays, Regrades }
+import ./effects { OutsideWeek, OwnDays, Regrades }
 import ./shell { Shell }
 import ./wording { day_count, left_text, span }
 
@@ -86,6 +86,7 @@ view ReportEditor(others: Sheet, first_choice: [Date] = [], on.send: Dates) {
       taken={@taken}
       earliest={earliest_reportable(others.today, first_choice)}
       today={others.today}
+      contract={others.entitlement.contract}
     />
     <div class="stack">
       if @dates.is_empty() {
@@ -114,6 +115,7 @@ view Preview(others: Sheet, dates: [Date]) {
 
   <hgroup><h2>"If payroll accepts this"</h2><p>{span(dates)}</p></hgroup>
   <OwnDays changes={@changes}/>
+  <OutsideWeek dates={others.outside_week(dates)} whose="your"/>
   <Regrades changes={@changes}/>
   <p>"You'd have {left_text(others.balance_after(others.days_with(dates)))} left."</p>
   if @waiting > 0 {

@@ -12,7 +12,7 @@ import ../../share/absence { Reason }
 import ../../src/review { Review }
 import ../../src/sheets
 import ./badges { StatusBadge }
-import ./effects { NetChange, OwnDays, Regrades }
+import ./effects { NetChange, OutsideWeek, OwnDays, Regrades }
 import ./shell { Shell }
 import ./wording { day_count, last_step, span }
 import ./year_grid { YearGrid }
@@ -26,6 +26,7 @@ data QueueRow {
   days: Int,
   sent_at: Moment,
   regrades: Int,
+  outside_week: Text?,
 }
 
 QueueRow is fields.Fields
@@ -41,6 +42,11 @@ fn QueueRow.new(review: Review) -> QueueRow {
     days: report.dates.size,
     sent_at: report.sent_at,
     regrades: review.changes.count(change => change.is_regrade()),
+    outside_week: match review.outside_week {
+      [] => none
+      [date] => locale.date(date, :month_and_day)
+      else => day_count(review.outside_week.size)
+    },
   }
 }
 
@@ -70,7 +76,10 @@ view Queue() at "/review" in Shell {
     view cell(row, field) {
       match field {
         "name" => <a class="row-link" href="/review/{row.employee_id}/{row.number}">{row.name}</a>
-        "first_day" => "{row.span}"
+        "first_day" => {
+          "{row.span} "
+          if row.outside_week is some(days) { <span class="badge warning">"{days} outside their week"</span> }
+        }
         "sent_at" => "{locale.moment_date(row.sent_at)}"
         "regrades" => if row.regrades > 0 {
           <span class="badge primary">{day_count(row.regrades)}</span>
@@ -112,6 +121,7 @@ view ReviewScreen(employee_id: Text, number: Int) at "/review/{employee_id}/{num
         }
       </h2>
       <OwnDays changes={@shown.changes}/>
+      <OutsideWeek dates={@shown.outside_week} whose="their"/>
     </section>
     <section><h2>"Their other days"</h2><Regrades changes={@shown.changes} with_payroll={@shown.with_payroll}/></section>
   </div>
