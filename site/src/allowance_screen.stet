@@ -73,8 +73,8 @@ view History(policy: Policy, terms: Terms, may_set: Bool) {
       <li>
         <div>
           {allowance_text(policy.first.full, policy.first.half)}
-          <ServiceSteps allowance={policy.first}/>
           <small>"From the beginning"</small>
+          <ServiceSteps allowance={policy.first}/>
         </div>
         if may_set and terms.is_first_correctable {
           <button class="small" on.click={@is_correcting = true}>"Correct"</button>
@@ -101,8 +101,8 @@ view AmendmentRow(amendment: Amendment, is_ahead: Bool, may_set: Bool) {
   <li>
     <div>
       {allowance_text(amendment.allowance.full, amendment.allowance.half)}
-      <ServiceSteps allowance={amendment.allowance}/>
       <small>"From {@starts}"</small>
+      <ServiceSteps allowance={amendment.allowance}/>
     </div>
     if is_ahead { <span class="badge">"Scheduled"</span> }
     if is_ahead and may_set {
