@@ -331,3 +331,26 @@ test "a shorter week is a cut like any other, and the sheet keeps each version"
     ]
   })
 }
+
+test "on a phone, sick days are at least 24 pixels each way, and nothing scrolls sideways"
+    with scenarios, test_tabs {
+  set_time_limit(2m)
+  play(() => {
+    office = office_in_january()
+    office.record(office.ann, "2026-12-09")
+    _ = send_report(office.ann, "2026-12-01 2026-12-02")
+    for tab in [
+      office.ann.open_tab("/"),
+      office.clerk.open_tab("/review/{id_of(office.clerk, "ann")}/3"),
+    ] {
+      for width in [320, 390, 844] {
+        tab.resize(width, 800)
+        days = tab.bounding_boxes(css(".year .waiting, .year .sick"))
+        expect days.size == 5 and days.all(day => day.width >= 24.0 and day.height >= 24.0)
+        expect days[0].x == days[3].x and days[0].y < days[3].y  // December 1 and 8 are Tuesdays.
+        expect days[2].x < days[0].x                             // December 7 is a Monday.
+        expect not tab.overflows_horizontally(css("html"))
+      }
+    }
+  })
+}

@@ -17,11 +17,19 @@
 .legend span { display: flex; align-items: center; gap: .4rem }
 .legend .square { width: 1.25rem; height: 1.25rem }
 
+/* A row of 31 days would be too small to tap, even on a phone that's held sideways. */
+@media screen and (width < 60rem) {
+  .year { grid-template-columns: repeat(auto-fill, minmax(174px, 1fr)); gap: .75rem 10px; align-items: start }
+  .month { grid-template-columns: repeat(7, minmax(24px, 1fr)); gap: 1px }
+  .month.numbers { display: none }
+  .month > span { grid-column: 1 / -1; font-weight: 600 }
+  .month > span + .square { grid-column: var(--first-weekday) }
+  .month .square { height: max(24px, 1.9rem); align-content: center; gap: 1px }
+  .month .square::before { content: attr(data-day); font-size: .62rem; font-weight: 400 }
+}
+
 @media (width < 44rem) {
-  .explanation { min-height: 3lh }
-  .month { grid-template-columns: 3.3rem repeat(31, minmax(0, 1fr)); gap: 1px; font-size: .68rem }
-  .month small { display: flex; justify-content: center; white-space: nowrap }
-  .month small:not(:nth-of-type(5n), :first-of-type) { visibility: hidden }
-  .month .square { border-radius: 2px; font-size: .55rem }
+  /* The months run on for more than a screen, so this stays in view below the app's bar. */
+  .explanation { position: sticky; top: 3.25rem; z-index: 1; min-height: calc(3lh + 1rem); margin: 0; padding-block: .5rem; background: var(--background) }
   .legend { --gap: .6rem }
 }

@@ -1,5 +1,5 @@
 // The absence sheet itself, with a row for each month and a square for each day. Choosing a sick
-// day shades the year before it, and says why it got its pay.
+// day shades the year before it, and says why it got its pay. On a phone, each month is in weeks.
 import locale
 import time { Date, YearMonth }
 import ../../share/balance { balance_on, comes_back }
@@ -38,12 +38,12 @@ pub view YearGrid(sheet: Sheet) {
     }
   </p>
   <div class="year">
-    <div class="month" aria-hidden="true">
+    <div class="month numbers" aria-hidden="true">
       <span></span>
       for number in 1..=31 { <small>"{number}"</small> }
     </div>
     for i, month in @first_month.through(@this_month).reversed() key i {
-      <div class="month">
+      <div class="month" style.--first-weekday="{month.first_day().weekday()}">
         <span>"{locale.month_name(month.month, short: true)} {month.year}"</span>
         for date in month.first_day().through(month.last_day()) key date.day {
           <Square
@@ -75,6 +75,7 @@ view Square(date: Date, pay: Pay?, is_waiting: Bool, looking_from: Date, on.choo
     <button
       class="plain square sick pay-{graded.name}"
       class.counted={@is_counted}
+      data-day="{date.day}"
       aria-pressed={date == looking_from}
       aria-label="{locale.date(date)}: {pay_words(graded)}"
       data-tip="{locale.date(date, :full)}: {pay_words(graded)}"
@@ -83,9 +84,9 @@ view Square(date: Date, pay: Pay?, is_waiting: Bool, looking_from: Date, on.choo
       {mark(graded)}
     </button>
   } else if is_waiting {
-    <i class="square waiting" role="img" aria-label="{locale.date(date)}: waiting">"?"</i>
+    <i class="square waiting" data-day="{date.day}" role="img" aria-label="{locale.date(date)}: waiting">"?"</i>
   } else {
-    <i class="square" class.counted={@is_counted} class.weekend={date.weekday() > 5}></i>
+    <i class="square" data-day="{date.day}" class.counted={@is_counted} class.weekend={date.weekday() > 5}></i>
   }
 }
 
