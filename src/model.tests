@@ -6,9 +6,11 @@ import time { Date }
 import server/scenarios { TestClient, kill, start, wait }
 import ../share/absence { on }
 import ../share/changes { Change }
+import ../share/contract { Contract, LaterWeek, Week }
 import ../share/grading { Day, Pay }
-import ../share/policy { Allowance, Amendment }
+import ../share/policy { Allowance, Amendment, Step }
 import ./allowance
+import ./contracts
 import ./main { play }
 import ./office { Office, open_office, own_sheet }
 import ./pay_runs { RecordedRun }
@@ -28,6 +30,31 @@ fn calendar() -> List<Date> {
   on("2026-02-28").through(on("2026-03-03")) + on("2027-02-26").through(on("2027-03-03"))
 }
 
+// With these start dates, each step is reached on or near one of those days.
+table Start   | date: Str {
+  veteran     | "2020-01-01"
+  month_end   | "2025-08-31"
+  first_day   | "2026-02-28"
+  third_day   | "2026-03-02"
+  no_such_day | "2026-08-29"
+  newcomer    | "2027-03-02"
+}
+
+const first_allowance = Allowance {
+  full: 3,
+  half: 2,
+  steps: [Step { months: 12, full: 4, half: 0 }, Step { months: 6, full: 1, half: 3 }],
+}
+
+type Rota = two_weekdays | weekdays | one_shift | seven_shifts
+
+table week_of(rota: Rota) -> Week {
+  :two_weekdays => :weekdays([6, 1])
+  :weekdays     => :weekdays([1, 2, 3, 4, 5])
+  :one_shift    => :shifts(1)
+  :seven_shifts => :shifts(7)
+}
+
 type DateIndex = Int where 0 <= it < 10
 type Two = Int where 0 <= it <= 1
 type Few = Int where 0 <= it <= 3
@@ -40,7 +67,8 @@ type Action =
   | send_back(Two)
   | withdraw(Two)
   | pay_run(DateIndex)
-  | schedule(Few, full: Few, half: Few)
+  | employ(Two, Start, Rota, later: (DateIndex, Rota)?, also: (DateIndex, Rota)?)
+  | schedule(Few, full: Few, half: Few, stepped: Few?)
   | cancel
   | move_to(Zone)
   | rename(Account, Few)
@@ -51,7 +79,13 @@ type Actions = List<Action> where 8 <= it.size <= 24
 
 type Stage = waiting | accepted | returned
 data Filed { dates: List<Date>, stage: Stage, signer: Text? = none }
-data Employee { client: TestClient, filed: List<Filed> = [], paid: Map<Date, Pay> = Map() }
+
+data Employee {
+  client: TestClient,
+  filed: List<Filed> = [],
+  paid: Map<Date, Pay> = Map(),
+  versions: List<(Contract, Text)> = [],
+}
 
 data Record { run: RecordedRun, file: Text }
 
@@ -69,7 +103,7 @@ data Model {
 test "the server agrees with a plain model, whatever happens" (actions: Actions) with scenarios {
   set_time_limit(2m)
   play(() => {
-    office = open_office()
+    office = open_office(first_allowance)
     employees = [office.ann, office.admin].map(client => Employee { client })
     var model = Model { office, employees, latest_begun: on("2027-03-01") }
     for action in actions {
@@ -93,7 +127,25 @@ fn Model.perform(edit self, action: Action) {
     :send_back(who) => @decide(who, :returned)
     :withdraw(who) => @withdraw(who)
     :pay_run(through) => @pay_run(calendar()[through])
-    :schedule(later, full, half) => @schedule(calendar()[6 + later], Allowance { full, half })
+    :employ(who, starts, rota, later, also) => {
+      var contract = Contract { starts: on(starts.date), week: week_of(rota) }
+      for (at, next) in [later, also].filter_map(it => it) {
+        if calendar()[at] > contract.starts
+            and contract.later.all(it => it.starts != calendar()[at]) {
+          contract.later.push(LaterWeek { starts: calendar()[at], week: week_of(next) })
+        }
+      }
+
+      @employ(who, contract)
+    }
+    :schedule(later, full, half, stepped) => {
+      var allowed = Allowance { full, half }
+      if stepped is some(days) {
+        allowed.steps.push(Step { months: 18, full: days, half: full })
+      }
+
+      @schedule(calendar()[6 + later], allowed)
+    }
     :cancel => @cancel()
     :move_to(zone) => {
       @office.admin.send(Server.allowance.set_time_zone(zone.title))
@@ -115,15 +167,41 @@ fn Model.today(self) -> Date { time.date(Clock.now() + 1h * @zone.hours_ahead) }
 
 fn Model.clerk_name(self) -> Text { @names[Int(Account.pat)] }
 
-fn Model.allowance_on(self, date: Date) -> Allowance {
+fn Model.contract(self, who: Int) -> Contract? {
+  @employees[who].versions.last().map(it => copy it.0)
+}
+
+fn week_in(contract: Contract, date: Date) -> Week {
+  begun = contract.later.filter(later => later.starts <= date).sorted_by(later => later.starts)
+  begun.last()?.week else contract.week
+}
+
+fn reached_on(starts: Date, months: Int) -> Date {
+  date = starts.plus_months(months) else panic("in range")
+  if date.day == starts.day { date } else { date.plus_days(1) else panic("in range") }
+}
+
+fn Model.allowance_on(self, who: Int, date: Date) -> (Int, Int) {
   started = @amendments.filter(amendment => amendment.starts <= date)
-  started.max_by(amendment => amendment.starts)?.allowance else Allowance { full: 3, half: 2 }
+  in_force = started.max_by(amendment => amendment.starts)?.allowance else first_allowance
+  var full: Int = in_force.full, half: Int = in_force.half
+  contract = @contract(who) else return (full, half)
+  for step in in_force.steps.sorted_by(it => it.months) {
+    if reached_on(contract.starts, step.months) <= date { (full, half) = (step.full, step.half) }
+  }
+
+  days: Int = match week_in(contract, date) {
+    :weekdays(chosen) => chosen.size
+    :shifts(count) => count
+  }
+
+  ((full * days).ceil_div(5), (half * days).ceil_div(5))
 }
 
 // The full-pay and half-pay days that are left on `date`, after these earlier ones.
-fn Model.left_on(self, earlier: Map<Date, Pay>, date: Date) -> (Int, Int) {
-  allowed = @allowance_on(date)
-  var left: List<Int> = [allowed.full, allowed.half, 0]
+fn Model.left_on(self, who: Int, earlier: Map<Date, Pay>, date: Date) -> (Int, Int) {
+  (full, half) = @allowance_on(who, date)
+  var left: List<Int> = [full, half, 0]
   for used, pay in earlier {
     if time.days_between(used, date) < 365 { left[Int(pay)] -= 1 }
   }
@@ -135,7 +213,7 @@ fn Model.owed(self, who: Int) -> Map<Date, Pay> {
   var owed = Map<Date, Pay>()
   for date in calendar() {
     if @employees[who].filed.any(filed => filed.stage is :accepted and filed.dates.has(date)) {
-      (full, half) = @left_on(owed, date)
+      (full, half) = @left_on(who, owed, date)
       owed[date] = if full > 0 { :full } else if half > 0 { :half } else { :unpaid }
     }
   }
@@ -155,7 +233,9 @@ fn status_if(is_valid: Bool) -> Int {
 
 fn Model.report(edit self, who: Int, dates: [Date]) {
   is_valid = dates.all(date => {
-    date <= @today() and not @employees[who].filed.any(filed => filed.dates.has(date))
+    date <= @today()
+      and date >= (@contract(who)?.starts else date)
+      and not @employees[who].filed.any(filed => filed.dates.has(date))
   })
 
   expect @employees[who].client.post_call(Server.reports.send(dates)).status()
@@ -181,8 +261,39 @@ fn Model.decide(edit self, who: Int, stage: Stage) {
   was_accepted = @employees[who].filed[at].stage is :accepted
   @employees[who].filed[at].stage = if was_accepted { :returned } else { :accepted }
   expect seen.value.changes == differences(before, @owed(who))
+  expect seen.value.with_payroll == @paid_regrades(who, before)
+  expect seen.value.outside_week == @employees[who].filed[at].dates.filter(date => {
+    @contract(who) is some(contract)
+      and week_in(contract, date) is :weekdays(days)
+      and not days.has(date.weekday())
+  })
+
   @employees[who].filed[at].stage = stage
   @employees[who].filed[at].signer = @clerk_name()
+}
+
+// The days that payroll has, and that are now owed something other than they were.
+fn Model.paid_regrades(self, who: Int, before: Map<Date, Pay>) -> List<Date> {
+  @owed(who)
+    .map((date, pay) => Day { date, pay })
+    .filter(
+      day => @employees[who].paid.has(day.date) and (before.get(day.date) else day.pay) != day.pay
+    )
+    .map(day => day.date)
+}
+
+fn Model.employ(edit self, who: Int, contract: Contract) {
+  previewing = Server.contracts.preview(own_sheet(@employees[who].client).employee_id, contract)
+  if @employees[who].filed.any(filed => filed.dates.any(date => date < contract.starts)) {
+    expect @office.clerk.post_call(previewing).status() == 400
+    return
+  }
+
+  (before, shown) = (@owed(who), @office.clerk.send(previewing))
+  @office.clerk.send(Server.contracts.save(Seen.of(shown)))
+  @employees[who].versions.push((contract, @clerk_name()))
+  expect shown.changes == differences(before, @owed(who))
+  expect shown.with_payroll == @paid_regrades(who, before)
 }
 
 fn Model.withdraw(edit self, who: Int) {
@@ -260,5 +371,13 @@ fn Model.compare_sheet(self, who: Int) {
 
   next_day = max(@today(), owed.keys().max()?.plus_days(1) else @today())
   row = @office.clerk.send(Server.team.summaries()).first_where(it => it.id == sheet.employee_id)
-  expect row.map(it => (it.full_left, it.half_left)) == @left_on(owed, next_day)
+  expect row.map(it => (it.full_left, it.half_left)) == @left_on(who, owed, next_day)
+  expect row?.starts == @contract(who)?.starts
+  expect sheet.versions.map(it => (copy it.contract, copy it.signed.clerk))
+    == @employees[who].versions
+
+  // The last step of all is reached within two years.
+  now = @allowance_on(who, @today())
+  expect sheet.entitlement.next_change(@today())
+    == @today().through(on("2028-09-03")).first_where(date => @allowance_on(who, date) != now)
 }
