@@ -88,7 +88,10 @@ def flood_queue(clerk, employee, dates):
     clerk.call("review/accept", seen=clerk.call("review/queue")[0])
     for date in dates[:365]:
         employee.call("reports/send", dates=[date])
+    check_flooded_queue(clerk)
 
+
+def check_flooded_queue(clerk):
     assert len(timed(clerk, "review/queue")) == 365
     fastest = min(timeit.repeat(lambda: clerk.call("review/queue"), number=1, repeat=5))
     assert fastest < 0.75, f"the queue took {fastest:.2f} s"
@@ -101,9 +104,36 @@ def undo_a_return(clerk, employee_id):
     assert clerk.call("pay_runs/next")["lines"] == []
 
 
+def longest_contract(today, week):
+    """Its later weeks are spread over the last three years."""
+    later = [{"starts": date, "week": week} for date in past_days(today, 50 * 21)[::21]]
+    return {"starts": "1950-01-01", "week": week, "later": later}
+
+
+def regrade_everyone(clerk, today):
+    """Seven days a week at the last step gives 366 full-pay days, so every day is at full pay."""
+    others = [person for person in clerk.call("people/list") if person["role"] != "clerk"]
+    for week in [{"shifts": 1}, {"weekdays": [1, 2, 3, 4, 5, 6, 7]}]:
+        contract = longest_contract(today, week)
+        previews = [clerk.call("contracts/preview", employee_id=it["id"], contract=contract) for it in others]
+        largest, *rest = sorted(previews, key=lambda preview: -len(preview["with_payroll"]))
+        timed(clerk, "contracts/preview", employee_id=largest["employee_id"], contract=contract)
+        timed(clerk, "contracts/save", seen=largest)
+        for preview in rest:
+            clerk.call("contracts/save", seen=preview)
+    assert len(largest["changes"]) == len(largest["with_payroll"]) > 800
+
+    assert sum("starts" not in row for row in timed(clerk, "team/summaries")) == 1
+    run = timed(clerk, "pay_runs/next")
+    assert {change["to"] for line in run["lines"] for change in line["changes"]} == {"full"}
+    timed(clerk, "pay_runs/record", seen=run["stamp"])
+    check_flooded_queue(clerk)
+
+
 def play():
     admin = signed_in("admin@example.com")
-    admin.call("allowance/set_first", allowance={"full": 20, "half": 20})
+    steps = [{"months": 60 * n, "full": 20 if n < 10 else 366, "half": 20} for n in range(1, 11)]
+    admin.call("allowance/set_first", allowance={"full": 20, "half": 20, "steps": steps})
     today = datetime.date.fromisoformat(admin.call("allowance/terms")["today"])
     clerk, flooder, *employees = hire(admin, ["clerk", "employee"] + ["employee"] * EMPLOYEES)
 
@@ -129,6 +159,7 @@ def play():
     assert len(timed(flooder, "clerks/mine")["present"]) == 1
 
     flood_queue(clerk, flooder, past_days(today, 3 * 365))
+    regrade_everyone(clerk, today)
 
 
 settings = {**os.environ, "ADMIN_EMAIL": "admin@example.com", "ADMIN_PASSWORD": PASSWORD, "SMTP": "log"}
