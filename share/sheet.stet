@@ -117,9 +117,10 @@ pub fn Sheet.sent(self) -> List<Change> { @payments.flat_map(payment => copy pay
 // The regraded days that payroll already has, even if that's at no pay.
 pub fn Sheet.with_payroll(self, effect: [Change]) -> List<Date> {
   claim every date: Date {
-    result.has(date) == (payroll.last_sent(@sent(), date) is not none and any change in effect {
-      change.date == date and change.from is not none and change.to is not none
-    })
+    result.has(date)
+      == (payroll.last_sent(@sent(), date) is not none and any change in effect {
+        change.date == date and change.from is not none and change.to is not none
+      })
   }
 
   paid = grading.pay_by_date(payroll.as_paid(@sent()))

@@ -16,7 +16,9 @@ view ContractScreen(id: Text) at "/team/{id}/contract" in Shell {
   <header>
     <hgroup>
       <h1>"{@history.name}'s contract"</h1>
-      <p>"If their days change, add a later week. Changing an earlier one can regrade past days."</p>
+      <p>
+        "If their days change, add a later week. Changing an earlier one can regrade past days."
+      </p>
     </hgroup>
     if @history.has_sheet { <a class="button" href="/team/{id}">"Open their sheet"</a> }
   </header>
@@ -48,7 +50,14 @@ view Editor(id: Str, history: History) {
     on.propose={@proposed = value}
   />
   if @proposed is some(contract) {
-    <Proposal id={id} contract={contract} begun_from={@begun_from} latest={history.versions.size} on.back={edit_again()} on.saved={finish()}/>
+    <Proposal
+      id={id}
+      contract={contract}
+      begun_from={@begun_from}
+      latest={history.versions.size}
+      on.back={edit_again()}
+      on.saved={finish()}
+    />
   }
 }
 
@@ -81,7 +90,11 @@ view Decision(shown: Preview, on.saved) {
     await on.saved()
   }
 
-  <Regrades changes={shown.changes} with_payroll={shown.with_payroll} if_none="No day's pay would change."/>
+  <Regrades
+    changes={shown.changes}
+    with_payroll={shown.with_payroll}
+    if_none="No day's pay would change."
+  />
   <NetChange changes={shown.changes}/>
   if not shown.with_payroll.is_empty() {
     <p class="muted">"The next pay run will correct the days that payroll already has."</p>

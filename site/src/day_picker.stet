@@ -7,7 +7,13 @@ import ../../share/contract { Contract, Weekdays, monday_to_friday }
 import ./layout { Field }
 
 // `taken` has the dates that are on the employee's other reports.
-pub view DayPicker(edit chosen: List<Date>, taken: [Date], earliest: Date, today: Date, contract: Contract?) {
+pub view DayPicker(
+  edit chosen: List<Date>,
+  taken: [Date],
+  earliest: Date,
+  today: Date,
+  contract: Contract?,
+) {
   var last_month = (@chosen.max() else today).year_month()
   live first_month = months_on(@last_month, -1)
   live first_allowed = max(earliest, contract?.starts else earliest)
@@ -54,9 +60,17 @@ pub view DayPicker(edit chosen: List<Date>, taken: [Date], earliest: Date, today
       }
     </div>
     if contract?.starts is some(starts) and starts > @first_month.first_day() {
-      <p class="muted">"Your start date is {locale.date(starts)}, so earlier days can't be reported."</p>
+      <p class="muted">
+        "Your start date is {locale.date(starts)}, so earlier days can't be reported."
+      </p>
     }
-    <StretchForm taken={taken} earliest={earliest} today={today} contract={contract} on.add={add(value)}/>
+    <StretchForm
+      taken={taken}
+      earliest={earliest}
+      today={today}
+      contract={contract}
+      on.add={add(value)}
+    />
   </div>
 }
 
@@ -94,15 +108,27 @@ view Month(
 }
 
 fn usual_weekdays(contract: Contract?, date: Date) -> Weekdays {
-  if contract is some(terms) and terms.week_on(date) is :weekdays(chosen) { chosen } else { monday_to_friday }
+  if contract is some(terms) and terms.week_on(date) is :weekdays(chosen) {
+    chosen
+  } else {
+    monday_to_friday
+  }
 }
 
-view StretchForm(taken: [Date], earliest: Date, today: Date, contract: Contract?, on.add: List<Date>) {
+view StretchForm(
+  taken: [Date],
+  earliest: Date,
+  today: Date,
+  contract: Contract?,
+  on.add: List<Date>,
+) {
   var ticked: List<Int>? = none  // This is none until the employee changes the ticks.
   var first_typed = ""
   live shown = weekdays_on(Date.parse(@first_typed) else today)
 
-  fn weekdays_on(date: Date) -> List<Int> { @ticked else usual_weekdays(contract, date).map(day => Int(day)) }
+  fn weekdays_on(date: Date) -> List<Int> {
+    @ticked else usual_weekdays(contract, date).map(day => Int(day))
+  }
 
   fn tick(weekday: Int, is_on: Bool) {
     others = @shown.filter(other => other != weekday)
@@ -122,7 +148,8 @@ view StretchForm(taken: [Date], earliest: Date, today: Date, contract: Contract?
       fail calls.invalid("That's before the first day.", field: "last")
     }
 
-    dates = first.through(last).filter(date => weekdays_on(date).has(date.weekday()) and not taken.has(date))
+    dates = first.through(last)
+      .filter(date => weekdays_on(date).has(date.weekday()) and not taken.has(date))
     if dates.is_empty() {
       fail calls.invalid("That stretch has no working days left to report.")
     }
@@ -138,7 +165,13 @@ view StretchForm(taken: [Date], earliest: Date, today: Date, contract: Contract?
     <summary>"Off for longer, or a while ago?"</summary>
     <form on.submit={add(form)} data-never-store="">
       <div class="ends">
-        <Field label="First day off" name="first" type="date" required on.input={@first_typed = value}/>
+        <Field
+          label="First day off"
+          name="first"
+          type="date"
+          required
+          on.input={@first_typed = value}
+        />
         <Field label="Last day off" name="last" type="date" required/>
       </div>
       <fieldset>
@@ -146,15 +179,25 @@ view StretchForm(taken: [Date], earliest: Date, today: Date, contract: Contract?
         <div class="row">
           for weekday in 1..=7 {
             <label>
-              <input type="checkbox" checked={@shown.has(weekday)} on.change={tick(weekday, checked)}/>
+              <input
+                type="checkbox"
+                checked={@shown.has(weekday)}
+                on.change={tick(weekday, checked)}
+              />
               {locale.weekday_name(weekday, short: true)}
             </label>
           }
         </div>
         if contract is not none and @ticked is not none {
-          <div><button type="button" class="link" on.click={@ticked = none}>"Go back to my usual days"</button></div>
+          <div>
+            <button type="button" class="link" on.click={@ticked = none}>
+              "Go back to my usual days"
+            </button>
+          </div>
         } else if contract?.later.is_empty() == false {
-          <small class="muted">"Each date follows your working week on that date, unless you change these."</small>
+          <small class="muted">
+            "Each date follows your working week on that date, unless you change these."
+          </small>
         }
       </fieldset>
       <div><button>"Add these days"</button></div>

@@ -46,7 +46,11 @@ pub view OutsideWeek(dates: [Date], whose: Str) {
 }
 
 // The other days whose pay would change.
-pub view Regrades(changes: [Change], with_payroll: [Date] = [], if_none: Str = "No other day's pay would change.") {
+pub view Regrades(
+  changes: [Change],
+  with_payroll: [Date] = [],
+  if_none: Str = "No other day's pay would change.",
+) {
   live regrades = changes.filter(change => change.is_regrade())
 
   if @regrades.is_empty() {

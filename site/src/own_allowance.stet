@@ -15,7 +15,11 @@ pub view OwnAllowance(entitlement: Entitlement, today: Date) {
       <div class="wide today">
         <h3>"Today: {allowance_text(@now.full, @now.half)}"</h3>
         if entitlement.contract is some(contract) {
-          <Working allowance={entitlement.policy.allowance_on(today)} contract={contract} today={today}/>
+          <Working
+            allowance={entitlement.policy.allowance_on(today)}
+            contract={contract}
+            today={today}
+          />
         } else {
           <p class="muted">
             "No contract is recorded, so this is the allowance for a five-day week, without any steps for service."

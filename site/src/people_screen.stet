@@ -54,7 +54,11 @@ view PeopleScreen() at "/people" in Shell {
           if person.is_invited { <span class="badge">"Invited"</span> }
           if person.is_disabled { <span class="badge danger">"Disabled"</span> }
         }
-        "actions" => <PersonMenu person={person} roles_to_give={@roles_to_give} is_clerk={@me.duties.has(:payroll)}/>
+        "actions" => <PersonMenu
+          person={person}
+          roles_to_give={@roles_to_give}
+          is_clerk={@me.duties.has(:payroll)}
+        />
         else => "{@table.cell_text(person, field)}"
       }
     }

@@ -78,7 +78,9 @@ view Queue() at "/review" in Shell {
         "name" => <a class="row-link" href="/review/{row.employee_id}/{row.number}">{row.name}</a>
         "first_day" => {
           "{row.span} "
-          if row.outside_week is some(days) { <span class="badge warning">"{days} outside their week"</span> }
+          if row.outside_week is some(days) {
+            <span class="badge warning">"{days} outside their week"</span>
+          }
         }
         "sent_at" => "{locale.moment_date(row.sent_at)}"
         "regrades" => if row.regrades > 0 {
@@ -123,7 +125,10 @@ view ReviewScreen(employee_id: Text, number: Int) at "/review/{employee_id}/{num
       <OwnDays changes={@shown.changes}/>
       <OutsideWeek dates={@shown.outside_week} whose="their"/>
     </section>
-    <section><h2>"Their other days"</h2><Regrades changes={@shown.changes} with_payroll={@shown.with_payroll}/></section>
+    <section>
+      <h2>"Their other days"</h2>
+      <Regrades changes={@shown.changes} with_payroll={@shown.with_payroll}/>
+    </section>
   </div>
   <NetChange changes={@shown.changes}/>
   if @shown.may_decide {

@@ -30,7 +30,9 @@ pub view Versions(all: [Version]) {
 }
 
 pub view Terms(contract: Contract) {
-  <p class="term"><b>"Start date {locale.date(contract.starts)}"</b>": {week_text(contract.week)}"</p>
+  <p class="term">
+    <b>"Start date {locale.date(contract.starts)}"</b>": {week_text(contract.week)}"
+  </p>
   for change in contract.later.sorted_by(it => it.starts) key change.starts {
     <p class="term">"From {locale.date(change.starts)}: {week_text(change.week)}"</p>
   }

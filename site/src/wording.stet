@@ -21,7 +21,8 @@ pub fn step_text(step: Step) -> Text {
 
 pub fn week_text(week: Week) -> Text {
   which = match week {
-    :weekdays(chosen) => chosen.sorted().map(day => locale.weekday_name(day, short: true)).join(", ")
+    :weekdays(chosen) =>
+      chosen.sorted().map(day => locale.weekday_name(day, short: true)).join(", ")
     :shifts(_) => "varied shifts"
   }
 

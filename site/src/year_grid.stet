@@ -84,9 +84,21 @@ view Square(date: Date, pay: Pay?, is_waiting: Bool, looking_from: Date, on.choo
       {mark(graded)}
     </button>
   } else if is_waiting {
-    <i class="square waiting" data-day="{date.day}" role="img" aria-label="{locale.date(date)}: waiting">"?"</i>
+    <i
+      class="square waiting"
+      data-day="{date.day}"
+      role="img"
+      aria-label="{locale.date(date)}: waiting"
+    >
+      "?"
+    </i>
   } else {
-    <i class="square" data-day="{date.day}" class.counted={@is_counted} class.weekend={date.weekday() > 5}></i>
+    <i
+      class="square"
+      data-day="{date.day}"
+      class.counted={@is_counted}
+      class.weekend={date.weekday() > 5}
+    ></i>
   }
 }
 
