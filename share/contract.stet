@@ -61,13 +61,24 @@ pub fn Contract.is_outside_week(self, date: Date) -> Bool {
 
 // How many whole months they've served on this date.
 pub fn Contract.service_on(self, date: Date) -> Int {
+  claim if date <= @starts { result == 0 }
+  claim every months: ServiceMonths { (result >= months) == (date >= @reaches(months)) }
+
   months = (date.year - @starts.year) * 12 + date.month - @starts.month
   max(0, if date.day < @starts.day { months - 1 } else { months })
 }
 
 // The date on which they've served this many months.
 pub fn Contract.reaches(self, months: ServiceMonths) -> Date {
-  (year, month) = (@starts.year + (@starts.month - 1 + months) / 12, (@starts.month - 1 + months) % 12 + 1)
+  claim @starts.plus_months(months) is some(same)
+    and if same.day == @starts.day {
+      result == same
+    } else {
+      result.day == 1 and result.year == same.year and result.month == same.month + 1
+    }
+
+  (year, month) =
+    (@starts.year + (@starts.month - 1 + months) / 12, (@starts.month - 1 + months) % 12 + 1)
 
   // December has every day, so the next month is in the same year.
   Date.of(year, month, @starts.day) else Date { year, month: month + 1, day: 1 }
@@ -76,7 +87,9 @@ pub fn Contract.reaches(self, months: ServiceMonths) -> Date {
 // The earliest of these dates that's before the start date, if any is.
 pub fn Contract.first_too_early(self, dates: [Date]) -> Date? {
   claim (result is none) == (every date in dates { date >= @starts })
-  claim if result is some(first) { dates.has(first) and every date in dates { first <= date } }
+  claim if result is some(first) {
+    dates.has(first) and every date in dates { first <= date }
+  }
 
   first = try dates.min()
   if first < @starts { first } else { none }

@@ -103,6 +103,9 @@ pub fn Sheet.if_under(self, contract: Contract) -> List<Change> {
 }
 
 pub fn Sheet.under(self, contract: Contract) -> Sheet {
+  claim result.entitlement.contract == contract and result.entitlement.policy == @entitlement.policy
+  claim result.reports == @reports
+
   Sheet { ..self, entitlement: Entitlement { policy: @entitlement.policy, contract } }
 }
 

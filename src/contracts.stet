@@ -46,6 +46,23 @@ export query preview(
 }
 
 export mutation save(user: User, edit db: State, now: Now, seen: Seen<Preview>) {
+  // What the clerk was shown is the preview as it is now, and its contract becomes the one that
+  // counts.
+  spec shown = seen.value
+  claim if succeeds {
+    preview_of(user, old db, now, shown.employee_id, shown.contract) == shown
+  }
+
+  claim if succeeds {
+    sheets.is_latest(shown.contract, db, user, shown.employee_id)
+  }
+
+  claim if succeeds {
+    db.contracts.differs_only_at(old db.contracts, (shown.employee_id, shown.number))
+  }
+
+  claim identical(db, State { ..old db, contracts: db.contracts })
+
   Preview { employee_id, number, contract, .. } = seen.value
   seen.check_unchanged(
     preview_of(user, db, now, employee_id, contract),
@@ -57,6 +74,22 @@ export mutation save(user: User, edit db: State, now: Now, seen: Seen<Preview>) 
 }
 
 fn preview_of(user: User, db: State, now: Moment, employee_id: Str, contract: Contract) -> Preview {
+  claim if succeeds {
+    result.employee_id == employee_id and result.contract == contract
+  }
+
+  claim if succeeds {
+    every saved: Int {
+      saved < result.number or db.contracts.row((employee_id, saved)) is none
+    }
+  }
+
+  claim if succeeds and db.first_allowance is not none {
+    sheets.sheet_of(db, user, employee_id, now) returns own
+      and result.changes == own.if_under(contract)
+      and result.with_payroll == own.with_payroll(result.changes)
+  }
+
   number = (access.contract_to_change(db, user, employee_id).keys().max() else 0) + 1
 
   if db.first_allowance is none { return Preview { employee_id, number, contract } }

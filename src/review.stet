@@ -35,6 +35,8 @@ fn Review.new(user: User, sheet: Sheet, report: Report) -> Review {
     if is_outcome { are_between(result.changes, sheet.days(), after) }
   }
 
+  claim result.with_payroll == sheet.with_payroll(result.changes)
+
   effect = if report.status is :accepted {
     sheet.if_removed(report.dates)
   } else {

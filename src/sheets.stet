@@ -1,5 +1,6 @@
 // Puts an employee's sheet together.
 import server/backend { Now, User }
+import ../share/contract { Contract }
 import ../share/entitlement { Entitlement }
 import ../share/sheet { Payment, Report, Sheet, Signed, Version }
 import ./access
@@ -46,6 +47,10 @@ pub fn sheet_of(db: State, user: User, employee_id: Str, now: Moment) -> Sheet {
     }
   }
 
+  claim if succeeds {
+    is_latest(result.entitlement.contract, db, user, employee_id)
+  }
+
   saved = access.reports(db, user, employee_id)
   versions = versions_of(db, user, employee_id)
   Sheet {
@@ -54,11 +59,25 @@ pub fn sheet_of(db: State, user: User, employee_id: Str, now: Moment) -> Sheet {
     today: db.today(now),
     entitlement: Entitlement {
       policy: db.policy() else fail allowance.not_set(),
-      contract: versions.last()?.contract,
+      contract: versions.max_by(version => version.number)?.contract,
     },
     versions,
     reports: saved.map((number, report) => shown(db, number, report)),
     payments: access.pay_lines(db, user, employee_id).map((run, line) => payment(db, run, line)),
+  }
+}
+
+// This is the contract in the employee's last saved version, and is none only if they have none.
+pub spec fn is_latest(contract: Contract?, db: State, user: User, employee_id: Str) -> Bool {
+  if contract is none {
+    return every number: Int { db.contracts.row((employee_id, number)) is none }
+  }
+
+  any last: Int {
+    access.saved_row(db.contracts, user, employee_id, last)?.contract == contract
+      and every number: Int {
+        number <= last or db.contracts.row((employee_id, number)) is none
+      }
   }
 }
 

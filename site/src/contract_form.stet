@@ -7,9 +7,9 @@ import ./layout { Field }
 
 const usual = Week.weekdays(monday_to_friday)
 
-pub view ContractForm(current: Contract?, is_hidden: Bool, on.propose: Contract) {
-  var draft =
-    Draft.of(current).preset((edit new) => if current is none { new.week.set(usual) })
+pub view ContractForm(current: read Contract?, is_hidden: Bool, on.propose: Contract) {
+  // allow(unchecked-edit): This only proposes. The preview can't be saved over a newer version.
+  var draft = Draft.of(current).preset((edit new) => if current is none { new.week.set(usual) })
 
   // A contract is private, so what's typed isn't kept on a device that may be shared.
   <form
