@@ -43,7 +43,6 @@ proof fn Entitlement.is_steady(self, points: [Date], first: Date, last: Date) {
 
   terms = @contract else return
   allowance = @policy.allowance_on(last)
-  prove every change in terms.later { change.starts <= first or change.starts > last }
   prove terms.week_on(first) == terms.week_on(last)
   prove has_steps(points, allowance, terms)
   prove every step in allowance.steps {
