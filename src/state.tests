@@ -164,6 +164,17 @@ test "a version of a contract is never altered, and only goes with its employee"
   expect is_allowed_from(before, "pat", clerk, current => current.remove_invitee("bo"))
 }
 
+test "a contract is only removed along with its account" {
+  var tx = saved_state.fake_tx("pat", now(), Role.clerk.rank()), before = sample()
+  id = members.add_account(edit tx, "cy@example.com", members.no_password(), database).id
+  before.names.put(id, "Cy")
+  before.contracts.put((id, 1), version_of(id, "2020-01-01"))
+  var after = copy before
+  after.remove_invitee(id)
+  saved_state.run_rules(before, after, edit tx)
+  expect tx.broken_rule?.text() == "a contract is only removed along with its account"
+}
+
 test "no reported day is before its employee's start date" {
   starts = each("2027-02-01", "2027-02-02")
   version = version_of("ann", starts)
