@@ -7,7 +7,7 @@ import ./layout { Field }
 
 const usual = Week.weekdays(monday_to_friday)
 
-pub view ContractForm(current: read Contract?, is_hidden: Bool, on.propose: Contract) {
+pub view ContractForm(current: Contract?, is_hidden: Bool, on.propose: Contract) {
   // allow(unchecked-edit): This only proposes. The preview can't be saved over a newer version.
   var draft = Draft.of(current).preset((edit new) => if current is none { new.week.set(usual) })
 

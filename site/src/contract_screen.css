@@ -1,1 +1,2 @@
 .proposal { max-width: 38rem }
+h2 { margin: 0 }

@@ -45,7 +45,7 @@ view Editor(id: Str, history: History) {
   }
 
   <ContractForm
-    current={history.versions.last()?.contract}
+    current={copy history.versions.last()?.contract}
     is_hidden={@proposed is not none}
     on.propose={@proposed = value}
   />
@@ -67,7 +67,10 @@ view Proposal(id: Str, contract: Contract, begun_from: Int, latest: Int, on.back
   live asked = Server.contracts.preview(id, contract)
 
   <div class="card stack proposal">
-    <h2>"If you save this"</h2>
+    <div class="row">
+      <h2>"If you save this"</h2>
+      <button class="small end" autofocus on.click={on.back()}>"Back to editing"</button>
+    </div>
     <div><Terms contract={contract}/></div>
     if latest != begun_from or (@asked is some(shown) and shown.number != begun_from + 1) {
       <p class="alert warning" role="alert">
@@ -78,7 +81,6 @@ view Proposal(id: Str, contract: Contract, begun_from: Int, latest: Int, on.back
     } else if @asked is some(shown) {
       <Decision shown={shown} on.saved={await on.saved()}/>
     }
-    <div><button autofocus on.click={on.back()}>"Back to editing"</button></div>
   </div>
 }
 
