@@ -2,9 +2,9 @@
 
 An absence sheet that works out which sick days get full, half or no pay, by looking back a year from each day.
 
-- **Employees** pick the days that they missed from a calendar. Their sheet shows what's left, why each day got its pay, when used days come back, and who can or once could read it.
-- **Payroll clerks** accept or return each report, and first see what it would regrade. They can undo either decision from the employee's sheet. A *pay run* gathers the new days and the corrections since the last one, and downloads as CSV.
-- **Admins** set the allowance and give out roles. They can't see anyone else's absences.
+- **Employees** pick the days that they missed from a calendar. Their sheet shows their own allowance and its next change, what's left, why each day got its pay, when used days come back, and who can or once could read it.
+- **Payroll clerks** accept or return each report, and first see what it would regrade. They can undo either decision from the employee's sheet. They record each employee's *contract*, which has a start date and working weeks, and first see what that would regrade too. A *pay run* gathers the new days and the corrections since the last one, and downloads as CSV.
+- **Admins** set the allowance, with its steps for length of service, and give out roles. They can't see anyone else's absences or contract.
 
 NOTES.md has the rules.
 
@@ -15,23 +15,27 @@ This needs Stet, and Node 22.15 or later.
 
 Sign in at http://127.0.0.1:8081, set the allowance and the time zone, and invite a payroll clerk and some employees from People. Until mail is set up, each invitation's link is printed in the terminal.
 
-To bring in absences that you've already paid, have people report them and accept them. Then record a first pay run that's cut off at your last payday, and don't pay it again.
+A clerk records contracts from People, or from each employee's sheet. Someone with none gets the allowance without steps or scaling, and is marked in Sheets.
+
+To bring in absences that you've already paid, record the contracts first, and then have people report them and accept them. Then record a first pay run that's cut off at your last payday, and don't pay it again.
 
 To check a change, run `stet prove --thorough` and `stet test --thorough --scripts`. The tests need Python 3 and Chromium.
 
 ## What's proved, and what's tested
-**Proved of the grading,** in share/, for any dates and any allowance:
-- Each date is graded once, in date order, by the paid days in the year before it. Unpaid days play no part. Nor do later days, later allowances, or the order of the reports.
-- No rolling year has more full-pay days, or more half-pay days, than the highest allowance in force during it. A year runs from any day to the eve of its anniversary, such as January 1 to December 31.
+**Proved of the grading,** in share/, for any dates, any allowance and any contract:
+- An employee's allowance on a date is the employer's that's in force, at the latest step that they've reached, in proportion to their days a week on that date, and rounded up, to 366 at most. A step is reached on the start date's day of the month, or else on the next month's first. With no contract, there are no steps and no scaling.
+- Each date is graded once, in date order, by their allowance on it and the paid days in the year before it. Unpaid days play no part. Nor do later days, later allowances, or the order of the reports.
+- No rolling year has more full-pay days, or more half-pay days, than the highest allowance that they had during it. A year runs from any day to the eve of its anniversary, such as January 1 to December 31.
 - A used day stops counting on exactly the date that's worked out for its return, which is its anniversary.
 
 **Proved of a sheet's figures,** for any date before the year 9999:
-- A sheet has just its employee's saved reports, the saved allowances and the server's date. Just its accepted days are graded.
+- A sheet has just its employee's saved reports, the last version of their contract, the saved allowances and the server's date. Just its accepted days are graded.
+- The allowance's next change is on the first later date when it's different, and there's none only if it never is.
 - The days that are allowed, used and left are right, and the pay that's given for the next sick day is what that day would get.
 - The list of days to come back has only paid days that still count, and a day of that kind is left on each date that it gives. It has every such day, unless the allowance is cut before that day comes back. Even then, a day is only left out if none of its kind would be left on its date, or for February 29, none but March 1's. That a date never has more listed than it adds is only tested. The outlook has the right days left for each date in the year ahead.
-- The preview of accepting a report, or of returning an accepted one, lists every day whose pay that would change, once, and no other.
+- The preview of accepting a report, of returning an accepted one, or of a contract, lists every day whose pay that would change, once, and no other. It marks just the regraded days that the sheet's pay runs have left with payroll.
 
-These stop at the values. That each screen asks for the right ones and draws them is only tested, and so is the clerk's table of everyone.
+These stop at the values. That each screen asks for the right ones and draws them is only tested, and so are the clerk's table of everyone, a preview's net change, the list of a contract's versions, the days that a stretch picks, and those that are marked as outside someone's weekdays.
 
 **Proved of a pay run's sums,** for one employee:
 - A run has every new day up to its cut-off and every correction, once each and nothing else. Each goes from what payroll last had to the day's pay.
@@ -41,33 +45,40 @@ It's also proved that a cut-off is refused just when it's before a recorded run'
 
 That the server gives these sums the right days, for everyone, isn't proved, but is checked whenever a run is saved. The CSV file is only tested.
 
+**Proved of saving a contract:** it only succeeds if the preview that's sent with it is what the server would show now. That preview's contract then becomes the employee's last version, and nothing else in the app's tables changes.
+
 **Proved for every mutation,** in src/rules.stet:
 - Only the employee says which days they missed, and never one that hasn't come.
 - Only a clerk decides a report, and never their own. An accepted report can only be returned.
+- Only a clerk adds a version of a contract, and never their own. No version is edited, and none is removed unless its employee's name is too.
 - Only a clerk records a pay run. Its saved rows are never edited or removed, and none is added later.
-- A decision or a pay run is saved with the account of the clerk who made it, the name that they had then, and the time. A run is also saved with its employees' names.
+- A decision, a contract or a pay run is saved with the account of the clerk who made it, the name that they had then, and the time. A run is also saved with its employees' names.
 - No renaming changes the name that's used for an older record, which was saved without one.
 - A former clerk who has been noted is never removed.
-- Only an admin sets the allowance or the time zone. No change of allowance regrades a day that has begun, and no change of time zone makes a day count as not begun. The exception is a correction to the first allowance while that's still open.
+- Only an admin sets the allowance, its steps or the time zone. No change of the employer's allowance regrades a day that has begun, and no change of time zone makes a day count as not begun. The exception is a correction to the first allowance while that's still open.
 
 These trust the server's clock not to be set back. Working out today's date in a time zone is only tested, and so is that the first allowance stays open for 30 days.
 
 **Checked on every save,** and not proved:
-- No date is on two of an employee's reports, and each report or pay line is private to its own employee.
+- No date is on two of an employee's reports, or before their start date. Each report, contract or pay line is private to its own employee.
+- A contract is only removed along with its account, which takes withdrawing an invitation.
 - No day or correction goes to payroll twice. A run leaves payroll with just the accepted days, at their right pay, and holds back only new days after its cut-off.
 - No correction goes to payroll ahead of the late day that caused it: the days that payroll has for someone in a run, graded by themselves, get just the pay that it has.
-- Only a clerk or an admin changes a name or sets someone else's, and everyone on a report or a pay run keeps one.
+- Only a clerk or an admin changes a name or sets someone else's, and everyone on a report, a contract or a pay run keeps one.
 
-**Privacy:** outside those rules, one function can look inside a saved report or pay line, and it's proved to do so just for the row's employee or a clerk. That no reply gives an absence away in some other way is only tested, by comparing all that a colleague, an admin and a former clerk are sent, with the absence and without it.
+**Privacy:** outside those rules, one function can look inside a saved report, contract or pay line, and it's proved to do so just for the row's employee or a clerk. That no reply gives an absence or a contract away in some other way is only tested, by comparing all that a colleague, an admin and a former clerk are sent, with it and without it.
 
 **Checked by the compiler:** nothing changes an email address or removes someone who has joined, and just one function gives roles, and one disables.
 
-**Only tested:** that the screens and the file show a record's saved names, that each clerk who stops is noted and listed, that valid requests are accepted, that a decision or a run from an out-of-date screen is refused, invitations and accounts, and races, lost replies and crashes. src/model.tests plays generated histories on the server and on a plain model, src/clerks.tests compares the lists of clerks with who could really read a sheet, and test/large.py runs 200 employees through the built server. src/screens.tests follows each role's links to every screen, and share/sheet.tests limits the work on a long history.
+**Only tested:** that the screens and the file show a record's saved names, that each clerk who stops is noted and listed, that valid requests are accepted, that a decision or a run from an out-of-date screen is refused, that a refusal names the right day, the calendar's size on a phone, invitations and accounts, and races, lost replies and crashes. src/model.tests plays generated histories on the server and on a plain model, src/clerks.tests compares the lists of clerks with who could really read a sheet, and test/large.py runs 200 employees through the built server, and then gives them the longest contracts. src/screens.tests follows each role's links to every screen, and share/sheet.tests limits the work on a long history.
 
 ## Whom you have to trust
-An admin chooses the clerks, and so could make a clerk's account for themselves. Each employee's sheet lists the present and former clerks, with their email addresses, since staff choose the names. Clerks who stopped before the app began to keep that list are unknown, and aren't on it. A clerk could invite a second account of their own, and decide its reports. Admins can also demote or disable each other. A signature has the name that its clerk had at the time, which any clerk or admin could have set, even to a colleague's. Decisions and runs from before names were saved with them keep those that they showed at that upgrade. Whoever runs the server can read its data, which isn't encrypted, and its log, which shows when each account sent a report.
+An admin chooses the clerks, and so could make a clerk's account for themselves. Each employee's sheet lists the present and former clerks, with their email addresses, since staff choose the names. Clerks who stopped before the app began to keep that list are unknown, and aren't on it. A clerk could invite a second account of their own, and decide its reports or record its contract. Admins can also demote or disable each other. A signature has the name that its clerk had at the time, which any clerk or admin could have set, even to a colleague's. Decisions and runs from before names were saved with them keep those that they showed at that upgrade. Whoever runs the server can read its data, which isn't encrypted, and its log, which shows when each account sent a report.
 
 ## Limits
+- A used day counts as one, whatever working week it was taken in. So dropping days is a cut like any other: someone who used six full-pay days on five days a week, and is then allowed four on two days a week, has none left, and two of the six won't come back.
+- A contract has one start date and no end date, so it can't show a break in service. Someone who rejoins can't be given a start date after a day that's still on one of their reports.
+- A clerk's change to a contract can regrade days that were paid however long ago, so the next run can take that pay back.
 - Correcting the first allowance in its 30 days regrades days that have been paid, so the next run can take that pay back.
 - If the server's clock is set back a day, an admin can regrade a day that has been paid.
 - An account's calls aren't limited, so a script can add about a gigabyte an hour to the log. `calls_per_tenant_per_second` in src/routes.stet would slow it down.
@@ -75,7 +86,7 @@ An admin chooses the clerks, and so could make a clerk's account for themselves.
 ## Finding your way
 Start with share/grading.stet, which the server and the page both use. In src/, state.stet has the saved data, rules.stet its rules, and access.stet who may see and do what. The screens are in site/src/.
 
-The page uses Stet's look, data table, dialogs, menus, tabs, toasts, tooltips and icons. The calendars and the chart are drawn by hand, since this copy of Stet has no part for either. The year's calendar isn't a data table, as it has nothing to sort or filter, and mustn't turn into cards on a phone. There's no combobox, since the longest list to choose from has six items.
+The page uses Stet's look, data table, dialogs, menus, tabs, toasts, tooltips and icons. The calendars and the chart are drawn by hand, since this copy of Stet has no part for either. The year's calendar isn't a data table, as it has nothing to sort or filter, and mustn't turn into cards on a phone. There's no combobox, since the longest list to choose from has seven items. Steps and working weeks aren't sortable, since their months and dates put them in order.
 
 ## Putting it online
 Stet's pages are experimental, and `stet doc KNOWN.pages` lists their known bugs.
