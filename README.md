@@ -35,7 +35,7 @@ To check a change, run `stet prove --thorough` and `stet test --thorough --scrip
 - The list of days to come back has only paid days that still count, and a day of that kind is left on each date that it gives. It has every such day, unless the allowance is cut before that day comes back. Even then, a day is only left out if none of its kind would be left on its date, or for February 29, none but March 1's. That a date never has more listed than it adds is only tested. The outlook has the right days left for each date in the year ahead.
 - The preview of accepting a report, of returning an accepted one, or of a contract, lists every day whose pay that would change, once, and no other. It marks just the regraded days that the sheet's pay runs have left with payroll.
 
-These stop at the values. That each screen asks for the right ones and draws them is only tested, and so are the clerk's table of everyone, a preview's net change, the list of a contract's versions, the days that a stretch picks, and those that are marked as outside someone's weekdays.
+These stop at the values. That each screen asks for the right ones and draws them is only tested, and so are the clerk's table of everyone, a preview's net change, a sheet's lists of pay runs and of its contract's versions, the days that a stretch picks, and those that are marked as outside someone's weekdays.
 
 **Proved of a pay run's sums,** for one employee:
 - A run has every new day up to its cut-off and every correction, once each and nothing else. Each goes from what payroll last had to the day's pay.
