@@ -1,7 +1,8 @@
 # Notes
 
 ## Open questions
-None.
+- Two of one employee's reports can each regrade nothing, and yet regrade a day if both are accepted. Is the
+  second routine? For now it isn't, and it goes on waiting, so that accepting in one go never regrades.
 
 ## Rules that must always hold
 
@@ -26,6 +27,14 @@ None.
 - No day on any of my reports is before my start date, whether it's waiting, accepted or returned.
 - An accepted report stays as it is, unless a clerk returns it.
 - A clerk's decision does just what they were shown. If that has changed meanwhile, they look again.
+
+### Accepting in one go
+- Only routine reports are accepted this way. Those are waiting, would regrade nothing, and have no day
+  outside the employee's weekdays. They can be at any pay, even none.
+- Accepting them together never changes the pay of a day that's already accepted, and each gets the pay
+  that was listed for it.
+- Each is then an accepted report like any other. It's signed, goes to payroll once, and can be returned by
+  itself.
 
 ### Contracts
 - Only a clerk other than me changes my contract.
@@ -73,6 +82,7 @@ None.
   the first later date on which either figure differs, so one that rounds to the same days is passed over.
 - A clerk's preview of a decision or a contract gives the net change in days' pay, and marks the regraded
   days that payroll has, even at no pay. A pay run that changes those marks makes the preview out of date.
+  A contract's net change is above its regrades.
 - A day before the start date is refused, and so is a start date after a reported day. Each refusal names
   the earliest such day.
 - A stretch picks the contract's weekdays for each date, and Monday to Friday for varied shifts or no
@@ -88,7 +98,15 @@ None.
 - Days that are picked but not sent aren't stored, so the page asks before a link or a reload discards them.
 - Any day of the week can be reported, since people swap shifts. One that's outside the contract's weekdays
   is graded as usual, and is marked for the employee before sending, and in the clerk's queue and review.
-- On a phone, each sick day in the year's calendar is at least 24 pixels each way.
+- On a phone, each month in the year's calendar has weekday headings, and each sick day is at least 24
+  pixels each way.
+- The queue's button counts the routine reports in the whole queue, apart from the clerk's own, and isn't
+  there if there are none. Its list has the earliest absence first, below the net change for them all.
+- An employee's reports are judged in that order. One is listed only if it regrades nothing by itself, and
+  nothing after their others that are listed before it, including those reports' own days. Its pay is what
+  it gets after those.
+- An earlier report that goes on waiting doesn't hold back a later one that's routine.
+- One confirmation accepts the whole list or, if that has changed meanwhile, none of it.
 - A clerk picks the reason for a return from a list, and can't type one.
 - A returned report keeps its dates until the employee corrects or withdraws it. Until then a clerk can
   accept it as it stands, from the employee's sheet, even if they're disabled. That's a decision like any
