@@ -19,7 +19,7 @@ A clerk records contracts from People, or from each employee's sheet. Someone wi
 
 To bring in absences that you've already paid, record the contracts first, and then have people report them and accept them. Then record a first pay run that's cut off at your last payday, and don't pay it again.
 
-To check a change, run `stet prove --thorough` and `stet test --thorough --scripts`. The tests need Python 3 and Chromium.
+To check a change, run `stet prove --thorough` and `stet test --thorough --scripts`. The tests need Python 3 and Chromium. slow/first_build.sh takes a few minutes more, and tries the first check and the first build of a clean checkout.
 
 ## What's proved, and what's tested
 **Proved of the grading,** in share/, for any dates, any allowance and any contract:

@@ -5,7 +5,8 @@ import locale
 import ../../share/contract { Contract, Week, max_later_weeks, monday_to_friday }
 import ./layout { Field }
 
-const usual = Week.weekdays(monday_to_friday)
+// If this type is left to be inferred, the compiler crashes whenever its cache is empty.
+const usual: Week = :weekdays(monday_to_friday)
 
 pub view ContractForm(current: Contract?, is_hidden: Bool, on.propose: Contract) {
   // allow(unchecked-edit): This only proposes. The preview can't be saved over a newer version.
