@@ -3,6 +3,7 @@ import test_tabs { css }
 import server/scenarios { TestClient, wait }
 import ../share/absence { dates_of }
 import ../share/changes { summary }
+import ../share/contract { started }
 import ./account { joined }
 import ./main { play }
 import ./office { Office, office_in_january, open_office, own_sheet, send_report, table_rows }
@@ -329,5 +330,18 @@ test "a clerk opens a returned report from its sheet, sees its effect, and accep
       "ann,ann@example.com,2026-12-01,,full,1.0",
       "ann,ann@example.com,2026-12-08,full,half,-0.5",
     ]
+  })
+}
+
+test "in the queue, there's a clear gap between a date and its mark" with scenarios, test_tabs {
+  set_time_limit(2m)
+  play(() => {
+    office = office_in_january()
+    office.employ(office.ann, started("2020-01-01"))
+    _ = send_report(office.ann, "2027-01-02")
+    desk = office.clerk.open_tab("/review")
+    desk.resize(1280, 800)
+    [date, mark] = desk.bounding_boxes(css(".absence span")) else panic("there are two")
+    expect mark.x - (date.x + date.width) >= 8.0
   })
 }

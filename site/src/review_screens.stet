@@ -77,10 +77,12 @@ view Queue() at "/review" in Shell {
       match field {
         "name" => <a class="row-link" href="/review/{row.employee_id}/{row.number}">{row.name}</a>
         "first_day" => {
-          "{row.span} "
-          if row.outside_week is some(days) {
-            <span class="badge warning">"{days} outside their week"</span>
-          }
+          <div class="row absence">
+            <span>"{row.span} "</span>
+            if row.outside_week is some(days) {
+              <span class="badge warning">"{days} outside their week"</span>
+            }
+          </div>
         }
         "sent_at" => "{locale.moment_date(row.sent_at)}"
         "regrades" => if row.regrades > 0 {

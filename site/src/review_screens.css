@@ -1,0 +1,1 @@
+.absence { --gap: .25rem .75rem }
