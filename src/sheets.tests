@@ -143,8 +143,8 @@ test "the calendar shades the year before the chosen day, and explains its pay"
     expect tab.texts(css(".year button")) == ["F", "½", "F", "F"]
     expect tab.count(css(".year .counted")) == 363  // March 2 to February 28, less the waiting day
 
-    // The first row has the days' numbers, and each row begins with its month's name.
-    expect tab.attribute(css(".month:nth-child(4) > :nth-child(5)"), "aria-label")
+    // The first row has the days' numbers.
+    expect tab.attribute(css(`.month:nth-child(4) > [data-day="4"]`), "aria-label")
       == "Jan 4, 2027: waiting"
 
     tab.click("Feb 26, 2027: half pay")
@@ -352,5 +352,24 @@ test "on a phone, sick days are at least 24 pixels each way, and nothing scrolls
         expect not tab.overflows_horizontally(css("html"))
       }
     }
+  })
+}
+
+test "on a phone, each month has its weekdays above its days" with scenarios, test_tabs {
+  set_time_limit(2m)
+  play(() => {
+    tab = office_in_january().ann.open_tab("/")
+    tab.resize(390, 800)
+    weeks = tab.texts(css(".year .weekday")).chunks(7).map(week => week.join(" "))
+    expect weeks.size == 13 and weeks.all(week => week == "Mon Tue Wed Thu Fri Sat Sun")
+
+    // December is the second month, and its 7th and 8th are a Monday and a Tuesday.
+    headings = tab.bounding_boxes(css(".year .weekday"))[7..9]
+    for i, day in tab.bounding_boxes(css(".year .sick")) {
+      expect headings[i].x == day.x and headings[i].y < day.y
+    }
+
+    tab.resize(1280, 800)
+    expect tab.texts(css(".year .weekday")).is_empty()
   })
 }

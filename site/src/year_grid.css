@@ -4,6 +4,7 @@
 .year { display: grid; gap: 3px; print-color-adjust: exact }
 .month { display: grid; grid-template-columns: 4.5rem repeat(31, minmax(0, 1fr)); gap: 3px; align-items: center; font-size: .78rem; color: var(--muted-foreground) }
 .month small { font-size: .68rem; text-align: center }
+.weekday { display: none }
 
 .square { display: grid; place-items: center; height: 1.5rem; min-height: 0; min-width: 0; padding: 0; border-radius: 4px; background: var(--muted); font-size: .72rem; font-style: normal; font-weight: 650; line-height: 1 }
 .square.counted { background: light-dark(#d9e7f3, #263a4b) }
@@ -23,7 +24,8 @@
   .month { grid-template-columns: repeat(7, minmax(24px, 1fr)); gap: 1px }
   .month.numbers { display: none }
   .month > span { grid-column: 1 / -1; font-weight: 600 }
-  .month > span + .square { grid-column: var(--first-weekday) }
+  .month .weekday { display: block; font-size: .62rem }
+  .month > .weekday + .square { grid-column: var(--first-weekday) }
   .month .square { height: max(24px, 1.9rem); align-content: center; gap: 1px }
   .month .square::before { content: attr(data-day); font-size: .62rem; font-weight: 400 }
 }

@@ -45,6 +45,11 @@ pub view YearGrid(sheet: Sheet) {
     for i, month in @first_month.through(@this_month).reversed() key i {
       <div class="month" style.--first-weekday="{month.first_day().weekday()}">
         <span>"{locale.month_name(month.month, short: true)} {month.year}"</span>
+        for weekday in 1..=7 {
+          <small class="weekday" aria-hidden="true">
+            {locale.weekday_name(weekday, short: true)}
+          </small>
+        }
         for date in month.first_day().through(month.last_day()) key date.day {
           <Square
             date={date}
