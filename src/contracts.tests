@@ -1,14 +1,14 @@
 import tasks
 import test_tabs { BrowserTab, css }
 import server/scenarios { kill, start, wait }
-import ../share/absence { dates_of }
+import ../share/absence { dates_of, on }
 import ../share/changes { summary }
 import ../share/contract { started, with_week }
-import ../share/policy { stepped }
+import ../share/policy { Allowance, stepped }
 import ./account { joined, signed_in }
 import ./allowance
 import ./main { play }
-import ./office { Office, office_with_steps, own_sheet, save_contract, send_report }
+import ./office { Office, office_with_steps, open_office, own_sheet, save_contract, send_report }
 import ./pay_runs { file_rows, record_run }
 import ./people { id_of, invited }
 import ./reports
@@ -266,6 +266,25 @@ test "a clerk sees every regrade and the net change, and saves the contract once
     wait(45s)
     expect desk.address() == "/team/{ann_id}" and desk.is_visible("Change the contract")
     expect own_sheet(office.ann).versions.map(it => copy it.contract) == [started("2026-06-10")]
+  })
+}
+
+test "the net change is in view, however many days a contract regrades" with scenarios, test_tabs {
+  set_time_limit(2m)
+  play(() => {
+    office = open_office(Allowance { full: 50, half: 50 })
+    dates = on("2027-01-01").through(on("2027-02-14"))
+    office.record(office.ann, dates.map(date => "{date}").join(" "))
+    desk = office.clerk.open_tab("/team/{id_of(office.clerk, "ann")}/contract")
+    desk.resize(1280, 800)
+    for label in ["Tue", "Wed", "Thu", "Fri"] { desk.click(label) }
+    preview_from(desk, "2020-01-01")
+
+    // Of 45 days at full pay, 10 go to half pay and 25 to none.
+    expect desk.count(css(".changes li")) == 35 and desk.texts(css(".net-change b")) == ["-30.0"]
+    net = desk.bounding_box(css(".net-change"))
+    expect net.y >= 0.0 and net.y + net.height <= 800.0
+    expect net.y < desk.bounding_box(css(".regrades")).y
   })
 }
 

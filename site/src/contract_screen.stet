@@ -92,12 +92,12 @@ view Decision(shown: Preview, on.saved) {
     await on.saved()
   }
 
+  <NetChange changes={shown.changes}/>
   <Regrades
     changes={shown.changes}
     with_payroll={shown.with_payroll}
     if_none="No day's pay would change."
   />
-  <NetChange changes={shown.changes}/>
   if not shown.with_payroll.is_empty() {
     <p class="muted">"The next pay run will correct the days that payroll already has."</p>
   }
