@@ -178,8 +178,9 @@ fn set_up_users(name: Str) -> Customer {
     staff_only: [
       "/_calls/people/*", "/pay-runs/:number/csv", "/_calls/pay_runs/*", "/_calls/team/*",
       "/_calls/contracts/*", "/_calls/review/queue", "/_calls/review/one", "/_calls/review/accept",
-      "/_calls/review/send_back", "/_calls/allowance/set_first", "/_calls/allowance/correct_first",
-      "/_calls/allowance/schedule", "/_calls/allowance/cancel", "/_calls/allowance/set_time_zone",
+      "/_calls/review/send_back", "/_calls/routine_reports/*", "/_calls/allowance/set_first",
+      "/_calls/allowance/correct_first", "/_calls/allowance/schedule", "/_calls/allowance/cancel",
+      "/_calls/allowance/set_time_zone",
     ],
     refused: [(signed_out, "/_calls/account/me"), (clerk, only_for_admins)],
     leavers: [(leaver, admin.new_call(Server.people.set_disabled(leaver_id, true)))],

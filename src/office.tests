@@ -24,11 +24,16 @@ pub fn open_office(allowed: Allowance = Allowance { full: 3, half: 2 }) -> Offic
   Office { admin, clerk: invited("pat", :clerk).0, ann: joined("ann") }
 }
 
-// It's January 8, 2027, and two days of each kind are allowed. Pat has accepted Ann's December 7
-// and 8, which had full pay in run 1. That was cut off at December 31.
-pub fn office_in_january() -> Office {
+// It's January 8, 2027, and two days of each kind are allowed.
+pub fn new_office_in_january() -> Office {
   move_clock(24h * -52)
-  office = open_office(Allowance { full: 2, half: 2 })
+  open_office(Allowance { full: 2, half: 2 })
+}
+
+// In that office, Pat has accepted Ann's December 7 and 8, which had full pay in run 1. That was
+// cut off at December 31.
+pub fn office_in_january() -> Office {
+  office = new_office_in_january()
   office.record(office.ann, "2026-12-07 2026-12-08")
   record_run(office.clerk, on("2026-12-31"))
   office

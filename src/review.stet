@@ -103,7 +103,19 @@ fn decide(user: User, edit db: State, now: Moment, seen: Seen<Review>, status: S
 
   if saved.status == status { fail calls.invalid("That report has already been accepted.") }
   check_up_to_date(user, db, now, seen)
+  sign(user, edit db, now, employee_id, number, status)
+}
 
+// Saves a decision, once the caller has checked that it's what the clerk was shown.
+pub fn sign(
+  user: User,
+  edit db: State,
+  now: Moment,
+  employee_id: Str,
+  number: Int,
+  status: Status,
+) {
+  saved = access.report_to_decide(db, user, employee_id, number)
   report = state.Report { ..saved, status, decided: db.signature(user.id, now) }
   db.reports.put((employee_id, number), Private(employee_id, report))
 }

@@ -12,6 +12,7 @@ import ./people
 import ./reports
 import ./reset
 import ./review
+import ./routine_reports
 import ./sheets
 import ./state { database }
 import ./team
@@ -35,6 +36,7 @@ pub fn add(edit router: backend.Router) {
   reports.add_routes(edit router)
   reset.add_routes(edit router)
   review.add_routes(edit router)
+  routine_reports.add_routes(edit router)
   sheets.add_routes(edit router)
   team.add_routes(edit router)
   backend.add_sign_out(edit router, database)
