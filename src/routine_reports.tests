@@ -1,11 +1,12 @@
 import tasks
-import server/scenarios { TestClient, kill, start }
+import test_tabs { BrowserTab, css }
+import server/scenarios { TestClient, becomes_true, kill, start, wait }
 import ../share/absence { dates_of }
 import ../share/changes { summary }
 import ../share/contract { started }
 import ./account { joined }
 import ./main { play }
-import ./office { Office, new_office_in_january, own_sheet, send_report }
+import ./office { Office, new_office_in_january, own_sheet, send_report, table_rows }
 import ./pay_runs { file_rows, record_run }
 import ./people { invited }
 import ./reports
@@ -144,5 +145,153 @@ test "all of the list is accepted or none, even if the server crashes or its dis
     kill()
     start([])
     expect names_in_queue(clerk).is_empty()
+  })
+}
+
+// ## Through the page
+
+fn open_list(clerk: TestClient, count: Int) -> BrowserTab {
+  desk = clerk.open_tab("/review")
+  desk.click("Accept routine reports ({count})")
+  desk
+}
+
+fn net_change(desk: BrowserTab) -> Text { desk.texts(css(".net-change b")).join(" ") }
+
+fn has_button(desk: BrowserTab) -> Bool { desk.screen().contains("Accept routine reports") }
+
+test "a clerk sees each routine report's pay and the net change, and confirms once"
+    with scenarios, test_tabs {
+  play(() => {
+    (office, bo) = office_with_two_reports()
+    desk = open_list(office.clerk, 2)
+    expect table_rows(desk)
+      == ["bo | Jan 4 – Jan 8, 2027 | 2 | 2 | 1", "ann | Jan 5, 2027 | 1 | 0 | 0"]
+    expect net_change(desk) == "+4.0"
+
+    is_lost = each(false, true)
+    if is_lost {
+      desk.set_network(:lost_reply(1), only: "routine_reports/accept")
+    }
+
+    desk.click("Accept 2 reports")
+    expect becomes_true(45s, () => desk.is_visible("You accepted 2 reports."))
+    expect desk.address() == "/review" and desk.is_visible("No reports are waiting.")
+    for employee in [office.ann, bo] {
+      expect own_sheet(employee).reports[0].decided?.clerk == "pat"
+    }
+
+    desk.click("Pay runs")
+    expect desk.texts(css(".stats dd")) == ["6", "0", "4.0"]
+  })
+}
+
+test "a report that regrades, or is outside someone's week, goes on waiting"
+    with scenarios, test_tabs {
+  play(() => {
+    (office, cy, di) = (new_office_in_january(), joined("cy"), joined("di"))
+    office.record(cy, "2026-12-07 2026-12-08")
+    office.employ(di, started("2020-01-01"))
+    _ = (send_report(cy, "2026-12-01"), send_report(di, "2027-01-02"))
+    _ = send_report(office.ann, "2027-01-04")
+    desk = open_list(office.clerk, 1)
+    expect table_rows(desk) == ["ann | Jan 4, 2027 | 1 | 0 | 0"] and net_change(desk) == "+1.0"
+
+    desk.click("Accept 1 report")
+    expect desk.is_visible("You accepted 1 report.")
+    expect desk.texts(css(".row-link")) == ["cy", "di"] and not has_button(desk)
+  })
+}
+
+test "a late report that regrades nothing is routine, and so is a Saturday on varied shifts"
+    with scenarios, test_tabs {
+  play(() => {
+    (office, bo) = (new_office_in_january(), joined("bo"))
+    office.record(office.ann, "2026-12-07")
+    office.employ(bo, started("2020-01-01", :shifts(5)))
+    _ = (send_report(office.ann, "2026-12-01"), send_report(bo, "2027-01-02"))
+    desk = open_list(office.clerk, 2)
+    expect table_rows(desk) == ["ann | Dec 1, 2026 | 1 | 0 | 0", "bo | Jan 2, 2027 | 1 | 0 | 0"]
+    expect net_change(desk) == "+2.0"
+
+    desk.click("Accept 2 reports")
+    expect own_sheet(office.ann).days().map(day => day.pay) == [:full, :full]
+  })
+}
+
+test "an unpaid day and a leaver's are listed, a returned one isn't, and Cancel changes nothing"
+    with scenarios, test_tabs {
+  play(() => {
+    (office, bo, (cy, cy_id)) = (new_office_in_january(), joined("bo"), invited("cy"))
+    office.record(office.ann, "2026-12-07 2026-12-08 2026-12-09 2026-12-10")
+    _ = (send_report(office.ann, "2027-01-04"), send_report(bo, "2027-01-04"))
+    _ = send_report(cy, "2027-01-05")
+    office.clerk.send(Server.review.send_back(Seen.of(office.review(bo, 1)), :at_work))
+    office.clerk.send(Server.people.set_disabled(cy_id, true))
+    (before, desk) = (office.clerk.send(Server.review.queue()), open_list(office.clerk, 2))
+    expect table_rows(desk) == ["ann | Jan 4, 2027 | 0 | 0 | 1", "cy | Jan 5, 2027 | 1 | 0 | 0"]
+    expect net_change(desk) == "+1.0"
+
+    desk.click("Cancel")
+    expect desk.address() == "/review" and office.clerk.send(Server.review.queue()) == before
+    for label in ["Accept routine reports (2)", "Accept 2 reports"] { desk.click(label) }
+    expect desk.is_visible("No reports are waiting.")
+    expect own_sheet(bo).reports[0].status == :returned(:at_work)
+  })
+}
+
+test "the button covers the whole queue, whichever page of it is on screen"
+    with scenarios, test_tabs {
+  set_time_limit(3m)
+  play(() => {
+    office = new_office_in_january()
+    for number in 0..200 { _ = send_report(joined("person{number}"), "2027-01-04") }
+    desk = office.clerk.open_tab("/review")
+    expect desk.is_visible("Accept routine reports (200)") and desk.count(css("tbody tr")) < 200
+    for label in ["Next page", "Accept routine reports (200)"] { desk.click(label) }
+    expect net_change(desk) == "+200.0"
+
+    desk.click("Accept 200 reports")
+    expect desk.is_visible("You accepted 200 reports.")
+      and desk.is_visible("No reports are waiting.")
+  })
+}
+
+test "the confirmation is stopped once if the list changes under the clerk's eyes"
+    with scenarios, test_tabs {
+  play(() => {
+    (office, _) = office_with_two_reports()
+    desk = open_list(office.clerk, 2)
+    _ = send_report(office.ann, "2027-01-06 2027-01-07")
+    wait(5s)
+    desk.click("Accept 3 reports")
+    expect desk.has_text(css("body"), "has changed since")
+    expect names_in_queue(office.clerk).size == 3 and net_change(desk) == "+5.5"
+    desk.click("Accept 3 reports")
+    expect desk.is_visible("No reports are waiting.")
+  })
+}
+
+test "if another clerk accepts them first, the list has nothing to confirm"
+    with scenarios, test_tabs {
+  play(() => {
+    desk = open_list(office_with_two_reports().0.clerk, 2)
+    expect accept_all(invited("kim", :clerk).0) == 2
+    wait(5s)
+    expect desk.is_visible("No routine reports are waiting.")
+    expect desk.count(css("main button.primary")) == 0
+  })
+}
+
+test "on a phone, neither the queue nor the list scrolls sideways" with scenarios, test_tabs {
+  set_time_limit(2m)
+  play(() => {
+    desk = office_with_two_reports().0.clerk.open_tab("/review")
+    desk.resize(390, 800)
+    expect not desk.overflows_horizontally(css("html"))
+    desk.click("Accept routine reports (2)")
+    expect not desk.overflows_horizontally(css("html"))
+    expect not desk.overflows_horizontally(css("div:has(> table)"))
+    expect desk.bounding_box(css(".net-change")).y < desk.bounding_box(css("table")).y
   })
 }

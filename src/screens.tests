@@ -52,6 +52,6 @@ test "every link leads to a screen, whose tooltips the keyboard can reach"
       expect tab.count(css(`[data-tip]:not(button):not(a):not([tabindex="0"])`)) == 0
     })
 
-    expect screens == [5, 5, 17]
+    expect screens == [5, 5, 18]
   })
 }

@@ -11,6 +11,7 @@ import ./people_screen
 import ./report_screens
 import ./reset_screens
 import ./review_screens
+import ./routine_screen
 import ./sheet_screen
 import ./sign_in { SignInForm }
 import ./team_screens

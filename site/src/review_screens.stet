@@ -10,6 +10,7 @@ import widgets/dialog { Dialog }
 import widgets/toasts
 import ../../share/absence { Reason }
 import ../../src/review { Review }
+import ../../src/routine_reports
 import ../../src/sheets
 import ./badges { StatusBadge }
 import ./effects { NetChange, OutsideWeek, OwnDays, Regrades }
@@ -52,6 +53,7 @@ fn QueueRow.new(review: Review) -> QueueRow {
 
 view Queue() at "/review" in Shell {
   live waiting = await Server.review.queue()
+  live routine = await Server.routine_reports.count()
   live columns = [
     column("name", "Employee"),
     column("first_day", "Absence"),
@@ -71,6 +73,11 @@ view Queue() at "/review" in Shell {
       <h1>"To review"</h1>
       <p>"The earliest absence is first, since it can affect the later ones."</p>
     </hgroup>
+    if @routine > 0 {
+      <a class="button primary" href="/review/routine">
+        <Icon name={icons.check_check}/>"Accept routine reports ({@routine})"
+      </a>
+    }
   </header>
   <data_table.Table table={@table} label="Waiting reports" empty="No reports are waiting.">
     view cell(row, field) {
