@@ -16,6 +16,7 @@ import ./office { Office, open_office, own_sheet }
 import ./pay_runs { RecordedRun }
 import ./reports
 import ./review
+import ./routine_reports
 import ./team
 
 table Zone | title: Str           | hours_ahead: Int {
@@ -64,6 +65,7 @@ type Account = ann | admin | pat
 type Action =
   | report(Two, DateIndex, Few, is_accepted: Bool)
   | accept(Two)
+  | accept_routine
   | send_back(Two)
   | withdraw(Two)
   | pay_run(DateIndex)
@@ -117,6 +119,29 @@ test "the server agrees with a plain model, whatever happens" (actions: Actions)
   })
 }
 
+// The histories above seldom leave one employee with several reports waiting.
+type Backlog = List<(DateIndex, Two, Bool)> where 4 <= it.size <= 10
+
+test "the server agrees with the model on a backlog of reports" (backlog: Backlog, rota: Rota)
+    with scenarios {
+  set_time_limit(2m)
+  play(() => {
+    office = open_office(first_allowance)
+    employees = [office.ann, office.admin].map(client => Employee { client })
+    var model = Model { office, employees, latest_begun: on("2027-03-01") }
+    model.perform(:employ(1, :veteran, rota, later: none, also: none))
+    for (first, more, is_accepted) in backlog {
+      for who in 0..2 {
+        model.perform(:report(who, first, more, is_accepted: is_accepted))
+      }
+    }
+
+    model.accept_routine()
+    for who in 0..2 { model.compare_sheet(who) }
+    model.pay_run(on("2028-01-01"))
+  })
+}
+
 fn Model.perform(edit self, action: Action) {
   match action {
     :report(who, first, more, is_accepted) => {
@@ -124,6 +149,7 @@ fn Model.perform(edit self, action: Action) {
       if is_accepted { @decide(who, :accepted) }
     }
     :accept(who) => @decide(who, :accepted)
+    :accept_routine => @accept_routine()
     :send_back(who) => @decide(who, :returned)
     :withdraw(who) => @withdraw(who)
     :pay_run(through) => @pay_run(calendar()[through])
@@ -262,14 +288,52 @@ fn Model.decide(edit self, who: Int, stage: Stage) {
   @employees[who].filed[at].stage = if was_accepted { :returned } else { :accepted }
   expect seen.value.changes == differences(before, @owed(who))
   expect seen.value.with_payroll == @paid_regrades(who, before)
-  expect seen.value.outside_week == @employees[who].filed[at].dates.filter(date => {
+  expect seen.value.outside_week == @outside_week(who, at)
+
+  @employees[who].filed[at].stage = stage
+  @employees[who].filed[at].signer = @clerk_name()
+}
+
+fn Model.outside_week(self, who: Int, at: Int) -> List<Date> {
+  @employees[who].filed[at].dates.filter(date => {
     @contract(who) is some(contract)
       and week_in(contract, date) is :weekdays(days)
       and not days.has(date.weekday())
   })
+}
 
-  @employees[who].filed[at].stage = stage
-  @employees[who].filed[at].signer = @clerk_name()
+fn Model.is_routine(self, who: Int, at: Int) -> Bool {
+  var tried = copy self
+  tried.employees[who].filed[at].stage = :accepted
+  @employees[who].filed[at].stage is :waiting
+    and @outside_week(who, at).is_empty()
+    and differences(@owed(who), tried.owed(who)).all(change => change.from is none)
+}
+
+// Goes down the reports that are routine now, and accepts each that still is when its turn comes.
+fn Model.accept_routine(edit self) {
+  shown = @office.clerk.send(Server.routine_reports.list())
+  expect shown.reports == shown.reports.sorted_by(it => it.report.dates[0])
+  var count = 0
+  for who in 0..2 {
+    (start, filed) = (copy self, copy @employees[who].filed)
+    var due = List<List<Change>>()
+    for date in calendar() {
+      at = filed.find_where(it => it.dates[0] == date) else continue
+      if not start.is_routine(who, at) or not @is_routine(who, at) { continue }
+      before = @owed(who)
+      @employees[who].filed[at].stage = :accepted
+      @employees[who].filed[at].signer = @clerk_name()
+      due.push(differences(before, @owed(who)))
+    }
+
+    id = own_sheet(@employees[who].client).employee_id
+    expect shown.reports.filter(it => it.employee_id == id).map(it => copy it.changes) == due
+    count += due.size
+  }
+
+  expect @office.clerk.send(Server.routine_reports.count()) == count
+  expect @office.clerk.send(Server.routine_reports.accept(Seen.of(shown.digest))) == count
 }
 
 // The days that payroll has, and that are now owed something other than they were.

@@ -93,8 +93,16 @@ def flood_queue(clerk, employee, dates):
 
 def check_flooded_queue(clerk):
     assert len(timed(clerk, "review/queue")) == 365
-    fastest = min(timeit.repeat(lambda: clerk.call("review/queue"), number=1, repeat=5))
-    assert fastest < 0.75, f"the queue took {fastest:.2f} s"
+    timed(clerk, "routine_reports/count")
+    for route in ["review/queue", "routine_reports/count"]:
+        fastest = min(timeit.repeat(lambda: clerk.call(route), number=1, repeat=5))
+        assert fastest < 0.75, f"{route} took {fastest:.2f} s"
+
+
+def accept_routine(clerk, count):
+    batch = timed(clerk, "routine_reports/list")
+    assert len(batch["reports"]) == timed(clerk, "routine_reports/count") == count
+    assert timed(clerk, "routine_reports/accept", seen=batch["digest"]) == count
 
 
 def undo_a_return(clerk, employee_id):
@@ -141,8 +149,10 @@ def play():
         length = 3 * 365 if employee in employees[:LONG_ABSENT] else 50
         employee.call("reports/send", dates=past_days(today, length))
 
-    for review in timed(clerk, "review/queue"):
+    # Every other report is accepted by itself, and the rest in one go.
+    for review in timed(clerk, "review/queue")[::2]:
         clerk.call("review/accept", seen=review)
+    accept_routine(clerk, EMPLOYEES // 2)
     assert len(timed(clerk, "team/summaries")) == EMPLOYEES + 3
 
     run = timed(clerk, "pay_runs/next")
@@ -160,6 +170,7 @@ def play():
 
     flood_queue(clerk, flooder, past_days(today, 3 * 365))
     regrade_everyone(clerk, today)
+    accept_routine(clerk, 365)  # At that allowance, the flood regrades nothing.
 
 
 settings = {**os.environ, "ADMIN_EMAIL": "admin@example.com", "ADMIN_PASSWORD": PASSWORD, "SMTP": "log"}
