@@ -5,7 +5,7 @@ import json { Json }
 import sha256
 import server/backend { Now, User }
 import ../share/changes { Change }
-import ../share/routine
+import ../share/routine { Routine }
 import ../share/sheet { Report }
 import ./access
 import ./review
@@ -25,17 +25,55 @@ export query list(user: User, db: State, now: Now) -> Batch { batch_of(user, db,
 
 // Returns how many reports were accepted.
 export mutation accept(user: User, edit db: State, now: Now, seen: Seen<Text>) -> Int {
+  // The list is still the one that was seen. Just its reports are accepted, and nothing else
+  // changes.
+  claim if succeeds {
+    batch_of(user, old db, now) returns shown
+      and shown.digest == seen.value
+      and result == shown.reports.size
+      and accepts_just(shown.reports, old db, db, user, now)
+  }
+
+  claim identical(db, State { ..old db, reports: db.reports })
+
   batch = batch_of(user, db, now)
   seen.check_unchanged(
     batch.digest,
     message: "The routine reports have changed. Please look at them again.",
   )
 
-  for it in batch.reports {
+  spec before = db
+  for done, it in batch.reports {
+    invariant identical(db, State { ..before, reports: db.reports })
+    invariant accepts_just(batch.reports[..done], before, db, user, now)
+
     review.sign(user, edit db, now, it.employee_id, it.report.number, :accepted)
   }
 
   batch.reports.size
+}
+
+spec fn accepts_just(
+  reports: [Listed],
+  before: State,
+  after: State,
+  user: User,
+  now: Moment,
+) -> Bool {
+  every key: (Text, Int) {
+    if any it in reports { it.employee_id == key.0 and it.report.number == key.1 } {
+      access.may_decide(user, key.0)
+        and access.saved_row(before.reports, user, key.0, key.1) is some(was)
+        and was.status is :waiting
+        and access.saved_row(after.reports, user, key.0, key.1) is some(row)
+        and row.dates == was.dates
+        and row.sent_at == was.sent_at
+        and row.status is :accepted
+        and row.decided == before.signature(user.id, now)
+    } else {
+      after.reports.row(key) == before.reports.row(key)
+    }
+  }
 }
 
 fn batch_of(user: User, db: State, now: Moment) -> Batch {
@@ -45,10 +83,18 @@ fn batch_of(user: User, db: State, now: Moment) -> Batch {
 
 // Earliest absence first, as in the queue.
 fn listed(user: User, db: State, now: Moment) -> List<Listed> {
+  claim if succeeds {
+    every it in result { is_picked(it, user, db, now) }
+  }
+
   var found = List<Listed>()
   for sheet in sheets.all_sheets(db, user, now) {
+    invariant every it in found { is_picked(it, user, db, now) }
+
     if not access.may_decide(user, sheet.employee_id) { continue }
     for it in routine.pick(sheet) {
+      invariant every other in found { is_picked(other, user, db, now) }
+
       found.push(Listed {
         employee_id: sheet.employee_id,
         name: sheet.name,
@@ -59,4 +105,12 @@ fn listed(user: User, db: State, now: Moment) -> List<Listed> {
   }
 
   found.sorted_by(it => it.report.dates[0])
+}
+
+spec fn is_picked(it: Listed, user: User, db: State, now: Moment) -> Bool {
+  access.may_decide(user, it.employee_id)
+    and access.saved_row(db.reports, user, it.employee_id, it.report.number)?.status
+      is some(:waiting)
+    and sheets.sheet_of(db, user, it.employee_id, now) returns own
+    and routine.pick(own).has(Routine { report: it.report, changes: it.changes })
 }

@@ -12,7 +12,15 @@ import ./effects { NetChange }
 import ./shell { Shell }
 import ./wording { span }
 
-data RoutineRow { id: Text, name: Text, first_day: Date, span: Text, full: Int, half: Int, unpaid: Int }
+data RoutineRow {
+  id: Text,
+  name: Text,
+  first_day: Date,
+  span: Text,
+  full: Int,
+  half: Int,
+  unpaid: Int,
+}
 
 RoutineRow is fields.Fields
 
