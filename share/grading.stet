@@ -93,6 +93,7 @@ fn Window.move_to(edit self, date: Date, days: [Day]) {
   claim @full == used_before(days, date, :full) and @half == used_before(days, date, :half)
 
   while @start < days.size and not is_in_year_before(days[@start].date, date) {
+    // The counts stay right for what's left, and only days over a year old have been dropped.
     invariant @counts(days) and every i in 0..@start { has_dropped_out(days[i].date, date) }
 
     if days[@start].pay is :full { @full -= 1 }

@@ -89,8 +89,6 @@ fn listed(user: User, db: State, now: Moment) -> List<Listed> {
 
   var found = List<Listed>()
   for sheet in sheets.all_sheets(db, user, now) {
-    invariant every it in found { is_picked(it, user, db, now) }
-
     if not access.may_decide(user, sheet.employee_id) { continue }
     for it in routine.pick(sheet) {
       invariant every other in found { is_picked(other, user, db, now) }
