@@ -3,7 +3,7 @@
 An absence sheet that works out which sick days get full, half or no pay, by looking back a year from each day.
 
 - **Employees** pick the days that they missed from a calendar. Their sheet shows their own allowance and its next change, what's left, why each day got its pay, when used days come back, and who can or once could read it.
-- **Payroll clerks** accept or return each report, and first see what it would regrade. They can undo either decision from the employee's sheet. They record each employee's *contract*, which has a start date and working weeks, and first see what that would regrade too. A *pay run* gathers the new days and the corrections since the last one, and downloads as CSV.
+- **Payroll clerks** accept or return each report, and first see what it would regrade. They can accept all the *routine* ones in one go, which regrade nothing and have no day outside the employee's weekdays. They can undo a decision from the employee's sheet. They record each employee's *contract*, which has a start date and working weeks, and first see what that would regrade too. A *pay run* gathers the new days and the corrections since the last one, and downloads as CSV.
 - **Admins** set the allowance, with its steps for length of service, and give out roles. They can't see anyone else's absences or contract.
 
 NOTES.md has the rules.
@@ -47,6 +47,13 @@ That the server gives these sums the right days, for everyone, isn't proved, but
 
 **Proved of saving a contract:** it only succeeds if the preview that's sent with it is what the server would show now. That preview's contract then becomes the employee's last version, and nothing else in the app's tables changes.
 
+**Proved of accepting in one go:**
+- Each listed report is waiting, isn't the clerk's own, has no day outside its employee's weekdays, and would regrade nothing by itself.
+- With all that are picked for an employee accepted, none of their days that was already accepted has different pay, and each new day has the pay that was worked out for it. If any of their reports is routine, at least one is picked.
+- A confirmation only succeeds if the digest that's sent with it is that of the list that the server would show now. Just those reports are then accepted and signed, and nothing else in the app's tables changes.
+
+That the list has every report that it should, once and in order, is only tested. So are its counts of days, the button's number, and that a change to the list changes its digest.
+
 **Proved for every mutation,** in src/rules.stet:
 - Only the employee says which days they missed, and never one that hasn't come.
 - Only a clerk decides a report, and never their own. An accepted report can only be returned.
@@ -70,7 +77,7 @@ These trust the server's clock not to be set back. Working out today's date in a
 
 **Checked by the compiler:** nothing changes an email address or removes someone who has joined, and just one function gives roles, and one disables.
 
-**Only tested:** that the screens and the file show a record's saved names, that each clerk who stops is noted and listed, that valid requests are accepted, that a decision or a run from an out-of-date screen is refused, that a refusal names the right day, the calendar's size on a phone, invitations and accounts, and races, lost replies and crashes. src/model.tests plays generated histories on the server and on a plain model, src/clerks.tests compares the lists of clerks with who could really read a sheet, and test/large.py runs 200 employees through the built server, and then gives them the longest contracts. src/screens.tests follows each role's links to every screen, and share/sheet.tests limits the work on a long history.
+**Only tested:** that the screens and the file show a record's saved names, that each clerk who stops is noted and listed, that valid requests are accepted, that a decision or a run from an out-of-date screen is refused, that a refusal names the right day, the calendar's size and headings on a phone, invitations and accounts, and races, lost replies and crashes. src/model.tests plays generated histories on the server and on a plain model, src/clerks.tests compares the lists of clerks with who could really read a sheet, and test/large.py runs 200 employees through the built server, and then gives them the longest contracts. src/screens.tests follows each role's links to every screen, and share/sheet.tests limits the work on a long history.
 
 ## Whom you have to trust
 An admin chooses the clerks, and so could make a clerk's account for themselves. Each employee's sheet lists the present and former clerks, with their email addresses, since staff choose the names. Clerks who stopped before the app began to keep that list are unknown, and aren't on it. A clerk could invite a second account of their own, and decide its reports or record its contract. Admins can also demote or disable each other. A signature has the name that its clerk had at the time, which any clerk or admin could have set, even to a colleague's. Decisions and runs from before names were saved with them keep those that they showed at that upgrade. Whoever runs the server can read its data, which isn't encrypted, and its log, which shows when each account sent a report.
@@ -81,6 +88,7 @@ An admin chooses the clerks, and so could make a clerk's account for themselves.
 - A clerk's change to a contract can regrade days that were paid however long ago, so the next run can take that pay back.
 - Correcting the first allowance in its 30 days regrades days that have been paid, so the next run can take that pay back.
 - If the server's clock is set back a day, an admin can regrade a day that has been paid.
+- Accepting in one go takes time with the square of each employee's waiting reports. It took 0.3 seconds for 200 people with 30 each, and 4 seconds for 10 people with 1,095 each, which is three years sent a day at a time. With 40 such people, the queue took 4 seconds to open, and the confirmation passed the server's limit of 10 seconds and accepted nothing.
 - An account's calls aren't limited, so a script can add about a gigabyte an hour to the log. `calls_per_tenant_per_second` in src/routes.stet would slow it down.
 
 ## Finding your way
