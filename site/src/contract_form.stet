@@ -5,12 +5,12 @@ import locale
 import ../../share/contract { Contract, Week, max_later_weeks, monday_to_friday }
 import ./layout { Field }
 
-// If this type is left to be inferred, the compiler crashes whenever its cache is empty.
-const usual: Week = :weekdays(monday_to_friday)
-
+// The usual week is written out twice, since a constant for it here usually crashes the compiler
+// when its cache is empty (slow/first_build.sh).
 pub view ContractForm(current: Contract?, is_hidden: Bool, on.propose: Contract) {
   // allow(unchecked-edit): This only proposes. The preview can't be saved over a newer version.
-  var draft = Draft.of(current).preset((edit new) => if current is none { new.week.set(usual) })
+  var draft = Draft.of(current)
+    .preset((edit new) => if current is none { new.week.set(:weekdays(monday_to_friday)) })
 
   // A contract is private, so what's typed isn't kept on a device that may be shared.
   <form
@@ -41,7 +41,7 @@ pub view ContractForm(current: Contract?, is_hidden: Bool, on.propose: Contract)
     <div class="row">
       <button class="primary">"Preview"</button>
       if @draft.later.size < max_later_weeks {
-        <button type="button" on.click={@draft.later.add().week.set(usual)}>
+        <button type="button" on.click={@draft.later.add().week.set(:weekdays(monday_to_friday))}>
           <Icon name={icons.plus}/>"Add a later working week"
         </button>
       }
