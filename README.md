@@ -22,49 +22,53 @@ To bring in absences that you've already paid, record the contracts first, and t
 To check a change, run `stet prove --thorough` and `stet test --thorough --scripts`. The tests need Python 3 and Chromium. slow/first_build.sh takes a few minutes more, and tries the first check and the first build of a clean checkout.
 
 ## What's proved, and what's tested
+The proofs cover the calculations and what's saved, and not the screens. That a screen asks for the right figures, draws them, and sends back the ones that it shows is only tested. REVIEWS.md has a case where the pay run's screen doesn't, and records days after the cut-off that it shows.
+
 **Proved of the grading,** in share/, for any dates, any allowance and any contract:
-- An employee's allowance on a date is the employer's that's in force, at the latest step that they've reached, in proportion to their days a week on that date, and rounded up, to 366 at most. A step is reached on the start date's day of the month, or else on the next month's first. With no contract, there are no steps and no scaling.
-- Each date is graded once, in date order, by their allowance on it and the paid days in the year before it. Unpaid days play no part. Nor do later days, later allowances, or the order of the reports.
-- No rolling year has more full-pay days, or more half-pay days, than the highest allowance that they had during it. A year runs from any day to the eve of its anniversary, such as January 1 to December 31.
-- A used day stops counting on exactly the date that's worked out for its return, which is its anniversary.
+- An employee's allowance on a date starts from the employer's on that date, at the latest service step that they've reached. It's then scaled to their days a week and rounded up, to 366 at most. With no contract, there are no steps and no scaling.
+- A step is reached on the start date's day of the month or, if the month lacks it, on the next month's first.
+- Each date is graded once, in date order, by the allowance on it and the paid days in the year before it. Unpaid days play no part. Nor do later days, later allowances, or the order of the reports.
+- No rolling year has more full-pay days, or more half-pay days, than the employee's highest allowance during it. A year runs from any day to the eve of its anniversary, such as January 1 to December 31.
+- A used day stops counting on its anniversary, which for February 29 is March 1.
 
 **Proved of a sheet's figures,** for any date before the year 9999:
 - A sheet has just its employee's saved reports, the last version of their contract, the saved allowances and the server's date. Just its accepted days are graded.
-- The allowance's next change is on the first later date when it's different, and there's none only if it never is.
-- The days that are allowed, used and left are right, and the pay that's given for the next sick day is what that day would get.
-- The list of days to come back has only paid days that still count, and a day of that kind is left on each date that it gives. It has every such day, unless the allowance is cut before that day comes back. Even then, a day is only left out if none of its kind would be left on its date, or for February 29, none but March 1's. That a date never has more listed than it adds is only tested. The outlook has the right days left for each date in the year ahead.
-- The preview of accepting a report, of returning an accepted one, or of a contract, lists every day whose pay that would change, once, and no other. It marks just the regraded days that the sheet's pay runs have left with payroll.
+- The allowance's next change is the first later date on which it's different, if there is one.
+- The days allowed, used and left are right, and so are the days left on each date in the year ahead. The next sick day would get the pay that's given for it.
+- Each day that's listed as coming back is a paid day that still counts. On its date, there's at least one day of that kind to use. That the list never promises more days than that date adds is only tested.
+- Every paid day that still counts is listed, unless the allowance is cut before it comes back. After a cut, a day is only left out if it would free nothing. February 29 can also be left out if it and March 1 free just one day between them.
+- A preview lists every day whose pay would change, once, and no other. That goes for accepting a report, returning an accepted one, and changing a contract.
 
-These stop at the values. That each screen asks for the right ones and draws them is only tested, and so are the clerk's table of everyone, a preview's net change, a sheet's lists of pay runs and of its contract's versions, the days that a stretch picks, and those that are marked as outside someone's weekdays.
+These figures are only tested: the clerk's table of everyone, a preview's net change, a sheet's lists of pay runs and of contract versions, the days that a stretch picks, and the marks for days outside someone's weekdays. So is finding the days that payroll already has. Given those, it's proved that a preview marks just the regraded ones.
 
-**Proved of a pay run's sums,** for one employee:
+**Proved of a pay run's sums,** for one employee, given their graded days and what payroll has been sent:
 - A run has every new day up to its cut-off and every correction, once each and nothing else. Each goes from what payroll last had to the day's pay.
 - After a run, all the amounts that have been sent for a day add up to what it's owed, unless it's a new day after the cut-off.
 
-It's also proved that a cut-off is refused just when it's before a recorded run's, and that the one that's used never is.
-
 That the server gives these sums the right days, for everyone, isn't proved, but is checked whenever a run is saved. The CSV file is only tested.
+
+**Proved of choosing a cut-off:** a date is refused just when it's before a recorded run's cut-off, and the one that's used is never before that. Any other date up to today is used as the server receives it.
 
 **Proved of saving a contract:** it only succeeds if the preview that's sent with it is what the server would show now. That preview's contract then becomes the employee's last version, and nothing else in the app's tables changes.
 
-**Proved of accepting in one go:**
-- Each listed report is waiting, isn't the clerk's own, has no day outside its employee's weekdays, and would regrade nothing by itself.
-- With all that are picked for an employee accepted, none of their days that was already accepted has different pay, and each new day has the pay that was worked out for it. If any of their reports is routine, at least one is picked.
-- A confirmation only succeeds if the digest that's sent with it is that of the list that the server would show now. Just those reports are then accepted and signed, and nothing else in the app's tables changes.
+**Proved of accepting in one go.** The server picks each employee's routine reports, puts them in one list, and accepts that list when the clerk confirms.
+- Each picked report is waiting, has no day outside its employee's weekdays, and would regrade nothing by itself. If an employee has any such report, at least one is picked.
+- Accepting all of an employee's picked reports changes the pay of no day that's already accepted. Each new day gets the pay that was worked out for it.
+- A confirmation only succeeds if it brings the fingerprint of the list that the server would show now. Just that list's reports are then accepted and signed, and nothing else in the app's tables changes. Each was waiting, and none is the clerk's own.
 
-That the list has every report that it should, once and in order, is only tested. So are its counts of days, the button's number, and that a change to the list changes its digest.
+That the list has just the picked reports, once each and in order, is only tested. So the rule that only routine reports are accepted, with nothing regraded, rests on tests for that step. Also only tested are which further reports are picked after an employee's first, the list's counts of days, the button's number, and that any change to the list changes its fingerprint.
 
-**Proved for every mutation,** in src/rules.stet:
+**Proved of every request that changes the data,** in src/rules.stet:
 - Only the employee says which days they missed, and never one that hasn't come.
 - Only a clerk decides a report, and never their own. An accepted report can only be returned.
 - Only a clerk adds a version of a contract, and never their own. No version is edited, and none is removed unless its employee's name is too.
 - Only a clerk records a pay run. Its saved rows are never edited or removed, and none is added later.
 - A decision, a contract or a pay run is saved with the account of the clerk who made it, the name that they had then, and the time. A run is also saved with its employees' names.
-- No renaming changes the name that's used for an older record, which was saved without one.
-- A former clerk who has been noted is never removed.
-- Only an admin sets the allowance, its steps or the time zone. No change of the employer's allowance regrades a day that has begun, and no change of time zone makes a day count as not begun. The exception is a correction to the first allowance while that's still open.
+- Older records were saved without names. No renaming changes the names that are used for them.
+- Once someone is noted as a former clerk, that note is never removed.
+- Only an admin sets the allowance, its steps or the time zone. No change of the employer's allowance regrades a day that has begun, and no change of time zone makes a day count as not begun. The exception is a correction to the first allowance in its first 30 days.
 
-These trust the server's clock not to be set back. Working out today's date in a time zone is only tested, and so is that the first allowance stays open for 30 days.
+These trust the server's clock not to be set back. Working out today's date in a time zone is only tested, and so is counting those 30 days.
 
 **Checked on every save,** and not proved:
 - No date is on two of an employee's reports, or before their start date. Each report, contract or pay line is private to its own employee.
