@@ -62,3 +62,72 @@ I saw each of these. They fit the rules as written, but could hurt someone.
   slow/first_build.sh, once.
 
 I didn't try setting the server's clock back, filling its log, or upgrading older saved data.
+
+## January 8, 2027, second review, at f29f022
+The code is the same as in the review above, so its two bugs are still there. This one looked at the forms in
+Chromium, at upgrades, and at running the server.
+
+### Bugs, worst first
+1. **After Back, a stretch has other weekdays than the employee ticked, and so reports the wrong days.**
+   - *Input:* It's January 8, 2027. Ann started on January 1, 2020, Monday to Friday, and works Tuesday to
+     Thursday from January 1, 2027. In "Off for longer, or a while ago?" she enters December 7 to 11, 2026, and
+     unticks Wed, which leaves Mon, Tue, Thu and Fri. She follows "My sheet", presses the browser's Back, opens
+     that section again, and presses "Add these days" and "Send to payroll".
+   - *Right answer:* December 7, 8, 10 and 11, since NOTES.md says that her ticks apply to the whole stretch. Or
+     else an empty form that says so, which is what I got for someone with no contract.
+   - *What it did:* Both dates came back, but only Tue and Thu were ticked, with no notice. The preview and the
+     report had just December 8 and 10, so two sick days go unpaid unless she spots it.
+   - *It can add days too:* With Monday to Wednesday before January 1 and Monday to Friday since, unticking Tue
+     should leave December 7 and 9. After Back, the report also had December 10 and 11.
+   - *To see it:* I saw both in Chromium against the built server, and the second in a scene, with `tab.back()`
+     and `wait(5s)`. If no tick is changed, the days are right.
+2. **After Back, a clerk's change to one working week lands on a different week.**
+   - *Input:* The allowance is 5 and 5. Ann started on January 1, 2020, Monday to Friday. She has later weeks from
+     June 1, 2026 (Monday to Thursday) and September 1 (Tuesday to Thursday), and December 1 to 3 accepted. Pat
+     opens her contract, unticks Thu in June's week, and follows "Open their sheet". Kim removes June's week and
+     saves. Pat presses Back, "Preview" and "Save this contract".
+   - *Right answer:* September's week stays at three days, since neither clerk touched it. NOTES.md says that the
+     form then has the other's changes, so Pat should get Kim's version, and word that the edit couldn't be kept.
+   - *What it did:* Thu was unticked in September's week, with no notice and no "This contract has changed". The
+     preview showed that week at two days and a net change of -0.5. Saving it took December 3 to half pay.
+   - *To see it:* I saw it in Chromium against the built server, and a scene's preview has the same wrong week.
+     Coming back by a link or a reload gives Kim's version.
+3. **A pay run's list of someone's days opens at its end.** This one only affects the look.
+   - *Input:* Ann has the 20 weekdays from November 2 to 27 accepted. Open Pay runs at 1280 by 800, and choose her.
+   - *Right answer:* The list opens at its top, with "Ann's days".
+   - *What it did:* It opened scrolled to "Close", with her name and her first two days out of sight.
+
+### For the owner to decide
+I saw each of these too.
+- **An impossible cut-off doesn't stop a run.** Pat types 11/31/2026 in "Cut off earlier". The heading and figures
+  stay at January 8. Pressing Record brings a notice that the date is invalid, but the question opens anyway and
+  names no cut-off. "Record it" then records everything up to January 8, for good. Should it be refused?
+- **History that's entered late goes to payroll as new.** After the unpaid first run that README.md describes, cut
+  off at December 31, Bo reports October 5 and 6, which were paid before the app. That's routine, and run 2 pays 2.0
+  for it. Nothing can mark a day as already paid, so everyone's history has to be in before the first run.
+- **A day that's picked while a report is being sent is dropped.** With 1.5 s of latency, Ann sends January 4 and
+  then picks January 5. The preview shows both, and she's told "Your report is with payroll", but it has just
+  January 4. Should the calendar be locked meanwhile?
+- **Two employees with one name look the same to a clerk.** The queue, the routine list, a review, Sheets, a sheet
+  and the contract screen have no email address, so a contract could be saved for the wrong Sam Lee.
+- **A second tab's correction is never shown.** Ann adds January 4 to a report on one device while correcting it on
+  another. There she's stopped once and told to check, but that screen doesn't show January 4, and her next press
+  removes it.
+- **An invitation that the mail relay refuses still shows as invited.** Only the server's log says that it failed.
+
+### What else I tried, and found right
+- Upgrading data from e1a7683 and 3924ab0, with runs cut off out of order, an open invitation and an open page. Old
+  runs and signatures stayed the same after renaming, and the next run added up. The old builds then refused the data.
+- A data file that's cut short, emptied, removed or has a byte changed, a second server on the same folder through
+  a link, and DATA_THERE with no data. Each refused to start, and said why.
+- A mail relay that's down across a kill, with refused addresses among good ones. Invitations that are repeated,
+  disabled or withdrawn, odd addresses, and ADMIN_EMAIL set to a clerk's.
+- Lost replies to saving a contract, accepting in one go and recording a run. Being demoted, disabled or signed out
+  with a private screen open, and then Back or someone else's sign-in. Adding and removing steps and later weeks.
+- All 418 of Chromium's time zones, five browser languages, and a sheet around February 29, 2028. Setting the clock
+  back ten days let an admin regrade paid days, as README.md says.
+- 18 screens and dialogs at six widths from 320 to 1280, none of which scrolls sideways. A three-year report in the
+  page, where picking its days and opening its calendar or table each took under 0.3 s.
+
+`stet release --verify` passed without its last verification, since this copy of Stet lacks its extra tools. I didn't
+try `stet deploy docker`, backups or filling the log.
