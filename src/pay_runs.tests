@@ -1,13 +1,15 @@
 import calls { Edit }
 import tasks
-import test_tabs { css }
+import test_tabs { BrowserTab, css }
 import server/scenarios { TestClient, wait }
 import ../share/absence { on }
 import ../share/changes { summary }
 import ../share/policy { Allowance }
 import ./account { joined }
 import ./main { play }
-import ./office { office_in_january, open_office, own_sheet, send_report, table_rows }
+import ./office {
+  Office, new_office_in_january, office_in_january, open_office, own_sheet, send_report, table_rows,
+}
 import ./people { invited }
 import ./review
 import ./reports
@@ -311,5 +313,54 @@ test "an employee sees their own part of each run, with its corrections" with sc
       == ["Pay run of Mar 2, 2027: 0.5 days' pay", "Pay run of Mar 1, 2027: 3.0 days' pay"]
     expect tab.texts(css("[open] .changes span"))
       == ["Mon, Jan 4, 2027", "New", "Full pay", "Wed, Feb 3, 2027", "Full pay", "Half pay"]
+  })
+}
+
+// ## The cut-off and the question
+
+// Ann's December 7 and January 4 have full pay, and January 5 half pay. There's no run yet.
+fn office_with_three_days() -> Office {
+  office = new_office_in_january()
+  office.record(office.ann, "2026-12-07 2027-01-04 2027-01-05")
+  office
+}
+
+fn press_record(desk: BrowserTab) {
+  if desk.is_visible("Record this pay run") and desk.is_enabled("Record this pay run") {
+    desk.click("Record this pay run")
+  }
+}
+
+fn question(desk: BrowserTab) -> List<Text> { desk.texts(css("dialog :is(h2, p)")) }
+
+const no_undoing =
+  "This can't be undone. If any of its days changes later, the next run will correct it."
+
+test "Record doesn't use the old cut-off while the new one's figures are on their way"
+    with scenarios, test_tabs {
+  play(() => {
+    clerk = office_with_three_days().clerk
+    desk = clerk.open_tab("/pay-runs")
+    desk.set_network(:late_request(1s), only: "pay_runs/next")
+    desk.type("Cut off earlier", "2026-12-31")
+    press_record(desk)
+    wait(5s)
+    if not desk.is_visible("Record it") { desk.click("Record this pay run") }
+    asked = question(desk)
+    desk.click("Record it")
+    expect file_rows(clerk, 1) == ["ann,ann@example.com,2026-12-07,,full,1.0"]
+    expect asked == [
+      "Record this pay run up to Dec 31, 2026?",
+      "It has 1 new day and no corrections, and comes to 1.0 days' pay. {no_undoing}",
+    ]
+
+    for label in ["Pay runs", "Record this pay run"] { desk.click(label) }
+    expect question(desk) == [
+      "Record this pay run up to Jan 8, 2027?",
+      "It has 2 new days and no corrections, and comes to 1.5 days' pay. {no_undoing}",
+    ]
+    desk.click("Record it")
+    expect file_rows(clerk, 2)
+      == ["ann,ann@example.com,2027-01-04,,full,1.0", "ann,ann@example.com,2027-01-05,,half,0.5"]
   })
 }
