@@ -1,6 +1,7 @@
 import calls { Edit }
 import tasks
-import test_tabs { BrowserTab, css }
+import test_tabs { BrowserTab, css, role }
+import zone
 import server/scenarios { TestClient, wait }
 import ../share/absence { on }
 import ../share/changes { summary }
@@ -326,9 +327,8 @@ fn office_with_three_days() -> Office {
 }
 
 fn press_record(desk: BrowserTab) {
-  if desk.is_visible("Record this pay run") and desk.is_enabled("Record this pay run") {
-    desk.click("Record this pay run")
-  }
+  button = role(:button, "Record this pay run")
+  if desk.is_visible(button) and desk.is_enabled(button) { desk.click(button) }
 }
 
 fn question(desk: BrowserTab) -> List<Text> { desk.texts(css("dialog :is(h2, p)")) }
@@ -362,5 +362,84 @@ test "Record doesn't use the old cut-off while the new one's figures are on thei
     desk.click("Record it")
     expect file_rows(clerk, 2)
       == ["ann,ann@example.com,2027-01-04,,full,1.0", "ann,ann@example.com,2027-01-05,,half,0.5"]
+  })
+}
+
+// `cut_off` is what the field then means.
+table Entry | typed: Str   | cut_off: Str {
+  empty     | ""           | "2027-01-08"
+  december  | "2026-12-31" | "2026-12-31"
+  future    | "2027-12-31" | "2027-01-08"
+}
+
+type Meanwhile = nothing | pause | late_day | taken_back
+
+fn Meanwhile.happen(self, office: Office) {
+  reports = own_sheet(office.ann).reports
+  match self {
+    :nothing => return
+    :pause => {}
+    :late_day => office.record(office.ann, "2026-11-{reports.size + 10}")
+    :taken_back => if reports[0].status is :accepted {
+      office.clerk.send(Server.review.send_back(Seen.of(office.review(office.ann, 1)), :at_work))
+    }
+  }
+
+  wait(5s)
+}
+
+// Presses Record, and confirms if there's a question. Returns that as it first was.
+fn try_to_record(
+  office: Office,
+  desk: BrowserTab,
+  before_press: Meanwhile,
+  before_answer: Meanwhile,
+) -> List<Text> {
+  before_press.happen(office)
+  press_record(desk)
+  asked = question(desk)
+  before_answer.happen(office)
+  if desk.is_visible("Record it") { desk.click("Record it") }
+  asked
+}
+
+// What the question should have said, going by the file that payroll gets.
+fn question_for(clerk: TestClient, number: Int) -> List<Text> {
+  through = clerk.send(Server.pay_runs.one(number)).heading.through
+  rows = file_rows(clerk, number).map(row => row.split(',').list().map(cell => Text(cell)))
+  new = rows.count(row => row[3].is_empty())
+  pay = rows.sum(row => payroll.DaysPay.read(row[5]) else panic("an amount"))
+  counts = [
+    new.with_noun("new day", "new days"),
+    (rows.size - new).with_noun("correction", "corrections"),
+  ].map(count => if count.starts_with("0") { "no{count[1..]}" } else { copy count })
+  [
+    "Record this pay run up to {zone.format("%b %-d, %Y", through.start_of_day())}?",
+    "It has {counts.join(" and ")}, and comes to {pay} days' pay. {no_undoing}",
+  ]
+}
+
+test "a run has the cut-off that was entered and the figures that were confirmed, whatever happens"
+    with scenarios, test_tabs {
+  set_time_limit(5m)
+  (entry, is_slow) = (Entry.all[each(0..Entry.all.size)], each(false, true))
+  (before_press, before_answer) = (Meanwhile.all[each(0..4)], Meanwhile.all[each(0..4)])
+  play(() => {
+    office = new_office_in_january()
+    office.record(office.ann, "2026-12-07")
+    record_run(office.clerk, on("2026-12-07"))
+    office.record(office.ann, "2026-12-08 2027-01-04 2027-01-05")
+    desk = office.clerk.open_tab("/pay-runs?through=2026-12-20")
+    if is_slow { desk.set_network(:late_request(1s), only: "pay_runs/next") }
+    desk.type("Cut off earlier", entry.typed)
+
+    // The clerk may have to look again, but then it has to work.
+    var asked = try_to_record(office, desk, before_press, before_answer)
+    for _ in 0..2 {
+      if desk.address() != "/pay-runs/2" { asked = try_to_record(office, desk, :pause, :nothing) }
+    }
+
+    expect office.clerk.send(Server.pay_runs.one(2)).heading.through == on(entry.cut_off)
+    expect asked == question_for(office.clerk, 2)
   })
 }
