@@ -1,6 +1,8 @@
 # Notes
 
 ## Open questions
+- Should a cut-off that hasn't come yet be refused? For now it holds nothing back, so the run is cut off at
+  today, which is the date that the screen and the question name.
 - Two of one employee's reports can each regrade nothing, and yet regrade a day if both are accepted. Is the
   second routine? For now it isn't, and it goes on waiting, so that accepting in one go never regrades.
 
@@ -57,6 +59,7 @@
   new time zone moves the date back. The one exception is an early correction of the first allowance (below).
 
 ### Pay runs
+- A pay run is recorded only with the cut-off that the clerk entered, and the figures that they confirmed.
 - Each accepted day goes to payroll once. If it's regraded or taken back later, that goes once too.
 - A pay run leaves payroll with just the accepted days, at their right pay, apart from new days after its cut-off.
 - A correction never goes to payroll ahead of the late day that caused it.
@@ -124,6 +127,9 @@
   someone who could decide its reports.
 - Someone who is disabled keeps their sheet, and is still in pay runs.
 - A pay run can be cut off at an earlier day. That holds back later new days, but never a correction.
+- A run can't be recorded until the figures for the entered cut-off are on screen. The question names that
+  cut-off, the numbers of new days and corrections, and the days' pay. If they change before the answer,
+  nothing is recorded, and the clerk looks again.
 - A cut-off before the latest of any recorded run is refused, with that date. That date itself is always
   allowed, and takes today's place as the cut-off if a new time zone has moved today back before it.
 - A clerk or an admin can correct anyone's name. An employee can't change their own. Everything but a

@@ -28,8 +28,22 @@ fn count_new(changes: [Change], pay: Pay) -> Int {
   changes.count(change => change.from is none and change.to == pay)
 }
 
+fn Tally.new_days(self) -> Int { @full + @half + @unpaid }
+
+fn total_of(lines: [Line]) -> Tally { Tally(lines.flat_map(line => copy line.changes)) }
+
+pub fn totals_text(lines: [Line]) -> Text {
+  total = total_of(lines)
+  (days, corrections) = (counted(total.new_days(), "new day"), counted(total.corrections, "correction"))
+  "It has {days} and {corrections}, and comes to {total.owed} days' pay."
+}
+
+fn counted(count: Int, noun: Str) -> Text {
+  if count == 0 { "no {noun}s" } else { count.with_noun(noun, "{noun}s") }
+}
+
 pub view PayLines(lines: [Line]) {
-  live total = Tally(lines.flat_map(line => copy line.changes))
+  live total = total_of(lines)
   live rows = lines.map(line => LineRow {
     employee_id: line.employee_id,
     name: line.name,
@@ -48,7 +62,7 @@ pub view PayLines(lines: [Line]) {
   var open_id: Text? = none
 
   <dl class="stats">
-    <div><dt>"New sick days"</dt><dd>"{@total.full + @total.half + @total.unpaid}"</dd></div>
+    <div><dt>"New sick days"</dt><dd>"{@total.new_days()}"</dd></div>
     <div><dt>"Corrections to earlier runs"</dt><dd>"{@total.corrections}"</dd></div>
     <div><dt>"Days' pay in all"</dt><dd>"{@total.owed}"</dd></div>
   </dl>

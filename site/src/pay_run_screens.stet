@@ -7,7 +7,7 @@ import time { Date }
 import widgets/dialog
 import ../../src/pay_runs { Heading, NextRun }
 import ../../src/review
-import ./pay_lines { PayLines }
+import ./pay_lines { PayLines, totals_text }
 import ./shell { Shell }
 
 view PayRuns(edit through: Date? = none) at "/pay-runs" in Shell {
@@ -32,7 +32,7 @@ view PayRuns(edit through: Date? = none) at "/pay-runs" in Shell {
   if @asked.failure is some(refusal) {
     <p class="alert warning" role="alert">{refusal.message}</p>
   } else if @shown.value is some(next) {
-    <Preview run={next} left_out={@waiting.count(it => it.report.dates[0] <= next.through)}/>
+    <Preview run={next} is_stale={@shown.is_stale} left_out={@waiting.count(it => it.report.dates[0] <= next.through)}/>
   }
   if not @history.is_empty() {
     <section>
@@ -51,7 +51,8 @@ view PayRuns(edit through: Date? = none) at "/pay-runs" in Shell {
   }
 }
 
-view Preview(run: NextRun, left_out: Int) {
+// A run is stale while the figures for a newer cut-off are on their way.
+view Preview(run: NextRun, is_stale: Bool, left_out: Int) {
   if left_out > 0 {
     <p class="alert">
       <span>
@@ -64,25 +65,31 @@ view Preview(run: NextRun, left_out: Int) {
     <p class="empty">"There's nothing new to pay or correct."</p>
   } else {
     <PayLines lines={run.lines}/>
-    <RecordButton key={run.through} run={run}/>
+    <RecordButton key={run.through} run={run} is_stale={is_stale}/>
   }
 }
 
-view RecordButton(run: NextRun) {
+view RecordButton(run: NextRun, is_stale: Bool) {
   live decision = calls.deciding_on(run.stamp)
 
   fn record() {
-    detail = "This can't be undone. If any of its days changes later, the next run will correct it."
-    if await dialog.confirm("Record this pay run?", detail: detail, accept: "Record it") {
-      number = await Server.pay_runs.record(@decision.seen)
+    // The screen may change behind the question, so this is taken along with the question's words.
+    seen = @decision.seen
+    if await dialog.confirm(
+      "Record this pay run up to {locale.date(run.through)}?",
+      detail: "{totals_text(run.lines)} This can't be undone. If any of its days changes later, the next run will correct it.",
+      accept: "Record it",
+    ) {
+      number = await Server.pay_runs.record(seen)
       router.push("/pay-runs/{number}")
     }
   }
 
-  <div>
-    <button class="primary" on.click={await record()}>
+  <div class="row">
+    <button class="primary" disabled={is_stale} on.click={await record()}>
       <Icon name={icons.check}/>"Record this pay run"
     </button>
+    if is_stale { <span class="muted">"Working out the figures for that cut-off…"</span> }
   </div>
 }
 
