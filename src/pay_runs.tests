@@ -443,3 +443,37 @@ test "a run has the cut-off that was entered and the figures that were confirmed
     expect asked == question_for(office.clerk, 2)
   })
 }
+
+// A test that calls this runs in Chromium, since only a real date field holds an unfinished date.
+fn press_keys(desk: BrowserTab, keys: Str) {
+  desk.focus("Cut off earlier")
+  for key in keys.split(' ') { desk.press(key) }
+}
+
+fn expect_no_run(desk: BrowserTab, clerk: TestClient) {
+  press_record(desk)
+  if desk.is_visible("Record it") { desk.click("Record it") }
+  expect clerk.send(Server.pay_runs.history()).is_empty()
+  expect desk.is_visible(
+    "That cut-off is unfinished, or isn't a real date. Correct it or empty the field to record a run."
+  )
+}
+
+test "an impossible cut-off stops a run, until the field is emptied" with scenarios, test_tabs {
+  set_time_limit(2m)
+  play(() => {
+    clerk = office_with_three_days().clerk
+    desk = clerk.open_tab("/pay-runs")
+    press_keys(desk, "1 1 3 1 2 0 2 6")
+    expect_no_run(desk, clerk)
+
+    press_keys(desk, "backspace left backspace left backspace")
+    desk.click("Record this pay run")
+    expect question(desk) == [
+      "Record this pay run up to Jan 8, 2027?",
+      "It has 3 new days and no corrections, and comes to 2.5 days' pay. {no_undoing}",
+    ]
+    desk.click("Record it")
+    expect file_rows(clerk, 1).size == 3
+  })
+}
