@@ -477,3 +477,35 @@ test "an impossible cut-off stops a run, until the field is emptied" with scenar
     expect file_rows(clerk, 1).size == 3
   })
 }
+
+table Slip     | keys: Str {
+  impossible   | "0 2 3 0 2 0 2 6"
+  month_only   | "1 2"
+  no_year      | "1 2 3 1"
+  long_year    | "1 2 3 1 2 0 2 6 6"
+  year_deleted | "1 2 3 1 2 0 2 6 backspace"
+  day_deleted  | "1 2 3 1 2 0 2 6 left backspace"
+}
+
+test "no run is recorded while the cut-off doesn't read, whatever the clerk does next"
+    with scenarios, test_tabs {
+  set_time_limit(3m)
+  slip = Slip.all[each(0..Slip.all.size)]
+  play(() => {
+    office = office_with_three_days()
+    desk = office.clerk.open_tab("/pay-runs")
+    press_keys(desk, slip.keys)
+    expect_no_run(desk, office.clerk)
+    desk.press("enter")
+    expect_no_run(desk, office.clerk)
+    desk.click(css("h1"))
+    expect_no_run(desk, office.clerk)
+    Meanwhile.late_day.happen(office)
+    expect_no_run(desk, office.clerk)
+
+    desk.type("Cut off earlier", "2026-12-31")
+    wait(1s)
+    for label in ["Record this pay run", "Record it"] { desk.click(label) }
+    expect office.clerk.send(Server.pay_runs.one(1)).heading.through == on("2026-12-31")
+  })
+}
