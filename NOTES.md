@@ -130,6 +130,8 @@
 - A run can't be recorded until the figures for the entered cut-off are on screen. The question names that
   cut-off, the numbers of new days and corrections, and the days' pay. If they change before the answer,
   nothing is recorded, and the clerk looks again.
+- While the cut-off field has an impossible or unfinished date, the screen says so in place of the figures,
+  and nothing can be recorded. An empty field means no earlier cut-off.
 - A cut-off before the latest of any recorded run is refused, with that date. That date itself is always
   allowed, and takes today's place as the cut-off if a new time zone has moved today back before it.
 - A clerk or an admin can correct anyone's name. An employee can't change their own. Everything but a

@@ -509,3 +509,14 @@ test "no run is recorded while the cut-off doesn't read, whatever the clerk does
     expect office.clerk.send(Server.pay_runs.one(1)).heading.through == on("2026-12-31")
   })
 }
+
+test "a key that's still held down in the cut-off stops a run too" with scenarios, test_tabs {
+  set_time_limit(2m)
+  play(() => {
+    clerk = office_with_three_days().clerk
+    desk = clerk.open_tab("/pay-runs")
+    desk.focus("Cut off earlier")
+    desk.key_down("1")
+    expect_no_run(desk, clerk)
+  })
+}

@@ -34,7 +34,8 @@ fn total_of(lines: [Line]) -> Tally { Tally(lines.flat_map(line => copy line.cha
 
 pub fn totals_text(lines: [Line]) -> Text {
   total = total_of(lines)
-  (days, corrections) = (counted(total.new_days(), "new day"), counted(total.corrections, "correction"))
+  (days, corrections) =
+    (counted(total.new_days(), "new day"), counted(total.corrections, "correction"))
   "It has {days} and {corrections}, and comes to {total.owed} days' pay."
 }
 

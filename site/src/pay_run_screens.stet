@@ -7,6 +7,7 @@ import time { Date }
 import widgets/dialog
 import ../../src/pay_runs { Heading, NextRun }
 import ../../src/review
+import ./cut_off_field { CutOffField, is_cut_off_readable, unreadable_cut_off }
 import ./pay_lines { PayLines, totals_text }
 import ./shell { Shell }
 
@@ -16,23 +17,30 @@ view PayRuns(edit through: Date? = none) at "/pay-runs" in Shell {
   live shown = calls.keep_previous(@asked)
   live history = await Server.pay_runs.history()
   live waiting = await Server.review.queue()
+  var is_readable = true
 
   <title>"Pay runs"</title>
   <header>
     <hgroup>
       <h1>"Next pay run"</h1>
-      if @asked.failure is none and @shown.value is some(next) {
+      if @is_readable and @asked.failure is none and @shown.value is some(next) {
         <p>
           "Accepted days up to {locale.date(next.through)} that aren't in a run yet, and every correction"
         </p>
       }
     </hgroup>
-    <label>"Cut off earlier" <input type="date" value={edit @through}/></label>
+    <CutOffField through={edit @through} is_readable={edit @is_readable}/>
   </header>
-  if @asked.failure is some(refusal) {
+  if not @is_readable {
+    <p class="alert warning" role="alert">{unreadable_cut_off}</p>
+  } else if @asked.failure is some(refusal) {
     <p class="alert warning" role="alert">{refusal.message}</p>
   } else if @shown.value is some(next) {
-    <Preview run={next} is_stale={@shown.is_stale} left_out={@waiting.count(it => it.report.dates[0] <= next.through)}/>
+    <Preview
+      run={next}
+      is_stale={@shown.is_stale}
+      left_out={@waiting.count(it => it.report.dates[0] <= next.through)}
+    />
   }
   if not @history.is_empty() {
     <section>
@@ -73,6 +81,9 @@ view RecordButton(run: NextRun, is_stale: Bool) {
   live decision = calls.deciding_on(run.stamp)
 
   fn record() {
+    // The field doesn't report a key until it's let go.
+    if not is_cut_off_readable() { fail calls.invalid(unreadable_cut_off) }
+
     // The screen may change behind the question, so this is taken along with the question's words.
     seen = @decision.seen
     if await dialog.confirm(
@@ -89,7 +100,9 @@ view RecordButton(run: NextRun, is_stale: Bool) {
     <button class="primary" disabled={is_stale} on.click={await record()}>
       <Icon name={icons.check}/>"Record this pay run"
     </button>
-    if is_stale { <span class="muted">"Working out the figures for that cut-off…"</span> }
+    if is_stale {
+      <span class="muted">"Working out the figures for that cut-off…"</span>
+    }
   </div>
 }
 
