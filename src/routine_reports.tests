@@ -1,7 +1,7 @@
 import tasks
 import test_tabs { BrowserTab, css }
 import server/scenarios { TestClient, becomes_true, kill, start, wait }
-import ../share/absence { dates_of }
+import ../share/absence { Reason, dates_of }
 import ../share/changes { summary }
 import ../share/contract { started }
 import ./account { joined }
@@ -25,6 +25,18 @@ fn seen_by(clerk: TestClient) -> Seen<Text> {
 
 fn accept_all(clerk: TestClient) -> Int {
   clerk.send(Server.routine_reports.accept(seen_by(clerk)))
+}
+
+fn send_back(
+  office: Office,
+  employee: TestClient,
+  report: Report,
+  reason: Reason = :at_work,
+) -> Report {
+  office.clerk.send(
+    Server.review.send_back(Seen.of(office.review(employee, report.number)), reason)
+  )
+  office.review(employee, report.number).report
 }
 
 fn names_in_queue(clerk: TestClient) -> List<Text> {
@@ -145,6 +157,22 @@ test "all of the list is accepted or none, even if the server crashes or its dis
     kill()
     start([])
     expect names_in_queue(clerk).is_empty()
+  })
+}
+
+test "a returned day isn't routine when it's sent again, or withdrawn and reported afresh"
+    with scenarios {
+  play(() => {
+    office = new_office_in_january()
+    returned = Seen.of(send_back(office, office.ann, send_report(office.ann, "2027-01-05")))
+    if each(true, false) {
+      office.ann.send(Server.reports.correct(returned, dates_of("2027-01-05")))
+    } else {
+      office.ann.send(Server.reports.withdraw(returned))
+      _ = send_report(office.ann, "2027-01-05")
+    }
+
+    expect accept_all(office.clerk) == 0 and names_in_queue(office.clerk) == ["ann"]
   })
 }
 
