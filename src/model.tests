@@ -4,7 +4,7 @@
 import calls { Seen }
 import time { Date }
 import server/scenarios { TestClient, kill, start, wait }
-import ../share/absence { on }
+import ../share/absence { Reason, on }
 import ../share/changes { Change }
 import ../share/contract { Contract, LaterWeek, Week }
 import ../share/grading { Day, Pay }
@@ -66,7 +66,8 @@ type Action =
   | report(Two, DateIndex, Few, is_accepted: Bool)
   | accept(Two)
   | accept_routine
-  | send_back(Two)
+  | send_back(Two, Reason)
+  | correct(Two, DateIndex, Few)
   | withdraw(Two)
   | pay_run(DateIndex)
   | employ(Two, Start, Rota, later: (DateIndex, Rota)?, also: (DateIndex, Rota)?)
@@ -86,6 +87,7 @@ data Employee {
   client: TestClient,
   filed: List<Filed> = [],
   paid: Map<Date, Pay> = Map(),
+  returned: Map<Date, Reason> = Map(),  // every day that has ever been, with its latest reason
   versions: List<(Contract, Text)> = [],
 }
 
@@ -142,15 +144,52 @@ test "the server agrees with the model on a backlog of reports" (backlog: Backlo
   })
 }
 
+// Nor do they often bring a returned day back. Here each report is returned, and then meets a fate.
+type Fate = stands | sent_again | moved(DateIndex) | withdrawn | accepted_anyway
+
+type Returns = List<(Two, DateIndex, Two, Reason, Fate)> where 4 <= it.size <= 10
+
+test "the server agrees with the model on days that have been returned" (returns: Returns)
+    with scenarios {
+  set_time_limit(2m)
+  play(() => {
+    office = open_office(first_allowance)
+    employees = [office.ann, office.admin].map(client => Employee { client })
+    var model = Model { office, employees, latest_begun: on("2027-03-01") }
+    for (who, first, more, reason, fate) in returns {
+      model.perform(:report(who, first, more, is_accepted: false))
+      model.perform(:send_back(who, reason))
+      match fate {
+        :stands => {}
+        :sent_again => model.perform(:correct(who, first, more))
+        :moved(to) => model.perform(:correct(who, to, more))
+        :withdrawn => model.perform(:withdraw(who))
+        :accepted_anyway => model.perform(:accept(who))
+      }
+
+      model.compare_sheet(who)
+    }
+
+    model.perform(:restart)
+    for who in 0..2 {
+      for date in calendar() { model.report(who, [date]) }
+    }
+
+    model.accept_routine()
+    for who in 0..2 { model.compare_sheet(who) }
+  })
+}
+
 fn Model.perform(edit self, action: Action) {
   match action {
     :report(who, first, more, is_accepted) => {
-      @report(who, calendar()[first..min(10, first + more + 1)])
+      @report(who, days_from(first, more))
       if is_accepted { @decide(who, :accepted) }
     }
     :accept(who) => @decide(who, :accepted)
     :accept_routine => @accept_routine()
-    :send_back(who) => @decide(who, :returned)
+    :send_back(who, reason) => @decide(who, :returned, reason: reason)
+    :correct(who, first, more) => @correct(who, days_from(first, more))
     :withdraw(who) => @withdraw(who)
     :pay_run(through) => @pay_run(calendar()[through])
     :employ(who, starts, rota, later, also) => {
@@ -187,6 +226,10 @@ fn Model.perform(edit self, action: Action) {
       start([])
     }
   }
+}
+
+fn days_from(first: DateIndex, more: Few) -> List<Date> {
+  calendar()[first..min(10, first + more + 1)]
 }
 
 fn Model.today(self) -> Date { time.date(Clock.now() + 1h * @zone.hours_ahead) }
@@ -257,20 +300,33 @@ fn status_if(is_valid: Bool) -> Int {
   if is_valid { 200 } else { 400 }
 }
 
-fn Model.report(edit self, who: Int, dates: [Date]) {
-  is_valid = dates.all(date => {
+fn Model.may_report(self, who: Int, dates: [Date], own: [Date] = []) -> Bool {
+  dates.all(date => {
     date <= @today()
       and date >= (@contract(who)?.starts else date)
-      and not @employees[who].filed.any(filed => filed.dates.has(date))
+      and (own.has(date) or not @employees[who].filed.any(filed => filed.dates.has(date)))
   })
+}
 
+// Corrects the newest report that isn't accepted.
+fn Model.correct(edit self, who: Int, dates: [Date]) {
+  at = @employees[who].filed.find_last_where(filed => filed.stage != :accepted) else return
+  is_valid = @may_report(who, dates, own: @employees[who].filed[at].dates)
+  edit employee = @employees[who]
+  correcting = Server.reports.correct(Seen.of(own_sheet(employee.client).reports[at]), dates)
+  expect employee.client.post_call(correcting).status() == status_if(is_valid)
+  if is_valid { employee.filed[at] = Filed { dates, stage: :waiting } }
+}
+
+fn Model.report(edit self, who: Int, dates: [Date]) {
+  is_valid = @may_report(who, dates)
   expect @employees[who].client.post_call(Server.reports.send(dates)).status()
     == status_if(is_valid)
   if is_valid { @employees[who].filed.push(Filed { dates, stage: :waiting }) }
 }
 
 // Decides the newest report that can be given this decision.
-fn Model.decide(edit self, who: Int, stage: Stage) {
+fn Model.decide(edit self, who: Int, stage: Stage, reason: Reason = :at_work) {
   at = @employees[who].filed.find_last_where(filed => filed.stage != stage) else return
   client = @employees[who].client
   seen = Seen.of(@office.review(client, own_sheet(client).reports[at].number))
@@ -278,7 +334,7 @@ fn Model.decide(edit self, who: Int, stage: Stage) {
     if stage is :accepted {
       Server.review.accept(seen)
     } else {
-      Server.review.send_back(seen, :at_work)
+      Server.review.send_back(seen, reason)
     }
   )
 
@@ -292,6 +348,9 @@ fn Model.decide(edit self, who: Int, stage: Stage) {
 
   @employees[who].filed[at].stage = stage
   @employees[who].filed[at].signer = @clerk_name()
+  if stage is :returned {
+    for date in seen.value.report.dates { @employees[who].returned[date] = reason }
+  }
 }
 
 fn Model.outside_week(self, who: Int, at: Int) -> List<Date> {
@@ -307,6 +366,7 @@ fn Model.is_routine(self, who: Int, at: Int) -> Bool {
   tried.employees[who].filed[at].stage = :accepted
   @employees[who].filed[at].stage is :waiting
     and @outside_week(who, at).is_empty()
+    and not @employees[who].filed[at].dates.any(date => @employees[who].returned.has(date))
     and differences(@owed(who), tried.owed(who)).all(change => change.from is none)
 }
 
