@@ -3,8 +3,6 @@
 ## Open questions
 - Should a cut-off that hasn't come yet be refused? For now it holds nothing back, so the run is cut off at
   today, which is the date that the screen and the question name.
-- Two of one employee's reports can each regrade nothing, and yet regrade a day if both are accepted. Is the
-  second routine? For now it isn't, and it goes on waiting, so that accepting in one go never regrades.
 
 ## Rules that must always hold
 
@@ -14,7 +12,8 @@
 - A **payroll clerk** sees everyone's sheet, accepts or returns reports, records contracts and pay runs,
   and invites and disables employees.
 - An **admin** acts for the employer. They set the allowance and the time zone, and give out roles.
-- Only I and the clerks can see my absences or my contract. An admin can't, and nor can a colleague or a visitor.
+- Only I and the clerks can see my absences or my contract, or ever learn of a return. An admin can't, and
+  nor can a colleague or a visitor.
 - Nobody who has been able to read my sheet can be taken off its lists of present and former clerks.
 - Nobody else can report a day for me, even if I'm too ill to, or change the days that I reported.
 - Only a clerk accepts or returns a report, and never their own.
@@ -33,6 +32,8 @@
 ### Accepting in one go
 - Only routine reports are accepted this way. Those are waiting, would regrade nothing, and have no day
   outside the employee's weekdays. They can be at any pay, even none.
+- A day that a clerk has returned for an employee is never accepted in one go, whatever the reason was, and
+  however it's reported again.
 - Accepting them together never changes the pay of a day that's already accepted, and each gets the pay
   that was listed for it.
 - Each is then an accepted report like any other. It's signed, goes to payroll once, and can be returned by
@@ -107,7 +108,7 @@
   there if there are none. Its list has the earliest absence first, below the net change for them all.
 - An employee's reports are judged in that order. One is listed only if it regrades nothing by itself, and
   nothing after their others that are listed before it, including those reports' own days. Its pay is what
-  it gets after those.
+  it gets after those. So of two that only regrade a day together, the later waits.
 - An earlier report that goes on waiting doesn't hold back a later one that's routine.
 - One confirmation accepts the whole list or, if that has changed meanwhile, none of it.
 - A clerk picks the reason for a return from a list, and can't type one.

@@ -37,6 +37,7 @@ pub fn pick(sheet: Sheet) -> List<Routine> {
     invariant is_outcome(days, sheet, picked)
     invariant if picked.is_empty() { identical(days, accepted) }
 
+    if not report.returned_before.is_empty() { continue }
     if not sheet.outside_week(report.dates).is_empty() { continue }
     if not keeps_pay(accepted, sheet.days_with(report.dates)) { continue }
     with_it = extended(days, report.dates, sheet.entitlement)
@@ -54,6 +55,7 @@ pub fn pick(sheet: Sheet) -> List<Routine> {
 
 pub spec fn is_routine(sheet: Sheet, report: Report) -> Bool {
   report.status is :waiting
+    and report.returned_before.is_empty()
     and (every date in report.dates {
       if sheet.entitlement.contract is some(terms) and terms.week_on(date) is :weekdays(chosen) {
         chosen.has(date.weekday())

@@ -1,6 +1,6 @@
 // One employee's sheet, as the server sends it. No grade is saved, so none can go out of date.
 import time { Date }
-import ./absence { Dates, Status }
+import ./absence { Dates, Reason, Status }
 import ./balance { Balance, balance_on }
 import ./changes { Change }
 import ./grading { Day, grade, is_graded_by, pay_of }
@@ -10,7 +10,16 @@ import ./entitlement { Entitlement }
 
 pub data Signed { clerk: Text, at: Moment }
 
-pub data Report { key number: Int, dates: Dates, sent_at: Moment, status: Status, decided: Signed? }
+pub data Report {
+  key number: Int,
+  dates: Dates,
+  sent_at: Moment,
+  status: Status,
+  decided: Signed?,
+
+  // Those of its days that were returned before it got this status, each with its latest reason.
+  returned_before: Map<Date, Reason> = Map(),
+}
 
 pub data Version { key number: Int, contract: Contract, signed: Signed }
 

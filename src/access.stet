@@ -1,9 +1,11 @@
 // Who may see and do what. Queries and mutations get private rows from these functions, and don't
 // test the user themselves.
 import calls
+import time { Date }
 import server/backend { User }
 import server/private_rows { Private }
 import server/store
+import ../share/absence { Reason }
 import ./roles { Role }
 import ./state { PayLine, Report, State, Version }
 
@@ -46,6 +48,12 @@ pub fn open<T>(user: User, stored: Private<T>) -> read T? {
 pub fn reports(db: State, user: User, employee_id: Str) -> Map<Int, Report> {
   if not db.names.has(employee_id) { fail calls.not_found() }
   rows_of(db.reports, user, employee_id)
+}
+
+pub fn past_returns(db: State, user: User, employee_id: Str) -> Map<Date, Reason> {
+  if not may_see(user, employee_id) { fail calls.not_found() }
+  stored = db.past_returns.get(employee_id) else return Map()
+  open(user, stored)?.reasons else panic("a row is owned by its employee")
 }
 
 // An employee's part of each pay run, oldest first.

@@ -13,6 +13,7 @@ import ./office { Office, open_office, own_sheet, save_contract, send_report }
 import ./pay_runs { record_run }
 import ./people { id_of, invited }
 import ./reports
+import ./review
 import ./sheets
 
 // This fails if a user can see or change what's another's, or use what's only for staff. It finds
@@ -54,6 +55,27 @@ test "neither a colleague, an admin nor a former clerk can tell that Ann has bee
     _ = worlds.secretly(owner: office.ann, outsiders: outsiders, () => {
       office.record(office.ann, "2027-02-01")
       record_run(office.clerk)
+      office.ann.post_call(Server.reports.send(dates_of("2027-02-02")))
+    })
+
+    office.admin.send(Server.allowance.set_time_zone("Asia/Tokyo"))
+    for outsider in [bo, office.admin, former] {
+      _ = send_report(outsider, "2027-02-01 2027-02-02")
+    }
+  })
+}
+
+test "neither a colleague, an admin nor a former clerk can tell that a day was returned"
+    with scenarios {
+  set_time_limit(5m)
+  two_worlds.run(play, worlds => {
+    (office, bo, (former, former_id)) = (open_office(), joined("bo"), invited("sam", :clerk))
+    office.admin.send(Server.people.set_role(former_id, :employee))
+    outsiders = [copy bo, copy office.admin, copy former, anonymous()]
+    seen = office.review(office.ann, send_report(office.ann, "2027-02-01 2027-02-02").number)
+    _ = worlds.secretly(owner: office.ann, outsiders: outsiders, () => {
+      office.clerk.send(Server.review.send_back(Seen.of(seen), :at_work))
+      office.ann.send(Server.reports.withdraw(Seen.of(own_sheet(office.ann).reports[0])))
       office.ann.post_call(Server.reports.send(dates_of("2027-02-02")))
     })
 

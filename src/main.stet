@@ -18,7 +18,7 @@ import ./people
 import ./routes
 import ./state { database }
 
-// Only access.open and the rules can look inside a saved report, contract or pay line.
+// Only access.open and the rules can look inside a saved report, return, contract or pay line.
 claim never uses private_rows.read_as except [
   access.open,
   state.State.rules,

@@ -491,6 +491,13 @@ fn Model.compare_sheet(self, who: Int) {
   expect sheet.today == @today() and sheet.name == @names[who]
   expect sheet.reports.map(report => copy report.decided?.clerk)
     == @employees[who].filed.map(filed => copy filed.signer)
+  for report in sheet.reports {
+    if report.status is :returned(_) { continue }  // Its own reason is the latest.
+    var returned = copy @employees[who].returned
+    returned.retain((date, _) => report.dates.has(date))
+    expect report.returned_before == returned
+  }
+
   expect sheet.days() == owed.map((date, pay) => Day { date, pay })
 
   next_day = max(@today(), owed.keys().max()?.plus_days(1) else @today())

@@ -7,6 +7,7 @@ import ../share/absence { Dates, earliest_reportable }
 import ../share/sheet { Report }
 import ./access
 import ./allowance
+import ./returns
 import ./sheets
 import ./state { State }
 import ./wording { long_date }
@@ -27,11 +28,13 @@ export mutation correct(user: User, edit db: State, now: Now, seen: Seen<Report>
   check_started(user, db, dates)
   check_in_range(dates, db.today(now), seen.value.dates)
   check_unreported(user, db, number, dates)
+  returns.keep(user, edit db, user.id, number)
   db.reports.put((user.id, number), Private(user.id, state.Report { dates, sent_at: now }))
 }
 
 export mutation withdraw(user: User, edit db: State, seen: Seen<Report>) {
   check_changeable(user, db, seen)
+  returns.keep(user, edit db, user.id, seen.value.number)
   db.reports.remove((user.id, seen.value.number))
 }
 
@@ -42,7 +45,7 @@ fn check_changeable(user: User, db: State, seen: Seen<Report>) {
     fail calls.invalid("That report has been accepted. To change it, ask payroll to return it.")
   }
 
-  seen.check_unchanged(sheets.shown(db, number, saved))
+  seen.check_unchanged(sheets.shown(db, number, saved, access.past_returns(db, user, user.id)))
 }
 
 fn check_started(user: User, db: State, dates: Dates) {

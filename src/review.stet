@@ -8,6 +8,7 @@ import ../share/changes { Change, are_between }
 import ../share/grading { Day }
 import ../share/sheet { Report, Sheet }
 import ./access
+import ./returns
 import ./sheets
 import ./state { State }
 
@@ -103,6 +104,7 @@ fn decide(user: User, edit db: State, now: Moment, seen: Seen<Review>, status: S
 
   if saved.status == status { fail calls.invalid("That report has already been accepted.") }
   check_up_to_date(user, db, now, seen)
+  returns.keep(user, edit db, employee_id, number)
   sign(user, edit db, now, employee_id, number, status)
 }
 
@@ -133,6 +135,7 @@ fn check_up_to_date(user: User, db: State, now: Moment, seen: Seen<Review>) {
 
 fn review_of(user: User, db: State, now: Moment, employee_id: Str, number: Int) -> Review {
   access.permit(user, :payroll)
-  report = sheets.shown(db, number, access.report(db, user, employee_id, number))
+  saved = access.report(db, user, employee_id, number)
+  report = sheets.shown(db, number, saved, access.past_returns(db, user, employee_id))
   Review(user, sheets.sheet_of(db, user, employee_id, now), report)
 }

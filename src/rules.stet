@@ -13,6 +13,7 @@ pub State is saved_state.Stored {
       original_names: _,
       former_clerks,
       reports: _,
+      past_returns: _,
       contracts: _,
       pay_runs: _,
       pay_lines: _,
@@ -58,6 +59,9 @@ pub State is saved_state.Stored {
     kept_accepted =
       tx.keeps_rule("an accepted report can only be returned", keeps_accepted(before, after))
     proved require kept_accepted
+
+    kept_returns = tx.keeps_rule("a return is never forgotten", keeps_returns(before, after))
+    proved require kept_returns
 
     kept_to_past = tx.keeps_rule(
       "nobody reports a day that hasn't come yet",
@@ -139,6 +143,7 @@ pub State is saved_state.Stored {
       before.reports,
       (key, _, row) => row is none or row?.owner == key.0,
     )
+      and after.past_returns.all_changes(before.past_returns, (id, _, row) => row?.owner == id)
       and after.pay_lines.all_changes(before.pay_lines, (key, _, row) => row?.owner == key.0)
       and after.contracts.all_changes(
         before.contracts,
@@ -213,6 +218,21 @@ fn keeps_accepted(before: State, after: State) -> Bool {
   after.reports.all_changes(before.reports, (_, old_row, new_row) => {
     inside(old_row)?.status is not some(:accepted) or inside(new_row)?.status is some(:returned(_))
   })
+}
+
+// A returned report only changes if its days are saved with its reason, and a saved day stays.
+fn keeps_returns(before: State, after: State) -> Bool {
+  after.reports.all_changes(before.reports, (key, old_row, _) => {
+    report = inside(old_row) else return true
+    :returned(reason) = report.status else return true
+    past = inside(after.past_returns.get(key.0)) else return false
+    report.dates.all(date => past.reasons.get(date) == reason)
+  })
+    and after.past_returns.all_changes(before.past_returns, (_, old_row, new_row) => {
+      was = inside(old_row) else return true
+      past = inside(new_row) else return false
+      was.reasons.all((date, _) => past.reasons.has(date))
+    })
 }
 
 // By the first two rules, a report whose dates have changed is always waiting. Its type keeps

@@ -1,5 +1,7 @@
 // Puts an employee's sheet together.
+import time { Date }
 import server/backend { Now, User }
+import ../share/absence { Reason }
 import ../share/contract { Contract }
 import ../share/entitlement { Entitlement }
 import ../share/sheet { Payment, Report, Sheet, Signed, Version }
@@ -52,6 +54,7 @@ pub fn sheet_of(db: State, user: User, employee_id: Str, now: Moment) -> Sheet {
   }
 
   saved = access.reports(db, user, employee_id)
+  past_returns = access.past_returns(db, user, employee_id)
   versions = versions_of(db, user, employee_id)
   Sheet {
     employee_id,
@@ -62,7 +65,7 @@ pub fn sheet_of(db: State, user: User, employee_id: Str, now: Moment) -> Sheet {
       contract: versions.max_by(version => version.number)?.contract,
     },
     versions,
-    reports: saved.map((number, report) => shown(db, number, report)),
+    reports: saved.map((number, report) => shown(db, number, report, past_returns)),
     payments: access.pay_lines(db, user, employee_id).map((run, line) => payment(db, run, line)),
   }
 }
@@ -89,9 +92,26 @@ pub fn versions_of(db: State, user: User, employee_id: Str) -> List<Version> {
   })
 }
 
-pub fn shown(db: State, number: Int, saved: state.Report) -> Report {
+pub fn shown(
+  db: State,
+  number: Int,
+  saved: state.Report,
+  past_returns: Map<Date, Reason>,
+) -> Report {
   decided = saved.decided.map(signature => signed(db, signature))
-  Report { number, dates: saved.dates, sent_at: saved.sent_at, status: saved.status, decided }
+  var returned_before = Map<Date, Reason>()
+  for date in saved.dates {
+    if past_returns.get(date) is some(reason) { returned_before[date] = reason }
+  }
+
+  Report {
+    number,
+    dates: saved.dates,
+    sent_at: saved.sent_at,
+    status: saved.status,
+    decided,
+    returned_before,
+  }
 }
 
 fn payment(db: State, run_number: Int, line: PayLine) -> Payment {

@@ -7,7 +7,7 @@ import server/members
 import server/private_rows { Private }
 import server/saved_state
 import server/store
-import ../share/absence { Dates, Status }
+import ../share/absence { Dates, Reason, Status }
 import ../share/changes { Change }
 import ../share/contract { Contract }
 import ../share/entitlement { Entitlement }
@@ -29,6 +29,10 @@ pub data Report {
   status: Status = :waiting,
   decided: Signature? = none,
 } where (status is :waiting) == (decided is none)
+
+// Each of an employee's days that was on a returned report when that was corrected, withdrawn or
+// accepted, with the latest such reason.
+pub data PastReturns { reasons: Map<Date, Reason> }
 
 // One version of an employee's contract. Their latest is the one that counts, for every date.
 pub data Version { contract: Contract, signature: Signature }
@@ -57,6 +61,8 @@ pub type State {
   // By employee and number. Each employee's reports are numbered apart, so that a number says
   // nothing about anyone else's.
   pub reports: store.Table<(Text, Int), Private<Report>> = store.Table(),
+
+  pub past_returns: store.Table<Text, Private<PastReturns>> = store.Table(),  // by employee
 
   // by employee and number
   pub contracts: store.Table<(Text, Int), Private<Version>> = store.Table(),

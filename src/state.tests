@@ -118,6 +118,36 @@ test "an accepted report can only be returned" {
   expect not is_allowed("ann", current => current.reports.remove(("ann", 2)))
 }
 
+fn past_returns_of(owner: Str, dates: Str, reason: Reason = :at_work) -> Private<PastReturns> {
+  Private(owner, PastReturns { reasons: Map.of(dates_of(dates), date => (date, reason)) })
+}
+
+test "a return is never forgotten" {
+  var before = sample()
+  before.reports.put(("ann", 1), report_of("ann", "2027-02-01 2027-02-03", :returned(:at_work)))
+  before.past_returns.put("ann", past_returns_of("ann", "2027-01-04"))
+  all_three = "2027-01-04 2027-02-01 2027-02-03"
+  (past, is_kept) = each(
+    (past_returns_of("ann", all_three), true),
+    (past_returns_of("ann", "2027-01-04"), false),
+    (past_returns_of("ann", "2027-01-04 2027-02-01"), false),
+    (past_returns_of("ann", "2027-02-01 2027-02-03"), false),
+    (past_returns_of("ann", all_three, :on_request), false),
+    (past_returns_of("bo", all_three), false),
+  )
+
+  is_withdrawn = each(true, false)
+  expect is_allowed_from(before, "ann", 0, current => {
+    current.past_returns.put("ann", past)
+    current.reports.remove(("ann", 1))
+    if not is_withdrawn {
+      current.reports.put(("ann", 1), report_of("ann", "2027-02-01"))
+    }
+  }) == is_kept
+
+  expect not is_allowed_from(before, "ann", 0, current => current.past_returns.remove("ann"))
+}
+
 test "nobody reports a day that hasn't come yet" {
   expect may_save("ann", :employee, 3, "2027-03-01")
   expect not may_save("ann", :employee, 3, "2027-03-01 2027-03-02")
