@@ -109,6 +109,9 @@
 - An employee's reports are judged in that order. One is listed only if it regrades nothing by itself, and
   nothing after their others that are listed before it, including those reports' own days. Its pay is what
   it gets after those. So of two that only regrade a day together, the later waits.
+- A report with a day that was returned before is marked in the queue. Its review names those days, each
+  with its latest reason, and a clerk can accept it by itself. A returned day that's withdrawn, or corrected
+  away, shows nowhere unless it's reported again.
 - An earlier report that goes on waiting doesn't hold back a later one that's routine.
 - One confirmation accepts the whole list or, if that has changed meanwhile, none of it.
 - A clerk picks the reason for a return from a list, and can't type one.

@@ -247,6 +247,84 @@ test "a late report that regrades nothing is routine, and so is a Saturday on va
   })
 }
 
+const at_work = "“Our records show you at work on one of these dates.”"
+
+fn returned_before(desk: BrowserTab) -> List<Text> {
+  desk.texts(css(".returned-before :is(strong, li)"))
+}
+
+test "a returned report that's sent again is marked, and waits for a clerk to read why"
+    with scenarios, test_tabs {
+  play(() => {
+    (office, bo, (kim, _)) = (new_office_in_january(), joined("bo"), invited("kim", :clerk))
+    _ = send_back(office, office.ann, send_report(office.ann, "2027-01-05"))
+    office.ann.open_tab("/report/1").click("Send to payroll")
+    _ = send_report(bo, "2027-01-05")
+    desk = open_list(office.clerk, 1)
+    expect table_rows(desk) == ["bo | Jan 5, 2027 | 1 | 0 | 0"] and net_change(desk) == "+1.0"
+
+    desk.click("Accept 1 report")
+    expect desk.texts(css(".row-link")) == ["ann"] and not has_button(desk)
+    expect desk.texts(css("td .danger")) == ["Jan 5 returned before"]
+
+    kims = kim.open_tab("/review")
+    kims.click("ann")
+    expect returned_before(kims) == ["1 day returned before: {at_work}", "Tue, Jan 5, 2027"]
+    kims.click("Accept")
+    expect own_sheet(office.ann).days().map(day => day.pay) == [:full]
+  })
+}
+
+test "a return outlasts a withdrawal and a restart, but shows only on a day that's reported again"
+    with scenarios, test_tabs {
+  play(() => {
+    (office, cy) = (new_office_in_january(), joined("cy"))
+    Office { clerk, ann, .. } = office
+    withdrawn = send_back(office, ann, send_report(ann, "2027-01-04 2027-01-05"))
+    ann.send(Server.reports.withdraw(Seen.of(withdrawn)))
+    kill()
+    start([])
+    _ = (send_report(ann, "2027-01-05 2027-01-06"), send_report(ann, "2026-12-07"))
+    moved = send_back(office, cy, send_report(cy, "2027-01-05"))
+    cy.send(Server.reports.correct(Seen.of(moved), dates_of("2027-01-06")))
+
+    desk = open_list(clerk, 2)
+    expect table_rows(desk) == ["ann | Dec 7, 2026 | 1 | 0 | 0", "cy | Jan 6, 2027 | 1 | 0 | 0"]
+    expect net_change(desk) == "+2.0"
+
+    desk.visit("/review/{own_sheet(ann).employee_id}/1")
+    expect returned_before(desk) == ["1 day returned before: {at_work}", "Tue, Jan 5, 2027"]
+    desk.click("Open their sheet")
+    for tab in [desk, ann.open_tab("/")] {
+      expect tab.received_text().contains("2027-01-06")
+        and not tab.received_text().contains("2027-01-04")
+    }
+  })
+}
+
+test "a review gives each returned day its own latest reason" with scenarios, test_tabs {
+  play(() => {
+    office = new_office_in_january()
+    ann = office.ann
+    office.record(ann, "2027-01-04 2027-01-05 2027-01-06")
+    first = send_back(office, ann, own_sheet(ann).reports[0])
+    ann.send(Server.reports.correct(Seen.of(first), dates_of("2027-01-05")))
+    second = send_back(office, ann, first, :on_request)
+    ann.send(Server.reports.correct(Seen.of(second), first.dates + dates_of("2027-01-07")))
+
+    desk = office.clerk.open_tab("/review")
+    expect desk.texts(css("td .danger")) == ["3 days returned before"]
+    desk.click("ann")
+    expect returned_before(desk) == [
+      "2 days returned before: {at_work}",
+      "Mon, Jan 4, 2027",
+      "Wed, Jan 6, 2027",
+      "1 day returned before: “You asked to change this report.”",
+      "Tue, Jan 5, 2027",
+    ]
+  })
+}
+
 test "an unpaid day and a leaver's are listed, a returned one isn't, and Cancel changes nothing"
     with scenarios, test_tabs {
   play(() => {

@@ -1,9 +1,11 @@
 // Shows what a report or a contract would do to someone's pay.
 import icons { Icon }
 import time { Date }
+import ../../share/absence { Reason }
 import ../../share/changes { Change }
 import ../../share/grading { Pay }
 import ../../share/payroll { amount }
+import ../../share/sheet { Report }
 import ./badges { PayBadge }
 import ./wording { day_count, pay_words, with_weekday }
 
@@ -37,6 +39,22 @@ pub view OutsideWeek(dates: [Date], whose: Str) {
     <div class="alert warning outside-week">
       <div>
         <strong>"{day_count(dates.size)} outside {whose} usual weekdays"</strong>
+        <ul>
+          for date in dates key date { <li>{with_weekday(date)}</li> }
+        </ul>
+      </div>
+    </div>
+  }
+}
+
+// The days that a clerk has returned before, grouped by their latest reason.
+pub view ReturnedBefore(report: Report) {
+  for reason in Reason.all {
+    dates = report.dates.filter(date => report.returned_before.get(date) == reason)
+    if dates.is_empty() { continue }
+    <div class="alert danger returned-before">
+      <div>
+        <strong>"{day_count(dates.size)} returned before: “{reason.text}”"</strong>
         <ul>
           for date in dates key date { <li>{with_weekday(date)}</li> }
         </ul>

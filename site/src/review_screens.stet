@@ -13,7 +13,7 @@ import ../../src/review { Review }
 import ../../src/routine_reports
 import ../../src/sheets
 import ./badges { StatusBadge }
-import ./effects { NetChange, OutsideWeek, OwnDays, Regrades }
+import ./effects { NetChange, OutsideWeek, OwnDays, Regrades, ReturnedBefore }
 import ./shell { Shell }
 import ./wording { day_count, last_step, span }
 import ./year_grid { YearGrid }
@@ -28,6 +28,7 @@ data QueueRow {
   sent_at: Moment,
   regrades: Int,
   outside_week: Text?,
+  returned_before: Text?,
 }
 
 QueueRow is fields.Fields
@@ -43,11 +44,16 @@ fn QueueRow.new(review: Review) -> QueueRow {
     days: report.dates.size,
     sent_at: report.sent_at,
     regrades: review.changes.count(change => change.is_regrade()),
-    outside_week: match review.outside_week {
-      [] => none
-      [date] => locale.date(date, :month_and_day)
-      else => day_count(review.outside_week.size)
-    },
+    outside_week: in_brief(review.outside_week),
+    returned_before: in_brief(report.returned_before.keys()),
+  }
+}
+
+fn in_brief(dates: [Date]) -> Text? {
+  match dates {
+    [] => none
+    [date] => locale.date(date, :month_and_day)
+    else => day_count(dates.size)
   }
 }
 
@@ -89,6 +95,9 @@ view Queue() at "/review" in Shell {
             if row.outside_week is some(days) {
               <span class="badge warning">"{days} outside their week"</span>
             }
+            if row.returned_before is some(days) {
+              <span class="badge danger">"{days} returned before"</span>
+            }
           </div>
         }
         "sent_at" => "{locale.moment_date(row.sent_at)}"
@@ -121,6 +130,8 @@ view ReviewScreen(employee_id: Text, number: Int) at "/review/{employee_id}/{num
   </header>
   if @report.status is :returned(reason) {
     <p class="alert">"This is with {@shown.name}, who was told: “{reason.text}”"</p>
+  } else {
+    <ReturnedBefore report={@report}/>
   }
   <div class="columns">
     <section>

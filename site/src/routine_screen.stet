@@ -62,7 +62,9 @@ view RoutineScreen() at "/review/routine" in Shell {
   <header>
     <hgroup>
       <h1>"Routine reports"</h1>
-      <p>"These regrade nothing, and have no day outside the employee's weekdays."</p>
+      <p>
+        "These regrade nothing, and have no day that's outside the employee's weekdays or was returned before."
+      </p>
     </hgroup>
   </header>
   <NetChange changes={@batch.reports.flat_map(it => copy it.changes)}/>
