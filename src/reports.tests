@@ -2,10 +2,12 @@ import tasks
 import test_tabs { BrowserTab, css }
 import server/scenarios { TestClient, anonymous, kill, start, wait }
 import ../share/absence { dates_of, on }
-import ../share/contract { started, with_week }
+import ../share/contract { Week, started, with_week }
 import ./account { joined, signed_in }
 import ./main { play }
-import ./office { Office, office_with_steps, open_office, own_sheet, send_report, table_rows }
+import ./office {
+  Office, new_office_in_january, office_with_steps, open_office, own_sheet, send_report, table_rows,
+}
 import ./review
 
 fn refusal(employee: TestClient, dates: Str) -> Text {
@@ -153,11 +155,15 @@ test "a stretch adds just the working days that aren't reported yet" with scenar
   })
 }
 
-fn add_stretch(tab: BrowserTab, first: Str, last: Str, ticks: [Str] = []) {
+fn enter_stretch(tab: BrowserTab, first: Str, last: Str, ticks: [Str]) {
   tab.click("Off for longer, or a while ago?")
   tab.type("First day off", first)
   tab.type("Last day off", last)
   for label in ticks { tab.click(label) }
+}
+
+fn add_stretch(tab: BrowserTab, first: Str, last: Str, ticks: [Str] = []) {
+  enter_stretch(tab, first, last, ticks)
   tab.click("Add these days")
 }
 
@@ -214,6 +220,36 @@ test "an employee's own ticks apply to the whole stretch, until they're put back
     for label in ["Clear", "Go back to my usual days", "Add these days"] { tab.click(label) }
     expect tab.texts(css(".own-days li")) == ["Wed, Dec 30, 2026", "Mon, Jan 4, 2027"]
     expect tab.is_checked("Wed") and not tab.is_checked("Thu")
+  })
+}
+
+test "after a link and Back, a stretch picks the days that were ticked, or is empty"
+    with scenarios, test_tabs {
+  (then, since, untick, days) = each(
+    (
+      Week.weekdays([1, 2, 3, 4, 5]),
+      Week.weekdays([2, 3, 4]),
+      "Wed",
+      "2026-12-07 2026-12-08 2026-12-10 2026-12-11",
+    ),
+    (Week.weekdays([1, 2, 3]), Week.weekdays([1, 2, 3, 4, 5]), "Tue", "2026-12-07 2026-12-09"),
+  )
+  play(() => {
+    office = new_office_in_january()
+    office.employ(office.ann, with_week(started("2020-01-01", then), "2027-01-01", since))
+    tab = office.ann.open_tab("/report")
+    enter_stretch(tab, "2026-12-07", "2026-12-11", [untick])
+    tab.click("My sheet")
+    tab.back()
+    wait(5s)
+    tab.click("Off for longer, or a while ago?")
+    if tab.value("First day off") + tab.value("Last day off") == "" {
+      tab.click("Off for longer, or a while ago?")
+      enter_stretch(tab, "2026-12-07", "2026-12-11", [untick])
+    }
+
+    for label in ["Add these days", "Send to payroll"] { tab.click(label) }
+    expect own_sheet(office.ann).dates_with(:waiting) == dates_of(days)
   })
 }
 
