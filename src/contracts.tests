@@ -1,6 +1,6 @@
 import tasks
 import test_tabs { BrowserTab, css }
-import server/scenarios { kill, start, wait }
+import server/scenarios { kill, move_clock, start, wait }
 import ../share/absence { dates_of, on }
 import ../share/changes { summary }
 import ../share/contract { started, with_week }
@@ -362,6 +362,32 @@ test "a version that's saved while a clerk is editing or previewing isn't replac
     for label in ["Back to editing", "Preview", "Save this contract"] { desk.click(label) }
     expect own_sheet(office.ann).entitlement.contract
       == with_week(started("2019-01-01"), "2027-01-01", :shifts(2))
+  })
+}
+
+test "after a link and Back, an edit doesn't land on another week" with scenarios, test_tabs {
+  play(() => {
+    move_clock(24h * -52)
+    (office, (kim, _)) = (open_office(Allowance { full: 5, half: 5 }), invited("kim", :clerk))
+    (ann_id, first) = (id_of(kim, "ann"), started("2020-01-01"))
+    from_june = with_week(first, "2026-06-01", :weekdays([1, 2, 3, 4]))
+    office.employ(office.ann, with_week(from_june, "2026-09-01", :weekdays([2, 3, 4])))
+    office.record(office.ann, "2026-12-01 2026-12-02 2026-12-03")
+    desk = office.clerk.open_tab("/team/{ann_id}/contract")
+    desk.set_allowed(:dialogs, true)
+    desk.click(css(`fieldset:nth-of-type(2) [value="4"]`))
+    desk.click("Open their sheet")
+
+    kims = with_week(first, "2026-09-01", :weekdays([2, 3, 4]))
+    save_contract(kim, ann_id, kims)
+    wait(5s)
+    desk.back()
+    wait(5s)
+    for label in ["Preview", "Save this contract"] { desk.click(label) }
+    expect own_sheet(office.ann).days().map(day => day.pay) == [:full, :full, :full]
+    expect own_sheet(office.ann).entitlement.contract == kims
+    expect desk.browser_messages()
+      == ["Leave without saving this contract? Your changes won't be kept."]
   })
 }
 
