@@ -29,6 +29,9 @@
 - An accepted report stays as it is, unless a clerk returns it.
 - A clerk's decision does just what they were shown. If that has changed meanwhile, they look again.
 
+### Forms
+- Leaving a form and coming back never puts a choice in it that nobody made.
+
 ### Accepting in one go
 - Only routine reports are accepted this way. Those are waiting, would regrade nothing, and have no day
   outside the employee's weekdays. They can be at any pay, even none.
@@ -90,7 +93,8 @@
 - A day before the start date is refused, and so is a start date after a reported day. Each refusal names
   the earliest such day.
 - A stretch picks the contract's weekdays for each date, and Monday to Friday for varied shifts or no
-  contract. Once the employee changes the ticks, those apply to the whole stretch.
+  contract. Once the employee changes the ticks, those apply to the whole stretch. Its form starts empty
+  at each visit, even after Back.
 - A used day comes back on the same date a year later, as the same kind of day, since full-pay and
   half-pay days are counted apart. February 29 comes back on March 1.
 - After a cut, a used day doesn't come back if later ones still fill the allowance on that date. The

@@ -5,6 +5,7 @@ import locale
 import time { Date, YearMonth }
 import ../../share/contract { Contract, Weekdays, monday_to_friday }
 import ./layout { Field }
+import ./visits { this_visit }
 
 // `taken` has the dates that are on the employee's other reports.
 pub view DayPicker(
@@ -124,6 +125,7 @@ view StretchForm(
 ) {
   var ticked: List<Int>? = none  // This is none until the employee changes the ticks.
   var first_typed = ""
+  live visit = this_visit()  // The ticks start from the first day's week, and not from today's.
   live shown = weekdays_on(Date.parse(@first_typed) else today)
 
   fn weekdays_on(date: Date) -> List<Int> {
@@ -163,7 +165,7 @@ view StretchForm(
 
   <details>
     <summary>"Off for longer, or a while ago?"</summary>
-    <form on.submit={add(form)} data-never-store="">
+    <form key={@visit.key} on.submit={add(form)} data-never-store="">
       <div class="ends">
         <Field
           label="First day off"
