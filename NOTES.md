@@ -77,9 +77,11 @@
   later date. A week is chosen weekdays, or varied shifts of 1 to 7 days. Its dates are from 1950 to 2100.
 - Steps and later weeks can be entered in any order.
 - A clerk can record a contract for someone who is invited or disabled, and before the allowance is set.
-- What's typed for a contract isn't stored on the device, so a reload discards it.
+- What's typed for a contract isn't stored on the device. Leaving the screen or reloading it always discards
+  unsaved edits, so the page asks first.
 - If another clerk saves a contract while one is editing it, they can't save until they've gone back to the
-  form. That then has the other's changes, apart from parts that both changed.
+  form. That then has the other's changes, apart from parts that both changed. All its later weeks count as
+  one part.
 - My allowance on a date is the employer's that's in force, at the latest step that I've reached, times my
   days a week on that date, divided by five, and rounded up, to 366 at most. With no contract, it's the
   employer's without steps or scaling.

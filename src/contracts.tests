@@ -391,6 +391,55 @@ test "after a link and Back, an edit doesn't land on another week" with scenario
   })
 }
 
+test "the page asks before a link discards any edit to a contract, and only then"
+    with scenarios, test_tabs {
+  (has_contract, previews) = (each(false, true), each(0, 1, 2))
+  play(() => {
+    office = office_with_steps()
+    if has_contract { office.employ(office.ann, started("2020-01-01")) }
+    address = "/team/{id_of(office.clerk, "ann")}/contract"
+    desk = office.clerk.open_tab(address)
+    for label in [
+      "Open their sheet",
+      if has_contract { "Change the contract" } else { "Record a contract" },
+    ] {
+      desk.click(label)
+    }
+
+    expect desk.browser_messages().is_empty()
+
+    desk.type("Start date", "2019-01-01")
+    for label in ["Preview", "Back to editing"][..previews] { desk.click(label) }
+    desk.click("Open their sheet")
+    expect desk.address() == address and desk.browser_messages().size == 1  // A test's tab says no.
+
+    if previews != 1 { desk.click("Preview") }
+    for label in ["Save this contract", "My sheet"] { desk.click(label) }
+    expect desk.address() == "/" and desk.browser_messages().size == 1
+    expect own_sheet(office.ann).entitlement.contract == started("2019-01-01")
+  })
+}
+
+test "when two clerks both change a contract's later weeks, those count as one part"
+    with scenarios, test_tabs {
+  play(() => {
+    (office, (kim, _)) = (office_with_steps(), invited("kim", :clerk))
+    (ann_id, first) = (id_of(kim, "ann"), started("2020-01-01"))
+    office.employ(office.ann, first)
+    desk = office.clerk.open_tab("/team/{ann_id}/contract")
+    desk.click("Add a later working week")
+    desk.type("From", "2026-06-01")
+    save_contract(kim, ann_id, with_week(started("2019-01-01"), "2026-09-01", :shifts(2)))
+    wait(5s)
+    for label in ["Preview", "Back to editing", "Preview", "Save this contract"] {
+      desk.click(label)
+    }
+
+    expect own_sheet(office.ann).entitlement.contract
+      == with_week(started("2019-01-01"), "2026-06-01", :weekdays([1, 2, 3, 4, 5]))
+  })
+}
+
 test "a clerk reaches a contract from People, but has no form for their own"
     with scenarios, test_tabs {
   play(() => {

@@ -128,6 +128,9 @@ test "a form that's left comes back just as it was, or as it would be on a first
     }
 
     wait(5s)
+
+    // A real browser may keep the whole page, with its preview.
+    if tab.is_visible("Back to editing") { tab.click("Back to editing") }
     place.open()
     fresh = form.visit(office)
     fresh.open()

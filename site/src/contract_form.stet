@@ -1,9 +1,12 @@
 // The form in which a clerk enters a contract.
 import editing { Draft }
+import form_state
 import icons { Icon }
 import locale
+import router
 import ../../share/contract { Contract, Week, max_later_weeks, monday_to_friday }
 import ./layout { Field }
+import ./visits { this_visit }
 
 // The usual week is written out twice, since a constant for it here usually crashes the compiler
 // when its cache is empty (slow/first_build.sh).
@@ -11,13 +14,23 @@ pub view ContractForm(current: Contract?, is_hidden: Bool, on.propose: Contract)
   // allow(unchecked-edit): This only proposes. The preview can't be saved over a newer version.
   var draft = Draft.of(current)
     .preset((edit new) => if current is none { new.week.set(:weekdays(monday_to_friday)) })
+  live visit = this_visit()  // Another clerk may have added or removed a later week meanwhile.
+
+  task guard_edits {
+    run while form_state.is_dirty("contract")
+
+    await router.ask_before_leaving(
+      "Leave without saving this contract? Your changes won't be kept."
+    )
+  }
 
   // A contract is private, so what's typed isn't kept on a device that may be shared.
   <form
+    id="contract"
     class="card contract"
     hidden={is_hidden}
     edits={edit @draft}
-    key={"contract"}
+    key={@visit.key}
     data-never-store=""
     on.submit={await on.propose(form)}
   >
