@@ -51,9 +51,19 @@ pub fn reports(db: State, user: User, employee_id: Str) -> Map<Int, Report> {
 }
 
 pub fn past_returns(db: State, user: User, employee_id: Str) -> Map<Date, Reason> {
+  claim if succeeds {
+    every date: Date {
+      result.get(date) == saved_return(db, user, employee_id, date)
+    }
+  }
+
   if not may_see(user, employee_id) { fail calls.not_found() }
   stored = db.past_returns.get(employee_id) else return Map()
   open(user, stored)?.reasons else panic("a row is owned by its employee")
+}
+
+pub spec fn saved_return(db: State, user: User, employee_id: Str, date: Date) -> Reason? {
+  open(user, try db.past_returns.row(employee_id))?.reasons.get(date)
 }
 
 // An employee's part of each pay run, oldest first.

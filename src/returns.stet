@@ -9,6 +9,13 @@ pub fn keep(user: User, edit db: State, employee_id: Str, number: Int) {
   report = access.report(db, user, employee_id, number)
   :returned(reason) = report.status else return
   var reasons = access.past_returns(db, user, employee_id)
-  for date in report.dates { reasons[date] = reason }
+  spec earlier = reasons
+  for done, date in report.dates {
+    invariant every i in 0..done { reasons.get(report.dates[i]) == reason }
+    invariant every other, _ in earlier { reasons.has(other) }
+
+    reasons[date] = reason
+  }
+
   db.past_returns.put(employee_id, Private(employee_id, PastReturns { reasons }))
 }

@@ -3,6 +3,7 @@ import calls { Seen }
 import codec
 import json { Json }
 import sha256
+import time { Date }
 import server/backend { Now, User }
 import ../share/changes { Change }
 import ../share/routine { Routine }
@@ -65,6 +66,7 @@ spec fn accepts_just(
       access.may_decide(user, key.0)
         and access.saved_row(before.reports, user, key.0, key.1) is some(was)
         and was.status is :waiting
+        and was_never_returned(was.dates, before, user, key.0)
         and access.saved_row(after.reports, user, key.0, key.1) is some(row)
         and row.dates == was.dates
         and row.sent_at == was.sent_at
@@ -74,6 +76,10 @@ spec fn accepts_just(
       after.reports.row(key) == before.reports.row(key)
     }
   }
+}
+
+spec fn was_never_returned(dates: [Date], db: State, user: User, employee_id: Str) -> Bool {
+  every date in dates { access.saved_return(db, user, employee_id, date) is none }
 }
 
 fn batch_of(user: User, db: State, now: Moment) -> Batch {
@@ -93,6 +99,13 @@ fn listed(user: User, db: State, now: Moment) -> List<Listed> {
     for it in routine.pick(sheet) {
       invariant every other in found { is_picked(other, user, db, now) }
 
+      prove sheet.reports.has(it.report) and it.report.returned_before.is_empty()
+      prove every date in it.report.dates {
+        it.report.returned_before.get(date)
+          == access.saved_return(db, user, sheet.employee_id, date)
+      }
+
+      prove was_never_returned(it.report.dates, db, user, sheet.employee_id)
       found.push(Listed {
         employee_id: sheet.employee_id,
         name: sheet.name,
@@ -107,8 +120,9 @@ fn listed(user: User, db: State, now: Moment) -> List<Listed> {
 
 spec fn is_picked(it: Listed, user: User, db: State, now: Moment) -> Bool {
   access.may_decide(user, it.employee_id)
-    and access.saved_row(db.reports, user, it.employee_id, it.report.number)?.status
-      is some(:waiting)
+    and access.saved_row(db.reports, user, it.employee_id, it.report.number) is some(saved)
+    and saved.status is :waiting
+    and was_never_returned(saved.dates, db, user, it.employee_id)
     and sheets.sheet_of(db, user, it.employee_id, now) returns own
     and routine.pick(own).has(Routine { report: it.report, changes: it.changes })
 }

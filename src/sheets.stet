@@ -49,12 +49,26 @@ pub fn sheet_of(db: State, user: User, employee_id: Str, now: Moment) -> Sheet {
     }
   }
 
+  // Each report has the saved returns of its own days, and of no other.
+  claim if succeeds {
+    every report in result.reports {
+      every date: Date {
+        report.returned_before.get(date)
+          == if report.dates.has(date) {
+            access.saved_return(db, user, employee_id, date)
+          } else {
+            none
+          }
+      }
+    }
+  }
+
   claim if succeeds {
     is_latest(result.entitlement.contract, db, user, employee_id)
   }
 
-  saved = access.reports(db, user, employee_id)
-  past_returns = access.past_returns(db, user, employee_id)
+  reports =
+    all_shown(db, access.reports(db, user, employee_id), access.past_returns(db, user, employee_id))
   versions = versions_of(db, user, employee_id)
   Sheet {
     employee_id,
@@ -65,7 +79,7 @@ pub fn sheet_of(db: State, user: User, employee_id: Str, now: Moment) -> Sheet {
       contract: versions.max_by(version => version.number)?.contract,
     },
     versions,
-    reports: saved.map((number, report) => shown(db, number, report, past_returns)),
+    reports,
     payments: access.pay_lines(db, user, employee_id).map((run, line) => payment(db, run, line)),
   }
 }
@@ -92,6 +106,43 @@ pub fn versions_of(db: State, user: User, employee_id: Str) -> List<Version> {
   })
 }
 
+fn all_shown(
+  db: State,
+  saved: Map<Int, state.Report>,
+  past_returns: Map<Date, Reason>,
+) -> List<Report> {
+  claim every report in result { is_shown(report, saved, past_returns) }
+  claim every number, _ in saved {
+    any report in result { report.number == number }
+  }
+
+  var reports = List<Report>()
+  for number, row in saved {
+    invariant every report in reports { is_shown(report, saved, past_returns) }
+    invariant every done, _ in saved {
+      _rest.has(done) or any report in reports { report.number == done }
+    }
+
+    reports.push(shown(db, number, row, past_returns))
+  }
+
+  reports
+}
+
+spec fn is_shown(
+  report: Report,
+  saved: Map<Int, state.Report>,
+  past_returns: Map<Date, Reason>,
+) -> Bool {
+  saved.get(report.number) is some(row)
+    and row.dates == report.dates
+    and row.status == report.status
+    and every date: Date {
+      report.returned_before.get(date)
+        == if row.dates.has(date) { past_returns.get(date) } else { none }
+    }
+}
+
 pub fn shown(
   db: State,
   number: Int,
@@ -99,11 +150,7 @@ pub fn shown(
   past_returns: Map<Date, Reason>,
 ) -> Report {
   decided = saved.decided.map(signature => signed(db, signature))
-  var returned_before = Map<Date, Reason>()
-  for date in saved.dates {
-    if past_returns.get(date) is some(reason) { returned_before[date] = reason }
-  }
-
+  returned_before = reasons_for(saved.dates, past_returns)
   Report {
     number,
     dates: saved.dates,
@@ -112,6 +159,14 @@ pub fn shown(
     decided,
     returned_before,
   }
+}
+
+fn reasons_for(dates: [Date], past_returns: Map<Date, Reason>) -> Map<Date, Reason> {
+  claim every date: Date {
+    result.get(date) == if dates.has(date) { past_returns.get(date) } else { none }
+  }
+
+  Map.of(dates.filter_map(date => past_returns.get(date).map(reason => (date, reason))), it => it)
 }
 
 fn payment(db: State, run_number: Int, line: PayLine) -> Payment {
