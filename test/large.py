@@ -112,6 +112,24 @@ def undo_a_return(clerk, employee_id):
     assert clerk.call("pay_runs/next")["lines"] == []
 
 
+def report_again(clerk, employee):
+    """Their three years are returned, corrected, returned, withdrawn, and reported afresh."""
+    sheet = employee.call("sheets/mine")
+    report, dates = {"employee_id": sheet["employee_id"], "number": 1}, sheet["reports"][0]["dates"]
+
+    def returned():
+        timed(clerk, "review/send_back", seen=clerk.call("review/one", **report), reason="not_working_day")
+        return timed(employee, "sheets/mine")["reports"][0]
+
+    timed(employee, "reports/correct", seen=returned(), dates=dates)
+    timed(employee, "reports/withdraw", seen=returned())
+    employee.call("reports/send", dates=dates)
+    assert timed(clerk, "routine_reports/count") == 0
+    [review] = timed(clerk, "review/queue")
+    assert len(review["report"]["returned_before"]) == len(dates) == 3 * 365
+    timed(clerk, "review/accept", seen=review)
+
+
 def longest_contract(today, week):
     """Its later weeks are spread over the last three years."""
     later = [{"starts": date, "week": week} for date in past_days(today, 50 * 21)[::21]]
@@ -164,6 +182,7 @@ def play():
 
     longest = max(run["lines"], key=lambda line: len(line["changes"]))
     undo_a_return(clerk, longest["employee_id"])
+    report_again(clerk, employees[0])
     timed(clerk, "people/rename", id=longest["employee_id"], change={"was": longest["name"], "now": "Bo"})
     assert timed(clerk, "pay_runs/one", number=1)["lines"] == run["lines"]
     assert len(timed(flooder, "clerks/mine")["present"]) == 1
