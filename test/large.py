@@ -1,5 +1,6 @@
 #!/usr/bin/env python3
 """Runs the built server with a large workforce, many of whom send the largest possible report."""
+import contextlib
 import datetime
 import json
 import os
@@ -192,12 +193,19 @@ def play():
     accept_routine(clerk, 365)  # At that allowance, the flood regrades nothing.
 
 
-settings = {**os.environ, "ADMIN_EMAIL": "admin@example.com", "ADMIN_PASSWORD": PASSWORD, "SMTP": "log"}
-with open("server.log", "w") as output:
-    server = subprocess.Popen([os.environ["PROGRAM"]], env=settings, stdout=output, stderr=output)
-    try:
-        wait_until(is_serving)
+@contextlib.contextmanager
+def serving(program):
+    settings = {**os.environ, "ADMIN_EMAIL": "admin@example.com", "ADMIN_PASSWORD": PASSWORD, "SMTP": "log"}
+    with open("server.log", "w") as output:
+        server = subprocess.Popen([program], env=settings, stdout=output, stderr=output)
+        try:
+            wait_until(is_serving)
+            yield
+        finally:
+            server.terminate()
+            server.wait()
+
+
+if __name__ == "__main__":
+    with serving(os.environ["PROGRAM"]):
         play()
-    finally:
-        server.terminate()
-        server.wait()
