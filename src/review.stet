@@ -104,8 +104,13 @@ fn decide(user: User, edit db: State, now: Moment, seen: Seen<Review>, status: S
 
   if saved.status == status { fail calls.invalid("That report has already been accepted.") }
   check_up_to_date(user, db, now, seen)
+  spec earlier = db.reports
   returns.keep(user, edit db, employee_id, number)
   sign(user, edit db, now, employee_id, number, status)
+
+  // The rules' proofs need to know that just this report has changed, and how.
+  prove db.reports.differs_only_at(earlier, (employee_id, number))
+  prove access.saved_row(db.reports, user, employee_id, number)?.status == status
 }
 
 // Saves a decision, once the caller has checked that it's what the clerk was shown.
