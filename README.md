@@ -19,7 +19,7 @@ A clerk records contracts from People, or from each employee's sheet. Someone wi
 
 To bring in absences that you've already paid, record the contracts first, and then have people report them and accept them. Then record a first pay run that's cut off at your last payday, and don't pay it again. Everyone's history has to be in before that run.
 
-To check a change, run `stet prove --thorough` and `stet test --thorough --scripts`. The tests need Python 3 and Chromium. slow/first_build.sh takes a few minutes more, and tries the first check and the first build of a clean checkout. slow/upgrade.py takes as long, and opens data from before returns were remembered.
+To check a change, run `stet prove --thorough` and `stet test --thorough --scripts`. The tests need Python 3 and Chromium. slow/first_build.sh takes a few minutes more, and tries the first check and the first build of a clean checkout. slow/upgrade.py builds the last release that forgot returns, and upgrades its data.
 
 ## What's proved, and what's tested
 The proofs cover the calculations and what's saved, and not the screens. That a screen asks for the right figures, draws them, and sends back the ones that it shows is only tested. So is that a run gets the cut-off that was entered and the figures in its question, and that no form comes back with a choice that nobody made.

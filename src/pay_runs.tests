@@ -520,3 +520,20 @@ test "a key that's still held down in the cut-off stops a run too" with scenario
     expect_no_run(desk, clerk)
   })
 }
+
+test "a run can be recorded again once Back has replaced an unfinished cut-off"
+    with scenarios, test_tabs {
+  set_time_limit(2m)
+  play(() => {
+    clerk = office_with_three_days().clerk
+    desk = clerk.open_tab("/pay-runs?through=2026-12-31")
+    desk.click("Pay runs")
+    press_keys(desk, "1 2")
+    expect_no_run(desk, clerk)
+    desk.back()
+    wait(1s)
+    expect desk.value("Cut off earlier") == "2026-12-31"
+    for label in ["Record this pay run", "Record it"] { desk.click(label) }
+    expect file_rows(clerk, 1) == ["ann,ann@example.com,2026-12-07,,full,1.0"]
+  })
+}

@@ -13,11 +13,11 @@ pub fn is_cut_off_readable() -> Bool {
 pub view CutOffField(edit through: Date?, edit is_readable: Bool) {
   fn check() { @is_readable = is_cut_off_readable() }
 
-  // No event comes if the browser's picker, or the page itself, empties the field.
+  // No event comes if the browser's picker empties the field, or Back gives it another date.
   task watch {
     run while not @is_readable
 
-    while not @is_readable {
+    loop {
       await sleep(250ms)
       check()
     }
