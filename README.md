@@ -102,6 +102,7 @@ An admin chooses the clerks, and so could make a clerk's account for themselves.
 - A day that's picked while a report is being sent isn't in that report, though the preview shows it.
 - If a report is corrected on two devices at once, the second is stopped once, but isn't shown the first's days. Its next press replaces them.
 - Two employees with one name look the same in the queue, the routine list, a review, Sheets, a sheet and the contract screen, none of which has their email addresses.
+- A pay run's long list of someone's days opens at its end.
 - An invitation that the mail relay refuses still shows as invited. Only the server's log says that it failed.
 - If the server's clock is set back a day, an admin can regrade a day that has been paid.
 - Accepting in one go takes time with the square of each employee's waiting reports. It took 0.3 seconds for 200 people with 30 each, and 4 seconds for 10 people with 1,095 each, which is three years sent a day at a time. With 40 such people, the queue took 4 seconds to open, and the confirmation passed the server's limit of 10 seconds and accepted nothing. Everyone else's changes wait meanwhile, and the clerk is told to ask for less at once, which the screen can't do.
