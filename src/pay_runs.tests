@@ -365,6 +365,29 @@ test "Record doesn't use the old cut-off while the new one's figures are on thei
   })
 }
 
+test "a run of one correction is named in the question, and Cancel records nothing"
+    with scenarios, test_tabs {
+  play(() => {
+    office = new_office_in_january()
+    office.record(office.ann, "2026-12-07")
+    record_run(office.clerk)
+    office.clerk.send(Server.review.send_back(Seen.of(office.review(office.ann, 1)), :at_work))
+    desk = office.clerk.open_tab("/pay-runs")
+    desk.click("Record this pay run")
+    expect question(desk) == [
+      "Record this pay run up to Jan 8, 2027?",
+      "It has no new days and 1 correction, and comes to -1.0 days' pay. {no_undoing}",
+    ]
+    desk.click("Cancel")
+    expect office.clerk.send(Server.pay_runs.history()).size == 1
+
+    for label in ["Record this pay run", "Record it"] { desk.click(label) }
+    expect file_rows(office.clerk, 2) == ["ann,ann@example.com,2026-12-07,full,taken back,-1.0"]
+    desk.visit("/pay-runs/3")
+    expect desk.is_visible("There's no such pay run.")
+  })
+}
+
 // `cut_off` is what the field then means.
 table Entry | typed: Str   | cut_off: Str {
   empty     | ""           | "2027-01-08"

@@ -3,7 +3,7 @@ import test_tabs { open_tab }
 import server/scenarios { TestClient, anonymous, checkpoint }
 import ./account { mailed_code, signed_in }
 import ./main { play }
-import ./office { open_office, own_sheet }
+import ./office { Office, new_office_in_january, open_office, own_sheet }
 import ./pay_runs { record_run }
 import ./people
 import ./reset
@@ -58,6 +58,23 @@ test "staff can't give a role, or change their equals or an admin" with scenario
   })
 }
 
+test "a clerk can't make a clerk, by a change of role or by an invitation" with scenarios {
+  play(() => {
+    clerk = new_office_in_january().clerk
+    before = clerk.send(Server.people.list())
+    for call in [
+      Server.people.set_role(id_of(clerk, "ann"), :clerk),
+      Server.people.invite("cy", "cy@example.com", :clerk),
+    ] {
+      expect clerk.send(call) fails e
+        and e.kind is :forbidden
+        and e.message == "You aren't allowed to do that."
+    }
+
+    expect clerk.send(Server.people.list()) == before
+  })
+}
+
 test "an admin can disable another, even the first, but not themselves" with scenarios {
   play(() => {
     ((ann, ann_id), first) = (invited("ann", :admin), signed_in("admin"))
@@ -78,6 +95,20 @@ test "a clerk corrects a name, which its owner can't" with scenarios, test_tabs 
     desk.type("Their name", "Ann Okafor")
     desk.click("Save")
     expect ann.open_tab("/account").is_visible("Ann Okafor, employee")
+  })
+}
+
+test "a name has up to 100 characters, and isn't blank" with scenarios {
+  play(() => {
+    Office { clerk, ann, .. } = new_office_in_january()
+    ann_id = id_of(clerk, "ann")
+    for name in ["   ", "a".repeat(101)] {
+      expect clerk.send(Server.people.rename(ann_id, Edit.of("ann", name))) fails e
+        and e.message == "Enter a name of up to 100 characters."
+    }
+
+    _ = clerk.send(Server.people.rename(ann_id, Edit.of("ann", "a".repeat(100))))
+    expect own_sheet(ann).name == "a".repeat(100)
   })
 }
 

@@ -362,3 +362,46 @@ test "a Friday is in the calendar's fifth column" with scenarios, test_tabs {
     expect tab.attribute("Feb 26, 2027", "style") == "grid-column: 5;"
   })
 }
+
+test "a stretch needs a working day, and goes back just three years" with scenarios, test_tabs {
+  play(() => {
+    tab = new_office_in_january().ann.open_tab("/report")
+    tab.click("Off for longer, or a while ago?")
+    for (first, last, message) in [
+      ("2027-01-02", "2027-01-03", "That stretch has no working days left to report."),
+      ("2024-01-07", "2024-01-09", "A report can only go back three years."),
+    ] {
+      tab.type("First day off", first)
+      tab.type("Last day off", last)
+      tab.click("Add these days")
+      expect tab.is_visible(message)
+      expect tab.count(css(".own-days li")) == 0 and tab.is_disabled("Send to payroll")
+    }
+
+    tab.type("First day off", "2024-01-08")
+    tab.click("Add these days")
+    expect tab.texts(css(".own-days strong, .own-days li"))
+      == ["2 days at full pay", "Mon, Jan 8, 2024", "Tue, Jan 9, 2024"]
+  })
+}
+
+test "the screen for a correction says if its report is accepted, returned or gone"
+    with scenarios, test_tabs {
+  play(() => {
+    office = new_office_in_january()
+    office.record(office.ann, "2027-01-04")
+    seen = office.review(office.ann, send_report(office.ann, "2027-01-05").number)
+    office.clerk.send(Server.review.send_back(Seen.of(seen), :missing_day))
+    for (number, message, months) in [
+      (1, "That report has been accepted. To change it, ask payroll to return it.", 0),
+      (2, "Payroll returned this. A day seems to be missing.", 2),
+      (3, "That report has been withdrawn.", 0),
+    ] {
+      tab = office.ann.open_tab("/report/{number}")
+      expect tab.is_visible(message) and tab.count(css(".month")) == months
+    }
+
+    expect office.clerk.open_tab("/review/{seen.employee_id}/2")
+      .is_visible("This is with ann, who was told: “A day seems to be missing.”")
+  })
+}

@@ -1,14 +1,16 @@
 // These read back what a sheet shows. The allowance is three full-pay days and two half-pay days.
 import calls { Seen }
 import test_tabs { css }
-import server/scenarios { anonymous, wait }
+import server/scenarios { anonymous, move_clock, wait }
 import ../share/absence { on }
 import ../share/contract { started, with_week }
 import ../share/policy { Allowance }
 import ./account { joined, signed_in }
+import ./allowance
 import ./main { play }
 import ./office {
-  Office, office_in_january, office_with_steps, open_office, send_report, table_rows,
+  Office, new_office_in_january, office_in_january, office_with_steps, open_office, send_report,
+  table_rows,
 }
 import ./people { id_of, invited }
 import ./review { Review }
@@ -197,6 +199,28 @@ test "a lone clerk is still told why their reports wait while a second is only i
   })
 }
 
+test "with no clerk, each sheet says that reports will wait, and the admin's offers to invite one"
+    with scenarios, test_tabs {
+  play(() => {
+    move_clock(24h * -52)
+    (admin, ann) = (signed_in("admin"), joined("ann"))
+    admin.send(Server.allowance.set_first(Allowance { full: 2, half: 2 }))
+    warning = "There's no payroll clerk yet, so reports will have to wait."
+    (admins_tab, tab) = (admin.open_tab("/"), ann.open_tab("/"))
+    expect admins_tab.texts(css(".alert")) == ["{warning} Invite one"]
+    expect admins_tab.attribute("Invite one", "href") == "/people"
+    expect tab.texts(css(".alert")) == [warning]
+    expect tab.texts(css(".present-clerks > *"))
+      == ["Who else can see this", "Nobody can at present."]
+
+    admin.send(Server.people.invite("Kim", "kim@example.com", :clerk))
+    tab.reload()
+    expect tab.texts(css(".alert")) == [warning]
+    expect tab.texts(css(".present-clerks li :not(div)"))
+      == ["Kim", "kim@example.com", "Invited as a clerk"]
+  })
+}
+
 test "a sheet says that reports will wait just when nobody could sign in and decide one"
     with scenarios, test_tabs {
   (role, has_joined, is_disabled) =
@@ -299,6 +323,22 @@ test "a sheet follows a step that's reached during an absence, and gives the nex
     bos_tab = bo.open_tab("/")
     expect bos_tab.is_visible("Next change: Mar 1, 2027")
     expect bos_tab.has_text(css(".next-change"), "5 days at full pay, then 5 at half pay")
+  })
+}
+
+test "before their start date, someone has their first week's allowance, and no day to pick"
+    with scenarios, test_tabs {
+  play(() => {
+    office = new_office_in_january()
+    office.employ(office.ann, started("2027-02-01", :weekdays([1, 2])))
+    tab = office.ann.open_tab("/")
+    expect tab.texts(css(".own-allowance h3"))
+      == ["Today: 1 day at full pay, then 1 at half pay", "No change is due"]
+    expect tab.is_visible("Service starts on Feb 1, 2027, so there's none yet.")
+
+    tab.click("Report sick days")
+    expect tab.is_disabled("Jan 8, 2027")
+    expect tab.is_visible("Your start date is Feb 1, 2027, so earlier days can't be reported.")
   })
 }
 
