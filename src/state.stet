@@ -1,5 +1,6 @@
-// What the server saves. rules.stet has the rules that every change has to follow.
-part rules
+// What the server saves. rules.stet and rules/ have the rules that every change has to follow.
+part rules, rules/names, rules/reports, rules/contracts, rules/pay_runs, rules/terms
+part rules/readers, proofs/terms
 
 import time { Date }
 import tzdata
