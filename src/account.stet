@@ -1,9 +1,7 @@
-// Joining, signing in, and a user's own account.
+// Signing in, and a user's own account.
 import calls
 import server/backend { Password, Session, User }
-import ../share/joining { anyone_may_join }
 import ./access { Duty }
-import ./account_mail
 import ./roles { Role }
 import ./state { database, State }
 
@@ -18,12 +16,10 @@ export query me(user: User, db: State) -> Me {
   Me { name: name_of(db, user.id), role, duties: Duty.all.filter(duty => access.may(user, duty)) }
 }
 
-// The page calls this twice: the first call mails a code, and the second brings it. Without that, a
-// stranger could take someone's address, and be given their records by staff who go by it. The
-// function that's passed last runs in the transaction that adds the user. It can refuse them or
-// save rows.
+// People join by invitation, in people.stet. No screen calls this, and anyone who does is told so.
+// allow(unread): A call is checked against these names, so without them it would get another error.
 export mutation join(
-  edit session: Session,
+  edit _: Session,
   name: UserName,
   email: Text,
   password: Password,
@@ -31,11 +27,7 @@ export mutation join(
 ) by anyone {
   safe to repeat
 
-  if not anyone_may_join { fail calls.forbidden("You need an invitation to join.") }
-  account_mail.check_can_send()
-  backend.sign_up_with_code(edit session, email, password, code, database, (draft, user) => {
-    draft.state.names.insert(user.id, name)
-  })
+  fail calls.forbidden("You need an invitation to join.")
 }
 
 export mutation sign_in(edit session: Session, email: Text, password: Password) by anyone {
