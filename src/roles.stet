@@ -5,7 +5,7 @@ import calls
 
 pub type Role = employee | clerk | admin
 
-// The gap is for roles that you add later, since a saved rank can't change its meaning.
+// Accounts are saved with these, so none can change its meaning.
 pub table Role.rank(self) -> Int {
   :employee => 0
   :clerk    => 1

@@ -17,10 +17,10 @@ import ./sheets
 import ./state { database }
 import ./team
 
-// To keep one user from filling the server, add `calls_per_tenant` (`stet doc OVERLOAD`).
+// An account's calls aren't limited here, which is one of the limits in README.md.
 pub fn config() -> http.Config {
   http.Config {
-    logged_params: ["id"],  // The log shows each mutation's id, so it mustn't be a secret.
+    logged_params: ["id"],  // The log names the account that a change in people.stet was made to.
   }
 }
 

@@ -50,7 +50,7 @@ pub data SavedAllowance { allowance: Allowance, set_at: Moment }
 pub fn SavedAllowance.is_correctable(self, now: Moment) -> Bool { now < @set_at + 24h * 30 }
 
 pub type State {
-  // By user id. Show these to others, and not email addresses, apart from a clerk's.
+  // By user id. A sheet, a review and a pay run's screen know people by these.
   pub names: store.Table<Text, UserName> = store.Table(),
 
   // For those who have been renamed since records began to keep names, the name that they had then.
@@ -150,7 +150,7 @@ pub const store_options: saved_state.Options = saved_state.Options {
     token_transport: :cookie,
     names: :confirmed_emails,
     // So that an admin who leaves can be removed by another. Any admin can then demote or disable
-    // the rest, so say that in your README.
+    // the rest, as README.md warns.
     top_role: Role.admin.rank(),
   },
 }

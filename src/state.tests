@@ -1,5 +1,5 @@
-// These tests break each rule in `State.rules` on purpose. The mutations never do, so nothing else
-// would notice if a rule were weakened or removed. The same works for a rule that you add.
+// These tests break each rule in `State.rules` and `State.invariants` on purpose. The mutations
+// never do, so nothing else would notice if a rule were weakened or removed.
 import ../share/absence { dates_of, on }
 import ../share/contract { started }
 import ../share/policy { stepped }
@@ -60,7 +60,7 @@ fn is_allowed_from(before: State, user_id: Str, role: Int, make_edit: fn(edit St
   var after = copy before, tx = saved_state.fake_tx(user_id, now(), role)
   make_edit(edit after)
   saved_state.run_rules(before, after, edit tx)
-  tx.broken_rule is none  // It's an Error, whose text() is the rule's message, or else its name.
+  tx.broken_rule is none
 }
 
 fn may_save(user_id: Str, role: Role, number: Int, dates: Str, status: Status = :waiting) -> Bool {
