@@ -2,25 +2,34 @@
 // test the user themselves.
 import calls
 import time { Date }
-import server/backend { User }
+import server/backend { Staff, User }
+import server/members { Member }
 import server/private_rows { Private }
 import server/store
 import ../share/absence { Reason }
 import ./roles { Role }
 import ./state { PayLine, Report, State, Version }
 
+// `invite` also covers listing, renaming and disabling people, and withdrawing an invitation.
 pub type Duty = payroll | set_policy | invite | give_roles
 
+// The server goes by this, and so do the page's buttons.
 table has_duty(role: Role, duty: Duty) -> Bool {
   :clerk | :payroll or :invite                   => true
   :admin | :set_policy or :invite or :give_roles => true
   _      | _                                     => false
 }
 
+// The library only changes an account for `Staff`, so these two are no use to a lower rank.
+claim every role: Role {
+  if has_duty(role, :invite) or has_duty(role, :give_roles) { role.rank() >= Role.clerk.rank() }
+}
+
 table refusal(duty: Duty) -> Literal {
-  :payroll                   => "Only a payroll clerk can do that."
-  :invite                    => "Only a payroll clerk or an admin can do that."
-  :set_policy or :give_roles => "Only an admin can do that."
+  :payroll    => "Only a payroll clerk can do that."
+  :set_policy => "Only an admin can do that."
+  :invite     => "You don't have permission to do that."  // `Staff` refuses in these words too.
+  :give_roles => "You aren't allowed to do that."
 }
 
 pub fn may(user: User, duty: Duty) -> Bool {
@@ -31,6 +40,14 @@ pub fn may(user: User, duty: Duty) -> Bool {
 
 pub fn permit(user: User, duty: Duty) {
   if not may(user, duty) { fail calls.forbidden(refusal(duty)) }
+}
+
+pub fn permit_staff(staff: Staff, duty: Duty) { permit(User.of_staff(staff), duty) }
+
+// Whether to offer a change to this account. It's `members.as_staff` that enforces these ranks.
+pub fn may_change_account(staff: Staff, member: Member) -> Bool {
+  member.role < staff.role
+    or (member.role == staff.role and staff.role >= Role.admin.rank() and member.id != staff.id)
 }
 
 fn may_see(user: User, employee_id: Str) -> Bool { user.id == employee_id or may(user, :payroll) }

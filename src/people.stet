@@ -9,6 +9,7 @@ import fields
 import server/backend { After, Staff, Tx }
 import server/members
 import server/password_reset
+import ./access
 import ./account
 import ./account { UserName }
 import ./account_mail
@@ -42,6 +43,7 @@ pub data Person {
 pub Person is fields.Fields
 
 export query list(staff: Staff) -> List<Person> {
+  access.permit_staff(staff, :invite)
   database.members().list().items.map(member => Person {
     id: member.id,
     name: account.name_of(database.state(), member.id),
@@ -49,8 +51,7 @@ export query list(staff: Staff) -> List<Person> {
     role: roles.with_rank(member.role),
     is_invited: member.invited,
     is_disabled: member.disabled,
-    may_change: member.role < staff.role
-      or (member.role == staff.role and staff.role >= Role.admin.rank() and member.id != staff.id),
+    may_change: access.may_change_account(staff, member),
   })
 }
 
@@ -66,7 +67,8 @@ data Invitation { name: UserName, email: Text, role: Role }
 
 Invitation is backend.Change {
   fn save(self, staff: Staff, edit db: State, edit tx: Tx) {
-    if @role is not :employee { roles.check_at_least(staff.role, :admin) }
+    access.permit_staff(staff, :invite)
+    if @role is not :employee { access.permit_staff(staff, :give_roles) }
     member = password_reset.invite(edit tx, @email, members.as_staff(staff), database)
     give_role(staff, edit db, edit tx, member.id, @role)
     db.set_name(member.id, @name)
@@ -75,12 +77,14 @@ Invitation is backend.Change {
 
 // Removes someone who hasn't accepted, which ends their link and frees their address.
 export mutation withdraw(staff: Staff, edit db: State, edit tx: Tx, id: Text) {
+  access.permit_staff(staff, :invite)
   members.withdraw_invitation(edit tx, id, members.as_staff(staff), database)
   db.remove_invitee(id)
 }
 
 // Employees can't rename themselves, since a clerk goes by the name on a report.
-export mutation rename(_: Staff, edit db: State, id: Text, change: Edit<Text>) -> Text {
+export mutation rename(staff: Staff, edit db: State, id: Text, change: Edit<Text>) -> Text {
+  access.permit_staff(staff, :invite)
   saved = db.names.get(id) else fail calls.not_found()
   name =
     UserName.of(change.over(saved)) else fail calls.invalid("Enter a name of up to 100 characters.")
@@ -89,7 +93,7 @@ export mutation rename(_: Staff, edit db: State, id: Text, change: Edit<Text>) -
 }
 
 export mutation set_role(staff: Staff, edit db: State, edit tx: Tx, id: Text, role: Role) {
-  roles.check_at_least(staff.role, :admin)
+  access.permit_staff(staff, :give_roles)
   give_role(staff, edit db, edit tx, id, role)
 }
 
@@ -106,6 +110,7 @@ export mutation set_disabled(
   id: Text,
   is_disabled: Bool,
 ) {
+  access.permit_staff(staff, :invite)
   if is_disabled {
     clerks.note_leaving(edit db, tx, id)
     members.disable(edit tx, id, members.as_staff(staff), database)

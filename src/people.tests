@@ -1,6 +1,7 @@
 import tasks
 import test_tabs { open_tab }
 import server/scenarios { TestClient, anonymous, checkpoint }
+import ./access { Duty }
 import ./account { mailed_code, signed_in }
 import ./main { play }
 import ./office { Office, new_office_in_january, open_office, own_sheet }
@@ -72,6 +73,24 @@ test "a clerk can't make a clerk, by a change of role or by an invitation" with 
     }
 
     expect clerk.send(Server.people.list()) == before
+  })
+}
+
+test "the server lets each role manage people just as the page is told that it may" with scenarios {
+  play(() => {
+    ((caller, _), (_, ann_id)) =
+      (invited("kim", each(Role.employee, Role.clerk, Role.admin)), invited("ann"))
+    duties = caller.send(Server.account.me()).duties
+    for (reply, duty) in [
+      (caller.post_call(Server.people.list()), Duty.invite),
+      (caller.post_call(Server.people.invite("bo", "bo@example.com", :employee)), Duty.invite),
+      (caller.post_call(Server.people.rename(ann_id, Edit.of("ann", "Amy"))), Duty.invite),
+      (caller.post_call(Server.people.set_disabled(ann_id, true)), Duty.invite),
+      (caller.post_call(Server.people.invite("cy", "cy@example.com", :clerk)), Duty.give_roles),
+      (caller.post_call(Server.people.set_role(ann_id, :clerk)), Duty.give_roles),
+    ] {
+      expect reply.status() == if duties.has(duty) { 200 } else { 403 }
+    }
   })
 }
 

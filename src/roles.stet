@@ -1,7 +1,6 @@
 // Each account has one role, which is saved as its rank (`user.role`). An export that takes `Staff`
 // in place of `User` refuses anyone whose rank is below a clerk's. Rank is only for managing
-// accounts, and gives an admin no right to see absences.
-import calls
+// accounts, and gives an admin no right to see absences. What each role may do is in access.stet.
 
 pub type Role = employee | clerk | admin
 
@@ -22,8 +21,4 @@ claim 0 == Role.employee.rank() and 0 < Role.clerk.rank() < Role.admin.rank()
 
 pub fn with_rank(rank: Int) -> Role {
   Role.all.filter(role => role.rank() <= rank).max_by(role => role.rank()) else :employee
-}
-
-pub fn check_at_least(rank: Int, least: Role) {
-  if rank < least.rank() { fail calls.forbidden("You aren't allowed to do that.") }
 }
