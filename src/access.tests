@@ -6,12 +6,11 @@ import server/two_worlds
 import ../share/absence { dates_of, on }
 import ../share/contract { started, with_week }
 import ../share/policy { Allowance, Amendment, stepped }
-import ./account { joined, signed_in }
 import ./allowance
+import ./clients { id_of, invited, joined, signed_in }
 import ./main { play }
-import ./office { Office, open_office, own_sheet, save_contract, send_report }
-import ./pay_runs { record_run }
-import ./people { id_of, invited }
+import ./office { Office, open_office, own_sheet, record_run, save_contract, send_report }
+import ./people
 import ./reports
 import ./review
 import ./sheets

@@ -1,11 +1,9 @@
 import test_tabs { BrowserTab, css, open_blank_tab }
 import server/scenarios { wait }
 import ../share/absence { on }
-import ./account { sign_in_by_form, signed_in }
+import ./clients { invited, sign_in_by_form, signed_in }
 import ./main { play }
-import ./office { open_office, own_sheet }
-import ./pay_runs { record_run }
-import ./people { invited }
+import ./office { open_office, own_sheet, record_run }
 import ./roles { Role }
 
 const usual = Allowance { full: 3, half: 2 }

@@ -2,11 +2,12 @@ import tasks
 import test_tabs { css }
 import server/scenarios { TestClient, anonymous, wait }
 import ../share/absence { on }
-import ./account { signed_in }
+import ./account
 import ./allowance
+import ./clients { id_of, invited, signed_in }
 import ./main { play }
 import ./office { Office, office_in_january, open_office, own_sheet }
-import ./people { id_of, invited }
+import ./people
 import ./sheets
 
 test "a sheet lists a clerk who has stopped, but not one who never joined"

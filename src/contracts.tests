@@ -5,12 +5,14 @@ import ../share/absence { dates_of, on }
 import ../share/changes { summary }
 import ../share/contract { started, with_week }
 import ../share/policy { Allowance, stepped }
-import ./account { joined, signed_in }
 import ./allowance
+import ./clients { id_of, invited, joined, signed_in }
 import ./main { play }
-import ./office { Office, office_with_steps, open_office, own_sheet, save_contract, send_report }
-import ./pay_runs { file_rows, record_run }
-import ./people { id_of, invited }
+import ./office {
+  Office, file_rows, office_with_steps, open_office, own_sheet, record_run, save_contract,
+  send_report,
+}
+import ./people
 import ./reports
 import ./review
 

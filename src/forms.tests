@@ -5,9 +5,9 @@ import server/scenarios { TestClient, wait }
 import ../share/contract { Contract, started, with_week }
 import ../share/policy { Allowance, stepped }
 import ./allowance
+import ./clients { invited }
 import ./main { play }
 import ./office { Office, office_with_steps, own_sheet, save_contract, send_report }
-import ./people { invited }
 
 type Form =
   | stretch_with_fewer_days

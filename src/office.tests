@@ -1,16 +1,17 @@
 // The workplace that most scenes start from. They begin on Monday, March 1, 2027.
 import calls { Edit, Seen }
 import test_tabs { BrowserTab, css }
+import time { Date }
 import server/scenarios { TestClient, move_clock }
 import ../share/absence { dates_of, on }
 import ../share/contract { Contract }
 import ../share/policy { Allowance, stepped }
 import ../share/sheet { Report, Sheet }
-import ./account { joined, signed_in }
 import ./allowance
+import ./clients { id_of, invited, joined, signed_in }
 import ./contracts
-import ./pay_runs { record_run }
-import ./people { id_of, invited }
+import ./pay_runs
+import ./people
 import ./reports
 import ./review { Review }
 import ./sheets
@@ -81,6 +82,16 @@ pub fn Office.review(self, employee: TestClient, number: Int) -> Review {
 pub fn Office.record(self, employee: TestClient, dates: Str) {
   seen = @review(employee, send_report(employee, dates).number)
   @clerk.send(Server.review.accept(Seen.of(seen)))
+}
+
+pub fn record_run(clerk: TestClient, through: Date? = none) {
+  shown = clerk.send(Server.pay_runs.next(through))
+  _ = clerk.send(Server.pay_runs.record(Seen.of(shown.stamp)))
+}
+
+// The rows of a run's file, without their quotes.
+pub fn file_rows(clerk: TestClient, number: Int) -> List<Text> {
+  clerk.get("/pay-runs/{number}/csv").body.lines()[1..].map(row => row.replace(`"`, ""))
 }
 
 // Each row of the table that's on the screen, with a bar between its cells.

@@ -1,7 +1,6 @@
 import server/scenarios { anonymous }
 import ./main { play }
-import ./office { open_office }
-import ./pay_runs { record_run }
+import ./office { open_office, record_run }
 
 test "only a clerk can download a run, which has a row for each day" with scenarios {
   play(() => {

@@ -6,27 +6,18 @@ import server/scenarios { TestClient, wait }
 import ../share/absence { on }
 import ../share/changes { summary }
 import ../share/policy { Allowance }
-import ./account { joined }
+import ./allowance
+import ./clients { invited, joined }
 import ./main { play }
 import ./office {
-  Office, new_office_in_january, office_in_january, open_office, own_sheet, send_report, table_rows,
+  Office, file_rows, new_office_in_january, office_in_january, open_office, own_sheet, record_run,
+  send_report, table_rows,
 }
-import ./people { invited }
-import ./review
+import ./people
 import ./reports
-import ./allowance
+import ./review
 
 fn due(clerk: TestClient) -> NextRun { clerk.send(Server.pay_runs.next(none)) }
-
-pub fn record_run(clerk: TestClient, through: Date? = none) {
-  shown = clerk.send(Server.pay_runs.next(through))
-  _ = clerk.send(Server.pay_runs.record(Seen.of(shown.stamp)))
-}
-
-// The rows of a run's file, without their quotes.
-pub fn file_rows(clerk: TestClient, number: Int) -> List<Text> {
-  clerk.get("/pay-runs/{number}/csv").body.lines()[1..].map(row => row.replace(`"`, ""))
-}
 
 test "a day goes to payroll once, and taking it back goes in a later run" with scenarios {
   play(() => {

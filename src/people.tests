@@ -2,27 +2,15 @@ import tasks
 import test_tabs { open_tab }
 import server/scenarios { TestClient, anonymous, checkpoint }
 import ./access { Duty }
-import ./account { mailed_code, signed_in }
+import ./account
+import ./clients { id_of, invited, mailed_code, signed_in }
 import ./main { play }
-import ./office { Office, new_office_in_january, open_office, own_sheet }
-import ./pay_runs { record_run }
+import ./office { Office, new_office_in_january, open_office, own_sheet, record_run }
+import ./pay_runs
 import ./people
 import ./reset
 import ./roles { Role }
 import ./team
-
-// Returns someone whom the admin has invited, and their account's id.
-pub fn invited(name: Str, role: Role = :employee) -> (TestClient, Text) {
-  (admin, since) = (signed_in("admin"), checkpoint())
-  admin.send(Server.people.invite(name, "{name}@example.com", role))
-  anonymous().send(Server.reset.set_password(mailed_code(name, since), "a-password"))
-  (signed_in(name), id_of(admin, name))
-}
-
-pub fn id_of(staff: TestClient, name: Str) -> Text {
-  everyone = staff.send(Server.people.list())
-  copy (everyone.first_where(it => it.email == "{name}@example.com") else panic("not listed")).id
-}
 
 test "an admin invites someone as a clerk, demotes them, and disables them"
     with scenarios, test_tabs {

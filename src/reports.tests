@@ -3,7 +3,7 @@ import test_tabs { BrowserTab, css }
 import server/scenarios { TestClient, anonymous, kill, start, wait }
 import ../share/absence { dates_of, on }
 import ../share/contract { Week, started, with_week }
-import ./account { joined, signed_in }
+import ./clients { joined, signed_in }
 import ./main { play }
 import ./office {
   Office, new_office_in_january, office_with_steps, open_office, own_sheet, send_report, table_rows,

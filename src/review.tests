@@ -4,11 +4,13 @@ import server/scenarios { TestClient, wait }
 import ../share/absence { dates_of }
 import ../share/changes { summary }
 import ../share/contract { started }
-import ./account { joined }
+import ./clients { invited, joined }
 import ./main { play }
-import ./office { Office, office_in_january, open_office, own_sheet, send_report, table_rows }
-import ./pay_runs { file_rows, record_run }
-import ./people { invited }
+import ./office {
+  Office, file_rows, office_in_january, open_office, own_sheet, record_run, send_report, table_rows,
+}
+import ./pay_runs
+import ./people
 import ./reports
 
 test "a late report regrades just what the clerk was shown, and taking it back undoes that"

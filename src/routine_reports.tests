@@ -4,11 +4,13 @@ import server/scenarios { TestClient, becomes_true, kill, start, wait }
 import ../share/absence { Reason, dates_of }
 import ../share/changes { summary }
 import ../share/contract { started }
-import ./account { joined }
+import ./clients { invited, joined }
 import ./main { play }
-import ./office { Office, new_office_in_january, own_sheet, send_report, table_rows }
-import ./pay_runs { file_rows, record_run }
-import ./people { invited }
+import ./office {
+  Office, file_rows, new_office_in_january, own_sheet, record_run, send_report, table_rows,
+}
+import ./pay_runs
+import ./people
 import ./reports
 
 // Ann has reported January 5, and Bo January 4 to 8. The client is Bo's.

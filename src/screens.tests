@@ -2,8 +2,7 @@
 import test_tabs { BrowserTab, css }
 import server/scenarios
 import ./main { play }
-import ./office { open_office, send_report }
-import ./pay_runs { record_run }
+import ./office { open_office, record_run, send_report }
 
 test "the navigation leads back to an employee's sheet" with scenarios, test_tabs {
   play(() => {

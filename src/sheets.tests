@@ -5,14 +5,15 @@ import server/scenarios { anonymous, move_clock, wait }
 import ../share/absence { on }
 import ../share/contract { started, with_week }
 import ../share/policy { Allowance }
-import ./account { joined, signed_in }
+import ./account
 import ./allowance
+import ./clients { id_of, invited, joined, signed_in }
 import ./main { play }
 import ./office {
   Office, new_office_in_january, office_in_january, office_with_steps, open_office, send_report,
   table_rows,
 }
-import ./people { id_of, invited }
+import ./people
 import ./review { Review }
 import ./roles { Role }
 

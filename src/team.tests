@@ -1,6 +1,6 @@
 import test_tabs { css }
 import server/scenarios
-import ./account { joined }
+import ./clients { joined }
 import ./main { play }
 import ./office { open_office, own_sheet, send_report, table_rows }
 
