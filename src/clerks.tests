@@ -6,14 +6,14 @@ import ./account
 import ./allowance
 import ./clients { id_of, invited, signed_in }
 import ./main { play }
-import ./office { Office, office_in_january, open_office, own_sheet }
+import ./office { Office, office_with_paid_run, open_office, own_sheet }
 import ./people
 import ./sheets
 
 test "a sheet lists a clerk who has stopped, but not one who never joined"
     with scenarios, test_tabs {
   play(() => {
-    Office { admin, ann, .. } = office_in_january()
+    Office { admin, ann, .. } = office_with_paid_run()
     (_, kim_id) = invited("kim", :clerk)
     admin.send(Server.people.invite("lou", "lou@example.com", :clerk))
     role = each(Role.employee, Role.admin, Role.clerk)

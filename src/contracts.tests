@@ -1,6 +1,6 @@
 import tasks
 import test_tabs { BrowserTab, css }
-import server/scenarios { kill, move_clock, start, wait }
+import server/scenarios { kill, start, wait }
 import ../share/absence { dates_of, on }
 import ../share/changes { summary }
 import ../share/contract { started, with_week }
@@ -9,8 +9,8 @@ import ./allowance
 import ./clients { id_of, invited, joined, signed_in }
 import ./main { play }
 import ./office {
-  Office, file_rows, office_with_steps, open_office, own_sheet, record_run, save_contract,
-  send_report,
+  Office, empty_office_in_january, file_rows, office_with_steps, open_office, own_sheet, record_run,
+  save_contract, send_report,
 }
 import ./people
 import ./reports
@@ -369,8 +369,8 @@ test "a version that's saved while a clerk is editing or previewing isn't replac
 
 test "after a link and Back, an edit doesn't land on another week" with scenarios, test_tabs {
   play(() => {
-    move_clock(24h * -52)
-    (office, (kim, _)) = (open_office(Allowance { full: 5, half: 5 }), invited("kim", :clerk))
+    office = empty_office_in_january(Allowance { full: 5, half: 5 })
+    (kim, _) = invited("kim", :clerk)
     (ann_id, first) = (id_of(kim, "ann"), started("2020-01-01"))
     from_june = with_week(first, "2026-06-01", :weekdays([1, 2, 3, 4]))
     office.employ(office.ann, with_week(from_june, "2026-09-01", :weekdays([2, 3, 4])))

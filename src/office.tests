@@ -25,16 +25,19 @@ pub fn open_office(allowed: Allowance = Allowance { full: 3, half: 2 }) -> Offic
   Office { admin, clerk: invited("pat", :clerk).0, ann: joined("ann") }
 }
 
-// It's January 8, 2027, and two days of each kind are allowed.
-pub fn new_office_in_january() -> Office {
-  move_clock(24h * -52)
-  open_office(Allowance { full: 2, half: 2 })
+// Moves a scene from its first day back to Friday, January 8, 2027.
+pub fn move_to_january() { move_clock(24h * -52) }
+
+// It's January 8, 2027, and nobody has a contract or a report.
+pub fn empty_office_in_january(allowed: Allowance = Allowance { full: 2, half: 2 }) -> Office {
+  move_to_january()
+  open_office(allowed)
 }
 
 // In that office, Pat has accepted Ann's December 7 and 8, which had full pay in run 1. That was
 // cut off at December 31.
-pub fn office_in_january() -> Office {
-  office = new_office_in_january()
+pub fn office_with_paid_run() -> Office {
+  office = empty_office_in_january()
   office.record(office.ann, "2026-12-07 2026-12-08")
   record_run(office.clerk, on("2026-12-31"))
   office
@@ -42,10 +45,7 @@ pub fn office_in_january() -> Office {
 
 // It's January 8, 2027. Two days of each kind are allowed, five from 6 months' service, and ten
 // from 24 months.
-pub fn office_with_steps() -> Office {
-  move_clock(24h * -52)
-  open_office(stepped)
-}
+pub fn office_with_steps() -> Office { empty_office_in_january(stepped) }
 
 // The clerk previews this contract, and saves it.
 pub fn save_contract(clerk: TestClient, employee_id: Str, contract: Contract) {

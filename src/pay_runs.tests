@@ -10,8 +10,8 @@ import ./allowance
 import ./clients { invited, joined }
 import ./main { play }
 import ./office {
-  Office, file_rows, new_office_in_january, office_in_january, open_office, own_sheet, record_run,
-  send_report, table_rows,
+  Office, empty_office_in_january, file_rows, office_with_paid_run, open_office, own_sheet,
+  record_run, send_report, table_rows,
 }
 import ./people
 import ./reports
@@ -41,7 +41,7 @@ test "a day goes to payroll once, and taking it back goes in a later run" with s
 test "a cut-off before the last run's is refused, so a deduction goes with its late day"
     with scenarios {
   play(() => {
-    office = office_in_january()
+    office = office_with_paid_run()
     office.record(office.ann, "2026-12-01")
     for through in [on("2026-11-30"), on("2026-12-30")] {
       expect record_run(office.clerk, through) fails e and e.message.contains("December 31, 2026")
@@ -174,7 +174,7 @@ test "a run is recorded once and whole, even if the server crashes or its disk f
 
 test "a run and a decision keep the names that they were made with" with scenarios, test_tabs {
   play(() => {
-    office = office_in_january()
+    office = office_with_paid_run()
     file = office.clerk.get("/pay-runs/1/csv").body
     office.rename("ann", "Ann Lee")
     office.rename("pat", "Sam")
@@ -234,7 +234,7 @@ test "a clerk records a run up to a cut-off, and the next one corrects it"
 test "a clerk is told why a cut-off is too early, and can choose another"
     with scenarios, test_tabs {
   play(() => {
-    office = office_in_january()
+    office = office_with_paid_run()
     office.record(office.ann, "2026-12-01")
     desk = office.clerk.open_tab(each("/pay-runs", "/pay-runs?through=2026-12-30"))
     desk.type("Cut off earlier", "2026-11-30")
@@ -312,7 +312,7 @@ test "an employee sees their own part of each run, with its corrections" with sc
 
 // Ann's December 7 and January 4 have full pay, and January 5 half pay. There's no run yet.
 fn office_with_three_days() -> Office {
-  office = new_office_in_january()
+  office = empty_office_in_january()
   office.record(office.ann, "2026-12-07 2027-01-04 2027-01-05")
   office
 }
@@ -359,7 +359,7 @@ test "Record doesn't use the old cut-off while the new one's figures are on thei
 test "a run of one correction is named in the question, and Cancel records nothing"
     with scenarios, test_tabs {
   play(() => {
-    office = new_office_in_january()
+    office = empty_office_in_january()
     office.record(office.ann, "2026-12-07")
     record_run(office.clerk)
     office.clerk.send(Server.review.send_back(Seen.of(office.review(office.ann, 1)), :at_work))
@@ -439,7 +439,7 @@ test "a run has the cut-off that was entered and the figures that were confirmed
   (entry, is_slow) = (Entry.all[each(0..Entry.all.size)], each(false, true))
   (before_press, before_answer) = (Meanwhile.all[each(0..4)], Meanwhile.all[each(0..4)])
   play(() => {
-    office = new_office_in_january()
+    office = empty_office_in_january()
     office.record(office.ann, "2026-12-07")
     record_run(office.clerk, on("2026-12-07"))
     office.record(office.ann, "2026-12-08 2027-01-04 2027-01-05")

@@ -5,7 +5,7 @@ import ./access { Duty }
 import ./account
 import ./clients { id_of, invited, mailed_code, signed_in }
 import ./main { play }
-import ./office { Office, new_office_in_january, open_office, own_sheet, record_run }
+import ./office { Office, empty_office_in_january, open_office, own_sheet, record_run }
 import ./pay_runs
 import ./people
 import ./reset
@@ -49,7 +49,7 @@ test "staff can't give a role, or change their equals or an admin" with scenario
 
 test "a clerk can't make a clerk, by a change of role or by an invitation" with scenarios {
   play(() => {
-    clerk = new_office_in_january().clerk
+    clerk = empty_office_in_january().clerk
     before = clerk.send(Server.people.list())
     for call in [
       Server.people.set_role(id_of(clerk, "ann"), :clerk),
@@ -107,7 +107,7 @@ test "a clerk corrects a name, which its owner can't" with scenarios, test_tabs 
 
 test "a name has up to 100 characters, and isn't blank" with scenarios {
   play(() => {
-    Office { clerk, ann, .. } = new_office_in_january()
+    Office { clerk, ann, .. } = empty_office_in_january()
     ann_id = id_of(clerk, "ann")
     for name in ["   ", "a".repeat(101)] {
       expect clerk.send(Server.people.rename(ann_id, Edit.of("ann", name))) fails e

@@ -6,7 +6,8 @@ import ../share/contract { Week, started, with_week }
 import ./clients { joined, signed_in }
 import ./main { play }
 import ./office {
-  Office, new_office_in_january, office_with_steps, open_office, own_sheet, send_report, table_rows,
+  Office, empty_office_in_january, office_with_steps, open_office, own_sheet, send_report,
+  table_rows,
 }
 import ./review
 
@@ -235,7 +236,7 @@ test "after a link and Back, a stretch picks the days that were ticked, or is em
     (Week.weekdays([1, 2, 3]), Week.weekdays([1, 2, 3, 4, 5]), "Tue", "2026-12-07 2026-12-09"),
   )
   play(() => {
-    office = new_office_in_january()
+    office = empty_office_in_january()
     office.employ(office.ann, with_week(started("2020-01-01", then), "2027-01-01", since))
     tab = office.ann.open_tab("/report")
     enter_stretch(tab, "2026-12-07", "2026-12-11", [untick])
@@ -365,7 +366,7 @@ test "a Friday is in the calendar's fifth column" with scenarios, test_tabs {
 
 test "a stretch needs a working day, and goes back just three years" with scenarios, test_tabs {
   play(() => {
-    tab = new_office_in_january().ann.open_tab("/report")
+    tab = empty_office_in_january().ann.open_tab("/report")
     tab.click("Off for longer, or a while ago?")
     for (first, last, message) in [
       ("2027-01-02", "2027-01-03", "That stretch has no working days left to report."),
@@ -388,7 +389,7 @@ test "a stretch needs a working day, and goes back just three years" with scenar
 test "the screen for a correction says if its report is accepted, returned or gone"
     with scenarios, test_tabs {
   play(() => {
-    office = new_office_in_january()
+    office = empty_office_in_january()
     office.record(office.ann, "2027-01-04")
     seen = office.review(office.ann, send_report(office.ann, "2027-01-05").number)
     office.clerk.send(Server.review.send_back(Seen.of(seen), :missing_day))

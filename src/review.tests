@@ -7,7 +7,8 @@ import ../share/contract { started }
 import ./clients { invited, joined }
 import ./main { play }
 import ./office {
-  Office, file_rows, office_in_january, open_office, own_sheet, record_run, send_report, table_rows,
+  Office, file_rows, office_with_paid_run, open_office, own_sheet, record_run, send_report,
+  table_rows,
 }
 import ./pay_runs
 import ./people
@@ -123,7 +124,7 @@ fn return_first_report(office: Office, employee: TestClient) -> Review {
 
 test "undoing a leaver's return pays again only what a run has taken back" with scenarios {
   play(() => {
-    office = office_in_january()
+    office = office_with_paid_run()
     (clerk, accepted) = (office.clerk, office.review(office.ann, 1))
     office.admin.send(Server.people.set_disabled(accepted.employee_id, true))
     clerk.send(Server.review.send_back(Seen.of(accepted), :at_work))
@@ -150,7 +151,7 @@ test "undoing a leaver's return pays again only what a run has taken back" with 
 test "a returned report isn't accepted if it has been withdrawn, corrected or regraded meanwhile"
     with scenarios {
   play(() => {
-    office = office_in_january()
+    office = office_with_paid_run()
     seen = return_first_report(office, office.ann)
     change = each("withdrawn", "corrected", "regraded")
     match change {
@@ -203,7 +204,7 @@ test "one employee's days use none of another's allowance" with scenarios {
 test "a day is marked as with payroll only while it's there, and a new mark stops a decision"
     with scenarios {
   play(() => {
-    office = office_in_january()
+    office = office_with_paid_run()
     returned = return_first_report(office, office.ann)
     record_run(office.clerk)
     office.clerk.send(Server.review.accept(Seen.of(returned)))
@@ -223,7 +224,7 @@ test "a day is marked as with payroll only while it's there, and a new mark stop
 test "a review gives the net change, and marks the regraded days that payroll has"
     with scenarios, test_tabs {
   play(() => {
-    office = office_in_january()
+    office = office_with_paid_run()
     office.record(office.ann, "2026-12-09")
     _ = send_report(office.ann, "2026-12-01 2026-12-02")
     desk = office.clerk.open_tab("/review")
@@ -309,7 +310,7 @@ test "a clerk returns a report with a reason, and has no buttons for their own"
 test "a clerk opens a returned report from its sheet, sees its effect, and accepts it"
     with scenarios, test_tabs {
   play(() => {
-    office = office_in_january()
+    office = office_with_paid_run()
     returned = return_first_report(office, office.ann).report
     office.record(office.ann, "2026-12-01")
     desk = office.clerk.open_tab("/team")
@@ -338,7 +339,7 @@ test "a clerk opens a returned report from its sheet, sees its effect, and accep
 test "in the queue, there's a clear gap between a date and its mark" with scenarios, test_tabs {
   set_time_limit(2m)
   play(() => {
-    office = office_in_january()
+    office = office_with_paid_run()
     office.employ(office.ann, started("2020-01-01"))
     _ = send_report(office.ann, "2027-01-02")
     desk = office.clerk.open_tab("/review")

@@ -7,7 +7,7 @@ import ../share/contract { started }
 import ./clients { invited, joined }
 import ./main { play }
 import ./office {
-  Office, file_rows, new_office_in_january, own_sheet, record_run, send_report, table_rows,
+  Office, empty_office_in_january, file_rows, own_sheet, record_run, send_report, table_rows,
 }
 import ./pay_runs
 import ./people
@@ -15,7 +15,7 @@ import ./reports
 
 // Ann has reported January 5, and Bo January 4 to 8. The client is Bo's.
 fn office_with_two_reports() -> (Office, TestClient) {
-  (office, bo) = (new_office_in_january(), joined("bo"))
+  (office, bo) = (empty_office_in_january(), joined("bo"))
   _ = send_report(office.ann, "2027-01-05")
   _ = send_report(bo, "2027-01-04 2027-01-05 2027-01-06 2027-01-07 2027-01-08")
   (office, bo)
@@ -63,7 +63,7 @@ test "each report is signed, goes to payroll once, and can be returned by itself
 
 test "only a clerk accepts in one go, and a clerk's own report is left for another" with scenarios {
   play(() => {
-    (Office { admin, clerk, ann }, (kim, _)) = (new_office_in_january(), invited("kim", :clerk))
+    (Office { admin, clerk, ann }, (kim, _)) = (empty_office_in_january(), invited("kim", :clerk))
     _ = (send_report(clerk, "2027-01-04"), send_report(ann, "2027-01-05"))
     accepting = Server.routine_reports.accept(seen_by(kim))
     for caller in [ann, admin] {
@@ -80,7 +80,7 @@ test "only a clerk accepts in one go, and a clerk's own report is left for anoth
 
 test "accepting two late reports in one go doesn't regrade a paid day" with scenarios {
   play(() => {
-    office = new_office_in_january()
+    office = empty_office_in_january()
     office.record(office.ann, "2026-12-07")
     record_run(office.clerk)
     _ = (send_report(office.ann, "2026-12-01"), send_report(office.ann, "2026-12-02"))
@@ -165,7 +165,7 @@ test "all of the list is accepted or none, even if the server crashes or its dis
 test "a returned day isn't routine when it's sent again, or withdrawn and reported afresh"
     with scenarios {
   play(() => {
-    office = new_office_in_january()
+    office = empty_office_in_january()
     returned = Seen.of(send_back(office, office.ann, send_report(office.ann, "2027-01-05")))
     if each(true, false) {
       office.ann.send(Server.reports.correct(returned, dates_of("2027-01-05")))
@@ -219,7 +219,7 @@ test "a clerk sees each routine report's pay and the net change, and confirms on
 test "a report that regrades, or is outside someone's week, goes on waiting"
     with scenarios, test_tabs {
   play(() => {
-    (office, cy, di) = (new_office_in_january(), joined("cy"), joined("di"))
+    (office, cy, di) = (empty_office_in_january(), joined("cy"), joined("di"))
     office.record(cy, "2026-12-07 2026-12-08")
     office.employ(di, started("2020-01-01"))
     _ = (send_report(cy, "2026-12-01"), send_report(di, "2027-01-02"))
@@ -236,7 +236,7 @@ test "a report that regrades, or is outside someone's week, goes on waiting"
 test "a late report that regrades nothing is routine, and so is a Saturday on varied shifts"
     with scenarios, test_tabs {
   play(() => {
-    (office, bo) = (new_office_in_january(), joined("bo"))
+    (office, bo) = (empty_office_in_january(), joined("bo"))
     office.record(office.ann, "2026-12-07")
     office.employ(bo, started("2020-01-01", :shifts(5)))
     _ = (send_report(office.ann, "2026-12-01"), send_report(bo, "2027-01-02"))
@@ -258,7 +258,7 @@ fn returned_before(desk: BrowserTab) -> List<Text> {
 test "a returned report that's sent again is marked, and waits for a clerk to read why"
     with scenarios, test_tabs {
   play(() => {
-    (office, bo, (kim, _)) = (new_office_in_january(), joined("bo"), invited("kim", :clerk))
+    (office, bo, (kim, _)) = (empty_office_in_january(), joined("bo"), invited("kim", :clerk))
     _ = send_back(office, office.ann, send_report(office.ann, "2027-01-05"))
     office.ann.open_tab("/report/1").click("Send to payroll")
     _ = send_report(bo, "2027-01-05")
@@ -280,7 +280,7 @@ test "a returned report that's sent again is marked, and waits for a clerk to re
 test "a return outlasts a withdrawal and a restart, but shows only on a day that's reported again"
     with scenarios, test_tabs {
   play(() => {
-    (office, cy) = (new_office_in_january(), joined("cy"))
+    (office, cy) = (empty_office_in_january(), joined("cy"))
     Office { clerk, ann, .. } = office
     withdrawn = send_back(office, ann, send_report(ann, "2027-01-04 2027-01-05"))
     ann.send(Server.reports.withdraw(Seen.of(withdrawn)))
@@ -306,7 +306,7 @@ test "a return outlasts a withdrawal and a restart, but shows only on a day that
 
 test "a review gives each returned day its own latest reason" with scenarios, test_tabs {
   play(() => {
-    office = new_office_in_january()
+    office = empty_office_in_january()
     ann = office.ann
     office.record(ann, "2027-01-04 2027-01-05 2027-01-06")
     first = send_back(office, ann, own_sheet(ann).reports[0])
@@ -330,7 +330,7 @@ test "a review gives each returned day its own latest reason" with scenarios, te
 test "an unpaid day and a leaver's are listed, a returned one isn't, and Cancel changes nothing"
     with scenarios, test_tabs {
   play(() => {
-    (office, bo, (cy, cy_id)) = (new_office_in_january(), joined("bo"), invited("cy"))
+    (office, bo, (cy, cy_id)) = (empty_office_in_january(), joined("bo"), invited("cy"))
     office.record(office.ann, "2026-12-07 2026-12-08 2026-12-09 2026-12-10")
     _ = (send_report(office.ann, "2027-01-04"), send_report(bo, "2027-01-04"))
     _ = send_report(cy, "2027-01-05")
@@ -352,7 +352,7 @@ test "the button covers the whole queue, whichever page of it is on screen"
     with scenarios, test_tabs {
   set_time_limit(3m)
   play(() => {
-    office = new_office_in_january()
+    office = empty_office_in_january()
     for number in 0..200 { _ = send_report(joined("person{number}"), "2027-01-04") }
     desk = office.clerk.open_tab("/review")
     expect desk.is_visible("Accept routine reports (200)") and desk.count(css("tbody tr")) < 200

@@ -1,7 +1,7 @@
 // These read back what a sheet shows. The allowance is three full-pay days and two half-pay days.
 import calls { Seen }
 import test_tabs { css }
-import server/scenarios { anonymous, move_clock, wait }
+import server/scenarios { anonymous, wait }
 import ../share/absence { on }
 import ../share/contract { started, with_week }
 import ../share/policy { Allowance }
@@ -10,8 +10,8 @@ import ./allowance
 import ./clients { id_of, invited, joined, signed_in }
 import ./main { play }
 import ./office {
-  Office, new_office_in_january, office_in_january, office_with_steps, open_office, send_report,
-  table_rows,
+  Office, empty_office_in_january, move_to_january, office_with_paid_run, office_with_steps,
+  open_office, send_report, table_rows,
 }
 import ./people
 import ./review { Review }
@@ -104,7 +104,7 @@ test "days that a cut has taken away aren't promised back" with scenarios, test_
 test "a sheet lists both days of a used allowance, until a cut loses the first"
     with scenarios, test_tabs {
   play(() => {
-    office = office_in_january()
+    office = office_with_paid_run()
     tab = office.ann.open_tab("/")
     expect tab.texts(css(".comebacks li span")) == ["Dec 7 – Dec 8, 2027", "Full pay"]
     office.admin.send(Server.allowance.schedule(on("2027-02-01"), Allowance { full: 1, half: 2 }))
@@ -203,7 +203,7 @@ test "a lone clerk is still told why their reports wait while a second is only i
 test "with no clerk, each sheet says that reports will wait, and the admin's offers to invite one"
     with scenarios, test_tabs {
   play(() => {
-    move_clock(24h * -52)
+    move_to_january()
     (admin, ann) = (signed_in("admin"), joined("ann"))
     admin.send(Server.allowance.set_first(Allowance { full: 2, half: 2 }))
     warning = "There's no payroll clerk yet, so reports will have to wait."
@@ -330,7 +330,7 @@ test "a sheet follows a step that's reached during an absence, and gives the nex
 test "before their start date, someone has their first week's allowance, and no day to pick"
     with scenarios, test_tabs {
   play(() => {
-    office = new_office_in_january()
+    office = empty_office_in_january()
     office.employ(office.ann, started("2027-02-01", :weekdays([1, 2])))
     tab = office.ann.open_tab("/")
     expect tab.texts(css(".own-allowance h3"))
@@ -377,7 +377,7 @@ test "on a phone, sick days are at least 24 pixels each way, and nothing scrolls
     with scenarios, test_tabs {
   set_time_limit(2m)
   play(() => {
-    office = office_in_january()
+    office = office_with_paid_run()
     office.record(office.ann, "2026-12-09")
     _ = send_report(office.ann, "2026-12-01 2026-12-02")
     for tab in [
@@ -399,7 +399,7 @@ test "on a phone, sick days are at least 24 pixels each way, and nothing scrolls
 test "on a phone, each month has its weekdays above its days" with scenarios, test_tabs {
   set_time_limit(2m)
   play(() => {
-    tab = office_in_january().ann.open_tab("/")
+    tab = office_with_paid_run().ann.open_tab("/")
     tab.resize(390, 800)
     weeks = tab.texts(css(".year .weekday")).chunks(7).map(week => week.join(" "))
     expect weeks.size == 13 and weeks.all(week => week == "Mon Tue Wed Thu Fri Sat Sun")
