@@ -9,10 +9,11 @@ import ../share/policy { Allowance, Amendment, stepped }
 import ./allowance
 import ./clients { id_of, invited, joined, signed_in }
 import ./main { play }
-import ./office { Office, open_office, own_sheet, record_run, save_contract, send_report }
+import ./office {
+  Office, open_office, own_sheet, record_run, return_shown, save_contract, send_report,
+}
 import ./people
 import ./reports
-import ./review
 import ./sheets
 
 // This fails if a user can see or change what's another's, or use what's only for staff. It finds
@@ -73,7 +74,7 @@ test "neither a colleague, an admin nor a former clerk can tell that a day was r
     outsiders = [copy bo, copy office.admin, copy former, anonymous()]
     seen = office.review(office.ann, send_report(office.ann, "2027-02-01 2027-02-02").number)
     _ = worlds.secretly(owner: office.ann, outsiders: outsiders, () => {
-      office.clerk.send(Server.review.send_back(Seen.of(seen), :at_work))
+      return_shown(office.clerk, seen)
       office.ann.send(Server.reports.withdraw(Seen.of(own_sheet(office.ann).reports[0])))
       office.ann.post_call(Server.reports.send(dates_of("2027-02-02")))
     })

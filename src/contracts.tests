@@ -10,7 +10,7 @@ import ./clients { id_of, invited, joined, signed_in }
 import ./main { play }
 import ./office {
   Office, empty_office_in_january, file_rows, office_with_steps, open_office, own_sheet, record_run,
-  save_contract, send_report,
+  return_shown, save_contract, send_report,
 }
 import ./people
 import ./reports
@@ -125,10 +125,10 @@ test "a start date can't be after a day on any report, nor a reported day before
     office = office_with_steps()
     (clerk, ann) = (office.clerk, office.ann)
     later = Seen.of(send_report(ann, "2026-12-21"))
-    seen = Seen.of(office.review(ann, send_report(ann, "2026-12-07 2026-12-08").number))
+    shown = office.review(ann, send_report(ann, "2026-12-07 2026-12-08").number)
     match each("waiting", "accepted", "returned") {
-      "accepted" => clerk.send(Server.review.accept(seen))
-      "returned" => clerk.send(Server.review.send_back(seen, :at_work))
+      "accepted" => clerk.send(Server.review.accept(Seen.of(shown)))
+      "returned" => return_shown(clerk, shown)
       else => {}
     }
 

@@ -3,7 +3,7 @@ import calls { Edit, Seen }
 import test_tabs { BrowserTab, css }
 import time { Date }
 import server/scenarios { TestClient, move_clock }
-import ../share/absence { dates_of, on }
+import ../share/absence { Reason, dates_of, on }
 import ../share/contract { Contract }
 import ../share/policy { Allowance, stepped }
 import ../share/sheet { Report, Sheet }
@@ -82,6 +82,22 @@ pub fn Office.review(self, employee: TestClient, number: Int) -> Review {
 pub fn Office.record(self, employee: TestClient, dates: Str) {
   seen = @review(employee, send_report(employee, dates).number)
   @clerk.send(Server.review.accept(Seen.of(seen)))
+}
+
+// The clerk returns the report that they were shown.
+pub fn return_shown(clerk: TestClient, shown: Review, reason: Reason = :at_work) {
+  clerk.send(Server.review.send_back(Seen.of(shown), reason))
+}
+
+// Pat opens this report and returns it. The result is the report as Pat then sees it.
+pub fn Office.send_back(
+  self,
+  employee: TestClient,
+  number: Int,
+  reason: Reason = :at_work,
+) -> Review {
+  return_shown(@clerk, @review(employee, number), reason: reason)
+  @review(employee, number)
 }
 
 pub fn record_run(clerk: TestClient, through: Date? = none) {

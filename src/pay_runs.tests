@@ -11,11 +11,10 @@ import ./clients { invited, joined }
 import ./main { play }
 import ./office {
   Office, empty_office_in_january, file_rows, office_with_paid_run, open_office, own_sheet,
-  record_run, send_report, table_rows,
+  record_run, return_shown, send_report, table_rows,
 }
 import ./people
 import ./reports
-import ./review
 
 fn due(clerk: TestClient) -> NextRun { clerk.send(Server.pay_runs.next(none)) }
 
@@ -30,7 +29,7 @@ test "a day goes to payroll once, and taking it back goes in a later run" with s
     // It's still corrected after she has left.
     accepted = office.review(office.ann, 1)
     office.admin.send(Server.people.set_disabled(own_sheet(office.ann).employee_id, true))
-    office.clerk.send(Server.review.send_back(Seen.of(accepted), :at_work))
+    return_shown(office.clerk, accepted)
     record_run(office.clerk)
     for (number, change) in [(1, "2027-02-01 new full"), (2, "2027-02-01 full gone")] {
       expect summary(office.clerk.send(Server.pay_runs.one(number)).lines[0].changes) == [change]
@@ -105,7 +104,7 @@ test "a run is out of date if just a day's date, pay or employee has changed" wi
     office = open_office()
     office.record(office.ann, "2027-02-01")
     recording = Server.pay_runs.record(Seen.of(due(office.clerk).stamp))
-    office.clerk.send(Server.review.send_back(Seen.of(office.review(office.ann, 1)), :at_work))
+    _ = office.send_back(office.ann, 1)
     office.ann.send(Server.reports.withdraw(Seen.of(own_sheet(office.ann).reports[0])))
 
     changed = each("nothing", "date", "pay", "employee")
@@ -148,7 +147,7 @@ test "each run and each decision names the clerk who made it" with scenarios {
     record_run(sam)
     expect own_sheet(office.ann).reports[0].decided?.clerk == "pat"
 
-    sam.send(Server.review.send_back(Seen.of(office.review(office.ann, 1)), :at_work))
+    return_shown(sam, office.review(office.ann, 1))
     record_run(office.clerk)
     expect own_sheet(office.ann).reports[0].decided?.clerk == "sam"
     expect sam.send(Server.pay_runs.history()).map(run => "{run.number} {run.recorded.clerk}")
@@ -272,7 +271,7 @@ test "a paid day that's taken back shows as a deduction" with scenarios, test_ta
     office = open_office()
     office.record(office.ann, "2027-02-01")
     record_run(office.clerk)
-    office.clerk.send(Server.review.send_back(Seen.of(office.review(office.ann, 1)), :at_work))
+    _ = office.send_back(office.ann, 1)
     desk = office.clerk.open_tab("/pay-runs")
     expect table_rows(desk) == ["ann | 0 | 0 | 0 | 1 | -1.0"]
     desk.click("ann")
@@ -362,7 +361,7 @@ test "a run of one correction is named in the question, and Cancel records nothi
     office = empty_office_in_january()
     office.record(office.ann, "2026-12-07")
     record_run(office.clerk)
-    office.clerk.send(Server.review.send_back(Seen.of(office.review(office.ann, 1)), :at_work))
+    _ = office.send_back(office.ann, 1)
     desk = office.clerk.open_tab("/pay-runs")
     desk.click("Record this pay run")
     expect question(desk) == [
@@ -394,9 +393,7 @@ fn Meanwhile.happen(self, office: Office) {
     :nothing => return
     :pause => {}
     :late_day => office.record(office.ann, "2026-11-{reports.size + 10}")
-    :taken_back => if reports[0].status is :accepted {
-      office.clerk.send(Server.review.send_back(Seen.of(office.review(office.ann, 1)), :at_work))
-    }
+    :taken_back => if reports[0].status is :accepted { _ = office.send_back(office.ann, 1) }
   }
 
   wait(5s)

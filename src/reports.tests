@@ -6,10 +6,9 @@ import ../share/contract { Week, started, with_week }
 import ./clients { joined, signed_in }
 import ./main { play }
 import ./office {
-  Office, empty_office_in_january, office_with_steps, open_office, own_sheet, send_report,
-  table_rows,
+  Office, empty_office_in_january, office_with_steps, open_office, own_sheet, return_shown,
+  send_report, table_rows,
 }
-import ./review
 
 fn refusal(employee: TestClient, dates: Str) -> Text {
   employee.send(Server.reports.send(dates_of(dates))) catch e { return e.message }
@@ -298,7 +297,7 @@ test "an employee sees why a report was returned, sends it again, and withdraws 
     office.record(office.ann, "2027-01-04")
     seen = office.review(office.ann, send_report(office.ann, "2027-02-05 2027-02-06").number)
     tab = office.ann.open_tab("/")
-    office.clerk.send(Server.review.send_back(Seen.of(seen), :not_working_day))
+    return_shown(office.clerk, seen, reason: :not_working_day)
     wait(5s)
     expect tab.texts(css(".open-reports li > div > *")) == [
       "Feb 5 – Feb 6, 2027",
@@ -326,9 +325,7 @@ test "a returned report can be sent again once its first day is over three years
     office = open_office()
     office.record(office.ann, "2024-03-01 2024-03-02 2024-06-03")
     wait(24h * 29)
-    office.clerk.send(
-      Server.review.send_back(Seen.of(office.review(office.ann, 1)), :not_working_day)
-    )
+    _ = office.send_back(office.ann, 1, reason: :not_working_day)
     wait(24h * 40)
     ann = signed_in("ann")
     tab = ann.open_tab("/report/1")
@@ -391,8 +388,8 @@ test "the screen for a correction says if its report is accepted, returned or go
   play(() => {
     office = empty_office_in_january()
     office.record(office.ann, "2027-01-04")
-    seen = office.review(office.ann, send_report(office.ann, "2027-01-05").number)
-    office.clerk.send(Server.review.send_back(Seen.of(seen), :missing_day))
+    _ = send_report(office.ann, "2027-01-05")
+    returned = office.send_back(office.ann, 2, reason: :missing_day)
     for (number, message, months) in [
       (1, "That report has been accepted. To change it, ask payroll to return it.", 0),
       (2, "Payroll returned this. A day seems to be missing.", 2),
@@ -402,7 +399,7 @@ test "the screen for a correction says if its report is accepted, returned or go
       expect tab.is_visible(message) and tab.count(css(".month")) == months
     }
 
-    expect office.clerk.open_tab("/review/{seen.employee_id}/2")
+    expect office.clerk.open_tab("/review/{returned.employee_id}/2")
       .is_visible("This is with ann, who was told: “A day seems to be missing.”")
   })
 }

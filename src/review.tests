@@ -7,8 +7,8 @@ import ../share/contract { started }
 import ./clients { invited, joined }
 import ./main { play }
 import ./office {
-  Office, file_rows, office_with_paid_run, open_office, own_sheet, record_run, send_report,
-  table_rows,
+  Office, file_rows, office_with_paid_run, open_office, own_sheet, record_run, return_shown,
+  send_report, table_rows,
 }
 import ./pay_runs
 import ./people
@@ -32,7 +32,7 @@ test "a late report regrades just what the clerk was shown, and taking it back u
     accepted = office.review(ann, 2)
     expect summary(accepted.changes)
       == ["2026-11-02 full gone", "2027-02-03 half full", "2027-02-05 unpaid half"]
-    clerk.send(Server.review.send_back(Seen.of(accepted), :at_work))
+    return_shown(clerk, accepted)
     expect own_sheet(ann).days() == before
   })
 }
@@ -69,10 +69,9 @@ test "a report that's decided or withdrawn can't be acted on as if it were waiti
       expect ann.send(call) fails e and e.message.contains("ask payroll to return it")
     }
 
-    clerk.send(Server.review.send_back(Seen.of(accepted), :on_request))
+    return_shown(clerk, accepted, reason: :on_request)
     returned = office.review(ann, 1)
-    expect clerk.send(Server.review.send_back(Seen.of(returned), :at_work)) fails e
-      and e.message.contains("already been returned")
+    expect return_shown(clerk, returned) fails e and e.message.contains("already been returned")
     ann.send(Server.reports.withdraw(Seen.of(returned.report)))
     expect clerk.send(Server.review.accept(Seen.of(returned))) fails e
       and e.message == "That report has been withdrawn."
@@ -105,7 +104,7 @@ test "a clerk's own returned report needs another clerk, who signs it anew" with
   play(() => {
     (office, (sam, _)) = (open_office(), invited("sam", :clerk))
     _ = send_report(sam, "2027-02-01")
-    returned = return_first_report(office, sam)
+    returned = office.send_back(sam, 1)
     own = sam.send(Server.review.one(returned.employee_id, 1))
     expect sam.send(Server.review.accept(Seen.of(own))) fails e and e.kind is :forbidden
 
@@ -117,17 +116,12 @@ test "a clerk's own returned report needs another clerk, who signs it anew" with
   })
 }
 
-fn return_first_report(office: Office, employee: TestClient) -> Review {
-  office.clerk.send(Server.review.send_back(Seen.of(office.review(employee, 1)), :at_work))
-  office.review(employee, 1)
-}
-
 test "undoing a leaver's return pays again only what a run has taken back" with scenarios {
   play(() => {
     office = office_with_paid_run()
     (clerk, accepted) = (office.clerk, office.review(office.ann, 1))
     office.admin.send(Server.people.set_disabled(accepted.employee_id, true))
-    clerk.send(Server.review.send_back(Seen.of(accepted), :at_work))
+    return_shown(clerk, accepted)
     expect clerk.send(Server.review.queue()).is_empty()
       and clerk.send(Server.review.to_decide()) == 0
 
@@ -152,7 +146,7 @@ test "a returned report isn't accepted if it has been withdrawn, corrected or re
     with scenarios {
   play(() => {
     office = office_with_paid_run()
-    seen = return_first_report(office, office.ann)
+    seen = office.send_back(office.ann, 1)
     change = each("withdrawn", "corrected", "regraded")
     match change {
       "withdrawn" => office.ann.send(Server.reports.withdraw(Seen.of(seen.report)))
@@ -173,11 +167,7 @@ test "if a clerk accepts as the employee withdraws, exactly one of them succeeds
   play(() => {
     office = open_office()
     _ = send_report(office.ann, "2027-02-01")
-    seen = if is_returned {
-      return_first_report(office, office.ann)
-    } else {
-      office.review(office.ann, 1)
-    }
+    seen = if is_returned { office.send_back(office.ann, 1) } else { office.review(office.ann, 1) }
 
     statuses = simulate(only: [], () => tasks.map_index(2, i => {
       if i == 0 {
@@ -205,7 +195,7 @@ test "a day is marked as with payroll only while it's there, and a new mark stop
     with scenarios {
   play(() => {
     office = office_with_paid_run()
-    returned = return_first_report(office, office.ann)
+    returned = office.send_back(office.ann, 1)
     record_run(office.clerk)
     office.clerk.send(Server.review.accept(Seen.of(returned)))
     seen = office.review(office.ann, send_report(office.ann, "2026-12-01").number)
@@ -311,7 +301,7 @@ test "a clerk opens a returned report from its sheet, sees its effect, and accep
     with scenarios, test_tabs {
   play(() => {
     office = office_with_paid_run()
-    returned = return_first_report(office, office.ann).report
+    returned = office.send_back(office.ann, 1).report
     office.record(office.ann, "2026-12-01")
     desk = office.clerk.open_tab("/team")
     for label in ["ann", "Review Dec 7 – Dec 8, 2026"] { desk.click(label) }

@@ -7,7 +7,8 @@ import ../share/contract { started }
 import ./clients { invited, joined }
 import ./main { play }
 import ./office {
-  Office, empty_office_in_january, file_rows, own_sheet, record_run, send_report, table_rows,
+  Office, empty_office_in_january, file_rows, own_sheet, record_run, return_shown, send_report,
+  table_rows,
 }
 import ./pay_runs
 import ./people
@@ -29,18 +30,6 @@ fn accept_all(clerk: TestClient) -> Int {
   clerk.send(Server.routine_reports.accept(seen_by(clerk)))
 }
 
-fn send_back(
-  office: Office,
-  employee: TestClient,
-  report: Report,
-  reason: Reason = :at_work,
-) -> Report {
-  office.clerk.send(
-    Server.review.send_back(Seen.of(office.review(employee, report.number)), reason)
-  )
-  office.review(employee, report.number).report
-}
-
 fn names_in_queue(clerk: TestClient) -> List<Text> {
   clerk.send(Server.review.queue()).map(it => copy it.name)
 }
@@ -53,7 +42,7 @@ test "each report is signed, goes to payroll once, and can be returned by itself
       expect own_sheet(employee).reports[0].decided?.clerk == "pat"
     }
 
-    kim.send(Server.review.send_back(Seen.of(office.review(bo, 1)), :at_work))
+    return_shown(kim, office.review(bo, 1))
     expect own_sheet(office.ann).reports[0].status is :accepted
     record_run(office.clerk)
     expect file_rows(office.clerk, 1) == ["ann,ann@example.com,2027-01-05,,full,1.0"]
@@ -101,7 +90,7 @@ test "nothing is accepted if the list has changed since it was seen" with scenar
       "added" => _ = send_report(ann, "2027-01-06")
       "corrected" => ann.send(Server.reports.correct(Seen.of(anns.report), dates_of("2027-01-06")))
       "withdrawn" => ann.send(Server.reports.withdraw(Seen.of(anns.report)))
-      "returned" => clerk.send(Server.review.send_back(Seen.of(anns), :at_work))
+      "returned" => return_shown(clerk, anns)
       "accepted" => clerk.send(Server.review.accept(Seen.of(anns)))
       "less pay" => office.record(ann, "2026-12-07 2026-12-08")
       else => office.employ(ann, started("2020-01-01", :weekdays([1, 3, 4, 5])))
@@ -166,7 +155,8 @@ test "a returned day isn't routine when it's sent again, or withdrawn and report
     with scenarios {
   play(() => {
     office = empty_office_in_january()
-    returned = Seen.of(send_back(office, office.ann, send_report(office.ann, "2027-01-05")))
+    _ = send_report(office.ann, "2027-01-05")
+    returned = Seen.of(office.send_back(office.ann, 1).report)
     if each(true, false) {
       office.ann.send(Server.reports.correct(returned, dates_of("2027-01-05")))
     } else {
@@ -259,7 +249,7 @@ test "a returned report that's sent again is marked, and waits for a clerk to re
     with scenarios, test_tabs {
   play(() => {
     (office, bo, (kim, _)) = (empty_office_in_january(), joined("bo"), invited("kim", :clerk))
-    _ = send_back(office, office.ann, send_report(office.ann, "2027-01-05"))
+    _ = office.send_back(office.ann, send_report(office.ann, "2027-01-05").number)
     office.ann.open_tab("/report/1").click("Send to payroll")
     _ = send_report(bo, "2027-01-05")
     desk = open_list(office.clerk, 1)
@@ -282,12 +272,12 @@ test "a return outlasts a withdrawal and a restart, but shows only on a day that
   play(() => {
     (office, cy) = (empty_office_in_january(), joined("cy"))
     Office { clerk, ann, .. } = office
-    withdrawn = send_back(office, ann, send_report(ann, "2027-01-04 2027-01-05"))
+    withdrawn = office.send_back(ann, send_report(ann, "2027-01-04 2027-01-05").number).report
     ann.send(Server.reports.withdraw(Seen.of(withdrawn)))
     kill()
     start([])
     _ = (send_report(ann, "2027-01-05 2027-01-06"), send_report(ann, "2026-12-07"))
-    moved = send_back(office, cy, send_report(cy, "2027-01-05"))
+    moved = office.send_back(cy, send_report(cy, "2027-01-05").number).report
     cy.send(Server.reports.correct(Seen.of(moved), dates_of("2027-01-06")))
 
     desk = open_list(clerk, 2)
@@ -309,9 +299,9 @@ test "a review gives each returned day its own latest reason" with scenarios, te
     office = empty_office_in_january()
     ann = office.ann
     office.record(ann, "2027-01-04 2027-01-05 2027-01-06")
-    first = send_back(office, ann, own_sheet(ann).reports[0])
+    first = office.send_back(ann, 1).report
     ann.send(Server.reports.correct(Seen.of(first), dates_of("2027-01-05")))
-    second = send_back(office, ann, first, :on_request)
+    second = office.send_back(ann, 1, reason: :on_request).report
     ann.send(Server.reports.correct(Seen.of(second), first.dates + dates_of("2027-01-07")))
 
     desk = office.clerk.open_tab("/review")
@@ -334,7 +324,7 @@ test "an unpaid day and a leaver's are listed, a returned one isn't, and Cancel 
     office.record(office.ann, "2026-12-07 2026-12-08 2026-12-09 2026-12-10")
     _ = (send_report(office.ann, "2027-01-04"), send_report(bo, "2027-01-04"))
     _ = send_report(cy, "2027-01-05")
-    office.clerk.send(Server.review.send_back(Seen.of(office.review(bo, 1)), :at_work))
+    _ = office.send_back(bo, 1)
     office.clerk.send(Server.people.set_disabled(cy_id, true))
     (before, desk) = (office.clerk.send(Server.review.queue()), open_list(office.clerk, 2))
     expect table_rows(desk) == ["ann | Jan 4, 2027 | 0 | 0 | 1", "cy | Jan 5, 2027 | 1 | 0 | 0"]
