@@ -1,7 +1,7 @@
 import calls { Edit, Seen }
 import server/access_test { Customer }
 import server/request_search
-import server/scenarios { anonymous }
+import server/scenarios { TestClient, anonymous }
 import server/two_worlds
 import ../share/absence { dates_of, on }
 import ../share/contract { started, with_week }
@@ -44,24 +44,32 @@ test "only staff can tell what an employee's email address is" with scenarios {
   })
 }
 
+// The outsiders are a colleague of Ann's, the admin and a former clerk.
+fn office_with_outsiders(allowed: Allowance) -> (Office, List<TestClient>) {
+  (office, bo, (former, former_id)) = (open_office(allowed), joined("bo"), invited("sam", :clerk))
+  office.admin.send(Server.people.set_role(former_id, :employee))
+  (office, [bo, copy office.admin, former])
+}
+
+// The outsiders make changes of their own, since a reply to one could give the secret away.
+fn carry_on(office: Office, outsiders: [TestClient], dates: Str) {
+  office.admin.send(Server.allowance.set_time_zone("Asia/Tokyo"))
+  for outsider in outsiders { _ = send_report(outsider, dates) }
+}
+
 test "neither a colleague, an admin nor a former clerk can tell that Ann has been off sick"
     with scenarios {
   set_time_limit(5m)
   two_worlds.run(play, worlds => {
-    (office, bo, (former, former_id)) = (open_office(), joined("bo"), invited("sam", :clerk))
-    office.admin.send(Server.people.set_role(former_id, :employee))
-    outsiders = [copy bo, copy office.admin, copy former, anonymous()]
+    (office, outsiders) = office_with_outsiders(usual)
     _ = own_sheet(office.ann)  // This puts her id among those that the outsiders will try.
-    _ = worlds.secretly(owner: office.ann, outsiders: outsiders, () => {
+    _ = worlds.secretly(owner: office.ann, outsiders: outsiders + [anonymous()], () => {
       office.record(office.ann, "2027-02-01")
       record_run(office.clerk)
       office.ann.post_call(Server.reports.send(dates_of("2027-02-02")))
     })
 
-    office.admin.send(Server.allowance.set_time_zone("Asia/Tokyo"))
-    for outsider in [bo, office.admin, former] {
-      _ = send_report(outsider, "2027-02-01 2027-02-02")
-    }
+    carry_on(office, outsiders, "2027-02-01 2027-02-02")
   })
 }
 
@@ -69,20 +77,15 @@ test "neither a colleague, an admin nor a former clerk can tell that a day was r
     with scenarios {
   set_time_limit(5m)
   two_worlds.run(play, worlds => {
-    (office, bo, (former, former_id)) = (open_office(), joined("bo"), invited("sam", :clerk))
-    office.admin.send(Server.people.set_role(former_id, :employee))
-    outsiders = [copy bo, copy office.admin, copy former, anonymous()]
+    (office, outsiders) = office_with_outsiders(usual)
     seen = office.review(office.ann, send_report(office.ann, "2027-02-01 2027-02-02").number)
-    _ = worlds.secretly(owner: office.ann, outsiders: outsiders, () => {
+    _ = worlds.secretly(owner: office.ann, outsiders: outsiders + [anonymous()], () => {
       return_shown(office.clerk, seen)
       office.ann.send(Server.reports.withdraw(Seen.of(own_sheet(office.ann).reports[0])))
       office.ann.post_call(Server.reports.send(dates_of("2027-02-02")))
     })
 
-    office.admin.send(Server.allowance.set_time_zone("Asia/Tokyo"))
-    for outsider in [bo, office.admin, former] {
-      _ = send_report(outsider, "2027-02-01 2027-02-02")
-    }
+    carry_on(office, outsiders, "2027-02-01 2027-02-02")
   })
 }
 
@@ -90,19 +93,16 @@ test "neither a colleague, an admin nor a former clerk can tell that anyone has 
     with scenarios {
   set_time_limit(5m)
   two_worlds.run(play, worlds => {
-    (office, bo, (former, former_id)) = (open_office(stepped), joined("bo"), invited("sam", :clerk))
-    office.admin.send(Server.people.set_role(former_id, :employee))
+    (office, outsiders) = office_with_outsiders(stepped)
     office.admin.send(Server.people.invite("cy", "cy@example.com", :employee))
     (ann_id, cy_id) = (own_sheet(office.ann).employee_id, id_of(office.admin, "cy"))
-    outsiders = [copy bo, copy office.admin, copy former, anonymous()]
-    _ = worlds.secretly(owner: office.ann, outsiders: outsiders, () => {
+    _ = worlds.secretly(owner: office.ann, outsiders: outsiders + [anonymous()], () => {
       for id in [ann_id, cy_id] { save_contract(office.clerk, id, started("2020-01-01")) }
       office.ann.post_call(Server.sheets.mine())
     })
 
     office.admin.send(Server.people.withdraw(cy_id))
-    office.admin.send(Server.allowance.set_time_zone("Asia/Tokyo"))
-    for outsider in [bo, office.admin, former] { _ = send_report(outsider, "2027-02-01") }
+    carry_on(office, outsiders, "2027-02-01")
   })
 }
 

@@ -104,12 +104,17 @@ data Model {
   latest_begun: Date,
 }
 
+// Ann and the admin are the two employees, and neither has a contract or a report yet.
+fn Model.new() -> Model {
+  office = open_office(first_allowance)
+  employees = [office.ann, office.admin].map(client => Employee { client })
+  Model { office, employees, latest_begun: on("2027-03-01") }
+}
+
 test "the server agrees with a plain model, whatever happens" (actions: Actions) with scenarios {
   set_time_limit(2m)
   play(() => {
-    office = open_office(first_allowance)
-    employees = [office.ann, office.admin].map(client => Employee { client })
-    var model = Model { office, employees, latest_begun: on("2027-03-01") }
+    var model = Model()
     for action in actions {
       model.perform(action)
       model.latest_begun = max(model.latest_begun, model.today())
@@ -128,9 +133,7 @@ test "the server agrees with the model on a backlog of reports" (backlog: Backlo
     with scenarios {
   set_time_limit(2m)
   play(() => {
-    office = open_office(first_allowance)
-    employees = [office.ann, office.admin].map(client => Employee { client })
-    var model = Model { office, employees, latest_begun: on("2027-03-01") }
+    var model = Model()
     model.perform(:employ(1, :veteran, rota, later: none, also: none))
     for (first, more, is_accepted) in backlog {
       for who in 0..2 {
@@ -153,9 +156,7 @@ test "the server agrees with the model on days that have been returned" (returns
     with scenarios {
   set_time_limit(2m)
   play(() => {
-    office = open_office(first_allowance)
-    employees = [office.ann, office.admin].map(client => Employee { client })
-    var model = Model { office, employees, latest_begun: on("2027-03-01") }
+    var model = Model()
     for (who, first, more, reason, fate) in returns {
       model.perform(:report(who, first, more, is_accepted: false))
       model.perform(:send_back(who, reason))
