@@ -10,12 +10,14 @@ import tempfile
 OLD_COMMIT = "79c2bac"
 PROJECT = pathlib.Path(__file__).resolve().parent.parent
 
-with socket.create_server(("127.0.0.1", 0)) as free:
-    port = free.getsockname()[1]
-os.environ.update(PORT=str(port), URL=f"http://127.0.0.1:{port}")
 sys.dont_write_bytecode = True
 sys.path.insert(0, str(PROJECT / "test"))
-from large import hire, serving, signed_in
+from client import ADMIN_EMAIL, Site
+
+
+def free_port():
+    with socket.create_server(("127.0.0.1", 0)) as free:
+        return free.getsockname()[1]
 
 
 def built(folder):
@@ -32,17 +34,18 @@ with tempfile.TemporaryDirectory() as scratch:
     subprocess.run(["git", "clone", "--quiet", PROJECT, "old"], check=True)
     subprocess.run(["git", "-C", "old", "checkout", "--quiet", OLD_COMMIT], check=True)
 
-    with serving(built(f"{scratch}/old")):
-        admin = signed_in("admin@example.com")
+    site = Site(free_port())
+    with site.served_by(built(f"{scratch}/old")):
+        admin = site.signed_in(ADMIN_EMAIL)
         admin.call("allowance/set_first", allowance={"full": 2, "half": 2})
         today = admin.call("allowance/terms")["today"]
-        pat, ann, bo = hire(admin, ["clerk", "employee", "employee"])
+        pat, ann, bo = site.hire(admin, ["clerk", "employee", "employee"])
         for employee in [ann, bo]:
             employee.call("reports/send", dates=[today])
         for review in pat.call("review/queue"):
             pat.call("review/send_back", seen=review, reason="at_work")
 
-    with serving(built(PROJECT)):
+    with site.served_by(built(PROJECT)):
         ann.call("reports/correct", seen=own_report(ann), dates=[today])
         bo.call("reports/withdraw", seen=own_report(bo))
         bo.call("reports/send", dates=[today])

@@ -1,75 +1,19 @@
 #!/usr/bin/env python3
 """Runs the built server with a large workforce, many of whom send the largest possible report."""
-import contextlib
 import datetime
-import json
 import os
-import re
-import subprocess
 import time
 import timeit
-import urllib.request
-import uuid
 
-URL = os.environ["URL"].rstrip("/")
+from client import ADMIN_EMAIL, Site
+
 EMPLOYEES = 200
 LONG_ABSENT = 60
-MAX_REQUEST = 100_000  # This is room for one employee's days, and not for everyone's.
-PASSWORD = "a-long-test-password"
 
-
-class Browser:
-    def __init__(self):
-        self.cookie = ""
-
-    def call(self, route, **arguments):
-        headers = {
-            "content-type": "application/json",
-            "cookie": self.cookie,
-            "idempotency-key": str(uuid.uuid4()),
-            "origin": URL,
-        }
-        body = json.dumps(arguments).encode()
-        assert len(body) < MAX_REQUEST, f"{route} grows with the workforce, to {len(body)} bytes"
-        request = urllib.request.Request(f"{URL}/_calls/{route}", body, headers)
-        with urllib.request.urlopen(request, timeout=30) as reply:
-            self.cookie = reply.headers.get("set-cookie", self.cookie).split(";")[0]
-            return json.load(reply)
-
-
-def signed_in(email):
-    browser = Browser()
-    browser.call("account/sign_in", email=email, password=PASSWORD)
-    return browser
-
-
-def wait_until(is_ready):
-    deadline = time.monotonic() + 60
-    while not is_ready():
-        assert time.monotonic() < deadline, "the server took too long"
-        time.sleep(0.05)
-
-
-def is_serving():
-    try:
-        return urllib.request.urlopen(f"{URL}/healthz").status == 200
-    except OSError:
-        return False
-
-
-def mailed_codes():
-    with open("server.log") as log:
-        return re.findall(r"/reset#([\w.-]+)", log.read())
-
-
-def hire(admin, roles):
-    emails = [f"person{number}@example.com" for number in range(len(roles))]
-    for email, role in zip(emails, roles):
-        admin.call("people/invite", name=email.split("@")[0], email=email, role=role)
-    wait_until(lambda: len(mailed_codes()) == len(emails))
-    for code in mailed_codes():
-        Browser().call("reset/set_password", code=code, password=PASSWORD)
-    return [signed_in(email) for email in emails]
+# A clerk's page asks for the queue every two seconds. A flooded queue took 1.1 s when the work grew
+# with the square of a history, and now takes 0.3 s at most. This is between them, with room for a
+# busy machine.
+MAX_QUEUE_SECONDS = 0.75
 
 
 def timed(browser, route, **arguments):
@@ -97,7 +41,7 @@ def check_flooded_queue(clerk):
     timed(clerk, "routine_reports/count")
     for route in ["review/queue", "routine_reports/count"]:
         fastest = min(timeit.repeat(lambda: clerk.call(route), number=1, repeat=5))
-        assert fastest < 0.75, f"{route} took {fastest:.2f} s"
+        assert fastest < MAX_QUEUE_SECONDS, f"{route} took {fastest:.2f} s"
 
 
 def accept_routine(clerk, count):
@@ -157,12 +101,12 @@ def regrade_everyone(clerk, today):
     check_flooded_queue(clerk)
 
 
-def play():
-    admin = signed_in("admin@example.com")
+def play(site):
+    admin = site.signed_in(ADMIN_EMAIL)
     steps = [{"months": 60 * n, "full": 20 if n < 10 else 366, "half": 20} for n in range(1, 11)]
     admin.call("allowance/set_first", allowance={"full": 20, "half": 20, "steps": steps})
     today = datetime.date.fromisoformat(admin.call("allowance/terms")["today"])
-    clerk, flooder, *employees = hire(admin, ["clerk", "employee"] + ["employee"] * EMPLOYEES)
+    clerk, flooder, *employees = site.hire(admin, ["clerk", "employee"] + ["employee"] * EMPLOYEES)
 
     for employee in employees:
         length = 3 * 365 if employee in employees[:LONG_ABSENT] else 50
@@ -193,19 +137,7 @@ def play():
     accept_routine(clerk, 365)  # At that allowance, the flood regrades nothing.
 
 
-@contextlib.contextmanager
-def serving(program):
-    settings = {**os.environ, "ADMIN_EMAIL": "admin@example.com", "ADMIN_PASSWORD": PASSWORD, "SMTP": "log"}
-    with open("server.log", "w") as output:
-        server = subprocess.Popen([program], env=settings, stdout=output, stderr=output)
-        try:
-            wait_until(is_serving)
-            yield
-        finally:
-            server.terminate()
-            server.wait()
-
-
 if __name__ == "__main__":
-    with serving(os.environ["PROGRAM"]):
-        play()
+    site = Site(os.environ["PORT"])
+    with site.served_by(os.environ["PROGRAM"]):
+        play(site)
