@@ -8,7 +8,7 @@ import server/private_rows { Private }
 import server/store
 import ../share/absence { Reason }
 import ./roles { Role }
-import ./state { PayLine, Report, State, Version }
+import ./state { PayLine, SavedReport, SavedVersion, State }
 
 // `invite` also covers listing, renaming and disabling people, and withdrawing an invitation.
 pub type Duty = payroll | set_policy | invite | give_roles
@@ -62,7 +62,7 @@ pub fn open<T>(user: User, stored: Private<T>) -> read T? {
 }
 
 // An employee's reports by number, oldest first.
-pub fn reports(db: State, user: User, employee_id: Str) -> Map<Int, Report> {
+pub fn reports(db: State, user: User, employee_id: Str) -> Map<Int, SavedReport> {
   if not db.names.has(employee_id) { fail calls.not_found() }
   rows_of(db.reports, user, employee_id)
 }
@@ -89,7 +89,7 @@ pub fn pay_lines(db: State, user: User, employee_id: Str) -> Map<Int, PayLine> {
 }
 
 // The versions of an employee's contract by number, oldest first.
-pub fn contract(db: State, user: User, employee_id: Str) -> Map<Int, Version> {
+pub fn contract(db: State, user: User, employee_id: Str) -> Map<Int, SavedVersion> {
   if not db.names.has(employee_id) { fail calls.not_found() }
   rows_of(db.contracts, user, employee_id)
 }
@@ -133,7 +133,7 @@ pub spec fn saved_row<T: store.Row + Copy + Owned>(
   open(user, try rows.row((employee_id, number)))
 }
 
-pub fn report(db: State, user: User, employee_id: Str, number: Int) -> Report {
+pub fn report(db: State, user: User, employee_id: Str, number: Int) -> SavedReport {
   if not may_see(user, employee_id) { fail calls.not_found() }
   stored = db.reports.get((employee_id, number))
     else fail calls.not_found("That report has been withdrawn.")
@@ -144,7 +144,7 @@ pub fn may_decide(user: User, employee_id: Str) -> Bool {
   may(user, :payroll) and user.id != employee_id
 }
 
-pub fn report_to_decide(db: State, user: User, employee_id: Str, number: Int) -> Report {
+pub fn report_to_decide(db: State, user: User, employee_id: Str, number: Int) -> SavedReport {
   permit(user, :payroll)
   if not may_decide(user, employee_id) {
     fail calls.forbidden("Another clerk has to decide your own report.")
@@ -153,7 +153,7 @@ pub fn report_to_decide(db: State, user: User, employee_id: Str, number: Int) ->
   report(db, user, employee_id, number)
 }
 
-pub fn contract_to_change(db: State, user: User, employee_id: Str) -> Map<Int, Version> {
+pub fn contract_to_change(db: State, user: User, employee_id: Str) -> Map<Int, SavedVersion> {
   permit(user, :payroll)
   if not may_decide(user, employee_id) {
     fail calls.forbidden("Another clerk has to record your own contract.")

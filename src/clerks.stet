@@ -4,7 +4,7 @@ import server/backend { Tx, User }
 import server/members { Member }
 import ./account
 import ./roles { Role }
-import ./state { database, State }
+import ./state { database, SavedFormerClerk, State }
 
 pub data Clerk { key email: Text, name: Text, has_joined: Bool }
 pub data FormerClerk { key email: Text, name: Text, until: Date }
@@ -34,7 +34,7 @@ export query mine(user: User) -> Clerks {
 // Call this before an account is disabled, or given any role but a clerk's.
 pub fn note_leaving(edit db: State, tx: Tx, id: Str) {
   if tx.members.get(id) is some(member) and is_clerk(member) and not member.invited {
-    db.former_clerks.put(id, state.FormerClerk { until: db.today(tx.now), at: tx.now })
+    db.former_clerks.put(id, SavedFormerClerk { until: db.today(tx.now), at: tx.now })
   }
 }
 

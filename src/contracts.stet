@@ -9,7 +9,7 @@ import ../share/sheet { Version }
 import ./access
 import ./account
 import ./sheets
-import ./state { State }
+import ./state { SavedVersion, State }
 import ./wording { long_date }
 
 // A contract can be recorded before the allowance is set, when nobody has a sheet yet.
@@ -69,7 +69,7 @@ export mutation save(user: User, edit db: State, now: Now, seen: Seen<Preview>) 
     message: "This contract, or what it would regrade, has changed. Please look at it again.",
   )
 
-  version = state.Version { contract, signature: db.signature(user.id, now) }
+  version = SavedVersion { contract, signature: db.signature(user.id, now) }
   db.contracts.insert((employee_id, number), Private(employee_id, version))
 }
 

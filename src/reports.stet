@@ -9,7 +9,7 @@ import ./access
 import ./allowance
 import ./returns
 import ./sheets
-import ./state { State }
+import ./state { SavedReport, State }
 import ./wording { long_date }
 
 export mutation send(user: User, edit db: State, now: Now, dates: Dates) {
@@ -18,7 +18,7 @@ export mutation send(user: User, edit db: State, now: Now, dates: Dates) {
   check_started(user, db, dates)
   check_in_range(dates, db.today(now), [])
   check_unreported(user, db, number, dates)
-  db.reports.insert((user.id, number), Private(user.id, state.Report { dates, sent_at: now }))
+  db.reports.insert((user.id, number), Private(user.id, SavedReport { dates, sent_at: now }))
 }
 
 // Replaces the dates of a report that's waiting or has been returned, and sends it again.
@@ -29,7 +29,7 @@ export mutation correct(user: User, edit db: State, now: Now, seen: Seen<Report>
   check_in_range(dates, db.today(now), seen.value.dates)
   check_unreported(user, db, number, dates)
   returns.keep(user, edit db, user.id, number)
-  db.reports.put((user.id, number), Private(user.id, state.Report { dates, sent_at: now }))
+  db.reports.put((user.id, number), Private(user.id, SavedReport { dates, sent_at: now }))
 }
 
 export mutation withdraw(user: User, edit db: State, seen: Seen<Report>) {

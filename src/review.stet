@@ -10,7 +10,7 @@ import ../share/sheet { Report, Sheet }
 import ./access
 import ./returns
 import ./sheets
-import ./state { State }
+import ./state { SavedReport, State }
 
 // A report, and what accepting it would change. For one that's accepted, it's what returning it
 // would change. A decision brings this back, and is refused if any of it is out of date.
@@ -123,7 +123,7 @@ pub fn sign(
   status: Status,
 ) {
   saved = access.report_to_decide(db, user, employee_id, number)
-  report = state.Report { ..saved, status, decided: db.signature(user.id, now) }
+  report = SavedReport { ..saved, status, decided: db.signature(user.id, now) }
   db.reports.put((employee_id, number), Private(employee_id, report))
 }
 

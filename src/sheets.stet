@@ -8,7 +8,7 @@ import ../share/sheet { Payment, Report, Sheet, Signed, Version }
 import ./access
 import ./account
 import ./allowance
-import ./state { PayLine, Signature, State }
+import ./state { PayLine, SavedReport, Signature, State }
 
 // This is none until the allowance has been set.
 export query mine(user: User, db: State, now: Now) -> Sheet? {
@@ -108,7 +108,7 @@ pub fn versions_of(db: State, user: User, employee_id: Str) -> List<Version> {
 
 fn all_shown(
   db: State,
-  saved: Map<Int, state.Report>,
+  saved: Map<Int, SavedReport>,
   past_returns: Map<Date, Reason>,
 ) -> List<Report> {
   claim every report in result { is_shown(report, saved, past_returns) }
@@ -131,7 +131,7 @@ fn all_shown(
 
 spec fn is_shown(
   report: Report,
-  saved: Map<Int, state.Report>,
+  saved: Map<Int, SavedReport>,
   past_returns: Map<Date, Reason>,
 ) -> Bool {
   saved.get(report.number) is some(row)
@@ -146,7 +146,7 @@ spec fn is_shown(
 pub fn shown(
   db: State,
   number: Int,
-  saved: state.Report,
+  saved: SavedReport,
   past_returns: Map<Date, Reason>,
 ) -> Report {
   decided = saved.decided.map(signature => signed(db, signature))

@@ -24,7 +24,7 @@ pub type UserName = Text
 // with `State.recorded_name`.
 pub data Signature { clerk_id: Text, at: Moment, name: UserName? }
 
-pub data Report {
+pub data SavedReport {
   dates: Dates,
   sent_at: Moment,
   status: Status = :waiting,
@@ -36,13 +36,13 @@ pub data Report {
 pub data PastReturns { reasons: Map<Date, Reason> }
 
 // One version of an employee's contract. Their latest is the one that counts, for every date.
-pub data Version { contract: Contract, signature: Signature }
+pub data SavedVersion { contract: Contract, signature: Signature }
 
 pub data PayRun { through: Date, recorded: Signature }
 pub data PayLine { changes: List<Change>, name: UserName? }
 
 // When someone last stopped being able to read every sheet. `until` is the employer's date then.
-pub data FormerClerk { until: Date, at: Moment }
+pub data SavedFormerClerk { until: Date, at: Moment }
 
 pub data SavedAllowance { allowance: Allowance, set_at: Moment }
 
@@ -57,16 +57,16 @@ pub type State {
   pub original_names: store.Table<Text, UserName> = store.Table(),
 
   // By user id. The row stays if they become a clerk again.
-  pub former_clerks: store.Table<Text, FormerClerk> = store.Table(),
+  pub former_clerks: store.Table<Text, SavedFormerClerk> = store.Table(),
 
   // By employee and number. Each employee's reports are numbered apart, so that a number says
   // nothing about anyone else's.
-  pub reports: store.Table<(Text, Int), Private<Report>> = store.Table(),
+  pub reports: store.Table<(Text, Int), Private<SavedReport>> = store.Table(),
 
   pub past_returns: store.Table<Text, Private<PastReturns>> = store.Table(),  // by employee
 
   // by employee and number
-  pub contracts: store.Table<(Text, Int), Private<Version>> = store.Table(),
+  pub contracts: store.Table<(Text, Int), Private<SavedVersion>> = store.Table(),
 
   pub pay_runs: store.Table<Int, PayRun> = store.Table(),                     // by number
   pub pay_lines: store.Table<(Text, Int), Private<PayLine>> = store.Table(),  // by employee and run

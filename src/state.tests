@@ -17,9 +17,9 @@ fn report_of(
   dates: Str,
   status: Status = :waiting,
   signature: Signature = signed_by("pat"),
-) -> Private<Report> {
+) -> Private<SavedReport> {
   decided = if status is :waiting { none } else { some(signature) }
-  Private(owner, Report { dates: dates_of(dates), sent_at: now(), status, decided })
+  Private(owner, SavedReport { dates: dates_of(dates), sent_at: now(), status, decided })
 }
 
 // Adds a run that has one change, to the pay of Ann's accepted day.
@@ -84,7 +84,7 @@ test "only staff change a name, or set someone else's" {
 
 test "a former clerk is never forgotten" {
   var before = sample()
-  before.former_clerks.insert("bo", FormerClerk { until: on("2027-03-01"), at: now() })
+  before.former_clerks.insert("bo", SavedFormerClerk { until: on("2027-03-01"), at: now() })
   expect not is_allowed_from(
     before,
     "ann",
@@ -169,8 +169,8 @@ fn version_of(
   owner: Str,
   starts: Str,
   signature: Signature = signed_by("pat"),
-) -> Private<Version> {
-  Private(owner, Version { contract: started(starts), signature })
+) -> Private<SavedVersion> {
+  Private(owner, SavedVersion { contract: started(starts), signature })
 }
 
 test "only a clerk changes a contract, and never their own" {
