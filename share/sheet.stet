@@ -23,6 +23,11 @@ pub data Report {
 
 pub data Version { key number: Int, contract: Contract, signed: Signed }
 
+// It's the latest version that counts, for every date.
+pub fn current_contract(versions: [Version]) -> Contract? {
+  versions.max_by(version => version.number)?.contract
+}
+
 // What one pay run had for this employee.
 pub data Payment { at: Moment, changes: List<Change> }
 
@@ -34,6 +39,10 @@ pub data Sheet {
   versions: List<Version> = [],  // of their contract, oldest first
   reports: List<Report>,
   payments: List<Payment>,
+}
+
+pub fn Sheet.report(self, number: Int) -> read Report? {
+  @reports.first_where(report => report.number == number)
 }
 
 pub fn Sheet.dates_with(self, status: Status) -> List<Date> {

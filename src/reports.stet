@@ -4,7 +4,7 @@ import time { Date }
 import server/backend { Now, User }
 import server/private_rows { Private }
 import ../share/absence { Dates, earliest_reportable }
-import ../share/sheet { Report }
+import ../share/sheet { Report, current_contract }
 import ./access
 import ./allowance
 import ./returns
@@ -39,17 +39,16 @@ export mutation withdraw(user: User, edit db: State, seen: Seen<Report>) {
 }
 
 fn check_changeable(user: User, db: State, seen: Seen<Report>) {
-  number = seen.value.number
-  saved = access.report(db, user, user.id, number)
-  if saved.status is :accepted {
+  report = sheets.report_of(db, user, user.id, seen.value.number)
+  if report.status is :accepted {
     fail calls.invalid("That report has been accepted. To change it, ask payroll to return it.")
   }
 
-  seen.check_unchanged(sheets.shown(db, number, saved, access.past_returns(db, user, user.id)))
+  seen.check_unchanged(report)
 }
 
 fn check_started(user: User, db: State, dates: Dates) {
-  contract = sheets.versions_of(db, user, user.id).last()?.contract else return
+  contract = current_contract(sheets.versions_of(db, user, user.id)) else return
   if contract.first_too_early(dates) is some(date) {
     fail calls.invalid("{long_date(date)} is before your start date, {long_date(contract.starts)}.")
   }

@@ -140,7 +140,7 @@ fn check_up_to_date(user: User, db: State, now: Moment, seen: Seen<Review>) {
 
 fn review_of(user: User, db: State, now: Moment, employee_id: Str, number: Int) -> Review {
   access.permit(user, :payroll)
-  saved = access.report(db, user, employee_id, number)
-  report = sheets.shown(db, number, saved, access.past_returns(db, user, employee_id))
-  Review(user, sheets.sheet_of(db, user, employee_id, now), report)
+  _ = access.report(db, user, employee_id, number)  // This refuses one that has been withdrawn.
+  sheet = sheets.sheet_of(db, user, employee_id, now)
+  Review(user, sheet, sheet.report(number) else panic("a sheet has each saved report"))
 }

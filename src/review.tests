@@ -78,6 +78,17 @@ test "a report that's decided or withdrawn can't be acted on as if it were waiti
   })
 }
 
+test "a review of a report that isn't there says so, even with no such employee or no allowance"
+    with scenarios {
+  play(() => {
+    (clerk, clerk_id) = invited("pat", :clerk)
+    for id in [clerk_id, Text("nobody")] {
+      expect clerk.send(Server.review.one(id, 1)) fails e
+        and e.message == "That report has been withdrawn."
+    }
+  })
+}
+
 test "only a clerk decides, and a clerk's own report needs another" with scenarios {
   play(() => {
     office = open_office()

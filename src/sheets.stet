@@ -4,7 +4,7 @@ import server/backend { Now, User }
 import ../share/absence { Reason }
 import ../share/contract { Contract }
 import ../share/entitlement { Entitlement }
-import ../share/sheet { Payment, Report, Sheet, Signed, Version }
+import ../share/sheet { Payment, Report, Sheet, Signed, Version, current_contract }
 import ./access
 import ./account
 import ./allowance
@@ -76,7 +76,7 @@ pub fn sheet_of(db: State, user: User, employee_id: Str, now: Moment) -> Sheet {
     today: db.today(now),
     entitlement: Entitlement {
       policy: db.policy() else fail allowance.not_set(),
-      contract: versions.max_by(version => version.number)?.contract,
+      contract: current_contract(versions),
     },
     versions,
     reports,
@@ -104,6 +104,12 @@ pub fn versions_of(db: State, user: User, employee_id: Str) -> List<Version> {
     contract: saved.contract,
     signed: signed(db, saved.signature),
   })
+}
+
+// One report as its sheet has it, for a caller that needs nothing else of the sheet.
+pub fn report_of(db: State, user: User, employee_id: Str, number: Int) -> Report {
+  saved = access.report(db, user, employee_id, number)
+  shown(db, number, saved, access.past_returns(db, user, employee_id))
 }
 
 fn all_shown(
@@ -143,7 +149,7 @@ spec fn is_shown(
     }
 }
 
-pub fn shown(
+fn shown(
   db: State,
   number: Int,
   saved: SavedReport,

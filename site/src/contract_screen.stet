@@ -3,6 +3,7 @@ import calls
 import router
 import widgets/toasts
 import ../../share/contract { Contract }
+import ../../share/sheet { current_contract }
 import ../../src/contracts { History, Preview }
 import ./contract_form { ContractForm }
 import ./effects { NetChange, Regrades }
@@ -45,7 +46,7 @@ view Editor(id: Str, history: History) {
   }
 
   <ContractForm
-    current={copy history.versions.last()?.contract}
+    current={current_contract(history.versions)}
     is_hidden={@proposed is not none}
     on.propose={@proposed = value}
   />

@@ -37,7 +37,7 @@ view CorrectReport(number: Int) at "/report/{number}" in Shell {
 
   <title>"Correct a report"</title>
   <h1>"Correct a report"</h1>
-  if @mine is some(sheet) and sheet.reports.first_where(it => it.number == number) is some(report) {
+  if @mine is some(sheet) and sheet.report(number) is some(report) {
     <Correction key={number} sheet={sheet} report={report}/>
   } else {
     <p class="empty">"That report has been withdrawn."</p>
