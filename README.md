@@ -55,9 +55,9 @@ That the server gives these sums the right days, for everyone, isn't proved, but
 **Proved of accepting in one go.** The server picks each employee's routine reports, puts them in one list, and accepts that list when the clerk confirms.
 - Each picked report is waiting, has no day that's outside its employee's weekdays or has a saved return, and would regrade nothing by itself. If an employee has any such report, at least one is picked.
 - Accepting all of an employee's picked reports changes the pay of no day that's already accepted. Each new day gets the pay that was worked out for it.
-- A confirmation only succeeds if it brings the fingerprint of the list that the server would show now. Just that list's reports are then accepted and signed, and nothing else in the app's tables changes. Each was waiting, none has a day with a saved return, and none is the clerk's own.
+- A confirmation only succeeds if it brings the digest of the list that the server would show now. Just that list's reports are then accepted and signed, and nothing else in the app's tables changes. Each was waiting, none has a day with a saved return, and none is the clerk's own.
 
-A day whose report still stands returned can't also be on a waiting one, which is checked on every save. That the list has just the picked reports, once each and in order, is only tested. So the rule that only routine reports are accepted, with nothing regraded, rests on tests for that step. Also only tested are which further reports are picked after an employee's first, the list's counts of days, the button's number, and that any change to the list changes its fingerprint.
+A day whose report still stands returned can't also be on a waiting one, which is checked on every save. That the list has just the picked reports, once each and in order, is only tested. So the rule that only routine reports are accepted, with nothing regraded, rests on tests for that step. Also only tested are which further reports are picked after an employee's first, the list's counts of days, the button's number, and that any change to the list changes its digest.
 
 **Proved of every request that changes the data,** in src/rules.stet:
 - Only the employee says which days they missed, and never one that hasn't come.

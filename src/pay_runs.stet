@@ -1,8 +1,6 @@
 // A pay run has whatever payroll hasn't been told yet, which is the new days and the corrections.
 import calls { Seen }
-import codec
 import json { Json }
-import sha256
 import time { Date }
 import server/backend { Now, User }
 import server/private_rows { Private }
@@ -10,6 +8,7 @@ import ../share/changes { Change }
 import ../share/payroll
 import ../share/sheet { Signed }
 import ./access
+import ./digest { digest_of }
 import ./sheets
 import ./state { PayLine, PayRun, State }
 import ./wording { long_date }
@@ -19,7 +18,7 @@ pub data Line { key employee_id: Text, name: Text, changes: List<Change> }
 
 pub Line is Json
 
-// Stands for the run that a clerk was shown, which may be too large to send back.
+// Recording a run brings this back, to say which run the clerk was shown.
 pub data Stamp { through: Date, digest: Text }
 
 pub data NextRun { through: Date, lines: List<Line>, stamp: Stamp }
@@ -79,8 +78,7 @@ fn next_run(user: User, db: State, now: Moment, wanted: Date?) -> NextRun {
     }
   }
 
-  digest = codec.hex(sha256.sha256(json.encode(lines)))
-  NextRun { through, lines, stamp: Stamp { through, digest } }
+  NextRun { through, lines, stamp: Stamp { through, digest: digest_of(lines) } }
 }
 
 // A late day only regrades later ones. So if no run is cut off before an earlier one, each late day

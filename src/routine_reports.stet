@@ -1,14 +1,13 @@
 // A clerk's acceptance of all the routine reports in one go.
 import calls { Seen }
-import codec
 import json { Json }
-import sha256
 import time { Date }
 import server/backend { Now, User }
 import ../share/changes { Change }
 import ../share/routine { Routine }
 import ../share/sheet { Report }
 import ./access
+import ./digest { digest_of }
 import ./review
 import ./sheets
 import ./state { State }
@@ -17,7 +16,7 @@ pub data Listed { employee_id: Text, name: Text, report: Report, changes: List<C
 
 pub Listed is Json
 
-// `digest` stands for the list that a clerk was shown, which may be too large to send back.
+// A confirmation brings back just the digest.
 pub data Batch { reports: List<Listed>, digest: Text }
 
 export query count(user: User, db: State, now: Now) -> Int { listed(user, db, now).size }
@@ -84,7 +83,7 @@ spec fn was_never_returned(dates: [Date], db: State, user: User, employee_id: St
 
 fn batch_of(user: User, db: State, now: Moment) -> Batch {
   reports = listed(user, db, now)
-  Batch { reports, digest: codec.hex(sha256.sha256(json.encode(reports))) }
+  Batch { reports, digest: digest_of(reports) }
 }
 
 // Earliest absence first, as in the queue.
