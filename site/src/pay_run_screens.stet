@@ -7,7 +7,7 @@ import time { Date }
 import widgets/dialog
 import ../../src/pay_runs { Heading, NextRun }
 import ../../src/review
-import ./cut_off_field { CutOffField, is_cut_off_readable, unreadable_cut_off }
+import ./cut_off_field { CutOffField, cut_off_reading }
 import ./pay_lines { PayLines, totals_text }
 import ./shell { Shell }
 
@@ -17,27 +17,29 @@ view PayRuns(edit through: Date? = none) at "/pay-runs" in Shell {
   live shown = calls.keep_previous(@asked)
   live history = await Server.pay_runs.history()
   live waiting = await Server.review.queue()
-  var is_readable = true
+  live reading = cut_off_reading()
+
+  // A problem with the cut-off takes the place of the figures.
+  live problem = @reading.problem else @asked.failure?.message
+  live figures = if @problem is none { @shown.value } else { none }
 
   <title>"Pay runs"</title>
   <header>
     <hgroup>
       <h1>"Next pay run"</h1>
-      if @is_readable and @asked.failure is none and @shown.value is some(next) {
+      if @figures is some(next) {
         <p>
           "Accepted days up to {locale.date(next.through)} that aren't in a run yet, and every correction"
         </p>
       }
     </hgroup>
-    <CutOffField through={edit @through} is_readable={edit @is_readable}/>
+    <CutOffField through={edit @through} reading={@reading}/>
   </header>
-  if not @is_readable {
-    <p class="alert warning" role="alert">{unreadable_cut_off}</p>
-  } else if @asked.failure is some(refusal) {
-    <p class="alert warning" role="alert">{refusal.message}</p>
-  } else if @shown.value is some(next) {
+  if @problem is some(message) { <p class="alert warning" role="alert">{message}</p> }
+  if @figures is some(next) {
     <Preview
       run={next}
+      reading={@reading}
       is_stale={@shown.is_stale}
       left_out={@waiting.count(it => it.report.dates[0] <= next.through)}
     />
@@ -60,7 +62,7 @@ view PayRuns(edit through: Date? = none) at "/pay-runs" in Shell {
 }
 
 // A run is stale while the figures for a newer cut-off are on their way.
-view Preview(run: NextRun, is_stale: Bool, left_out: Int) {
+view Preview(run: NextRun, reading: cut_off_reading, is_stale: Bool, left_out: Int) {
   if left_out > 0 {
     <p class="alert">
       <span>
@@ -73,16 +75,15 @@ view Preview(run: NextRun, is_stale: Bool, left_out: Int) {
     <p class="empty">"There's nothing new to pay or correct."</p>
   } else {
     <PayLines lines={run.lines}/>
-    <RecordButton key={run.through} run={run} is_stale={is_stale}/>
+    <RecordButton key={run.through} run={run} reading={reading} is_stale={is_stale}/>
   }
 }
 
-view RecordButton(run: NextRun, is_stale: Bool) {
+view RecordButton(run: NextRun, reading: cut_off_reading, is_stale: Bool) {
   live decision = calls.deciding_on(run.stamp)
 
   fn record() {
-    // The field doesn't report a key until it's let go.
-    if not is_cut_off_readable() { fail calls.invalid(unreadable_cut_off) }
+    reading.check()
 
     // The screen may change behind the question, so this is taken along with the question's words.
     seen = @decision.seen
