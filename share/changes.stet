@@ -7,6 +7,11 @@ pub data Change { key date: Date, from: Pay?, to: Pay? }
 
 pub fn Change.is_regrade(self) -> Bool { @from is not none and @to is not none }
 
+// How many of these are new days at this pay.
+pub fn count_new(changes: [Change], pay: Pay) -> Int {
+  changes.count(change => change.from is none and change.to == pay)
+}
+
 // Lists every day whose pay differs and no other, once each and in date order.
 pub fn between(before: [Day], after: [Day]) -> List<Change> {
   claim are_between(result, before, after)

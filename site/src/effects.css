@@ -6,7 +6,7 @@ li { margin: 0 }
 .group ul { display: flex; flex-wrap: wrap; gap: .3rem }
 .group li { padding: .1rem .5rem; border-radius: 1rem; background: var(--card); font-size: .85rem }
 
-.outside-week ul, .returned-before ul { display: flex; flex-wrap: wrap; gap: 0 1.25rem }
+.flagged ul { display: flex; flex-wrap: wrap; gap: 0 1.25rem }
 
 .regrades h3 { margin: 0 0 .25rem }
 .changes li { display: grid; grid-template-columns: 1fr auto auto 5.75rem; gap: .5rem; align-items: center; justify-items: start; max-width: none; padding-block: .5rem }

@@ -35,26 +35,26 @@ view PayGroup(pay: Pay, changes: [Change]) {
 
 // `whose` is "your" or "their".
 pub view OutsideWeek(dates: [Date], whose: Str) {
-  if not dates.is_empty() {
-    <div class="alert warning outside-week">
-      <div>
-        <strong>"{day_count(dates.size)} outside {whose} usual weekdays"</strong>
-        <ul>
-          for date in dates key date { <li>{with_weekday(date)}</li> }
-        </ul>
-      </div>
-    </div>
-  }
+  <FlaggedDays kind="warning outside-week" dates={dates} why="outside {whose} usual weekdays"/>
 }
 
 // The days that a clerk has returned before, grouped by their latest reason.
 pub view ReturnedBefore(report: Report) {
   for reason in Reason.all {
-    dates = report.dates.filter(date => report.returned_before.get(date) == reason)
-    if dates.is_empty() { continue }
-    <div class="alert danger returned-before">
+    <FlaggedDays
+      kind="danger returned-before"
+      dates={report.dates.filter(date => report.returned_before.get(date) == reason)}
+      why="returned before: “{reason.text}”"
+    />
+  }
+}
+
+// A box that counts these days and lists them, if there are any. `kind` has its classes.
+view FlaggedDays(kind: Literal, dates: [Date], why: Str) {
+  if not dates.is_empty() {
+    <div class="alert flagged {kind}">
       <div>
-        <strong>"{day_count(dates.size)} returned before: “{reason.text}”"</strong>
+        <strong>"{day_count(dates.size)} {why}"</strong>
         <ul>
           for date in dates key date { <li>{with_weekday(date)}</li> }
         </ul>

@@ -2,8 +2,7 @@
 import fields
 import extra/data_table { column }
 import widgets/dialog { Dialog }
-import ../../share/changes { Change }
-import ../../share/grading { Pay }
+import ../../share/changes { Change, count_new }
 import ../../share/payroll { DaysPay, amount }
 import ../../src/pay_runs { Line }
 import ./effects { ChangeList }
@@ -22,10 +21,6 @@ fn Tally.new(changes: [Change]) -> Tally {
     corrections: changes.count(change => change.from is not none),
     owed: changes.sum(amount),
   }
-}
-
-fn count_new(changes: [Change], pay: Pay) -> Int {
-  changes.count(change => change.from is none and change.to == pay)
 }
 
 fn Tally.new_days(self) -> Int { @full + @half + @unpaid }

@@ -6,7 +6,7 @@ import router
 import time { Date }
 import extra/data_table { column }
 import widgets/toasts
-import ../../share/grading { Pay }
+import ../../share/changes { count_new }
 import ../../src/routine_reports { Batch, Listed }
 import ./effects { NetChange }
 import ./shell { Shell }
@@ -30,13 +30,11 @@ fn RoutineRow.new(listed: Listed) -> RoutineRow {
     name: listed.name,
     first_day: listed.report.dates[0],
     span: span(listed.report.dates),
-    full: days_at(listed, :full),
-    half: days_at(listed, :half),
-    unpaid: days_at(listed, :unpaid),
+    full: count_new(listed.changes, :full),
+    half: count_new(listed.changes, :half),
+    unpaid: count_new(listed.changes, :unpaid),
   }
 }
-
-fn days_at(listed: Listed, pay: Pay) -> Int { listed.changes.count(change => change.to == pay) }
 
 fn report_count(count: Int) -> Text { count.with_noun("report", "reports") }
 
