@@ -14,7 +14,3 @@
 .day:enabled[aria-pressed=true] { background: var(--primary); color: var(--primary-foreground); font-weight: 650 }
 .day:disabled { opacity: .35 }
 .day.taken { opacity: 1; background: var(--secondary); color: var(--muted-foreground); text-decoration: line-through }
-
-.ends { display: grid; grid-template-columns: repeat(auto-fit, minmax(10rem, 1fr)); gap: 1rem }
-fieldset .row { --gap: .5rem 1.25rem }
-details { border-bottom: 0 }
