@@ -1,5 +1,5 @@
 import tasks
-import test_tabs { open_tab }
+import test_tabs { css, open_tab }
 import server/scenarios { TestClient, anonymous, checkpoint }
 import ./access { Duty }
 import ./account
@@ -195,5 +195,22 @@ test "if someone joins as their invitation is withdrawn, exactly one of the two 
 
     expect (statuses[0] == 200) != (statuses[1] == 200)
     expect names_on_sheets(clerk).has("bo") == (statuses[0] == 200)
+  })
+}
+
+test "on People, there's a clear gap between a role and its badge" with scenarios, test_tabs {
+  set_time_limit(2m)
+  play(() => {
+    admin = signed_in("admin")
+    admin.send(Server.people.invite("kim", "kim@example.com", :clerk))
+    admin.send(Server.people.set_disabled(id_of(admin, "kim"), true))
+    desk = admin.open_tab("/people")
+    desk.resize(1280, 800)
+    marked = css("tbody tr:last-child :is(.role, .badge)")
+    expect desk.texts(marked) == ["Payroll clerk", "Invited", "Disabled"]
+    boxes = desk.bounding_boxes(marked)
+    for i in 1..3 {
+      expect boxes[i].x - (boxes[i - 1].x + boxes[i - 1].width) >= 8.0
+    }
   })
 }

@@ -50,7 +50,7 @@ view PeopleScreen() at "/people" in Shell {
     view cell(person, field) {
       match field {
         "role" => {
-          "{role_title(person.role)} "
+          <span class="role">"{role_title(person.role)} "</span>
           if person.is_invited { <span class="badge">"Invited"</span> }
           if person.is_disabled { <span class="badge danger">"Disabled"</span> }
         }
