@@ -70,6 +70,7 @@ pub fn sheet_of(db: State, user: User, employee_id: Str, now: Moment) -> Sheet {
   reports =
     all_shown(db, access.reports(db, user, employee_id), access.past_returns(db, user, employee_id))
   versions = versions_of(db, user, employee_id)
+  prove is_latest(current_contract(versions), db, user, employee_id)
   Sheet {
     employee_id,
     name: account.name_of(db, employee_id),
@@ -149,12 +150,7 @@ spec fn is_shown(
     }
 }
 
-fn shown(
-  db: State,
-  number: Int,
-  saved: SavedReport,
-  past_returns: Map<Date, Reason>,
-) -> Report {
+fn shown(db: State, number: Int, saved: SavedReport, past_returns: Map<Date, Reason>) -> Report {
   decided = saved.decided.map(signature => signed(db, signature))
   returned_before = reasons_for(saved.dates, past_returns)
   Report {

@@ -18,7 +18,10 @@ fn guard_report_changes(before: State, after: State, edit tx: saved_state.Tx) {
     tx.keeps_rule("an accepted report can only be returned", keeps_accepted(before, after))
   proved require kept_accepted
 
-  kept_returns = tx.keeps_rule("a return is never forgotten", keeps_returns(before, after))
+  // This is one rule, but its two halves are proved more steadily apart.
+  kept_reasons = tx.keeps_rule("a return is never forgotten", saves_returned_days(before, after))
+  proved require kept_reasons
+  kept_returns = tx.keeps_rule("a return is never forgotten", keeps_saved_returns(before, after))
   proved require kept_returns
 
   kept_to_past =
@@ -52,19 +55,22 @@ fn keeps_accepted(before: State, after: State) -> Bool {
   })
 }
 
-// A returned report only changes if its days are saved with its reason, and a saved day stays.
-fn keeps_returns(before: State, after: State) -> Bool {
+// A returned report only changes if its days are saved with its reason.
+fn saves_returned_days(before: State, after: State) -> Bool {
   after.reports.all_changes(before.reports, (key, old_row, _) => {
     report = inside(old_row) else return true
     :returned(reason) = report.status else return true
     past = inside(after.past_returns.get(key.0)) else return false
     report.dates.all(date => past.reasons.get(date) == reason)
   })
-    and after.past_returns.all_changes(before.past_returns, (_, old_row, new_row) => {
-      was = inside(old_row) else return true
-      past = inside(new_row) else return false
-      was.reasons.all((date, _) => past.reasons.has(date))
-    })
+}
+
+fn keeps_saved_returns(before: State, after: State) -> Bool {
+  after.past_returns.all_changes(before.past_returns, (_, old_row, new_row) => {
+    was = inside(old_row) else return true
+    past = inside(new_row) else return false
+    was.reasons.all((date, _) => past.reasons.has(date))
+  })
 }
 
 // A report whose dates have changed is always waiting, by `changes_only_own_dates` and
