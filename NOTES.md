@@ -19,8 +19,8 @@
 - A decision, a contract or a pay run is signed by the clerk who made it, with the time and the name that
   they had then, and a run also keeps its employees' names. No renaming changes those, and everything else
   shows today's name.
-- Only a clerk or an admin corrects a name. Everyone on a report, a contract or a pay run keeps one, since
-  sheets and pay runs find them by it.
+- A clerk or an admin can correct anyone's name, and an employee can't change their own. Everyone on a report,
+  a contract or a pay run keeps one, since sheets and pay runs find them by it.
 
 ### Reports
 - Nobody else can report a day for me, or change the days that I reported.
